@@ -1,0 +1,45 @@
+// What a step of a simulated thread touches, and when the order of two steps matters.
+
+pub type Mode = reads | writes
+
+pub data Access { variable: Text, mode: Mode }
+
+// One indivisible action of a thread. The label is only for people to read.
+pub data Step { label: Text, accesses: List<Access> }
+
+const separators = ascii_set(" ,\t\r\n")
+
+// Makes a step from the names of the variables that it reads and writes, which are separated by
+// spaces or commas.
+pub fn Step.parse(label: Str, reads: Str, writes: Str) -> Step {
+  var accesses = List<Access>()
+  add_accesses(edit accesses, reads, :reads)
+  add_accesses(edit accesses, writes, :writes)
+  Step { label, accesses }
+}
+
+fn add_accesses(edit accesses: List<Access>, names: Str, mode: Mode) {
+  for variable in names.split_in(separators) {
+    if not variable.is_empty() { accesses.push_unique(Access { variable, mode }) }
+  }
+}
+
+pub fn Access.conflicts_with(self, other: Access) -> Bool {
+  @variable == other.variable and (@mode is :writes or other.mode is :writes)
+}
+
+// Says that any variable which both steps touch is only read by both.
+pub spec fn only_share_reads(first: Step, second: Step) -> Bool {
+  every a in first.accesses {
+    every b in second.accesses {
+      if a.variable == b.variable { a.mode is :reads and b.mode is :reads }
+    }
+  }
+}
+
+// Returns whether two threads can take these steps in either order, with the same effect.
+pub fn are_independent(first: Step, second: Step) -> Bool {
+  claim result == only_share_reads(first, second)
+
+  not first.accesses.any(a => second.accesses.any(b => a.conflicts_with(b)))
+}
