@@ -1,0 +1,43 @@
+// The exercise that's being explored, which the C program provides.
+
+// A simulated thread's number. They're counted from 0.
+pub type Thread = Size
+
+// What a thread would do next. The texts are bytes because a C string needn't be UTF-8. `reads` and
+// `writes` are names of variables, separated by spaces or commas.
+pub data Description {
+  label: List<u8> = [],
+  reads: List<u8> = [],
+  writes: List<u8> = [],
+  // The thread can't take this step yet.
+  is_blocked: Bool = false,
+  // The thread has no more steps, so the other fields are ignored.
+  is_finished: Bool = false,
+}
+
+pub port Exercise {
+  thread_count() readonly -> Int
+
+  // Puts all of the exercise's state back as it was at the start.
+  reset()
+
+  describe(thread: Thread) readonly -> Description
+
+  // Takes the step that `describe` gave for this thread.
+  step(thread: Thread)
+
+  // Returns what's wrong, if anything. It's called after a reset, and after each step.
+  check_step() readonly -> List<u8>?
+
+  // Returns what's wrong, if anything. It's called once every thread has finished.
+  check_end() readonly -> List<u8>?
+}
+
+// Why an exercise can't be explored or replayed. None of these says whether it has a race.
+pub type Problem =
+  | no_threads
+  // A schedule names a thread that's blocked, finished or unknown at that point.
+  | cannot_step(BadChoice)
+
+// The position counts from 0.
+pub data BadChoice { position: Size, thread: Int }

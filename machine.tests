@@ -1,0 +1,133 @@
+// A tiny machine for writing exercises in tests. It uses nothing of the library's but the port.
+
+import ./exercise { Description, Exercise, Thread }
+
+pub type Variable = x | y | z
+
+pub type Instruction =
+  // Copies a variable to the thread's register.
+  | load(Variable)
+  // Sets a variable to the register plus one.
+  | store(Variable)
+  // Waits until a variable is 0, and sets it to 1.
+  | lock(Variable)
+  | clear(Variable)
+  // Waits until a variable isn't 0.
+  | wait(Variable)
+  // Skips the next instruction if a variable isn't 0.
+  | skip_if(Variable)
+  // Stays on this instruction while a variable is 0, without blocking.
+  | spin(Variable)
+
+pub data Program {
+  threads: List<List<Instruction>>,
+  // The check after each step fails if x, y and z have these values.
+  forbidden: [Int; 3]? = none,
+  // The check at the end fails unless x has this value.
+  final_x: Int? = none,
+}
+
+pub data State { memory: [Int; 3], positions: List<Int>, registers: List<Int> }
+
+pub fn Program.start(self) -> State {
+  zeros = List.filled(@threads.size, 0)
+  State { memory: [0; 3], positions: zeros, registers: zeros }
+}
+
+pub fn Program.next(self, state: State, thread: Int) -> Instruction? {
+  @threads[thread].get(state.positions[thread])
+}
+
+pub fn Program.can_step(self, state: State, thread: Int) -> Bool {
+  match @next(state, thread) {
+    none => false
+    some(:lock(v)) => state.memory[Int(v)] == 0
+    some(:wait(v)) => state.memory[Int(v)] != 0
+    some(_) => true
+  }
+}
+
+pub fn Program.after(self, before: State, thread: Int) -> State {
+  if not @can_step(before, thread) { panic("stepped a thread that can't move") }
+
+  var state = before, distance = 1
+  match @next(before, thread) else panic("it can step") {
+    :load(v) => state.registers[thread] = before.memory[Int(v)]
+    :store(v) => state.memory[Int(v)] = before.registers[thread] + 1
+    :lock(v) => state.memory[Int(v)] = 1
+    :clear(v) => state.memory[Int(v)] = 0
+    :wait(_) => {}
+    :skip_if(v) => if before.memory[Int(v)] != 0 { distance = 2 }
+    :spin(v) => if before.memory[Int(v)] == 0 { distance = 0 }
+  }
+
+  state.positions[thread] += distance
+  state
+}
+
+pub fn Program.is_forbidden(self, state: State) -> Bool { @forbidden == state.memory }
+
+pub fn Program.ends_badly(self, state: State) -> Bool {
+  @final_x is some(wanted) and state.memory[0] != wanted
+}
+
+// Returns the variable that an instruction touches, and whether it writes it.
+pub fn Instruction.access(self) -> (Variable, Bool) {
+  match self {
+    :load(v) | :wait(v) | :skip_if(v) | :spin(v) => (v, false)
+    :store(v) | :lock(v) | :clear(v) => (v, true)
+  }
+}
+
+pub shared type Machine { program: Program, state: State }
+
+pub fn Machine.new(program: Program) -> Machine { Machine { program, state: program.start() } }
+
+pub Machine is Exercise {
+  fn thread_count(self) -> Int { @program.threads.size }
+
+  fn reset(edit self) { @state = @program.start() }
+
+  fn describe(self, thread: Thread) -> Description {
+    instruction = @program.next(@state, thread) else return Description { is_finished: true }
+    (variable, is_write) = instruction.access()
+    name = copy variable.name.bytes
+    Description {
+      label: "{instruction}".into_bytes(),
+      reads: if is_write { [] } else { name },
+      writes: if is_write { name } else { [] },
+      is_blocked: not @program.can_step(@state, thread),
+    }
+  }
+
+  fn step(edit self, thread: Thread) { @state = @program.after(@state, thread) }
+
+  fn check_step(self) -> List<u8>? {
+    if @program.is_forbidden(@state) { copy "forbidden state".bytes } else { none }
+  }
+
+  fn check_end(self) -> List<u8>? {
+    if @program.ends_badly(@state) { "x is {@state.memory[0]}".into_bytes() } else { none }
+  }
+}
+
+// Two threads add one to x, with no lock.
+pub const lost_update = Program {
+  threads: [[:load(:x), :store(:x)], [:load(:x), :store(:x)]],
+  final_x: 2,
+}
+
+// Two threads take two locks, in opposite orders.
+pub const crossed_locks = Program {
+  threads: [
+    [:lock(:x), :lock(:y), :clear(:y), :clear(:x)],
+    [:lock(:y), :lock(:x), :clear(:x), :clear(:y)],
+  ],
+}
+
+// Each thread raises and lowers its own flag, and both mustn't be up at once. No steps conflict,
+// and every order ends in the same state.
+pub const two_flags = Program {
+  threads: [[:store(:x), :clear(:x)], [:store(:y), :clear(:y)]],
+  forbidden: [1, 1, 0],
+}

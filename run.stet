@@ -1,0 +1,100 @@
+// One run of an exercise, from a reset. Nothing else resets or steps it.
+
+import ./exercise { BadChoice, Exercise, Problem, Thread }
+import ./step { Step }
+
+// What a thread would do next.
+pub type Next = ready(Step) | blocked(Step) | finished
+
+// How a run stands after its last step. In a deadlock, some thread is blocked and none can move.
+pub type Ending = unfinished | passed | failed_check(Text) | deadlock
+
+// A step that was taken. It's an interruption if another thread took the step before, and could
+// have gone on.
+pub data Move { thread: Thread, step: Step, is_interruption: Bool }
+
+pub type Run {
+  thread_count: Size,
+  pub readonly moves: List<Move> = [],
+  // Each thread's next step. It's empty if `check_step` has failed.
+  pub readonly threads: List<Next> = [],
+  pub readonly ending: Ending = :unfinished,
+}
+
+pub fn Run.start() -> Run fails Problem {
+  thread_count = Size.of(Exercise.thread_count()) else fail :no_threads
+  if thread_count == 0 { fail :no_threads }
+
+  Exercise.reset()
+  var run = Run { thread_count }
+  run.inspect()
+  run
+}
+
+// Runs a schedule from the start, until it's used up or a check fails.
+pub fn Run.replay(schedule: [Int]) -> Run fails Problem {
+  var run = Run.start()
+  for position, thread in schedule {
+    if run.ending is :failed_check(_) { break }
+    if not run.advance(thread) { fail :cannot_step(BadChoice { position, thread }) }
+  }
+
+  run
+}
+
+// Takes a thread's next step. Returns false, and does nothing, if the thread can't take one.
+pub fn Run.advance(edit self, thread: Int) -> Bool {
+  if not 0 <= thread < @threads.size { return false }
+  :ready(step) = ask(thread) else return false
+
+  Exercise.step(thread)
+  is_interruption = @running() is some(running) and running != thread
+  @moves.push(Move { thread, step, is_interruption })
+  @inspect()
+  true
+}
+
+// Returns the thread that took the last step, if it can take another.
+pub fn Run.running(self) -> Thread? {
+  thread = (try @moves.last()).thread
+  if @threads.get(thread) is some(:ready(_)) { thread } else { none }
+}
+
+pub fn Run.schedule(self) -> List<Int> { @moves.map(move => move.thread) }
+
+pub fn Run.interruptions(self) -> Size { @moves.count(move => move.is_interruption) }
+
+// Finds out how things stand. The check comes first, since an exercise that's in a bad state may
+// not be able to describe its steps.
+fn Run.inspect(edit self) {
+  @threads.clear()
+  if Exercise.check_step() is some(message) {
+    @ending = :failed_check(message.utf8_lossy())
+    return
+  }
+
+  for thread in 0..@thread_count { @threads.push(ask(thread)) }
+
+  @ending = if @threads.any(next => next is :ready(_)) {
+    :unfinished
+  } else if @threads.any(next => next is :blocked(_)) {
+    :deadlock
+  } else if Exercise.check_end() is some(message) {
+    :failed_check(message.utf8_lossy())
+  } else {
+    :passed
+  }
+}
+
+fn ask(thread: Thread) -> Next {
+  description = Exercise.describe(thread)
+  if description.is_finished { return :finished }
+
+  step = Step.parse(
+    description.label.utf8_lossy(),
+    description.reads.utf8_lossy(),
+    description.writes.utf8_lossy(),
+  )
+
+  if description.is_blocked { :blocked(step) } else { :ready(step) }
+}
