@@ -24,9 +24,8 @@ fn add_accesses(edit accesses: List<Access>, names: Str, mode: Mode) {
   }
 }
 
-pub fn Access.conflicts_with(self, other: Access) -> Bool {
-  @variable == other.variable and (@mode is :writes or other.mode is :writes)
-}
+// Returns whether the order matters when two threads use one variable in these ways.
+pub fn Mode.conflicts_with(self, other: Mode) -> Bool { self is :writes or other is :writes }
 
 // Says that any variable which both steps touch is only read by both.
 pub spec fn only_share_reads(first: Step, second: Step) -> Bool {
@@ -41,5 +40,7 @@ pub spec fn only_share_reads(first: Step, second: Step) -> Bool {
 pub fn are_independent(first: Step, second: Step) -> Bool {
   claim result == only_share_reads(first, second)
 
-  not first.accesses.any(a => second.accesses.any(b => a.conflicts_with(b)))
+  not first.accesses.any(a => {
+    second.accesses.any(b => a.variable == b.variable and a.mode.conflicts_with(b.mode))
+  })
 }
