@@ -1,5 +1,6 @@
 // Tries the orders in which an exercise's simulated threads could run, to find one that fails.
 
+import ./display
 import ./exercise { Exercise, Problem }
 import ./run { Run }
 import ./timeline { Timeline }
@@ -24,3 +25,10 @@ claim before Exercise.step(_) {
 // Resets the exercise, and steps the threads that the schedule names. It stops early if a check
 // fails. The exercise is left as the last step left it.
 export fn replay(schedule: [Int]) -> Timeline fails Problem { Timeline.of(Run.replay(schedule)) }
+
+// Returns how a run ended, its schedule, and a table with a row for each step and a column for each
+// thread. An access that conflicts with another thread's is marked with `!`.
+export fn timeline_text(timeline: Timeline) -> Text { display.timeline_text(timeline) }
+
+// Returns a sentence that says what's wrong.
+export fn problem_text(problem: Problem) -> Text { display.problem_text(problem) }

@@ -1,0 +1,75 @@
+// Writes results as text, for a terminal.
+
+import unicode
+import ./exercise { Problem }
+import ./timeline { Event, Timeline }
+
+pub fn timeline_text(timeline: Timeline) -> Text {
+  headline = match timeline.ending {
+    :unfinished => "Unfinished: some thread can still move."
+    :passed => "Passed: every thread finished, and no check failed."
+    :failed_check(message) => "Failed check: {message}"
+    :deadlock => "Deadlock: every thread that hasn't finished is blocked."
+  }
+
+  steps = timeline.schedule.map(thread => "{thread}").join(" ")
+  schedule = if steps.is_empty() { "empty" } else { steps }
+  interruptions = timeline.interruptions.with_noun("interruption", "interruptions")
+  "{headline}\nSchedule: {schedule} ({interruptions})\n{steps_table(timeline)}"
+}
+
+fn steps_table(timeline: Timeline) -> Text {
+  all_events = timeline.events + timeline.waiting
+  if all_events.is_empty() { return "" }
+
+  threads = Set.of(all_events.map(event => event.thread)).keys().sorted()
+  var rows: List<List<Text>> = [["step"] + threads.map(thread => "thread {thread}") + ["accesses"]]
+  for at, event in timeline.events {
+    if event.is_interruption and timeline.events.get(at - 1) is some(previous) {
+      rows.push(row("", threads, previous.thread, "(interrupted)", ""))
+    }
+
+    rows.push(row("{at + 1}", threads, event.thread, label(event), accesses(event)))
+  }
+
+  for event in timeline.waiting {
+    rows.push(row("", threads, event.thread, "{label(event)} (blocked)", accesses(event)))
+  }
+
+  table_text = unicode.format_table(rows, [:right])
+  has_marks = all_events.any(event => not event.conflicts.is_empty())
+  legend = "\n! Another thread touches this variable too, and at least one of the two writes it.\n"
+  "\n{table_text}{if has_marks { legend } else { "" }}"
+}
+
+fn row(number: Str, threads: [Int], thread: Int, cell: Str, accesses: Str) -> List<Text> {
+  var cells: List<Text> = [number]
+  for column in threads {
+    cells.push(if column == thread { cell } else { "" })
+  }
+
+  cells.push(accesses)
+  cells
+}
+
+// A step with no label still has to show in its thread's column.
+fn label(event: Event) -> Str {
+  if event.step.label.is_blank() { "step" } else { event.step.label }
+}
+
+fn accesses(event: Event) -> Text {
+  event.step.accesses
+    .map(access => {
+      mark = if event.conflicts.has(access) { " !" } else { "" }
+      "{access.mode.name} {access.variable}{mark}"
+    })
+    .join(", ")
+}
+
+pub fn problem_text(problem: Problem) -> Text {
+  match problem {
+    :no_threads => "The exercise needs at least one thread."
+    :cannot_step(choice) => "Thread {choice.thread} can't take step {choice.position + 1}, "
+      + "since it's blocked, has finished or doesn't exist."
+  }
+}
