@@ -1,0 +1,48 @@
+// Passes the library's calls on to an Exercise's callbacks. It makes no decisions of its own.
+#include "exercise.h"
+
+#include <string.h>
+
+// The exercise that this thread's call of the library is about.
+static _Thread_local const Exercise *current;
+
+// A capacity of 0 tells the library to copy the bytes.
+static reorder_U8List bytes(const char *text) {
+  if (!text) text = "";
+  return (reorder_U8List){.data = (uint8_t *)text, .size = strlen(text), .capacity = 0};
+}
+
+static reorder_U8ListOrNone run_check(const char *(*check)(const void *)) {
+  const char *message = check ? check(current->state) : NULL;
+  return (reorder_U8ListOrNone){.is_some = message != NULL, .value = bytes(message)};
+}
+
+int64_t reorder_Exercise_thread_count(void) { return current->thread_count; }
+
+void reorder_Exercise_reset(void) { current->reset(current->state); }
+
+reorder_Description reorder_Exercise_describe(int64_t thread) {
+  NextStep next = current->describe(current->state, (int)thread);
+  return (reorder_Description){
+    .label = bytes(next.label),
+    .reads = bytes(next.reads),
+    .writes = bytes(next.writes),
+    .is_blocked = next.is_blocked,
+    .is_finished = next.is_finished,
+  };
+}
+
+void reorder_Exercise_step(int64_t thread) { current->step(current->state, (int)thread); }
+
+reorder_U8ListOrNone reorder_Exercise_check_step(void) { return run_check(current->check_step); }
+
+reorder_U8ListOrNone reorder_Exercise_check_end(void) { return run_check(current->check_end); }
+
+reorder_TimelineOrProblem exercise_replay(const Exercise *exercise, const int64_t *schedule,
+                                          size_t size) {
+  const Exercise *outer = current;  // A callback may itself call the library.
+  current = exercise;
+  reorder_TimelineOrProblem result = reorder_replay((reorder_IntSlice){schedule, size});
+  current = outer;
+  return result;
+}

@@ -1,0 +1,46 @@
+// What an exercise in C includes. It describes the exercise as a struct of callbacks.
+#ifndef EXERCISE_H
+#define EXERCISE_H
+
+#include "reorder.h"
+
+#ifdef __cplusplus
+extern "C" {
+#endif
+
+// What a thread would do next. Any string may be NULL. The strings are copied before the next
+// callback, so they can be in a buffer that's used again, but not in a local variable.
+typedef struct {
+  const char *label;   // What the timeline shows, such as "seen = balance".
+  const char *reads;   // The shared variables that it reads, separated by spaces or commas.
+  const char *writes;  // Those that it writes. Taking or releasing a lock writes the lock.
+  bool is_blocked;     // The thread can't take this step yet.
+  bool is_finished;    // The thread has no more steps, so the other fields are ignored.
+} NextStep;
+
+// Each callback is given `state`. Threads are numbered from 0.
+typedef struct {
+  int thread_count;
+  void *state;
+
+  // Puts all of the state back as it was at the start.
+  void (*reset)(void *state);
+  // Describes a thread's next step, without taking it.
+  NextStep (*describe)(const void *state, int thread);
+  // Takes that step. It's never called for a thread that's blocked or finished.
+  void (*step)(void *state, int thread);
+
+  // A check returns what's wrong, or NULL if nothing is. Either check may be left out.
+  const char *(*check_step)(const void *state);  // Runs after a reset, and after every step.
+  const char *(*check_end)(const void *state);   // Runs once every thread has finished.
+} Exercise;
+
+// Resets the exercise, and steps the threads that the schedule names. It stops early if a check
+// fails. If the result is `ok`, free it with reorder_drop_Timeline.
+reorder_TimelineOrProblem exercise_replay(const Exercise *exercise, const int64_t *schedule,
+                                          size_t size);
+
+#ifdef __cplusplus
+}
+#endif
+#endif
