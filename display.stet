@@ -69,6 +69,8 @@ fn accesses(event: Event) -> Text {
 pub fn problem_text(problem: Problem) -> Text {
   match problem {
     :no_threads => "The exercise needs at least one thread."
+    :not_repeatable => "The same schedule went two different ways. Reset has to restore all of the "
+      + "exercise's state, and nothing else may affect it."
     :cannot_step(choice) => "Thread {choice.thread} can't take step {choice.position + 1}, "
       + "since it's blocked, has finished or doesn't exist."
   }

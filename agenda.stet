@@ -1,0 +1,40 @@
+// The orders that a search has yet to try, with those that have the fewest interruptions first.
+
+// A point where a run doesn't take the first of the threads that it could. `step` and `rank` count
+// from 0.
+pub data Choice { step: Size, rank: Size }
+
+// An order to try. At every step that has no choice, it takes the first thread that it could, which
+// is never an interruption.
+pub data Branch { choices: List<Choice> = [], interruptions: Size = 0 }
+
+// A run's branches have as many interruptions as it has, or one more, so two queues are enough.
+pub type Agenda {
+  max_runs: Size,
+  interruptions: Size = 0,
+  now: Deque<Branch>,
+  later: Deque<Branch>,
+  has_dropped: Bool = false,
+}
+
+// Makes an empty agenda, from which at most `max_runs` branches will be taken.
+pub fn Agenda.new(max_runs: Size) -> Agenda { Agenda { max_runs, now: Deque(), later: Deque() } }
+
+pub fn Agenda.add(edit self, take branch: Branch) {
+  edit queue = if branch.interruptions > @interruptions { @later } else { @now }
+
+  // A branch behind this many others would never get its turn, so it needn't take up memory.
+  if queue.size < @max_runs { queue.push_back(branch) } else { @has_dropped = true }
+}
+
+// Returns whether every branch that was added has been taken.
+pub fn Agenda.is_done(self) -> Bool { @now.is_empty() and @later.is_empty() and not @has_dropped }
+
+pub fn Agenda.next(edit self) -> Branch {
+  if @now.is_empty() {
+    swap(edit @now, edit @later)
+    @interruptions += 1
+  }
+
+  @now.pop_front() else panic("the agenda is done, or more than max_runs branches were taken")
+}
