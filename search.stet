@@ -1,10 +1,17 @@
 // Tries an exercise's orders, one run at a time, until one fails.
+//
+// Equivalent orders are skipped by sleep sets. Where a run passes over a thread for a later
+// candidate, some other branch takes that thread's step first. So the thread goes to sleep, and
+// isn't a candidate again until a step conflicts with its own. Every state that the exercise can
+// reach is still visited, which is why a check after each step misses nothing. Who's asleep follows
+// from a run's own choices, so the branches can be run in any order.
 
 import ./agenda { Agenda, Branch, Choice }
 import ./exercise { Problem, Thread }
-import ./run { Run }
+import ./run { Next, Run }
+import ./step { are_independent, only_share_reads }
 
-pub data Plan { max_runs: Size, max_steps: Size }
+pub data Plan { max_runs: Size, max_steps: Size, skips_equivalent: Bool }
 
 pub type Limit = max_runs | max_steps
 
@@ -17,7 +24,8 @@ pub data Outcome {
   passed: Size = 0,
 }
 
-type End = passed | failed | too_long
+// A run is redundant if every thread that could move is asleep.
+type End = passed | failed | redundant | too_long
 
 // A run, and the branches that leave it after its own last choice.
 type Walk { run: Run, end: End, branches: List<Branch> }
@@ -37,6 +45,7 @@ pub fn search(plan: Plan) -> Outcome fails Problem {
     match end {
       :passed => outcome.passed += 1
       :failed => return Outcome { ..outcome, failure: run }
+      :redundant => {}
       :too_long => outcome.limit = :max_steps
     }
 
@@ -47,11 +56,12 @@ pub fn search(plan: Plan) -> Outcome fails Problem {
 }
 
 fn follow(branch: Branch, plan: Plan) -> Walk fails Problem {
-  var run = Run.start(), branches = List<Branch>(), made = 0
+  var run = Run.start(), branches = List<Branch>(), asleep = List<Thread>(), made = 0
   while run.ending is :unfinished {
+    candidates = candidates_of(run, asleep)
+    if candidates.is_empty() { return Walk { run, end: :redundant, branches } }
     if run.moves.size == plan.max_steps { return Walk { run, end: :too_long, branches } }
 
-    candidates = candidates_of(run)
     var rank = 0
     match branch.choices.get(made) {
       some(choice) => if choice.step == run.moves.size { (rank, made) = (choice.rank, made + 1) }
@@ -59,6 +69,10 @@ fn follow(branch: Branch, plan: Plan) -> Walk fails Problem {
     }
 
     thread = candidates.get(rank) else fail :not_repeatable
+    if plan.skips_equivalent {
+      asleep = still_asleep(asleep + candidates[..rank], thread, run.threads)
+    }
+
     if not run.advance(thread) { fail :not_repeatable }
   }
 
@@ -66,13 +80,16 @@ fn follow(branch: Branch, plan: Plan) -> Walk fails Problem {
   Walk { run, end, branches }
 }
 
-// Returns the threads that could take the next step. The one that's running comes first.
-fn candidates_of(run: Run) -> List<Thread> {
+// Returns the threads that can move and are awake. The one that's running, which is never asleep,
+// comes first.
+fn candidates_of(run: Run, asleep: [Thread]) -> List<Thread> {
   var candidates = List<Thread>()
   running = run.running()
   if running is some(thread) { candidates.push(thread) }
   for thread, next in run.threads {
-    if next is :ready(_) and running != thread { candidates.push(thread) }
+    if next is :ready(_) and running != thread and not asleep.has(thread) {
+      candidates.push(thread)
+    }
   }
 
   candidates
@@ -85,4 +102,19 @@ fn add_branches(edit branches: List<Branch>, parent: Branch, run: Run, candidate
     choices = parent.choices + [Choice { step: run.moves.size, rank }]
     branches.push(Branch { choices, interruptions })
   }
+}
+
+// Returns the sleepers that don't wake when `mover` takes its next step.
+fn still_asleep(sleepers: [Thread], mover: Thread, threads: [Next]) -> List<Thread> {
+  claim every thread in result {
+    threads[thread] is :ready(waiting)
+      and threads[mover] is :ready(taken)
+      and only_share_reads(waiting, taken)
+  }
+
+  sleepers.filter(thread => {
+    threads[thread] is :ready(waiting)
+      and threads[mover] is :ready(taken)
+      and are_independent(waiting, taken)
+  })
 }

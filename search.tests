@@ -1,7 +1,8 @@
 import ./exercise { Exercise }
 import ./machine { Machine, Program, crossed_locks, lost_update, two_flags }
+import ./model { Sketch, survey }
 
-const roomy = Plan { max_runs: 1000, max_steps: 100 }
+const roomy = Plan { max_runs: 1000, max_steps: 100, skips_equivalent: true }
 
 const two_by_two = Program { ..lost_update, final_x: none }
 
@@ -18,9 +19,18 @@ test "a bad state is found, though every order ends well" with Exercise = Machin
 }
 
 test "two threads of two steps have six orders" with Exercise = Machine(two_by_two) {
-  outcome = search(roomy)
+  outcome = search(Plan { ..roomy, skips_equivalent: false })
   expect outcome.failure is none and outcome.limit is none
   expect outcome.runs == 6 and outcome.passed == 6
+}
+
+test "orders that only swap two reads are tried once" with Exercise = Machine(two_by_two) {
+  expect search(roomy).passed == 4
+}
+
+test "threads that share nothing have one order"
+    with Exercise = Machine(Program { ..two_flags, forbidden: none }) {
+  expect search(roomy).passed == 1
 }
 
 test "limits that are just enough don't cut a search short" with Exercise = Machine(two_by_two) {
@@ -43,4 +53,29 @@ test "a thread that spins cuts the search short" with Exercise = Machine(spinnin
 test "a run that's too long doesn't hide another that fails"
     with Exercise = Machine(Program { ..spinning, final_x: 0 }) {
   expect search(Plan { ..roomy, max_steps: 10 }).failure?.schedule() == [1, 0, 0]
+}
+
+test "the search agrees with a plain walk of every schedule" (
+  sketch: Sketch,
+  skips_equivalent: Bool,
+) {
+  program = sketch.program()
+  truth = survey(program)
+  with Exercise = Machine(program) {
+    outcome = search(Plan { max_runs: 10_000, max_steps: 9, skips_equivalent })
+    expect outcome.limit is none
+    expect (outcome.failure is none) == (truth.fewest_interruptions is none)
+    if outcome.failure is none {
+      expect outcome.passed == if skips_equivalent { truth.classes.size } else { truth.schedules }
+    }
+  }
+}
+
+test "skipping equivalent orders misses no state" (sketch: Sketch) {
+  program = Program { ..sketch.program(), forbidden: none, final_x: none }
+  for memory in survey(program).memories {
+    with Exercise = Machine(Program { ..program, forbidden: memory }) {
+      expect search(Plan { ..roomy, max_runs: 10_000 }).failure is not none
+    }
+  }
 }
