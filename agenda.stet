@@ -10,7 +10,7 @@ pub data Branch { choices: List<Choice> = [], interruptions: Size = 0 }
 
 // A run's branches have as many interruptions as it has, or one more, so two queues are enough.
 pub type Agenda {
-  max_runs: Size,
+  max_runs: Int,
   interruptions: Size = 0,
   now: Deque<Branch>,
   later: Deque<Branch>,
@@ -18,7 +18,7 @@ pub type Agenda {
 }
 
 // Makes an empty agenda, from which at most `max_runs` branches will be taken.
-pub fn Agenda.new(max_runs: Size) -> Agenda { Agenda { max_runs, now: Deque(), later: Deque() } }
+pub fn Agenda.new(max_runs: Int) -> Agenda { Agenda { max_runs, now: Deque(), later: Deque() } }
 
 pub fn Agenda.add(edit self, take branch: Branch) {
   edit queue = if branch.interruptions > @interruptions { @later } else { @now }

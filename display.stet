@@ -69,6 +69,7 @@ fn accesses(event: Event) -> Text {
 pub fn problem_text(problem: Problem) -> Text {
   match problem {
     :no_threads => "The exercise needs at least one thread."
+    :bad_limit => "max_runs and max_steps have to be at least 1."
     :not_repeatable => "The same schedule went two different ways. Reset has to restore all of the "
       + "exercise's state, and nothing else may affect it."
     :cannot_step(choice) => "Thread {choice.thread} can't take step {choice.position + 1}, "

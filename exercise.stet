@@ -36,6 +36,8 @@ pub port Exercise {
 // Why an exercise can't be explored or replayed. None of these says whether it has a race.
 pub type Problem =
   | no_threads
+  // `max_runs` or `max_steps` is less than 1.
+  | bad_limit
   // The same schedule went two different ways.
   | not_repeatable
   // A schedule names a thread that's blocked, finished or unknown at that point.

@@ -2,7 +2,9 @@
 
 import ./display
 import ./exercise { Exercise, Problem }
+import ./report { Failure, Options, Report, Verdict }
 import ./run { Run }
+import ./search { Outcome, Plan, search }
 import ./timeline { Timeline }
 
 // A thread is only stepped if the latest answer from `describe` says that it can move, and nothing
@@ -20,6 +22,49 @@ claim before Exercise.step(_) {
 
 claim before Exercise.step(_) {
   after Exercise.reset() returned _ { Exercise.describe called }
+}
+
+export fn default_options() -> Options { Options {} }
+
+// Tries the exercise's orders until one fails, all have passed or a limit is reached.
+export fn explore(options: Options) -> Report fails Problem {
+  if options.max_runs < 1 or options.max_steps < 1 { fail :bad_limit }
+
+  plan = Plan {
+    max_runs: options.max_runs,
+    max_steps: options.max_steps,
+    skips_equivalent: not options.tries_every_order,
+  }
+
+  outcome = search(plan)
+  run = outcome.failure else {
+    verdict: Verdict = if outcome.limit is some(limit) { :cut_short(limit) } else { :correct }
+    return Report { verdict, runs: outcome.runs, orders_passed: outcome.passed }
+  }
+
+  simpler = search_for_fewer(run.interruptions(), plan.max_runs - outcome.runs, plan.max_steps)
+  simplest = simpler.failure else run
+  simplest.confirm()
+
+  has_fewest_interruptions = simpler.limit is none or simplest.interruptions() == 0
+  Report {
+    verdict: :failure(Failure { timeline: Timeline.of(simplest), has_fewest_interruptions }),
+    runs: outcome.runs + simpler.runs,
+    orders_passed: outcome.passed,
+  }
+}
+
+// Looks for a failure with fewer interruptions than one that was found. This can't skip anything,
+// because the order that sleep sets keep may have more interruptions than those that it stands for.
+fn search_for_fewer(interruptions: Size, max_runs: Int, max_steps: Int) -> Outcome fails Problem {
+  if interruptions == 0 { return Outcome {} }
+
+  search(Plan {
+    max_runs,
+    max_steps,
+    skips_equivalent: false,
+    max_interruptions: interruptions - 1,
+  })
 }
 
 // Resets the exercise, and steps the threads that the schedule names. It stops early if a check

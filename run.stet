@@ -42,6 +42,12 @@ pub fn Run.replay(schedule: [Int]) -> Run fails Problem {
   run
 }
 
+// Runs the same schedule again, and fails unless it takes the same steps to the same end.
+pub fn Run.confirm(self) fails Problem {
+  again = Run.replay(@schedule()) catch _ { fail :not_repeatable }
+  if again != self { fail :not_repeatable }
+}
+
 // Takes a thread's next step. Returns false, and does nothing, if the thread can't take one.
 pub fn Run.advance(edit self, thread: Int) -> Bool {
   if not 0 <= thread < @threads.size { return false }

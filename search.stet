@@ -8,12 +8,17 @@
 
 import ./agenda { Agenda, Branch, Choice }
 import ./exercise { Problem, Thread }
+import ./report { Limit }
 import ./run { Next, Run }
 import ./step { are_independent, only_share_reads }
 
-pub data Plan { max_runs: Size, max_steps: Size, skips_equivalent: Bool }
-
-pub type Limit = max_runs | max_steps
+pub data Plan {
+  max_runs: Int,
+  max_steps: Int,
+  skips_equivalent: Bool,
+  // Orders with more interruptions than this are of no interest.
+  max_interruptions: Size? = none,
+}
 
 pub data Outcome {
   failure: Run? = none,
@@ -36,7 +41,7 @@ pub fn search(plan: Plan) -> Outcome fails Problem {
 
   while not agenda.is_done() {
     // If both limits are reached, more runs wouldn't be enough, so the other one is reported.
-    if outcome.runs == plan.max_runs {
+    if outcome.runs >= plan.max_runs {
       return Outcome { ..outcome, limit: outcome.limit else :max_runs }
     }
 
@@ -60,12 +65,12 @@ fn follow(branch: Branch, plan: Plan) -> Walk fails Problem {
   while run.ending is :unfinished {
     candidates = candidates_of(run, asleep)
     if candidates.is_empty() { return Walk { run, end: :redundant, branches } }
-    if run.moves.size == plan.max_steps { return Walk { run, end: :too_long, branches } }
+    if run.moves.size >= plan.max_steps { return Walk { run, end: :too_long, branches } }
 
     var rank = 0
     match branch.choices.get(made) {
       some(choice) => if choice.step == run.moves.size { (rank, made) = (choice.rank, made + 1) }
-      none => add_branches(edit branches, branch, run, candidates.size)
+      none => add_branches(edit branches, branch, run, candidates.size, plan)
     }
 
     thread = candidates.get(rank) else fail :not_repeatable
@@ -96,8 +101,16 @@ fn candidates_of(run: Run, asleep: [Thread]) -> List<Thread> {
 }
 
 // Adds a branch for each candidate but the first, which the run itself takes.
-fn add_branches(edit branches: List<Branch>, parent: Branch, run: Run, candidate_count: Size) {
+fn add_branches(
+  edit branches: List<Branch>,
+  parent: Branch,
+  run: Run,
+  candidate_count: Size,
+  plan: Plan,
+) {
   interruptions = parent.interruptions + if run.running() is none { 0 } else { 1 }
+  if plan.max_interruptions is some(most) and interruptions > most { return }
+
   for rank in 1..candidate_count {
     choices = parent.choices + [Choice { step: run.moves.size, rank }]
     branches.push(Branch { choices, interruptions })

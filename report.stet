@@ -1,0 +1,37 @@
+// What a search is asked to do, and what it says.
+
+import ./timeline { Timeline }
+
+pub data Options {
+  // The most schedules to try. It has to be at least 1.
+  max_runs: Int = 100_000,
+  // The most steps in one schedule. It has to be at least 1.
+  max_steps: Int = 200,
+  // Turns sleep sets off. That's slower, but doesn't depend on what the steps say that they touch.
+  tries_every_order: Bool = false,
+}
+
+pub type Limit = max_runs | max_steps
+
+pub data Failure {
+  // It ends in a failed check or a deadlock.
+  timeline: Timeline,
+  // No failing schedule has fewer interruptions. It's false if a limit kept that from being shown.
+  has_fewest_interruptions: Bool,
+}
+
+pub type Verdict =
+  // No order fails a check or deadlocks.
+  | correct
+  | failure(Failure)
+  // This limit was reached, so the exercise may or may not be correct.
+  | cut_short(Limit)
+
+pub data Report {
+  verdict: Verdict,
+  // The schedules that were tried, including those that were dropped partway as equivalent to
+  // another, and those that looked for a failure with fewer interruptions.
+  runs: Size,
+  // The orders that ran to the end and passed, before any failure was found.
+  orders_passed: Size,
+}
