@@ -6,7 +6,12 @@ pub data Choice { step: Size, rank: Size }
 
 // An order to try. At every step that has no choice, it takes the first thread that it could, which
 // is never an interruption.
-pub data Branch { choices: List<Choice> = [], interruptions: Size = 0 }
+pub data Branch {
+  choices: List<Choice> = [],
+  interruptions: Size = 0,
+  // A checksum of what the run that found this branch had seen by the last choice.
+  fingerprint: u32 = 0,
+}
 
 // A run's branches have as many interruptions as it has, or one more, so two queues are enough.
 pub type Agenda {

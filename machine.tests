@@ -79,14 +79,28 @@ pub fn Instruction.access(self) -> (Variable, Bool) {
   }
 }
 
-pub shared type Machine { program: Program, state: State }
+pub shared type Machine {
+  program: Program,
+  state: State,
+  later: Program? = none,
+  runs_left: Int = 0,
+}
 
 pub fn Machine.new(program: Program) -> Machine { Machine { program, state: program.start() } }
+
+// Makes a machine that isn't repeatable: after this many runs, it changes to the later program.
+pub fn Machine.changing(program: Program, later: Program, runs: Int) -> Machine {
+  Machine { program, state: program.start(), later, runs_left: runs }
+}
 
 pub Machine is Exercise {
   fn thread_count(self) -> Int { @program.threads.size }
 
-  fn reset(edit self) { @state = @program.start() }
+  fn reset(edit self) {
+    if @runs_left == 0 and @later is some(later) { @program = later }
+    @runs_left -= 1
+    @state = @program.start()
+  }
 
   fn describe(self, thread: Thread) -> Description {
     instruction = @program.next(@state, thread) else return Description { is_finished: true }

@@ -1,6 +1,7 @@
 // One run of an exercise, from a reset. Nothing else resets or steps it.
 
-import ./exercise { BadChoice, Exercise, Problem, Thread }
+import crc
+import ./exercise { BadChoice, Description, Exercise, Problem, Thread }
 import ./step { Step }
 
 // What a thread would do next.
@@ -19,6 +20,8 @@ pub type Run {
   // Each thread's next step. It's empty if `check_step` has failed.
   pub readonly threads: List<Next> = [],
   pub readonly ending: Ending = :unfinished,
+  // A checksum of how the exercise has described its threads, in every state so far.
+  pub readonly fingerprint: u32 = 0,
 }
 
 pub fn Run.start() -> Run fails Problem {
@@ -51,7 +54,7 @@ pub fn Run.confirm(self) fails Problem {
 // Takes a thread's next step. Returns false, and does nothing, if the thread can't take one.
 pub fn Run.advance(edit self, thread: Int) -> Bool {
   if not 0 <= thread < @threads.size { return false }
-  :ready(step) = ask(thread) else return false
+  :ready(step) = next_of(Exercise.describe(thread)) else return false
 
   Exercise.step(thread)
   is_interruption = @running() is some(running) and running != thread
@@ -79,7 +82,11 @@ fn Run.inspect(edit self) {
     return
   }
 
-  for thread in 0..@thread_count { @threads.push(ask(thread)) }
+  for thread in 0..@thread_count {
+    description = Exercise.describe(thread)
+    @fingerprint = add_to_checksum(@fingerprint, description)
+    @threads.push(next_of(description))
+  }
 
   @ending = if @threads.any(next => next is :ready(_)) {
     :unfinished
@@ -92,8 +99,7 @@ fn Run.inspect(edit self) {
   }
 }
 
-fn ask(thread: Thread) -> Next {
-  description = Exercise.describe(thread)
+fn next_of(description: Description) -> Next {
   if description.is_finished { return :finished }
 
   step = Step.parse(
@@ -103,4 +109,14 @@ fn ask(thread: Thread) -> Next {
   )
 
   if description.is_blocked { :blocked(step) } else { :ready(step) }
+}
+
+fn add_to_checksum(checksum: u32, description: Description) -> u32 {
+  if description.is_finished { return crc.crc32c(checksum, "finished") }
+
+  var sum = crc.crc32c(checksum, if description.is_blocked { "blocked" } else { "ready" })
+  sum = crc.crc32c(sum, description.label)
+  sum = crc.crc32c(sum, description.reads)
+  sum = crc.crc32c(sum, "|")
+  crc.crc32c(sum, description.writes)
 }

@@ -47,6 +47,10 @@ pub fn search(plan: Plan) -> Outcome fails Problem {
 
     Walk { run, end, branches } = follow(agenda.next(), plan)
     outcome.runs += 1
+
+    // A reset that forgets a variable would otherwise look like a race in the second run.
+    if outcome.runs == 1 { run.confirm() }
+
     match end {
       :passed => outcome.passed += 1
       :failed => return Outcome { ..outcome, failure: run }
@@ -61,16 +65,25 @@ pub fn search(plan: Plan) -> Outcome fails Problem {
 }
 
 fn follow(branch: Branch, plan: Plan) -> Walk fails Problem {
-  var run = Run.start(), branches = List<Branch>(), asleep = List<Thread>(), made = 0
-  while run.ending is :unfinished {
+  var run = Run.start(), branches = List<Branch>(), asleep = List<Thread>(), choices_made = 0
+  loop {
     candidates = candidates_of(run, asleep)
-    if candidates.is_empty() { return Walk { run, end: :redundant, branches } }
-    if run.moves.size >= plan.max_steps { return Walk { run, end: :too_long, branches } }
+    if end_of(run, candidates, plan) is some(end) {
+      if choices_made < branch.choices.size { fail :not_repeatable }
+      return Walk { run, end, branches }
+    }
 
     var rank = 0
-    match branch.choices.get(made) {
-      some(choice) => if choice.step == run.moves.size { (rank, made) = (choice.rank, made + 1) }
-      none => add_branches(edit branches, branch, run, candidates.size, plan)
+    if choices_made == branch.choices.size {
+      add_branches(edit branches, branch, run, candidates.size, plan)
+    } else if branch.choices[choices_made].step == run.moves.size {
+      rank = branch.choices[choices_made].rank
+      choices_made += 1
+
+      // If the same choices led somewhere else this time, orders could be missed.
+      if choices_made == branch.choices.size and run.fingerprint != branch.fingerprint {
+        fail :not_repeatable
+      }
     }
 
     thread = candidates.get(rank) else fail :not_repeatable
@@ -80,9 +93,17 @@ fn follow(branch: Branch, plan: Plan) -> Walk fails Problem {
 
     if not run.advance(thread) { fail :not_repeatable }
   }
+}
 
-  end: End = if run.ending is :passed { :passed } else { :failed }
-  Walk { run, end, branches }
+// Returns why a run goes no further, or none if it goes on.
+fn end_of(run: Run, candidates: [Thread], plan: Plan) -> End? {
+  match run.ending {
+    :passed => :passed
+    :failed_check(_) | :deadlock => :failed
+    :unfinished if candidates.is_empty() => :redundant
+    :unfinished if run.moves.size >= plan.max_steps => :too_long
+    :unfinished => none
+  }
 }
 
 // Returns the threads that can move and are awake. The one that's running, which is never asleep,
@@ -113,7 +134,7 @@ fn add_branches(
 
   for rank in 1..candidate_count {
     choices = parent.choices + [Choice { step: run.moves.size, rank }]
-    branches.push(Branch { choices, interruptions })
+    branches.push(Branch { choices, interruptions, fingerprint: run.fingerprint })
   }
 }
 
