@@ -72,6 +72,9 @@ pub fn problem_text(problem: Problem) -> Text {
     :bad_limit => "max_runs and max_steps have to be at least 1."
     :not_repeatable => "The same schedule went two different ways. Reset has to restore all of the "
       + "exercise's state, and nothing else may affect it."
+    :hidden_access(it) => "Thread {it.thread}'s step \"{it.label}\" changed or blocked thread "
+      + "{it.other_thread}'s next step \"{it.other_label}\". They share a variable that isn't in "
+      + "their reads and writes."
     :cannot_step(choice) => "Thread {choice.thread} can't take step {choice.position + 1}, "
       + "since it's blocked, has finished or doesn't exist."
   }

@@ -40,8 +40,13 @@ pub type Problem =
   | bad_limit
   // The same schedule went two different ways.
   | not_repeatable
+  // One thread's step changed another's, though their descriptions don't conflict.
+  | hidden_access(Interference)
   // A schedule names a thread that's blocked, finished or unknown at that point.
   | cannot_step(BadChoice)
 
 // The position counts from 0.
 pub data BadChoice { position: Size, thread: Int }
+
+// The step that was taken, and the one that it changed, each with its thread.
+pub data Interference { thread: Thread, label: Text, other_thread: Thread, other_label: Text }

@@ -1,6 +1,6 @@
 // Exercises with mistakes of their own, which a search has to tell apart from races.
 
-import ./exercise { Description, Exercise }
+import ./exercise { Description, Exercise, Interference }
 import ./machine { Program, Machine, lost_update }
 import ./reorder { explore }
 import ./report { Options }
@@ -53,4 +53,21 @@ test "a thread that's blocked when it's asked again isn't stepped"
 
   expect explore(Options {}) fails :not_repeatable
   expect Exercise.step never called
+}
+
+const hidden_lock = Program { threads: List.filled(2, [:lock(:y), :clear(:y)]), hidden: :y }
+
+test "a lock that's left out of the descriptions is noticed" with Exercise = Machine(hidden_lock) {
+  found = Interference { thread: 0, label: "lock(y)", other_thread: 1, other_label: "lock(y)" }
+  expect explore(Options {}) fails :hidden_access(found)
+}
+
+test "trying every order doesn't rely on the descriptions" with Exercise = Machine(hidden_lock) {
+  report = explore(Options { tries_every_order: true })
+  expect report.verdict == :correct and report.orders_passed == 2
+}
+
+test "a thread may wait for another without naming a variable, as in a join"
+    with Exercise = Machine(Program { threads: [[:wait(:y)], [:store(:y)]], hidden: :y }) {
+  expect explore(Options {}).verdict == :correct
 }

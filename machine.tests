@@ -25,6 +25,8 @@ pub data Program {
   forbidden: [Int; 3]? = none,
   // The check at the end fails unless x has this value.
   final_x: Int? = none,
+  // A variable that the descriptions leave out.
+  hidden: Variable? = none,
 }
 
 pub data State { memory: [Int; 3], positions: List<Int>, registers: List<Int> }
@@ -105,7 +107,7 @@ pub Machine is Exercise {
   fn describe(self, thread: Thread) -> Description {
     instruction = @program.next(@state, thread) else return Description { is_finished: true }
     (variable, is_write) = instruction.access()
-    name = copy variable.name.bytes
+    name = copy (if @program.hidden == variable { "" } else { variable.name }).bytes
     Description {
       label: "{instruction}".into_bytes(),
       reads: if is_write { [] } else { name },

@@ -1,8 +1,8 @@
 // One run of an exercise, from a reset. Nothing else resets or steps it.
 
 import crc
-import ./exercise { BadChoice, Description, Exercise, Problem, Thread }
-import ./step { Step }
+import ./exercise { BadChoice, Description, Exercise, Interference, Problem, Thread }
+import ./step { Step, are_independent }
 
 // What a thread would do next.
 pub type Next = ready(Step) | blocked(Step) | finished
@@ -19,6 +19,8 @@ pub type Run {
   pub readonly moves: List<Move> = [],
   // Each thread's next step. It's empty if `check_step` has failed.
   pub readonly threads: List<Next> = [],
+  // The same, as it was before the last move.
+  earlier_threads: List<Next> = [],
   pub readonly ending: Ending = :unfinished,
   // A checksum of how the exercise has described its threads, in every state so far.
   pub readonly fingerprint: u32 = 0,
@@ -69,6 +71,27 @@ pub fn Run.running(self) -> Thread? {
   if @threads.get(thread) is some(:ready(_)) { thread } else { none }
 }
 
+// Looks for a thread that was ready, and whose step the last move changed or blocked, though the
+// two were described as independent. Sleep sets would then skip orders that matter. Waking a thread
+// is harmless, since it wasn't asleep.
+pub fn Run.hidden_access(self) -> Interference? {
+  move = try @moves.last()
+  for thread, next in @threads {
+    :ready(step) = @earlier_threads[thread] else continue
+    is_unchanged = next is :ready(now) and now == step
+    if thread != move.thread and not is_unchanged and are_independent(step, move.step) {
+      return Interference {
+        thread: move.thread,
+        label: move.step.label,
+        other_thread: thread,
+        other_label: step.label,
+      }
+    }
+  }
+
+  none
+}
+
 pub fn Run.schedule(self) -> List<Int> { @moves.map(move => move.thread) }
 
 pub fn Run.interruptions(self) -> Size { @moves.count(move => move.is_interruption) }
@@ -76,6 +99,7 @@ pub fn Run.interruptions(self) -> Size { @moves.count(move => move.is_interrupti
 // Finds out how things stand. The check comes first, since an exercise that's in a bad state may
 // not be able to describe its steps.
 fn Run.inspect(edit self) {
+  swap(edit @threads, edit @earlier_threads)
   @threads.clear()
   if Exercise.check_step() is some(message) {
     @ending = :failed_check(message.utf8_lossy())

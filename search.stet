@@ -92,6 +92,7 @@ fn follow(branch: Branch, plan: Plan) -> Walk fails Problem {
     }
 
     if not run.advance(thread) { fail :not_repeatable }
+    if plan.skips_equivalent and run.hidden_access() is some(found) { fail :hidden_access(found) }
   }
 }
 
