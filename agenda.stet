@@ -25,17 +25,47 @@ pub type Agenda {
 // Makes an empty agenda, from which at most `max_runs` branches will be taken.
 pub fn Agenda.new(max_runs: Int) -> Agenda { Agenda { max_runs, now: Deque(), later: Deque() } }
 
+// Says that the agenda can't be done until this branch has been taken.
+pub spec fn Agenda.owes(self, branch: Branch) -> Bool {
+  @has_dropped or @now.has(branch) or @later.has(branch)
+}
+
 pub fn Agenda.add(edit self, take branch: Branch) {
+  claim @owes(old branch)
+  claim every other: Branch {
+    if (old self).owes(other) { @owes(other) }
+  }
+
   edit queue = if branch.interruptions > @interruptions { @later } else { @now }
 
   // A branch behind this many others would never get its turn, so it needn't take up memory.
   if queue.size < @max_runs { queue.push_back(branch) } else { @has_dropped = true }
 }
 
+pub fn Agenda.add_all(edit self, take branches: List<Branch>) {
+  claim every branch in old branches { @owes(branch) }
+  claim every other: Branch {
+    if (old self).owes(other) { @owes(other) }
+  }
+
+  for at, branch in take branches {
+    invariant every added in (old branches)[..at] { @owes(added) }
+    invariant every other: Branch {
+      if (old self).owes(other) { @owes(other) }
+    }
+
+    @add(branch)
+  }
+}
+
 // Returns whether every branch that was added has been taken.
 pub fn Agenda.is_done(self) -> Bool { @now.is_empty() and @later.is_empty() and not @has_dropped }
 
 pub fn Agenda.next(edit self) -> Branch {
+  claim every other: Branch {
+    if (old self).owes(other) { other == result or @owes(other) }
+  }
+
   if @now.is_empty() {
     swap(edit @now, edit @later)
     @interruptions += 1

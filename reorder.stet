@@ -9,25 +9,35 @@ import ./timeline { Timeline }
 
 // A thread is only stepped if the latest answer from `describe` says that it can move, and nothing
 // has happened to the exercise since.
-claim before Exercise.step(thread) {
+claim before Exercise.step(thread) inside Run.advance {
   last Exercise.describe(described) returned next
     and described == thread
     and not next.is_blocked
     and not next.is_finished
-}
-
-claim before Exercise.step(_) {
-  after Exercise.step(_) returned _ { Exercise.describe called }
-}
-
-claim before Exercise.step(_) {
-  after Exercise.reset() returned _ { Exercise.describe called }
+    and Exercise.step never called
+    and Exercise.reset never called
 }
 
 export fn default_options() -> Options { Options {} }
 
 // Tries the exercise's orders until one fails, all have passed or a limit is reached.
 export fn explore(options: Options) -> Report fails Problem {
+  // A failure is only reported once its schedule has been replayed, to the same end.
+  claim if succeeds and result.verdict is :failure(failure) {
+    failure.timeline.ending is :failed_check(_) | :deadlock
+      and last Run.replay(schedule) returned again
+      and schedule == failure.timeline.schedule
+      and again.ending == failure.timeline.ending
+  }
+
+  // It's correct only if the whole search was made, with no failure and no limit in the way.
+  claim if succeeds and result.verdict is :correct {
+    last search(made) returned found
+      and made.max_interruptions is none
+      and found.failure is none
+      and found.limit is none
+  }
+
   if options.max_runs < 1 or options.max_steps < 1 { fail :bad_limit }
 
   plan = Plan {

@@ -36,10 +36,29 @@ type End = passed | failed | redundant | too_long
 type Walk { run: Run, end: End, branches: List<Branch> }
 
 pub fn search(plan: Plan) -> Outcome fails Problem {
+  claim if succeeds and result.failure is some(run) { run.ending is :failed_check(_) | :deadlock }
+
+  // If it reports no failure and no limit, then no run failed or was too long, and it followed the
+  // first order and every branch that it found.
+  claim if succeeds and result.failure is none and result.limit is none {
+    follow(Branch {}) called
+      and every follow(_, _) returned walk { walk.end is :passed | :redundant }
+  }
+
+  claim if succeeds and result.failure is none and result.limit is none {
+    after follow(_, _) returned walk {
+      every branch in walk.branches { follow(branch) called }
+    }
+  }
+
   var outcome = Outcome {}, agenda = Agenda(plan.max_runs)
   agenda.add(Branch {})
 
   while not agenda.is_done() {
+    invariant after follow(_, _) returned walk {
+      every branch in walk.branches { follow(branch) called or agenda.owes(branch) }
+    }
+
     // If both limits are reached, more runs wouldn't be enough, so the other one is reported.
     if outcome.runs >= plan.max_runs {
       return Outcome { ..outcome, limit: outcome.limit else :max_runs }
@@ -58,13 +77,15 @@ pub fn search(plan: Plan) -> Outcome fails Problem {
       :too_long => outcome.limit = :max_steps
     }
 
-    for branch in take branches { agenda.add(branch) }
+    agenda.add_all(branches)
   }
 
   outcome
 }
 
 fn follow(branch: Branch, plan: Plan) -> Walk fails Problem {
+  claim if succeeds { (result.end is :passed) == (result.run.ending is :passed) }
+
   var run = Run.start(), branches = List<Branch>(), asleep = List<Thread>(), choices_made = 0
   loop {
     candidates = candidates_of(run, asleep)
