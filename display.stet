@@ -2,7 +2,36 @@
 
 import unicode
 import ./exercise { Problem }
+import ./report { Report }
 import ./timeline { Event, Timeline }
+
+pub fn report_text(report: Report) -> Text {
+  runs = report.runs.with_noun("run")
+  orders = report.orders_passed.with_noun("order")
+  match report.verdict {
+    :correct => "Correct: no order fails. {orders} passed, in {runs}.\n"
+
+    :cut_short(limit) => {
+      advice = match limit {
+        :max_runs => "Raise max_runs, or make the exercise smaller."
+        :max_steps =>
+          "Raise max_steps. If a thread waits in a loop, describe it as blocked instead."
+      }
+
+      "Cut short: {orders} passed, in {runs}, but others weren't tried and may fail.\n{advice}\n"
+    }
+
+    :failure(failure) => {
+      fewest = if failure.has_fewest_interruptions {
+        "No failing schedule has fewer interruptions."
+      } else {
+        "A limit was reached, so a schedule with fewer interruptions may fail too."
+      }
+
+      "{timeline_text(failure.timeline)}\nThe search took {runs}. {fewest}\n"
+    }
+  }
+}
 
 pub fn timeline_text(timeline: Timeline) -> Text {
   headline = match timeline.ending {
@@ -14,7 +43,7 @@ pub fn timeline_text(timeline: Timeline) -> Text {
 
   steps = timeline.schedule.map(thread => "{thread}").join(" ")
   schedule = if steps.is_empty() { "empty" } else { steps }
-  interruptions = timeline.interruptions.with_noun("interruption", "interruptions")
+  interruptions = timeline.interruptions.with_noun("interruption")
   "{headline}\nSchedule: {schedule} ({interruptions})\n{steps_table(timeline)}"
 }
 
@@ -67,7 +96,7 @@ fn accesses(event: Event) -> Text {
 }
 
 pub fn problem_text(problem: Problem) -> Text {
-  match problem {
+  message: Text = match problem {
     :no_threads => "The exercise needs at least one thread."
     :bad_limit => "max_runs and max_steps have to be at least 1."
     :not_repeatable => "The same schedule went two different ways. Reset has to restore all of the "
@@ -78,4 +107,6 @@ pub fn problem_text(problem: Problem) -> Text {
     :cannot_step(choice) => "Thread {choice.thread} can't take step {choice.position + 1}, "
       + "since it's blocked, has finished or doesn't exist."
   }
+
+  "{message}\n"
 }

@@ -1,5 +1,6 @@
-import ./exercise { BadChoice, Description, Exercise }
+import ./exercise { BadChoice, Description, Exercise, Interference }
 import ./machine { Machine, crossed_locks, lost_update }
+import ./report { Failure, Limit }
 import ./run { Run }
 
 fn shown(schedule: [Int]) -> Text { timeline_text(Timeline.of(Run.replay(schedule))) }
@@ -48,4 +49,28 @@ test "a step with no label or accesses still has a row" with Exercise = Machine(
 }
 
 expect problem_text(:cannot_step(BadChoice { position: 2, thread: 1 }))
-  == "Thread 1 can't take step 3, since it's blocked, has finished or doesn't exist."
+  == "Thread 1 can't take step 3, since it's blocked, has finished or doesn't exist.\n"
+
+test "a hidden access names both steps" {
+  found = Interference { thread: 0, label: "lock", other_thread: 1, other_label: "enter" }
+  expect problem_text(:hidden_access(found))
+    .starts_with(`Thread 0's step "lock" changed or blocked thread 1's next step "enter".`)
+}
+
+expect report_text(Report { verdict: :correct, runs: 3, orders_passed: 1 })
+  == "Correct: no order fails. 1 order passed, in 3 runs.\n"
+
+test "a search that was cut short names its limit, and doesn't say correct" {
+  limit = each(Limit.all)
+  text = report_text(Report { verdict: :cut_short(limit), runs: 3, orders_passed: 2 })
+  expect text.starts_with("Cut short: 2 orders passed, in 3 runs, but others weren't tried")
+  expect text.contains("Raise {limit.name}") and not text.lower_ascii().contains("correct")
+}
+
+test "a failure says whether it's the simplest" with Exercise = Machine(crossed_locks) {
+  has_fewest_interruptions = each(false, true)
+  failure = Failure { timeline: Timeline.of(Run.replay([0, 1])), has_fewest_interruptions }
+  text = report_text(Report { verdict: :failure(failure), runs: 5, orders_passed: 2 })
+  expect text.starts_with(shown([0, 1]) + "\nThe search took 5 runs.")
+  expect text.contains("No failing schedule has fewer") == has_fewest_interruptions
+}

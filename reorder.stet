@@ -81,9 +81,12 @@ fn search_for_fewer(interruptions: Size, max_runs: Int, max_steps: Int) -> Outco
 // fails. The exercise is left as the last step left it.
 export fn replay(schedule: [Int]) -> Timeline fails Problem { Timeline.of(Run.replay(schedule)) }
 
+// Returns the verdict in words, with a failure's timeline.
+export fn report_text(report: Report) -> Text { display.report_text(report) }
+
 // Returns how a run ended, its schedule, and a table with a row for each step and a column for each
 // thread. An access that conflicts with another thread's is marked with `!`.
 export fn timeline_text(timeline: Timeline) -> Text { display.timeline_text(timeline) }
 
-// Returns a sentence that says what's wrong.
+// Returns a line that says what's wrong.
 export fn problem_text(problem: Problem) -> Text { display.problem_text(problem) }

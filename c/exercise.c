@@ -1,4 +1,4 @@
-// Passes the library's calls on to an Exercise's callbacks. It makes no decisions of its own.
+// Passes the library's calls on to an Exercise's callbacks. The search itself is all in the library.
 #include "exercise.h"
 
 #include <string.h>
@@ -38,9 +38,36 @@ reorder_U8ListOrNone reorder_Exercise_check_step(void) { return run_check(curren
 
 reorder_U8ListOrNone reorder_Exercise_check_end(void) { return run_check(current->check_end); }
 
+reorder_ReportOrProblem exercise_explore(const Exercise *exercise, const reorder_Options *options) {
+  reorder_Options chosen = options ? *options : reorder_default_options();
+  const Exercise *outer = current;  // A callback may itself call the library.
+  current = exercise;
+  reorder_ReportOrProblem result = reorder_explore(&chosen);
+  current = outer;
+  return result;
+}
+
+bool exercise_print_report(const Exercise *exercise, const reorder_Options *options, FILE *out) {
+  reorder_ReportOrProblem result = exercise_explore(exercise, options);
+  bool is_correct = false;
+  reorder_Text text;
+  if (result.kind == reorder_ReportOrProblem_ok) {
+    is_correct = result.ok.verdict.kind == reorder_Verdict_correct;
+    text = reorder_report_text(&result.ok);
+    reorder_drop_Report(&result.ok);
+  } else {
+    text = reorder_problem_text(&result.failed);
+    reorder_drop_Problem(&result.failed);
+  }
+
+  fwrite(text.data, 1, text.size, out);
+  reorder_drop_Text(&text);
+  return is_correct;
+}
+
 reorder_TimelineOrProblem exercise_replay(const Exercise *exercise, const int64_t *schedule,
                                           size_t size) {
-  const Exercise *outer = current;  // A callback may itself call the library.
+  const Exercise *outer = current;
   current = exercise;
   reorder_TimelineOrProblem result = reorder_replay((reorder_IntSlice){schedule, size});
   current = outer;

@@ -2,6 +2,8 @@
 #ifndef EXERCISE_H
 #define EXERCISE_H
 
+#include <stdio.h>
+
 #include "reorder.h"
 
 #ifdef __cplusplus
@@ -35,8 +37,17 @@ typedef struct {
   const char *(*check_end)(const void *state);   // Runs once every thread has finished.
 } Exercise;
 
+// Tries the exercise's orders until one fails, all have passed or a limit is reached. `options` may
+// be NULL, for reorder_default_options(). Free the result's `ok` with reorder_drop_Report, or its
+// `failed` with reorder_drop_Problem.
+reorder_ReportOrProblem exercise_explore(const Exercise *exercise, const reorder_Options *options);
+
+// Explores the exercise, and prints what was found. Returns whether it was shown to be correct.
+bool exercise_print_report(const Exercise *exercise, const reorder_Options *options, FILE *out);
+
 // Resets the exercise, and steps the threads that the schedule names. It stops early if a check
-// fails. If the result is `ok`, free it with reorder_drop_Timeline.
+// fails. Free the result's `ok` with reorder_drop_Timeline, or its `failed` with
+// reorder_drop_Problem.
 reorder_TimelineOrProblem exercise_replay(const Exercise *exercise, const int64_t *schedule,
                                           size_t size);
 

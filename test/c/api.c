@@ -1,4 +1,5 @@
 // Tests what only a caller in C can see: strings, NULLs, the results' layout and freeing them.
+#include <pthread.h>
 #include <stdio.h>
 #include <stdlib.h>
 #include <string.h>
@@ -82,9 +83,89 @@ static void test_an_empty_or_bad_schedule(void) {
   EXPECT(result.kind == reorder_TimelineOrProblem_failed);
   EXPECT(result.failed.kind == reorder_Problem_cannot_step);
   EXPECT(result.failed.cannot_step.position == 1);
+  reorder_drop_Problem(&result.failed);
+}
+
+static void test_a_reported_schedule_replays(void) {
+  Counter counter;
+  Exercise exercise = counting(&counter);
+  reorder_ReportOrProblem found = exercise_explore(&exercise, NULL);
+  EXPECT(found.kind == reorder_ReportOrProblem_ok);
+  EXPECT(found.ok.verdict.kind == reorder_Verdict_failure && counter.count == 1);
+
+  reorder_IntList schedule = found.ok.verdict.failure.timeline.schedule;
+  reorder_TimelineOrProblem again = exercise_replay(&exercise, schedule.data, schedule.size);
+  EXPECT(again.kind == reorder_TimelineOrProblem_ok && again.ok.interruptions == 1);
+  EXPECT(again.ok.ending.kind == reorder_Ending_failed_check);
+  EXPECT(is_text(again.ok.ending.failed_check, "count is 1"));
+  reorder_drop_Timeline(&again.ok);
+  reorder_drop_Report(&found.ok);
+}
+
+static bool prints(const Exercise *exercise, const reorder_Options *options, bool is_correct,
+                   const char *start) {
+  char text[2000] = "";
+  FILE *out = fmemopen(text, sizeof text, "w");
+  bool answer = exercise_print_report(exercise, options, out);
+  fclose(out);
+  return answer == is_correct && strncmp(text, start, strlen(start)) == 0;
+}
+
+static void forgetful_reset(void *state) {
+  Counter *counter = state;
+  *counter = (Counter){.count = counter->count};
+}
+
+static void test_only_a_whole_search_that_passes_is_correct(void) {
+  Counter counter;
+  Exercise exercise = counting(&counter);
+  EXPECT(prints(&exercise, NULL, false, "Failed check: count is 1\n"));
+  EXPECT(prints(&exercise, &(reorder_Options){.max_runs = 1, .max_steps = 4}, false, "Cut short"));
+  EXPECT(prints(&exercise, &(reorder_Options){0}, false, "max_runs and max_steps have to be"));
+
+  exercise.check_end = NULL;
+  reorder_Options unlimited = {.max_runs = INT64_MAX, .max_steps = INT64_MAX};
+  EXPECT(prints(&exercise, &unlimited, true, "Correct: no order fails. 4 orders passed"));
+
+  exercise.check_step = check_end;
+  EXPECT(prints(&exercise, NULL, false, "Failed check: count is 0\nSchedule: empty"));
+
+  exercise = counting(&counter);
+  exercise.reset = forgetful_reset;
+  EXPECT(prints(&exercise, NULL, false, "The same schedule went two different ways."));
+
+  exercise.thread_count = 0;
+  EXPECT(prints(&exercise, NULL, false, "The exercise needs at least one thread.\n"));
+}
+
+static void reset_after_another_search(void *state) {
+  test_a_reported_schedule_replays();
+  reset(state);
+}
+
+static void test_a_callback_can_explore_another_exercise(void) {
+  Counter counter;
+  Exercise exercise = counting(&counter);
+  exercise.reset = reset_after_another_search;
+  EXPECT(prints(&exercise, NULL, false, "Failed check: count is 1\nSchedule: 0 1 1 0 "));
+}
+
+static void *search_repeatedly(void *unused) {
+  for (int i = 0; i < 200; i++) test_a_reported_schedule_replays();
+  return unused;
+}
+
+static void test_real_threads_can_search_at_the_same_time(void) {
+  pthread_t threads[4];
+  for (int i = 0; i < 4; i++) EXPECT(!pthread_create(&threads[i], NULL, search_repeatedly, NULL));
+  for (int i = 0; i < 4; i++) EXPECT(!pthread_join(threads[i], NULL));
 }
 
 int main(void) {
   test_a_timeline_keeps_its_own_strings();
   test_an_empty_or_bad_schedule();
+  test_a_reported_schedule_replays();
+  test_only_a_whole_search_that_passes_is_correct();
+  test_a_callback_can_explore_another_exercise();
+  test_real_threads_can_search_at_the_same_time();
 }
