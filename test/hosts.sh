@@ -13,3 +13,13 @@ compile() {
 
 compile dist/api test/c/api.c
 dist/api
+
+compile dist/demo demo/*.c
+for arguments in wallet locked-wallet transfer "wallet 0 1 1 0" "wallet 1 1 0 0" "transfer 0 0 1" \
+  "wallet one" other; do
+  echo "\$ demo $arguments"
+  status=0
+  dist/demo $arguments 2>&1 || status=$?
+  echo "[exit $status]"
+done > dist/demo.txt
+diff test/c/demo.txt dist/demo.txt

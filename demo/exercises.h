@@ -1,0 +1,4 @@
+// The demo's exercises.
+#include "exercise.h"
+
+extern const Exercise racy_wallet, locked_wallet, transfer;
