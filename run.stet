@@ -126,12 +126,7 @@ fn Run.inspect(edit self) {
 fn next_of(description: Description) -> Next {
   if description.is_finished { return :finished }
 
-  step = Step.parse(
-    description.label.utf8_lossy(),
-    description.reads.utf8_lossy(),
-    description.writes.utf8_lossy(),
-  )
-
+  step = Step.parse(description.label, description.reads, description.writes)
   if description.is_blocked { :blocked(step) } else { :ready(step) }
 }
 

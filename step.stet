@@ -7,20 +7,21 @@ pub data Access { variable: Text, mode: Mode }
 // One indivisible action of a thread. The label is only for people to read.
 pub data Step { label: Text, accesses: List<Access> }
 
-const separators = ascii_set(" ,\t\r\n")
-
 // Makes a step from the names of the variables that it reads and writes, which are separated by
-// spaces or commas.
-pub fn Step.parse(label: Str, reads: Str, writes: Str) -> Step {
+// spaces or commas. Names that differ only in bytes that aren't UTF-8 may count as one, which can
+// add a conflict but never hide one.
+pub fn Step.parse(label: [u8], reads: [u8], writes: [u8]) -> Step {
   var accesses = List<Access>()
   add_accesses(edit accesses, reads, :reads)
   add_accesses(edit accesses, writes, :writes)
-  Step { label, accesses }
+  Step { label: label.utf8_lossy(), accesses }
 }
 
-fn add_accesses(edit accesses: List<Access>, names: Str, mode: Mode) {
-  for variable in names.split_in(separators) {
-    if not variable.is_empty() { accesses.push_unique(Access { variable, mode }) }
+fn add_accesses(edit accesses: List<Access>, names: [u8], mode: Mode) {
+  for part in names.split(',') {
+    for name in part.words() {
+      accesses.push_unique(Access { variable: name.utf8_lossy(), mode })
+    }
   }
 }
 
