@@ -78,19 +78,26 @@ test "a failure has the fewest interruptions, and replays" (
 
 type Tight = Int where 1 <= it <= 12
 
-test "tight limits never make a report untrue" (sketch: Sketch, max_runs: Tight, max_steps: Tight) {
+fn expect_true_report(options: Options, fewest: Int?) {
+  report = explore(options)
+  expect report.runs <= options.max_runs
+  match report.verdict {
+    :correct => expect fewest is none
+    :cut_short(limit) => expect limit is :max_steps or report.runs == options.max_runs
+    :failure(failure) => {
+      expect fewest is not none and failure.timeline.schedule.size <= options.max_steps
+      expect not failure.has_fewest_interruptions or failure.timeline.interruptions == fewest
+    }
+  }
+}
+
+test "tight limits never make a report untrue" (sketch: Sketch, runs: Tight, steps: Tight) {
   program = sketch.program()
   fewest = survey(program).fewest_interruptions
   with Exercise = Machine(program) {
-    report = explore(Options { max_runs, max_steps })
-    expect report.runs <= max_runs
-    match report.verdict {
-      :correct => expect fewest is none
-      :cut_short(limit) => expect limit is :max_steps or report.runs == max_runs
-      :failure(failure) => {
-        expect fewest is not none and failure.timeline.schedule.size <= max_steps
-        expect not failure.has_fewest_interruptions or failure.timeline.interruptions == fewest
-      }
+    needed = explore(Options {}).runs
+    for max_runs in [runs, max(needed - 1, 1), needed] {
+      for max_steps in [steps, 9] { expect_true_report(Options { max_runs, max_steps }, fewest) }
     }
   }
 }
