@@ -6,7 +6,7 @@ pub data Options {
   // The most schedules to try. It has to be at least 1.
   max_runs: Int = 100_000,
   // The most steps in one schedule. It has to be at least 1.
-  max_steps: Int = 200,
+  max_steps: Int = 100,
   // Turns sleep sets off. That's slower, but doesn't depend on what the steps say that they touch.
   tries_every_order: Bool = false,
 }

@@ -23,3 +23,8 @@ for arguments in wallet locked-wallet transfer "wallet 0 1 1 0" "wallet 1 1 0 0"
   echo "[exit $status]"
 done > dist/demo.txt
 diff test/c/demo.txt dist/demo.txt
+
+# This one is built without the sanitizers, so that its times mean something.
+cc -O2 -Wall -Wextra -Werror -Ic -Idist/c test/c/large.c c/exercise.c dist/c/reorder_rt.c \
+  dist/c/libreorder.a -pthread -o dist/large
+dist/large

@@ -1,0 +1,74 @@
+// Runs exercises that reach the default limits, and long or wide ones with the limits raised.
+#include <stdlib.h>
+#include <time.h>
+
+#include "exercise.h"
+
+enum { MAX_THREADS = 200 };
+
+// Each thread takes `steps` steps, all on one variable or each on its own.
+typedef struct {
+  int threads, steps;
+  bool is_shared, fails_at_end;
+  int line[MAX_THREADS];
+  char names[MAX_THREADS][12];
+} Load;
+
+static void reset(void *state) {
+  Load *load = state;
+  for (int thread = 0; thread < load->threads; thread++) load->line[thread] = 0;
+}
+
+static NextStep describe(const void *state, int thread) {
+  const Load *load = state;
+  return (NextStep){.label = "value = value + 1",
+                    .reads = load->names[load->is_shared ? 0 : thread],
+                    .writes = load->names[load->is_shared ? 0 : thread],
+                    .is_finished = load->line[thread] == load->steps};
+}
+
+static void step(void *state, int thread) { ((Load *)state)->line[thread]++; }
+
+static const char *check_end(const void *state) {
+  return ((const Load *)state)->fails_at_end ? "it ended" : NULL;
+}
+
+// Explores a load, and exits unless the verdict and the counts are as given.
+static void expect(const char *title, Load load, const reorder_Options *options, int verdict,
+                   int64_t runs, int64_t orders_passed) {
+  for (int thread = 0; thread < load.threads; thread++) sprintf(load.names[thread], "v%d", thread);
+  Exercise exercise = {.thread_count = load.threads, .state = &load, .reset = reset,
+                       .describe = describe, .step = step, .check_end = check_end};
+
+  clock_t start = clock();
+  reorder_ReportOrProblem result = exercise_explore(&exercise, options);
+  if (result.kind != reorder_ReportOrProblem_ok) printf("%s: refused\n", title), exit(1);
+
+  reorder_Text text = reorder_report_text(&result.ok);
+  printf("%s: %lld runs, %lld passed, %.2f s\n", title, (long long)result.ok.runs,
+         (long long)result.ok.orders_passed, (double)(clock() - start) / CLOCKS_PER_SEC);
+  if (result.ok.verdict.kind != verdict || result.ok.runs != runs) exit(1);
+  if (result.ok.orders_passed != orders_passed) exit(1);
+
+  reorder_drop_Text(&text);
+  reorder_drop_Report(&result.ok);
+}
+
+int main(void) {
+  // There are 12! / (4! 4! 4!) orders, and no two are equivalent.
+  expect("all conflict", (Load){.threads = 3, .steps = 4, .is_shared = true}, NULL,
+         reorder_Verdict_correct, 34650, 34650);
+
+  // Of 63,063,000 orders, all are equivalent. Each state of the last three threads ends one run.
+  expect("none conflict", (Load){.threads = 4, .steps = 4}, NULL, reorder_Verdict_correct, 125, 1);
+
+  expect("both default limits", (Load){.threads = 2, .steps = 51, .is_shared = true}, NULL,
+         reorder_Verdict_cut_short, 100000, 0);
+
+  expect("many threads", (Load){.threads = MAX_THREADS, .steps = 1, .is_shared = true},
+         &(reorder_Options){.max_runs = 100, .max_steps = 200}, reorder_Verdict_cut_short, 100, 100);
+
+  expect("a long timeline",
+         (Load){.threads = 2, .steps = 100000, .is_shared = true, .fails_at_end = true},
+         &(reorder_Options){.max_runs = 10, .max_steps = 200000}, reorder_Verdict_failure, 1, 0);
+}
