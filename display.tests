@@ -1,5 +1,5 @@
 import ./exercise { BadChoice, Description, Exercise, Interference }
-import ./machine { Machine, crossed_locks, lost_update }
+import ./machine { Machine, crossed_locks, lost_update, two_flags }
 import ./report { Failure, Limit }
 import ./run { Run }
 
@@ -73,4 +73,18 @@ test "a failure says whether it's the simplest" with Exercise = Machine(crossed_
   text = report_text(Report { verdict: :failure(failure), runs: 5, orders_passed: 2 })
   expect text.starts_with(shown([0, 1]) + "\nThe search took 5 runs.")
   expect text.contains("No failing schedule has fewer") == has_fewest_interruptions
+}
+
+test "an access that conflicts with nothing has no mark" with Exercise = Machine(two_flags) {
+  expect shown([1, 1, 0, 0]) == """
+    Passed: every thread finished, and no check failed.
+    Schedule: 1 1 0 0 (0 interruptions)
+
+    step  thread 0  thread 1  accesses
+       1            store(y)  writes y
+       2            clear(y)  writes y
+       3  store(x)            writes x
+       4  clear(x)            writes x
+
+    """
 }
