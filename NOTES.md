@@ -5,6 +5,9 @@
   have taken another step. A switch after a thread finishes or blocks isn't one.
 - **When does a check run?** The spec doesn't say. An exercise may have one check that runs at the
   start and after every step, and another that runs once all its threads have finished.
+- **Which accesses are "the conflicting" ones?** Here it's all that conflict with another thread's,
+  including those to a lock and those that a lock protects. The library doesn't guess which of them
+  caused the failure.
 
 ## Rules that must always hold
 1. A schedule that's reported replays to the same failure.
@@ -14,3 +17,21 @@
 5. Skipping equivalent orders never hides a failure that some order has.
 6. If a report says that its schedule has the fewest interruptions, no failing schedule has fewer.
 7. An access is marked exactly when it conflicts with another thread's access in the timeline.
+
+## Other rules
+- The same exercise and options always give the same report.
+- If an exercise can fail in several ways, the report has one of them, chosen for few interruptions.
+- Looking for a failure with fewer interruptions uses what's left of `max_runs`. If that runs out,
+  the failure that was found is still reported, and the report says that there may be a simpler one.
+- The first run and the reported failure are each replayed once, which doesn't count as a run.
+- A schedule that reaches `max_steps` is dropped, and the search goes on with the others.
+- If a search reaches both limits, its report names `max_steps`.
+- A failed check after a step is reported even if that step also caused a deadlock.
+- A deadlock's blocked steps count as part of its timeline when accesses are marked.
+- After a failure is reported or a schedule is replayed, the exercise is left in its last state.
+- A replay stops at a failed check, and ignores the rest of its schedule. One whose schedule ends
+  early is "unfinished". One that names a thread that can't move is refused.
+- An exercise with no threads is refused, and so is a limit below 1.
+- Names of variables are compared exactly, so `x` and `X` differ, and so do `a` and `a[0]`.
+- Bytes that aren't UTF-8, in a label, a name or a message, become U+FFFD.
+- A timeline's table has no column for a thread that neither took a step nor is shown as blocked.

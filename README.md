@@ -1,4 +1,123 @@
 # reorder
 
-A library for C that tries the orders in which a small program's simulated threads could run, and
-shows one that fails.
+A library for C that makes a race condition happen on demand. You write an exercise as a few
+simulated threads that each take one step at a time. The library tries the orders in which those
+steps could run, skips the ones that are equivalent, and shows a failing order with as few
+interruptions as it can find.
+
+## Try it
+
+    stet release reorder.stet --lib c -o out
+    cc -O2 -Ic -Iout demo/*.c c/exercise.c out/reorder_rt.c out/libreorder.a -pthread -o out/demo
+    out/demo wallet
+
+```text
+Failed check: KSh 300 was paid in, but the balance is 100
+Schedule: 0 1 1 0 (1 interruption)
+
+step  thread 0              thread 1              accesses
+   1  seen = balance                              reads balance !
+      (interrupted)
+   2                        seen = balance        reads balance !
+   3                        balance = seen + 200  writes balance !
+   4  balance = seen + 100                        writes balance !
+
+! Another thread touches this variable too, and at least one of the two writes it.
+
+The search took 5 runs. No failing schedule has fewer interruptions.
+```
+
+`out/demo locked-wallet` is the same exercise with a lock, and `out/demo transfer` deadlocks. To
+replay a schedule, or try one of your own, list its threads: `out/demo wallet 0 1 1 0`.
+
+## Write an exercise
+
+Save this as seats.c.
+
+```c
+#include "exercise.h"
+
+// Two clerks each see whether a matatu has a seat left, and then sell it.
+typedef struct { int seats, line[2]; } Matatu;
+enum { LOOK, SELL, DONE };
+
+static void reset(void *state) { *(Matatu *)state = (Matatu){.seats = 1}; }
+
+static NextStep describe(const void *state, int thread) {
+  switch (((const Matatu *)state)->line[thread]) {
+    case LOOK: return (NextStep){.label = "if (seats > 0)", .reads = "seats"};
+    case SELL: return (NextStep){.label = "seats--", .reads = "seats", .writes = "seats"};
+    default: return (NextStep){.is_finished = true};
+  }
+}
+
+static void step(void *state, int thread) {
+  Matatu *matatu = state;
+  if (matatu->line[thread] == LOOK) {
+    matatu->line[thread] = matatu->seats > 0 ? SELL : DONE;
+  } else {
+    matatu->seats--;
+    matatu->line[thread] = DONE;
+  }
+}
+
+static const char *check(const void *state) {
+  return ((const Matatu *)state)->seats < 0 ? "a seat was sold twice" : NULL;
+}
+
+int main(void) {
+  Matatu matatu;
+  Exercise exercise = {.thread_count = 2, .state = &matatu, .reset = reset,
+                       .describe = describe, .step = step, .check_step = check};
+  return exercise_print_report(&exercise, NULL, stdout) ? 0 : 1;
+}
+```
+
+    cc -O2 -Ic -Iout seats.c c/exercise.c out/reorder_rt.c out/libreorder.a -pthread -o out/seats
+    out/seats
+
+c/exercise.h explains each callback. It also has `exercise_explore` and `exercise_replay`, which
+return the verdict and the timeline as structs that out/reorder.h declares.
+
+A verdict is only as good as the exercise, so keep to these rules.
+- **Name every shared variable that a step touches,** including any that decides whether it's
+  blocked or what it does. Taking or releasing a lock writes the lock. If you leave one out, orders
+  that matter may be skipped. The library only notices when that changes or blocks another thread's
+  next step. To be sure, compare the verdict with the one that `tries_every_order` gives.
+- **Have `reset` restore everything,** and let nothing else, such as a clock, affect a run. The
+  library refuses an exercise if it sees one schedule go two ways.
+- **Describe a thread that's waiting as blocked.** One that spins in a loop has endless schedules, so
+  the search can find a failure in it, but can never call it correct.
+
+## Limits
+
+A search ends as correct, with a failure, or cut short by one of these limits. To change them, edit
+what `reorder_default_options()` returns, and pass its address in place of NULL.
+
+| Option | Default | What it is |
+|-|-|-|
+| `max_runs` | 100,000 | The most schedules to try |
+| `max_steps` | 100 | The most steps in one schedule |
+| `tries_every_order` | false | Turns off the skipping of equivalent orders |
+
+Three threads of four steps that all conflict have 34,650 orders, which take under a second. Two
+threads that reach both limits take about 15 seconds.
+
+## What's proved and what's tested
+
+These are proved of the library. They don't cover c/exercise.c, which is only tested.
+- A thread is only stepped straight after the exercise has said that it's neither blocked nor
+  finished. The library checks that before every step.
+- Two steps count as independent exactly when every variable that they share is only read by both.
+  Splitting the lists of names, and the search's use of the answer, are only tested.
+- A failure is only reported after its schedule has been replayed to the same ending. That's checked
+  on every call.
+- The verdict is "correct" only if no run was found to fail or be too long, and every alternative
+  order that the search came across was run. That it comes across all the orders that matter, and
+  judges each run rightly, is only tested.
+
+Generated programs are compared with a plain walk of every schedule. That tests that the verdicts
+agree, that no state is missed, that just one of each set of equivalent orders runs to its end, that
+tight limits never make a report untrue, and that "fewest interruptions" is right. The marks on
+conflicting accesses are tested against a comparison of every pair of steps. test/hosts.sh runs the
+demo, the example above and the C tests.

@@ -24,6 +24,13 @@ for arguments in wallet locked-wallet transfer "wallet 0 1 1 0" "wallet 1 1 0 0"
 done > dist/demo.txt
 diff test/c/demo.txt dist/demo.txt
 
+sed -n '/^```c$/,/^```$/{/^```/!p;}' README.md > dist/seats.c
+compile dist/seats dist/seats.c
+status=0
+dist/seats > dist/seats.txt || status=$?
+test "$status" = 1
+grep -qx 'Failed check: a seat was sold twice' dist/seats.txt
+
 # This one is built without the sanitizers, so that its times mean something.
 cc -O2 -Wall -Wextra -Werror -Ic -Idist/c test/c/large.c c/exercise.c dist/c/reorder_rt.c \
   dist/c/libreorder.a -pthread -o dist/large
