@@ -36,10 +36,22 @@ pub fn Run.start() -> Run fails Problem {
   run
 }
 
+// Says that the run's steps were taken by the first threads of the schedule, in order.
+spec fn Run.follows(self, schedule: [Int]) -> Bool {
+  @moves.size <= schedule.size and every at, move in @moves { move.thread == schedule[at] }
+}
+
 // Runs a schedule from the start, until it's used up or a check fails.
 pub fn Run.replay(schedule: [Int]) -> Run fails Problem {
+  claim if succeeds { result.follows(schedule) }
+  claim if succeeds {
+    result.moves.size == schedule.size or result.ending is :failed_check(_)
+  }
+
   var run = Run.start()
   for position, thread in schedule {
+    invariant run.moves.size == position and run.follows(schedule)
+
     if run.ending is :failed_check(_) { break }
     if not run.advance(thread) { fail :cannot_step(BadChoice { position, thread }) }
   }
