@@ -48,14 +48,7 @@ pub fn Agenda.add_all(edit self, take branches: List<Branch>) {
     if (old self).owes(other) { @owes(other) }
   }
 
-  for at, branch in take branches {
-    invariant every added in (old branches)[..at] { @owes(added) }
-    invariant every other: Branch {
-      if (old self).owes(other) { @owes(other) }
-    }
-
-    @add(branch)
-  }
+  for branch in take branches { @add(branch) }
 }
 
 // Returns whether every branch that was added has been taken.
