@@ -7,8 +7,12 @@ import ./run { Run }
 import ./search { Outcome, Plan, search }
 import ./timeline { Timeline }
 
+// No export has another way to step or reset the exercise.
+claim never uses Exercise.step except [Run.advance]
+claim never uses Exercise.reset except [Run.start]
+
 // A thread is only stepped if the latest answer from `describe` says that it can move, and nothing
-// has happened to the exercise since.
+// has happened to the exercise since. By the claim above, this covers every step that's taken.
 claim before Exercise.step(thread) inside Run.advance {
   last Exercise.describe(described) returned next
     and described == thread
