@@ -18,6 +18,17 @@ pub type Instruction =
   | skip_if(Variable)
   // Stays on this instruction while a variable is 0, without blocking.
   | spin(Variable)
+  // Adds one to a variable, in a single step.
+  | increment(Variable)
+  // Sets the first variable to the second.
+  | assign(Variable, Variable)
+  // Sets the register to the sum of two variables.
+  | load_sum(Variable, Variable)
+  | exchange(Variable, Variable)
+  // Waits until both variables are 0, and sets both to 1.
+  | lock_both(Variable, Variable)
+  // Adds one to the register, and touches no variable.
+  | think
 
 pub data Program {
   threads: List<List<Instruction>>,
@@ -44,6 +55,7 @@ pub fn Program.can_step(self, state: State, thread: Int) -> Bool {
   match @next(state, thread) {
     none => false
     some(:lock(v)) => state.memory[Int(v)] == 0
+    some(:lock_both(a, b)) => state.memory[Int(a)] == 0 and state.memory[Int(b)] == 0
     some(:wait(v)) => state.memory[Int(v)] != 0
     some(_) => true
   }
@@ -61,6 +73,12 @@ pub fn Program.after(self, before: State, thread: Int) -> State {
     :wait(_) => {}
     :skip_if(v) => if before.memory[Int(v)] != 0 { distance = 2 }
     :spin(v) => if before.memory[Int(v)] == 0 { distance = 0 }
+    :increment(v) => state.memory[Int(v)] += 1
+    :assign(to, from) => state.memory[Int(to)] = before.memory[Int(from)]
+    :load_sum(a, b) => state.registers[thread] = before.memory[Int(a)] + before.memory[Int(b)]
+    :exchange(a, b) => state.memory.swap(Int(a), Int(b))
+    :lock_both(a, b) => for v in [a, b] { state.memory[Int(v)] = 1 }
+    :think => state.registers[thread] += 1
   }
 
   state.positions[thread] += distance
@@ -73,12 +91,24 @@ pub fn Program.ends_badly(self, state: State) -> Bool {
   @final_x is some(wanted) and state.memory[0] != wanted
 }
 
-// Returns the variable that an instruction touches, and whether it writes it.
-pub fn Instruction.access(self) -> (Variable, Bool) {
+pub fn Instruction.reads(self) -> List<Variable> {
   match self {
-    :load(v) | :wait(v) | :skip_if(v) | :spin(v) => (v, false)
-    :store(v) | :lock(v) | :clear(v) => (v, true)
+    :store(_) | :lock(_) | :clear(_) | :lock_both(_, _) | :think => []
+    :load(v) | :wait(v) | :skip_if(v) | :spin(v) | :increment(v) | :assign(_, v) => [v]
+    :load_sum(a, b) | :exchange(a, b) => [a, b]
   }
+}
+
+pub fn Instruction.writes(self) -> List<Variable> {
+  match self {
+    :load(_) | :wait(_) | :skip_if(_) | :spin(_) | :load_sum(_, _) | :think => []
+    :store(v) | :lock(v) | :clear(v) | :increment(v) | :assign(v, _) => [v]
+    :exchange(a, b) | :lock_both(a, b) => [a, b]
+  }
+}
+
+fn Program.names(self, variables: [Variable]) -> List<u8> {
+  variables.filter(it => @hidden != it).map(it => it.name).join(" ").into_bytes()
 }
 
 pub shared type Machine {
@@ -106,12 +136,10 @@ pub Machine is Exercise {
 
   fn describe(self, thread: Thread) -> Description {
     instruction = @program.next(@state, thread) else return Description { is_finished: true }
-    (variable, is_write) = instruction.access()
-    name = copy (if @program.hidden == variable { "" } else { variable.name }).bytes
     Description {
       label: "{instruction}".into_bytes(),
-      reads: if is_write { [] } else { name },
-      writes: if is_write { name } else { [] },
+      reads: @program.names(instruction.reads()),
+      writes: @program.names(instruction.writes()),
       is_blocked: not @program.can_step(@state, thread),
     }
   }

@@ -28,7 +28,7 @@ pub fn Sketch.program(self) -> Program {
 fn fragment(edit rng: random.Rng) -> List<Instruction> {
   a = Variable.all[rng.below(3)]
   b = Variable.all[rng.below(3)]
-  match rng.below(12) {
+  match rng.below(20) {
     0 | 1 => [:load(a)]
     2 | 3 => [:store(a)]
     4 | 5 => [:load(a), :store(b)]
@@ -36,7 +36,13 @@ fn fragment(edit rng: random.Rng) -> List<Instruction> {
     7 => [:lock(a), :clear(b)]
     8 => [:wait(a)]
     9 => [:clear(a)]
-    else => [:skip_if(a), :store(b)]
+    10 | 11 => [:skip_if(a), :store(b)]
+    12 | 13 => [:increment(a)]
+    14 => [:assign(a, b)]
+    15 => [:load_sum(a, b)]
+    16 => [:exchange(a, b)]
+    17 => [:lock_both(a, b), :clear(a), :clear(b)]
+    else => [:think]
   }
 }
 
@@ -94,12 +100,17 @@ fn class_of(program: Program, steps: [StepId]) -> List<Fact> {
   var facts = List<Fact>()
   for at, second in steps {
     facts.push((second, second))
-    (b, writes_b) = program.threads[second.0][second.1].access()
     for first in steps[..at] {
-      (a, writes_a) = program.threads[first.0][first.1].access()
-      if a == b and (writes_a or writes_b) { facts.push((first, second)) }
+      if clash(program.threads[first.0][first.1], program.threads[second.0][second.1]) {
+        facts.push((first, second))
+      }
     }
   }
 
   facts.sorted()
+}
+
+fn clash(a: Instruction, b: Instruction) -> Bool {
+  a.writes().any(v => b.reads().has(v) or b.writes().has(v))
+    or a.reads().any(v => b.writes().has(v))
 }

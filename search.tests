@@ -1,5 +1,5 @@
 import ./exercise { Exercise }
-import ./machine { Machine, Program, crossed_locks, lost_update, two_flags }
+import ./machine { Instruction, Machine, Program, crossed_locks, lost_update, two_flags }
 import ./model { Sketch, survey }
 
 const roomy = Plan { max_runs: 1000, max_steps: 100, skips_equivalent: true }
@@ -31,6 +31,25 @@ test "orders that only swap two reads are tried once" with Exercise = Machine(tw
 test "threads that share nothing have one order"
     with Exercise = Machine(Program { ..two_flags, forbidden: none }) {
   expect search(roomy).passed == 1
+}
+
+fn orders_of(first: Instruction, second: Instruction) -> Int {
+  with Exercise = Machine(Program { threads: [[first], [second]] }) { search(roomy).passed }
+}
+
+// Any one conflict makes both orders matter, wherever it is in the steps' lists of accesses.
+test orders_of {
+  :increment(:x), :increment(:x)       => 2
+  :increment(:x), :load(:x)            => 2
+  :load(:x), :increment(:x)            => 2
+  :increment(:x), :increment(:y)       => 1
+  :assign(:x, :z), :assign(:y, :z)     => 1
+  :assign(:x, :y), :assign(:y, :z)     => 2
+  :load_sum(:x, :y), :load_sum(:y, :x) => 1
+  :load_sum(:x, :y), :store(:y)        => 2
+  :exchange(:x, :z), :exchange(:y, :z) => 2
+  :think, :exchange(:x, :y)            => 1
+  :think, :think                       => 1
 }
 
 test "limits that are just enough don't cut a search short" with Exercise = Machine(two_by_two) {
