@@ -29,11 +29,17 @@ pub type Instruction =
   | lock_both(Variable, Variable)
   // Adds one to the register, and touches no variable.
   | think
+  // Adds one to a variable if it equals the register, or else goes back one instruction.
+  | compare_and_add(Variable)
+  // Goes back one instruction while a variable is below 2.
+  | repeat_until_two(Variable)
 
 pub data Program {
   threads: List<List<Instruction>>,
   // The check after each step fails if x, y and z have these values.
   forbidden: [Int; 3]? = none,
+  // It also fails in just this state.
+  forbidden_state: State? = none,
   // The check at the end fails unless x has this value.
   final_x: Int? = none,
   // A variable that the descriptions leave out.
@@ -79,13 +85,18 @@ pub fn Program.after(self, before: State, thread: Int) -> State {
     :exchange(a, b) => state.memory.swap(Int(a), Int(b))
     :lock_both(a, b) => for v in [a, b] { state.memory[Int(v)] = 1 }
     :think => state.registers[thread] += 1
+    :compare_and_add(v) if before.memory[Int(v)] != before.registers[thread] => distance = -1
+    :compare_and_add(v) => state.memory[Int(v)] += 1
+    :repeat_until_two(v) => if before.memory[Int(v)] < 2 { distance = -1 }
   }
 
   state.positions[thread] += distance
   state
 }
 
-pub fn Program.is_forbidden(self, state: State) -> Bool { @forbidden == state.memory }
+pub fn Program.is_forbidden(self, state: State) -> Bool {
+  @forbidden == state.memory or @forbidden_state == state
+}
 
 pub fn Program.ends_badly(self, state: State) -> Bool {
   @final_x is some(wanted) and state.memory[0] != wanted
@@ -95,6 +106,7 @@ pub fn Instruction.reads(self) -> List<Variable> {
   match self {
     :store(_) | :lock(_) | :clear(_) | :lock_both(_, _) | :think => []
     :load(v) | :wait(v) | :skip_if(v) | :spin(v) | :increment(v) | :assign(_, v) => [v]
+    :compare_and_add(v) | :repeat_until_two(v) => [v]
     :load_sum(a, b) | :exchange(a, b) => [a, b]
   }
 }
@@ -102,7 +114,8 @@ pub fn Instruction.reads(self) -> List<Variable> {
 pub fn Instruction.writes(self) -> List<Variable> {
   match self {
     :load(_) | :wait(_) | :skip_if(_) | :spin(_) | :load_sum(_, _) | :think => []
-    :store(v) | :lock(v) | :clear(v) | :increment(v) | :assign(v, _) => [v]
+    :repeat_until_two(_) => []
+    :store(v) | :lock(v) | :clear(v) | :increment(v) | :assign(v, _) | :compare_and_add(v) => [v]
     :exchange(a, b) | :lock_both(a, b) => [a, b]
   }
 }

@@ -1,5 +1,5 @@
 import ./machine { Machine, Program, crossed_locks, lost_update }
-import ./model { Sketch, survey }
+import ./model { Shape, Sketch, Truth, survey }
 
 fn failure_of(report: Report) -> Failure {
   :failure(failure) = report.verdict else panic("expected a failure, and not {report.verdict}")
@@ -62,42 +62,57 @@ test "a failure has the fewest interruptions, and replays" (
   sketch: Sketch,
   tries_every_order: Bool,
 ) {
-  program = sketch.program()
-  fewest = survey(program).fewest_interruptions
+  set_time_limit(120s)
+  program = sketch.program(each(Shape.all))
+  truth = survey(program)
   with Exercise = Machine(program) {
-    report = explore(Options { tries_every_order })
-    if fewest is none {
+    report = explore(Options { tries_every_order, max_steps: truth.max_steps })
+    if truth.fewest_interruptions is some(fewest) {
+      failure = failure_of(report)
+      expect failure.timeline.interruptions == fewest
+      expect failure.has_fewest_interruptions or may_have_fewer(truth, fewest + 1)
+      expect replay(failure.timeline.schedule) == failure.timeline
+    } else if truth.fewest_unfinished is none {
       expect report.verdict == :correct
     } else {
-      failure = failure_of(report)
-      expect failure.timeline.interruptions == fewest and failure.has_fewest_interruptions
-      expect replay(failure.timeline.schedule) == failure.timeline
+      expect report.verdict == :cut_short(:max_steps)
     }
   }
 }
 
+// Returns whether a schedule with fewer interruptions than this was too long to walk to its end.
+fn may_have_fewer(truth: Truth, interruptions: Int) -> Bool {
+  truth.fewest_unfinished is some(fewest) and fewest < interruptions
+}
+
 type Tight = Int where 1 <= it <= 12
 
-fn expect_true_report(options: Options, fewest: Int?) {
+fn expect_true_report(options: Options, truth: Truth) {
   report = explore(options)
   expect report.runs <= options.max_runs
   match report.verdict {
-    :correct => expect fewest is none
+    :correct => expect truth.fewest_interruptions is none and truth.fewest_unfinished is none
     :cut_short(limit) => expect limit is :max_steps or report.runs == options.max_runs
-    :failure(failure) => {
-      expect fewest is not none and failure.timeline.schedule.size <= options.max_steps
-      expect not failure.has_fewest_interruptions or failure.timeline.interruptions == fewest
+    :failure(Failure { timeline, has_fewest_interruptions }) => {
+      expect truth.fewest_interruptions is not none and timeline.schedule.size <= options.max_steps
+      if has_fewest_interruptions {
+        expect timeline.interruptions == truth.fewest_interruptions
+        expect not may_have_fewer(truth, timeline.interruptions)
+      }
     }
   }
 }
 
 test "tight limits never make a report untrue" (sketch: Sketch, runs: Tight, steps: Tight) {
-  program = sketch.program()
-  fewest = survey(program).fewest_interruptions
+  set_time_limit(120s)
+  program = sketch.program(each(Shape.all))
+  truth = survey(program)
   with Exercise = Machine(program) {
-    needed = explore(Options {}).runs
+    needed = explore(Options { max_steps: truth.max_steps }).runs
     for max_runs in [runs, max(needed - 1, 1), needed] {
-      for max_steps in [steps, 9] { expect_true_report(Options { max_runs, max_steps }, fewest) }
+      for max_steps in [min(steps, truth.max_steps), truth.max_steps] {
+        expect_true_report(Options { max_runs, max_steps }, truth)
+      }
     }
   }
 }

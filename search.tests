@@ -1,6 +1,6 @@
 import ./exercise { Exercise }
 import ./machine { Instruction, Machine, Program, crossed_locks, lost_update, two_flags }
-import ./model { Sketch, survey }
+import ./model { Shape, Sketch, survey, without_blocking }
 
 const roomy = Plan { max_runs: 1000, max_steps: 100, skips_equivalent: true }
 
@@ -78,11 +78,18 @@ test "the search agrees with a plain walk of every schedule" (
   sketch: Sketch,
   skips_equivalent: Bool,
 ) {
-  program = sketch.program()
+  set_time_limit(120s)
+  sketched = sketch.program(each(Shape.all))
+  program = each(sketched, without_blocking(sketched.threads))
   truth = survey(program)
   with Exercise = Machine(program) {
-    outcome = search(Plan { max_runs: 10_000, max_steps: 9, skips_equivalent })
-    expect outcome.limit is none
+    outcome = search(Plan { max_runs: 10_000, max_steps: truth.max_steps, skips_equivalent })
+    if truth.fewest_unfinished is none {
+      expect outcome.limit is none
+    } else if outcome.failure is none {
+      expect outcome.limit == :max_steps
+    }
+
     expect (outcome.failure is none) == (truth.fewest_interruptions is none)
     if outcome.failure is none {
       expect outcome.passed == if skips_equivalent { truth.classes.size } else { truth.schedules }
@@ -91,10 +98,14 @@ test "the search agrees with a plain walk of every schedule" (
 }
 
 test "skipping equivalent orders misses no state" (sketch: Sketch) {
-  program = Program { ..sketch.program(), forbidden: none, final_x: none }
-  for memory in survey(program).memories {
+  set_time_limit(120s)
+  threads = sketch.program(each(Shape.all)).threads
+  program = each(Program { threads }, without_blocking(threads))
+  truth = survey(program)
+  for memory in truth.memories {
     with Exercise = Machine(Program { ..program, forbidden: memory }) {
-      expect search(Plan { ..roomy, max_runs: 10_000 }).failure is not none
+      expect search(Plan { ..roomy, max_runs: 10_000, max_steps: truth.max_steps }).failure
+        is not none
     }
   }
 }
