@@ -27,6 +27,15 @@ pub type Run {
 }
 
 pub fn Run.start() -> Run fails Problem {
+  // It resets the exercise, and then returns what an inspection of all its threads found.
+  claim before Run.inspect(_) { Exercise.reset called }
+  claim if succeeds {
+    result.moves.is_empty()
+      and last Exercise.thread_count() returned count
+      and count == result.thread_count
+      and any Run.inspect(inspected) returned _ { inspected == result }
+  }
+
   thread_count = Size.of(Exercise.thread_count()) else fail :no_threads
   if thread_count == 0 { fail :no_threads }
 
@@ -67,6 +76,26 @@ pub fn Run.confirm(self) fails Problem {
 
 // Takes a thread's next step. Returns false, and does nothing, if the thread can't take one.
 pub fn Run.advance(edit self, thread: Int) -> Bool {
+  // The moves are a true record of the steps that the exercise was told to take.
+  claim before Exercise.step(stepped) { stepped == thread }
+  claim Exercise.step.calls.size == if result { 1 } else { 0 }
+  claim if result { @schedule() == (old self).schedule() + [thread] } else { self == old self }
+
+  // Every step is followed by an inspection, so no state goes unchecked.
+  claim before Run.inspect(_) { Exercise.step called }
+  claim if result {
+    any Run.inspect(inspected) returned _ { inspected == self }
+  }
+
+  claim @thread_count == old @thread_count
+
+  // A thread that can move is never refused.
+  claim if not result and 0 <= thread < old @threads.size {
+    last Exercise.describe(described) returned next
+      and described == thread
+      and (next.is_blocked or next.is_finished)
+  }
+
   if not 0 <= thread < @threads.size { return false }
   :ready(step) = next_of(Exercise.describe(thread)) else return false
 
@@ -108,9 +137,50 @@ pub fn Run.schedule(self) -> List<Int> { @moves.map(move => move.thread) }
 
 pub fn Run.interruptions(self) -> Size { @moves.count(move => move.is_interruption) }
 
+// Says that the exercise was asked about each of its threads, and that `threads` has its answers.
+spec fn were_described(threads: [Next], thread_count: Int) -> Bool {
+  threads.size == thread_count
+    and every thread in 0..thread_count { Exercise.describe(thread) called }
+    and every Exercise.describe(thread) returned description {
+      thread < threads.size and is_described_by(threads[thread], description)
+    }
+}
+
 // Finds out how things stand. The check comes first, since an exercise that's in a bad state may
 // not be able to describe its steps.
 fn Run.inspect(edit self) {
+  claim @moves == old @moves
+
+  // A check's complaint is always the ending, and no other ending is called a failed check.
+  claim Exercise.check_step called
+  claim (@ending is :failed_check(_))
+    == (Exercise.check_step returned some(_) or Exercise.check_end returned some(_))
+
+  claim Exercise.check_step returned some(_) or were_described(@threads, @thread_count)
+
+  // It has passed only if every thread has finished, and both checks held.
+  claim if @ending is :passed {
+    Exercise.check_step returned none
+      and Exercise.check_end returned none
+      and every Exercise.describe(_) returned next { next.is_finished }
+  }
+
+  // It's a deadlock only if no thread can move, and some thread hasn't finished.
+  claim if @ending is :deadlock {
+    every Exercise.describe(_) returned next { next.is_finished or next.is_blocked }
+      and any Exercise.describe(_) returned next { not next.is_finished }
+  }
+
+  claim if @ending is :unfinished {
+    any Exercise.describe(_) returned next { not next.is_finished and not next.is_blocked }
+  }
+
+  // The check at the end can't complain about a run that hasn't ended.
+  claim before Exercise.check_end() {
+    every thread in 0..old @thread_count { Exercise.describe(thread) called }
+      and every Exercise.describe(_) returned next { next.is_finished }
+  }
+
   swap(edit @threads, edit @earlier_threads)
   @threads.clear()
   if Exercise.check_step() is some(message) {
@@ -135,7 +205,22 @@ fn Run.inspect(edit self) {
   }
 }
 
+spec fn is_described_by(next: Next, description: Description) -> Bool {
+  match next {
+    :finished => description.is_finished
+    :ready(step) | :blocked(step) => not description.is_finished
+      and (next is :blocked(_)) == description.is_blocked
+      and is_parsed_from(step, description)
+  }
+}
+
+spec fn is_parsed_from(step: Step, it: Description) -> Bool {
+  if Step.parse(it.label, it.reads, it.writes) returns parsed { step == parsed }
+}
+
 fn next_of(description: Description) -> Next {
+  claim is_described_by(result, description)
+
   if description.is_finished { return :finished }
 
   step = Step.parse(description.label, description.reads, description.writes)
