@@ -34,6 +34,8 @@ export fn explore(options: Options) -> Report fails Problem {
       and again.ending == failure.timeline.ending
   }
 
+  claim if succeeds and result.verdict is :failure(failure) { failure.timeline.is_marked_rightly() }
+
   // It's correct only if the whole search was made, with no failure and no limit in the way.
   claim if succeeds and result.verdict is :correct {
     last search(made) returned found
@@ -83,7 +85,11 @@ fn search_for_fewer(interruptions: Size, max_runs: Int, max_steps: Int) -> Outco
 
 // Resets the exercise, and steps the threads that the schedule names. It stops early if a check
 // fails. The exercise is left as the last step left it.
-export fn replay(schedule: [Int]) -> Timeline fails Problem { Timeline.of(Run.replay(schedule)) }
+export fn replay(schedule: [Int]) -> Timeline fails Problem {
+  claim if succeeds { result.is_marked_rightly() }
+
+  Timeline.of(Run.replay(schedule))
+}
 
 // Returns the verdict in words, with a failure's timeline.
 export fn report_text(report: Report) -> Text { display.report_text(report) }

@@ -1,7 +1,9 @@
 // A run as it's shown to a learner, with the conflicting accesses marked.
 
+part proofs/timeline
+
 import ./exercise { Thread }
-import ./run { Ending, Move, Run }
+import ./run { Ending, Move, Next, Run }
 import ./step { Access, Mode, Step }
 
 // A step of a timeline.
@@ -25,15 +27,35 @@ pub data Timeline {
   waiting: List<Event>,
 }
 
-pub fn Timeline.of(run: Run) -> Timeline {
-  var moves = run.moves
-  if run.ending is :deadlock {
-    for thread, next in run.threads {
-      if next is :blocked(step) { moves.push(Move { thread, step, is_interruption: false }) }
+// Says that another thread touches the same variable, and that the two don't both just read it.
+spec fn is_contested(access: Access, thread: Thread, events: [Event]) -> Bool {
+  any other in events {
+    other.thread != thread and any theirs in other.step.accesses {
+      theirs.variable == access.variable and not (theirs.mode is :reads and access.mode is :reads)
     }
   }
+}
 
-  var events = mark_conflicts(moves)
+spec fn has_right_marks(events: [Event]) -> Bool {
+  every event in events {
+    every access: Access {
+      event.conflicts.has(access)
+        == (event.step.accesses.has(access) and is_contested(access, event.thread, events))
+    }
+  }
+}
+
+// Says that an access is marked exactly when it conflicts with another thread's in the timeline.
+pub spec fn Timeline.is_marked_rightly(self) -> Bool { has_right_marks(@events + @waiting) }
+
+pub fn Timeline.of(run: Run) -> Timeline {
+  claim result.is_marked_rightly()
+  claim result.ending == run.ending and result.schedule == run.schedule()
+  claim result.interruptions == run.interruptions()
+  claim shows(result.events, run.moves)
+  claim shows(result.waiting, blocked_moves(run))
+
+  var events = mark_conflicts(run.moves + blocked_moves(run))
   waiting = events.split_off(run.moves.size)
   Timeline {
     ending: run.ending,
@@ -44,23 +66,103 @@ pub fn Timeline.of(run: Run) -> Timeline {
   }
 }
 
+// Returns the step that each thread in a deadlock is waiting to take.
+fn blocked_moves(run: Run) -> List<Move> {
+  claim every move in result {
+    run.ending is :deadlock and run.threads.get(move.thread) == Next.blocked(move.step)
+  }
+
+  claim every thread, next in run.threads {
+    if run.ending is :deadlock and next is :blocked(_) {
+      any move in result { move.thread == thread }
+    }
+  }
+
+  var moves = List<Move>()
+  if run.ending is :deadlock {
+    for thread, next in run.threads {
+      if next is :blocked(step) { moves.push(Move { thread, step, is_interruption: false }) }
+    }
+  }
+
+  moves
+}
+
+spec fn shows(events: [Event], moves: [Move]) -> Bool {
+  events.size == moves.size and every at, event in events {
+    moves[at]
+      == Move { thread: event.thread, step: event.step, is_interruption: event.is_interruption }
+  }
+}
+
 fn mark_conflicts(moves: [Move]) -> List<Event> {
-  // This lists who uses each variable, and how, so that a long run needn't compare all its steps.
-  var uses = Map<Text, Set<(Thread, Mode)>>()
-  for move in moves {
-    for access in move.step.accesses {
+  claim shows(result, moves)
+  claim has_right_marks(result)
+
+  uses = uses_in(moves)
+  events = moves.map(move => Event {
+    thread: move.thread,
+    step: move.step,
+    conflicts: move.step.accesses.filter(access => has_conflict(access, move.thread, uses)),
+    is_interruption: move.is_interruption,
+  })
+
+  proof looking_up_marks_rightly(uses, moves, events)
+  events
+}
+
+// Who uses each variable, and how, so that a long run needn't compare all its steps.
+type Uses = Map<Text, Set<(Thread, Mode)>>
+
+spec fn is_listed(uses: Uses, thread: Thread, access: Access) -> Bool {
+  uses.get(access.variable) is some(users) and users.has((thread, access.mode))
+}
+
+spec fn is_made_in(moves: [Move], thread: Thread, access: Access) -> Bool {
+  any move in moves { move.thread == thread and move.step.accesses.has(access) }
+}
+
+spec fn lists_just(uses: Uses, moves: [Move]) -> Bool {
+  every thread: Thread {
+    every access: Access {
+      is_listed(uses, thread, access) == is_made_in(moves, thread, access)
+    }
+  }
+}
+
+fn uses_in(moves: [Move]) -> Uses {
+  claim lists_just(result, moves)
+
+  var uses: Uses = Map()
+  for at, move in moves {
+    invariant lists_just(uses, moves[..at])
+
+    for done, access in move.step.accesses {
+      invariant every thread: Thread {
+        every it: Access {
+          is_listed(uses, thread, it)
+            == (is_made_in(moves[..at], thread, it)
+              or (thread == move.thread and move.step.accesses[..done].has(it)))
+        }
+      }
+
       uses.get_or_insert(access.variable, Set()).add((move.thread, access.mode))
     }
   }
 
-  moves.map(move => Event {
-    thread: move.thread,
-    step: move.step,
-    conflicts: move.step.accesses.filter(access => {
-      uses[access.variable].any(((thread, mode)) => {
-        thread != move.thread and access.mode.conflicts_with(mode)
-      })
-    }),
-    is_interruption: move.is_interruption,
-  })
+  uses
+}
+
+spec fn lists_a_rival(uses: Uses, thread: Thread, access: Access) -> Bool {
+  any other: Thread {
+    other != thread
+      and (is_listed(uses, other, Access { ..access, mode: :writes })
+        or (access.mode is :writes and is_listed(uses, other, Access { ..access, mode: :reads })))
+  }
+}
+
+fn has_conflict(access: Access, thread: Thread, uses: Uses) -> Bool {
+  claim result == lists_a_rival(uses, thread, access)
+
+  uses[access.variable].any(((other, mode)) => other != thread and access.mode.conflicts_with(mode))
 }
