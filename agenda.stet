@@ -13,6 +13,14 @@ pub data Branch {
   fingerprint: u32 = 0,
 }
 
+// Says that a branch makes its parent's choices, and then one more.
+pub spec fn Branch.extends(self, parent: Branch, step: Int, rank: Int) -> Bool {
+  @choices.last() is some(last)
+    and last.step == step
+    and last.rank == rank
+    and @choices == parent.choices + [last]
+}
+
 // A run's branches have as many interruptions as it has, or one more, so two queues are enough.
 pub type Agenda {
   max_runs: Int,

@@ -7,6 +7,10 @@ import ./step { Step, are_independent }
 // What a thread would do next.
 pub type Next = ready(Step) | blocked(Step) | finished
 
+pub spec fn can_move(threads: [Next], thread: Int) -> Bool {
+  threads.get(thread) is some(:ready(_))
+}
+
 // How a run stands after its last step. In a deadlock, some thread is blocked and none can move.
 pub type Ending = unfinished | passed | failed_check(Text) | deadlock
 
@@ -81,6 +85,12 @@ pub fn Run.advance(edit self, thread: Int) -> Bool {
   claim Exercise.step.calls.size == if result { 1 } else { 0 }
   claim if result { @schedule() == (old self).schedule() + [thread] } else { self == old self }
 
+  claim if result {
+    @interruptions()
+      == (old self).interruptions()
+        + if (old self).running() is some(running) and running != thread { 1 } else { 0 }
+  }
+
   // Every step is followed by an inspection, so no state goes unchecked.
   claim before Run.inspect(_) { Exercise.step called }
   claim if result {
@@ -108,6 +118,10 @@ pub fn Run.advance(edit self, thread: Int) -> Bool {
 
 // Returns the thread that took the last step, if it can take another.
 pub fn Run.running(self) -> Thread? {
+  claim every thread: Thread {
+    (result == thread) == (@moves.last()?.thread == thread and can_move(@threads, thread))
+  }
+
   thread = (try @moves.last()).thread
   if @threads.get(thread) is some(:ready(_)) { thread } else { none }
 }

@@ -9,7 +9,7 @@
 import ./agenda { Agenda, Branch, Choice }
 import ./exercise { Problem, Thread }
 import ./report { Limit }
-import ./run { Next, Run }
+import ./run { Next, Run, can_move }
 import ./step { are_independent, only_share_reads }
 
 pub data Plan {
@@ -131,6 +131,16 @@ fn end_of(run: Run, candidates: [Thread], plan: Plan) -> End? {
 // Returns the threads that can move and are awake. The one that's running, which is never asleep,
 // comes first.
 fn candidates_of(run: Run, asleep: [Thread]) -> List<Thread> {
+  claim every thread: Thread {
+    result.has(thread)
+      == (can_move(run.threads, thread) and (run.running() == thread or not asleep.has(thread)))
+  }
+
+  // So taking any other candidate is an interruption, and taking the first never is.
+  claim if run.running() is some(running) {
+    every rank, thread in result { (thread == running) == (rank == 0) }
+  }
+
   var candidates = List<Thread>()
   running = run.running()
   if running is some(thread) { candidates.push(thread) }
@@ -143,6 +153,10 @@ fn candidates_of(run: Run, asleep: [Thread]) -> List<Thread> {
   candidates
 }
 
+spec fn Plan.allows(self, interruptions: Int) -> Bool {
+  if @max_interruptions is some(most) { interruptions <= most }
+}
+
 // Adds a branch for each candidate but the first, which the run itself takes.
 fn add_branches(
   edit branches: List<Branch>,
@@ -151,6 +165,16 @@ fn add_branches(
   candidate_count: Size,
   plan: Plan,
 ) {
+  spec cost = parent.interruptions + if run.running() is none { 0 } else { 1 }
+  spec kept = old branches.size
+
+  claim branches.size == kept + if plan.allows(cost) { max(candidate_count - 1, 0) } else { 0 }
+  claim (old branches).is_prefix_of(branches)
+  claim every at in kept..branches.size {
+    branches[at].extends(parent, run.moves.size, at - kept + 1)
+      and branches[at].interruptions == cost
+  }
+
   interruptions = parent.interruptions + if run.running() is none { 0 } else { 1 }
   if plan.max_interruptions is some(most) and interruptions > most { return }
 
