@@ -55,6 +55,7 @@ pub fn search(plan: Plan) -> Outcome fails Problem {
   agenda.add(Branch {})
 
   while not agenda.is_done() {
+    invariant agenda.taken == outcome.runs and agenda.max_runs == plan.max_runs
     invariant after follow(_, _) returned walk {
       every branch in walk.branches { follow(branch) called or agenda.owes(branch) }
     }
@@ -85,6 +86,11 @@ pub fn search(plan: Plan) -> Outcome fails Problem {
 
 fn follow(branch: Branch, plan: Plan) -> Walk fails Problem {
   claim if succeeds { (result.end is :passed) == (result.run.ending is :passed) }
+  claim if succeeds {
+    every it in result.branches {
+      branch.interruptions <= it.interruptions <= branch.interruptions + 1
+    }
+  }
 
   var run = Run.start(), branches = List<Branch>(), asleep = List<Thread>(), choices_made = 0
   loop {
