@@ -2,13 +2,20 @@
 
 import crc
 import ./exercise { BadChoice, Description, Exercise, Interference, Problem, Thread }
-import ./step { Step, are_independent }
+import ./step { Step, are_independent, only_share_reads }
 
 // What a thread would do next.
 pub type Next = ready(Step) | blocked(Step) | finished
 
 pub spec fn can_move(threads: [Next], thread: Int) -> Bool {
   threads.get(thread) is some(:ready(_))
+}
+
+// Says that two threads can both move, and that their steps are independent.
+pub spec fn are_swappable(threads: [Next], first: Int, second: Int) -> Bool {
+  threads.get(first) is some(:ready(a))
+    and threads.get(second) is some(:ready(b))
+    and only_share_reads(a, b)
 }
 
 // How a run stands after its last step. In a deadlock, some thread is blocked and none can move.
@@ -30,11 +37,25 @@ pub type Run {
   pub readonly fingerprint: u32 = 0,
 }
 
+pub spec fn Run.movers(self) -> [Int] { @moves.map(move => Int(move.thread)) }
+
+// Says that the ending follows from what the threads would do next, unless a check has failed.
+pub spec fn Run.has_fitting_ending(self) -> Bool {
+  can_go_on = @threads.any(next => next is :ready(_))
+  match @ending {
+    :unfinished => can_go_on
+    :passed => @threads.all(next => next is :finished)
+    :deadlock => not can_go_on and @threads.any(next => next is :blocked(_))
+    :failed_check(_) => true
+  }
+}
+
 pub fn Run.start() -> Run fails Problem {
   // It resets the exercise, and then returns what an inspection of all its threads found.
   claim before Run.inspect(_) { Exercise.reset called }
   claim if succeeds {
     result.moves.is_empty()
+      and result.has_fitting_ending()
       and last Exercise.thread_count() returned count
       and count == result.thread_count
       and any Run.inspect(inspected) returned _ { inspected == result }
@@ -83,7 +104,7 @@ pub fn Run.advance(edit self, thread: Int) -> Bool {
   // The moves are a true record of the steps that the exercise was told to take.
   claim before Exercise.step(stepped) { stepped == thread }
   claim Exercise.step.calls.size == if result { 1 } else { 0 }
-  claim if result { @schedule() == (old self).schedule() + [thread] } else { self == old self }
+  claim if result { @movers() == (old self).movers() + [thread] } else { self == old self }
 
   claim if result {
     @interruptions()
@@ -97,6 +118,7 @@ pub fn Run.advance(edit self, thread: Int) -> Bool {
     any Run.inspect(inspected) returned _ { inspected == self }
   }
 
+  claim if result { @has_fitting_ending() }
   claim @thread_count == old @thread_count
 
   // A thread that can move is never refused.
@@ -163,7 +185,7 @@ spec fn were_described(threads: [Next], thread_count: Int) -> Bool {
 // Finds out how things stand. The check comes first, since an exercise that's in a bad state may
 // not be able to describe its steps.
 fn Run.inspect(edit self) {
-  claim @moves == old @moves
+  claim @moves == old @moves and @has_fitting_ending()
 
   // A check's complaint is always the ending, and no other ending is called a failed check.
   claim Exercise.check_step called

@@ -6,11 +6,15 @@
 // reach is still visited, which is why a check after each step misses nothing. Who's asleep follows
 // from a run's own choices, so the branches can be run in any order.
 
+part proofs/follow
+
 import ./agenda { Agenda, Branch, Choice }
+import ./behavior { behaves_as }
 import ./exercise { Problem, Thread }
 import ./report { Limit }
 import ./run { Next, Run, can_move }
 import ./step { are_independent, only_share_reads }
+import ./tree { Point, Tree, ranked, sleepers_after }
 
 pub data Plan {
   max_runs: Int,
@@ -84,6 +88,32 @@ pub fn search(plan: Plan) -> Outcome fails Problem {
   outcome
 }
 
+// Says that a search with this plan takes in all of the tree.
+pub spec fn Plan.covers(self, tree: Tree) -> Bool {
+  tree.skips_equivalent == @skips_equivalent
+    and tree.max_steps == @max_steps
+    and if @max_interruptions is some(most) { not tree.allows(most + 1) }
+}
+
+spec fn are_clear(tree: Tree, branches: [Branch]) -> Bool {
+  every branch in branches { tree.is_clear(tree.top_of(branch)) }
+}
+
+// Says that a branch's run, and the branches that leave it, have their interruptions counted
+// rightly. If the run was harmless, then anything wrong below the branch is below one of those.
+spec fn accounts_for(
+  tree: Tree,
+  branch: Branch,
+  run: Run,
+  branches: [Branch],
+  is_harmless: Bool,
+) -> Bool {
+  run.interruptions() == branch.interruptions
+    and run.interruptions() == tree.behavior.interruptions(run.movers())
+    and every it in branches { tree.is_counted_rightly(it) }
+    and if is_harmless and are_clear(tree, branches) { tree.is_clear(tree.top_of(branch)) }
+}
+
 fn follow(branch: Branch, plan: Plan) -> Walk fails Problem {
   claim if succeeds { (result.end is :passed) == (result.run.ending is :passed) }
   claim if succeeds {
@@ -92,11 +122,30 @@ fn follow(branch: Branch, plan: Plan) -> Walk fails Problem {
     }
   }
 
+  claim every tree: Tree {
+    if succeeds
+        and behaves_as(tree.behavior)
+        and plan.covers(tree)
+        and tree.is_counted_rightly(branch) {
+      accounts_for(tree, branch, result.run, result.branches, result.end is :passed | :redundant)
+    }
+  }
+
   var run = Run.start(), branches = List<Branch>(), asleep = List<Thread>(), choices_made = 0
+  proof starts_on_track(branch, Progress { run, asleep, choices_made, branches })
   loop {
+    invariant run.has_fitting_ending() and 0 <= choices_made <= branch.choices.size
+    invariant every tree: Tree {
+      if behaves_as(tree.behavior) and plan.covers(tree) and tree.is_counted_rightly(branch) {
+        is_on_track(tree, branch, Progress { run, asleep, choices_made, branches })
+      }
+    }
+
+    spec before = Progress { run, asleep, choices_made, branches }
     candidates = candidates_of(run, asleep)
     if end_of(run, candidates, plan) is some(end) {
       if choices_made < branch.choices.size { fail :not_repeatable }
+      proof ends_on_track(branch, before)
       return Walk { run, end, branches }
     }
 
@@ -120,6 +169,12 @@ fn follow(branch: Branch, plan: Plan) -> Walk fails Problem {
 
     if not run.advance(thread) { fail :not_repeatable }
     if plan.skips_equivalent and run.hidden_access() is some(found) { fail :hidden_access(found) }
+    proof stays_on_track(plan, branch, before, rank, Progress {
+      run,
+      asleep,
+      choices_made,
+      branches,
+    })
   }
 }
 
@@ -147,6 +202,8 @@ fn candidates_of(run: Run, asleep: [Thread]) -> List<Thread> {
     every rank, thread in result { (thread == running) == (rank == 0) }
   }
 
+  claim result == ranked(run.threads, run.running(), asleep)
+
   var candidates = List<Thread>()
   running = run.running()
   if running is some(thread) { candidates.push(thread) }
@@ -163,6 +220,25 @@ spec fn Plan.allows(self, interruptions: Int) -> Bool {
   if @max_interruptions is some(most) { interruptions <= most }
 }
 
+// Says that there's a new branch for each rank from 1 up, unless that's too many interruptions.
+spec fn are_added(
+  before: [Branch],
+  branches: [Branch],
+  parent: Branch,
+  run: Run,
+  candidate_count: Int,
+  plan: Plan,
+) -> Bool {
+  cost = parent.interruptions + if run.running() is none { 0 } else { 1 }
+  kept = before.size
+  branches.size == kept + if plan.allows(cost) { max(candidate_count - 1, 0) } else { 0 }
+    and before.is_prefix_of(branches)
+    and every at in kept..branches.size {
+      branches[at].extends(parent, run.moves.size, at - kept + 1)
+        and branches[at].interruptions == cost
+    }
+}
+
 // Adds a branch for each candidate but the first, which the run itself takes.
 fn add_branches(
   edit branches: List<Branch>,
@@ -171,15 +247,7 @@ fn add_branches(
   candidate_count: Size,
   plan: Plan,
 ) {
-  spec cost = parent.interruptions + if run.running() is none { 0 } else { 1 }
-  spec kept = old branches.size
-
-  claim branches.size == kept + if plan.allows(cost) { max(candidate_count - 1, 0) } else { 0 }
-  claim (old branches).is_prefix_of(branches)
-  claim every at in kept..branches.size {
-    branches[at].extends(parent, run.moves.size, at - kept + 1)
-      and branches[at].interruptions == cost
-  }
+  claim are_added(old branches, branches, parent, run, candidate_count, plan)
 
   interruptions = parent.interruptions + if run.running() is none { 0 } else { 1 }
   if plan.max_interruptions is some(most) and interruptions > most { return }
@@ -197,6 +265,8 @@ fn still_asleep(sleepers: [Thread], mover: Thread, threads: [Next]) -> List<Thre
       and threads[mover] is :ready(taken)
       and only_share_reads(waiting, taken)
   }
+
+  claim result == sleepers_after(sleepers, mover, threads)
 
   sleepers.filter(thread => {
     threads[thread] is :ready(waiting)

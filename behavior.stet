@@ -1,0 +1,56 @@
+// What an exercise would do under every schedule, including those that were never run. Claims use
+// this to say what a verdict means. It knows nothing of the search, and none of it is built.
+
+import ./run { Next, Run, can_move }
+
+pub spec data State {
+  // `check_step` complains, or every thread has finished and `check_end` does.
+  fails_a_check: Bool = false,
+  threads: List<Next> = [],
+  // For each thread that can move, the number of the state that its step leads to.
+  successors: List<Int> = [],
+}
+
+// Any exercise whose runs repeat is one of these. A reset leads to state 0.
+pub spec data Behavior { states: List<State> }
+
+// Says that each state that the library looked at was the one that this behavior gives for the
+// steps taken since the reset.
+pub spec fn behaves_as(behavior: Behavior) -> Bool {
+  every Run.inspect(run) returned _ { behavior.agrees_with(run) }
+}
+
+pub spec fn Behavior.agrees_with(self, run: Run) -> Bool {
+  state = @state_after(run.movers())
+  (run.ending is :failed_check(_)) == state.fails_a_check
+    and (state.fails_a_check or run.threads == state.threads)
+}
+
+// Says that a check fails, or that there's a deadlock.
+pub spec fn State.is_failure(self) -> Bool {
+  @fails_a_check
+    or (@threads.any(next => next is :blocked(_)) and not @threads.any(next => next is :ready(_)))
+}
+
+pub spec fn Behavior.step(self, state: State, thread: Int) -> State {
+  @states.get(state.successors.get(thread) else 0) else State {}
+}
+
+pub spec fn Behavior.state_after(self, schedule: [Int]) -> State {
+  thread = schedule.last() else return @states.first() else State {}
+  @step(@state_after(schedule[..schedule.size - 1]), thread)
+}
+
+// Returns the thread that took the last step, if it could take another.
+pub spec fn Behavior.running(self, schedule: [Int]) -> Int? {
+  thread = schedule.last() else return none
+  if can_move(@state_after(schedule).threads, thread) { thread } else { none }
+}
+
+pub spec fn Behavior.interruptions(self, schedule: [Int]) -> Int {
+  claim result >= 0
+
+  thread = schedule.last() else return 0
+  before = schedule[..schedule.size - 1]
+  @interruptions(before) + if @running(before) is some(other) and other != thread { 1 } else { 0 }
+}
