@@ -6,7 +6,7 @@
 // reach is still visited, which is why a check after each step misses nothing. Who's asleep follows
 // from a run's own choices, so the branches can be run in any order.
 
-part proofs/follow
+part proofs/follow, proofs/search
 
 import ./agenda { Agenda, Branch, Choice }
 import ./behavior { behaves_as }
@@ -33,6 +33,10 @@ pub data Outcome {
   passed: Size = 0,
 }
 
+pub spec fn Outcome.vouches_for(self, tree: Tree) -> Bool {
+  @limit is none and if @failure is some(run) { not tree.allows(run.interruptions()) }
+}
+
 // A run is redundant if every thread that could move is asleep.
 type End = passed | failed | redundant | too_long
 
@@ -55,8 +59,17 @@ pub fn search(plan: Plan) -> Outcome fails Problem {
     }
   }
 
+  // If it reports no limit, nothing in the tree fails with fewer interruptions than the failure
+  // that it reports, or at all if it reports none.
+  claim every tree: Tree {
+    if succeeds and behaves_as(tree.behavior) and plan.covers(tree) and result.vouches_for(tree) {
+      tree.is_clear(Point {})
+    }
+  }
+
   var outcome = Outcome {}, agenda = Agenda(plan.max_runs)
   agenda.add(Branch {})
+  proof the_first_branch_holds_all(agenda)
 
   while not agenda.is_done() {
     invariant agenda.taken == outcome.runs and agenda.max_runs == plan.max_runs
@@ -64,17 +77,26 @@ pub fn search(plan: Plan) -> Outcome fails Problem {
       every branch in walk.branches { follow(branch) called or agenda.owes(branch) }
     }
 
+    invariant every tree: Tree {
+      if behaves_as(tree.behavior) and plan.covers(tree) and outcome.limit is none {
+        holds_the_rest(agenda, tree)
+      }
+    }
+
     // If both limits are reached, more runs wouldn't be enough, so the other one is reported.
     if outcome.runs >= plan.max_runs {
       return Outcome { ..outcome, limit: outcome.limit else :max_runs }
     }
 
-    Walk { run, end, branches } = follow(agenda.next(), plan)
+    spec before = agenda
+    next = agenda.next()
+    Walk { run, end, branches } = follow(next, plan)
     outcome.runs += 1
 
     // A reset that forgets a variable would otherwise look like a race in the second run.
     if outcome.runs == 1 { run.confirm() }
 
+    proof nothing_cheaper_is_left(before, next)
     match end {
       :passed => outcome.passed += 1
       :failed => return Outcome { ..outcome, failure: run }
@@ -82,9 +104,12 @@ pub fn search(plan: Plan) -> Outcome fails Problem {
       :too_long => outcome.limit = :max_steps
     }
 
+    spec found = branches
     agenda.add_all(branches)
+    proof branches_replace_their_parent(before, next, run, found, agenda)
   }
 
+  proof nothing_is_left(agenda)
   outcome
 }
 
