@@ -54,3 +54,28 @@ pub spec fn Behavior.interruptions(self, schedule: [Int]) -> Int {
   before = schedule[..schedule.size - 1]
   @interruptions(before) + if @running(before) is some(other) and other != thread { 1 } else { 0 }
 }
+
+// Says that each thread can move when its turn comes, and that nothing fails before the last step.
+pub spec fn Behavior.can_run(self, schedule: [Int]) -> Bool {
+  thread = schedule.last() else return true
+  before = schedule[..schedule.size - 1]
+  state = @state_after(before)
+  @can_run(before) and not state.is_failure() and can_move(state.threads, thread)
+}
+
+pub spec fn Behavior.fails_on(self, schedule: [Int]) -> Bool {
+  @can_run(schedule) and @state_after(schedule).is_failure()
+}
+
+pub spec fn Behavior.never_fails_with_fewer(self, interruptions: Int) -> Bool {
+  every schedule: List<Int> {
+    if @fails_on(schedule) { @interruptions(schedule) >= interruptions }
+  }
+}
+
+// Says that this behavior could have made the run, with that many interruptions.
+pub spec fn Behavior.explains(self, run: Run) -> Bool {
+  @agrees_with(run)
+    and @can_run(run.movers())
+    and run.interruptions() == @interruptions(run.movers())
+}

@@ -1,5 +1,6 @@
 // Tries the orders in which an exercise's simulated threads could run, to find one that fails.
 
+import ./behavior { Behavior, behaves_as }
 import ./display
 import ./exercise { Exercise, Problem }
 import ./report { Failure, Options, Report, Verdict }
@@ -42,6 +43,24 @@ export fn explore(options: Options) -> Report fails Problem {
       and made.max_interruptions is none
       and found.failure is none
       and found.limit is none
+  }
+
+  // A reported schedule does fail, and has as many interruptions as the report says.
+  claim every behavior: Behavior {
+    if succeeds and behaves_as(behavior) and result.verdict is :failure(failure) {
+      behavior.fails_on(failure.timeline.schedule)
+        and behavior.interruptions(failure.timeline.schedule) == failure.timeline.interruptions
+    }
+  }
+
+  // If it says that no failing schedule has fewer interruptions, none has, however long it is.
+  claim every behavior: Behavior {
+    if succeeds
+        and behaves_as(behavior)
+        and result.verdict is :failure(failure)
+        and failure.has_fewest_interruptions {
+      behavior.never_fails_with_fewer(failure.timeline.interruptions)
+    }
   }
 
   if options.max_runs < 1 or options.max_steps < 1 { fail :bad_limit }

@@ -9,12 +9,12 @@
 part proofs/follow, proofs/search
 
 import ./agenda { Agenda, Branch, Choice }
-import ./behavior { behaves_as }
+import ./behavior { Behavior, behaves_as }
 import ./exercise { Problem, Thread }
 import ./report { Limit }
 import ./run { Next, Run, can_move }
 import ./step { are_independent, only_share_reads }
-import ./tree { Point, Tree, ranked, sleepers_after }
+import ./tree { Point, Tree, no_simpler_failure_is_missed, ranked, sleepers_after }
 
 pub data Plan {
   max_runs: Int,
@@ -33,10 +33,6 @@ pub data Outcome {
   passed: Size = 0,
 }
 
-pub spec fn Outcome.vouches_for(self, tree: Tree) -> Bool {
-  @limit is none and if @failure is some(run) { not tree.allows(run.interruptions()) }
-}
-
 // A run is redundant if every thread that could move is asleep.
 type End = passed | failed | redundant | too_long
 
@@ -45,6 +41,12 @@ type Walk { run: Run, end: End, branches: List<Branch> }
 
 pub fn search(plan: Plan) -> Outcome fails Problem {
   claim if succeeds and result.failure is some(run) { run.ending is :failed_check(_) | :deadlock }
+  claim every behavior: Behavior {
+    if succeeds and behaves_as(behavior) and result.failure is some(run) {
+      behavior.fails_on(run.movers())
+        and behavior.interruptions(run.movers()) == run.interruptions()
+    }
+  }
 
   // If it reports no failure and no limit, then no run failed or was too long, and it followed the
   // first order and every branch that it found.
@@ -59,28 +61,34 @@ pub fn search(plan: Plan) -> Outcome fails Problem {
     }
   }
 
-  // If it reports no limit, nothing in the tree fails with fewer interruptions than the failure
-  // that it reports, or at all if it reports none.
-  claim every tree: Tree {
-    if succeeds and behaves_as(tree.behavior) and plan.covers(tree) and result.vouches_for(tree) {
-      tree.is_clear(Point {})
+  // If it skips nothing and reports no limit, then no schedule fails with fewer interruptions than
+  // its failure has. If it has no failure, none fails within the plan's `max_interruptions`.
+  claim every behavior: Behavior {
+    if succeeds and behaves_as(behavior) and not plan.skips_equivalent and result.limit is none {
+      if result.failure is some(run) {
+        behavior.never_fails_with_fewer(run.interruptions())
+      } else {
+        if plan.max_interruptions is some(most) { behavior.never_fails_with_fewer(most + 1) }
+      }
     }
   }
 
   var outcome = Outcome {}, agenda = Agenda(plan.max_runs)
   agenda.add(Branch {})
-  proof the_first_branch_holds_all(agenda)
+  proof the_first_branch_holds_all(plan, agenda)
 
   while not agenda.is_done() {
     invariant agenda.taken == outcome.runs and agenda.max_runs == plan.max_runs
+    invariant every branch: Branch {
+      if agenda.owes(branch) { plan.allows(branch.interruptions) }
+    }
+
     invariant after follow(_, _) returned walk {
       every branch in walk.branches { follow(branch) called or agenda.owes(branch) }
     }
 
-    invariant every tree: Tree {
-      if behaves_as(tree.behavior) and plan.covers(tree) and outcome.limit is none {
-        holds_the_rest(agenda, tree)
-      }
+    invariant every behavior: Behavior {
+      if behaves_as(behavior) { is_sound(plan, agenda, behavior, outcome.limit is none) }
     }
 
     // If both limits are reached, more runs wouldn't be enough, so the other one is reported.
@@ -90,13 +98,15 @@ pub fn search(plan: Plan) -> Outcome fails Problem {
 
     spec before = agenda
     next = agenda.next()
-    Walk { run, end, branches } = follow(next, plan)
+    walk = follow(next, plan)
+    spec walked = walk
+    Walk { run, end, branches } = take walk
     outcome.runs += 1
 
     // A reset that forgets a variable would otherwise look like a race in the second run.
     if outcome.runs == 1 { run.confirm() }
 
-    proof nothing_cheaper_is_left(before, next)
+    proof nothing_cheaper_is_left(plan, before, next, walked)
     match end {
       :passed => outcome.passed += 1
       :failed => return Outcome { ..outcome, failure: run }
@@ -104,17 +114,16 @@ pub fn search(plan: Plan) -> Outcome fails Problem {
       :too_long => outcome.limit = :max_steps
     }
 
-    spec found = branches
     agenda.add_all(branches)
-    proof branches_replace_their_parent(before, next, run, found, agenda)
+    proof branches_replace_their_parent(plan, before, next, walked, agenda)
   }
 
-  proof nothing_is_left(agenda)
+  proof nothing_is_left(plan, agenda)
   outcome
 }
 
 // Says that a search with this plan takes in all of the tree.
-pub spec fn Plan.covers(self, tree: Tree) -> Bool {
+spec fn Plan.covers(self, tree: Tree) -> Bool {
   tree.skips_equivalent == @skips_equivalent
     and tree.max_steps == @max_steps
     and if @max_interruptions is some(most) { not tree.allows(most + 1) }
@@ -134,26 +143,37 @@ spec fn accounts_for(
   is_harmless: Bool,
 ) -> Bool {
   run.interruptions() == branch.interruptions
-    and run.interruptions() == tree.behavior.interruptions(run.movers())
+    and tree.behavior.explains(run)
     and every it in branches { tree.is_counted_rightly(it) }
     and if is_harmless and are_clear(tree, branches) { tree.is_clear(tree.top_of(branch)) }
 }
 
+spec fn is_followed(plan: Plan, behavior: Behavior, branch: Branch, walk: Walk) -> Bool {
+  opaque
+
+  every tree: Tree {
+    if tree.behavior == behavior and plan.covers(tree) and tree.is_counted_rightly(branch) {
+      accounts_for(tree, branch, walk.run, walk.branches, walk.end is :passed | :redundant)
+    }
+  }
+}
+
 fn follow(branch: Branch, plan: Plan) -> Walk fails Problem {
   claim if succeeds { (result.end is :passed) == (result.run.ending is :passed) }
+  claim if succeeds { result.run.has_fitting_ending() }
+  claim if succeeds {
+    (result.end is :failed) == (result.run.ending is :failed_check(_) | :deadlock)
+  }
+
   claim if succeeds {
     every it in result.branches {
       branch.interruptions <= it.interruptions <= branch.interruptions + 1
+        and plan.allows(it.interruptions)
     }
   }
 
-  claim every tree: Tree {
-    if succeeds
-        and behaves_as(tree.behavior)
-        and plan.covers(tree)
-        and tree.is_counted_rightly(branch) {
-      accounts_for(tree, branch, result.run, result.branches, result.end is :passed | :redundant)
-    }
+  claim every behavior: Behavior {
+    if succeeds and behaves_as(behavior) { is_followed(plan, behavior, branch, result) }
   }
 
   var run = Run.start(), branches = List<Branch>(), asleep = List<Thread>(), choices_made = 0

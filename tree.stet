@@ -1,5 +1,7 @@
 // The tree of all the orders that a search has to try. It's only for claims, and isn't built.
 
+part proofs/tree
+
 import ./agenda { Branch, Choice }
 import ./behavior { Behavior }
 import ./run { Next, are_swappable, can_move }
@@ -20,6 +22,11 @@ pub spec fn Tree.allows(self, interruptions: Int) -> Bool {
 
 // Returns the threads that can move and are awake, with the one that's running first.
 pub spec fn ranked(threads: [Next], running: Int?, asleep: [Int]) -> [Int] {
+  claim every thread: Int {
+    result.has(thread)
+      == (running == thread or (can_move(threads, thread) and not asleep.has(thread)))
+  }
+
   others = range_list(0, threads.size)
     .filter(thread => can_move(threads, thread) and running != thread and not asleep.has(thread))
 
@@ -83,4 +90,22 @@ pub spec fn Tree.top_of(self, branch: Branch) -> Point {
 
 pub spec fn Tree.is_counted_rightly(self, branch: Branch) -> Bool {
   branch.interruptions == @behavior.interruptions(@top_of(branch).schedule)
+}
+
+// Returns the tree of all the orders that have fewer interruptions than this.
+pub spec fn Tree.with_fewer(behavior: Behavior, interruptions: Int, max_steps: Int) -> Tree {
+  Tree { behavior, skips_equivalent: false, max_steps, max_interruptions: interruptions - 1 }
+}
+
+pub proof fn no_simpler_failure_is_missed(behavior: Behavior, interruptions: Int, max_steps: Int) {
+  spec tree = Tree.with_fewer(behavior, interruptions, max_steps)
+  claim if tree.is_clear(Point {}) { behavior.never_fails_with_fewer(interruptions) } by {
+    prove every schedule: List<Int> {
+      if behavior.can_run(schedule) and behavior.interruptions(schedule) < interruptions {
+        not behavior.fails_on(schedule)
+      }
+    } by {
+      every_schedule_is_a_point(tree, schedule)
+    }
+  }
 }

@@ -13,8 +13,7 @@ spec fn point_of(tree: Tree, branch: Branch, now: Progress) -> Point {
 
 spec fn is_at(tree: Tree, point: Point, now: Progress) -> Bool {
   point == Point { schedule: now.run.movers(), asleep: now.asleep }
-    and tree.behavior.agrees_with(now.run)
-    and now.run.interruptions() == tree.behavior.interruptions(point.schedule)
+    and tree.behavior.explains(now.run)
 }
 
 // Says that the run is where its choices lead. Once it has made them all, whatever is below the

@@ -2,77 +2,135 @@
 
 part of search
 
-spec fn holds_the_rest(agenda: Agenda, tree: Tree) -> Bool {
+spec fn is_counted_rightly(agenda: Agenda, tree: Tree) -> Bool {
   opaque
 
-  is_counted = every branch: Branch {
+  every branch: Branch {
     if agenda.owes(branch) { tree.is_counted_rightly(branch) }
   }
+}
+
+// Says that if anything in the tree is wrong, it's below a branch that the agenda owes.
+spec fn holds_the_rest(agenda: Agenda, tree: Tree) -> Bool {
+  opaque
 
   is_clear = every branch: Branch {
     if agenda.owes(branch) { tree.is_clear(tree.top_of(branch)) }
   }
 
-  is_counted and if is_clear { tree.is_clear(Point {}) }
+  if is_clear { tree.is_clear(Point {}) }
 }
 
-proof fn the_first_branch_holds_all(agenda: Agenda) {
+// `is_whole` says that no run has been too long.
+spec fn is_sound(plan: Plan, agenda: Agenda, behavior: Behavior, is_whole: Bool) -> Bool {
+  opaque
+
+  every tree: Tree {
+    if tree.behavior == behavior and plan.covers(tree) {
+      is_counted_rightly(agenda, tree) and if is_whole { holds_the_rest(agenda, tree) }
+    }
+  }
+}
+
+spec fn Plan.tree(self, behavior: Behavior) -> Tree {
+  Tree {
+    behavior,
+    skips_equivalent: @skips_equivalent,
+    max_steps: @max_steps,
+    max_interruptions: @max_interruptions,
+  }
+}
+
+proof fn the_first_branch_holds_all(plan: Plan, agenda: Agenda) {
   require every branch: Branch { agenda.owes(branch) == (branch == Branch {}) }
-  claim every tree: Tree { holds_the_rest(agenda, tree) } by {
+  claim every behavior: Behavior { is_sound(plan, agenda, behavior, true) }
+
+  prove every tree: Tree {
+    holds_the_rest(agenda, tree) and is_counted_rightly(agenda, tree)
+  } by {
     prove agenda.owes(Branch {}) and tree.top_of(Branch {}) == Point {}
-    unfold holds_the_rest(agenda, tree)
   }
 }
 
 proof fn branches_replace_their_parent(
+  plan: Plan,
   before: Agenda,
   parent: Branch,
-  run: Run,
-  branches: [Branch],
+  walk: Walk,
   agenda: Agenda,
 ) {
-  require before.owes(parent), every it in branches { agenda.owes(it) }
+  require before.owes(parent), every it in walk.branches { agenda.owes(it) }
   require every it: Branch {
     if before.owes(it) { it == parent or agenda.owes(it) }
   }
 
   require every it: Branch {
-    if agenda.owes(it) { before.owes(it) or branches.has(it) }
+    if agenda.owes(it) { before.owes(it) or walk.branches.has(it) }
   }
 
-  claim every tree: Tree {
-    if holds_the_rest(before, tree) and accounts_for(tree, parent, run, branches, true) {
+  claim every behavior: Behavior {
+    every was_whole: Bool {
+      if is_sound(plan, before, behavior, was_whole) and is_followed(plan, behavior, parent, walk) {
+        is_sound(plan, agenda, behavior, was_whole and walk.end is :passed | :redundant)
+      }
+    }
+  }
+
+  prove every tree: Tree {
+    if is_counted_rightly(before, tree) {
+      tree.is_counted_rightly(parent)
+        and if every it in walk.branches { tree.is_counted_rightly(it) } {
+          is_counted_rightly(agenda, tree)
+        }
+    }
+  }
+
+  prove every tree: Tree {
+    if holds_the_rest(before, tree) and accounts_for(tree, parent, walk.run, walk.branches, true) {
       holds_the_rest(agenda, tree)
     }
-  } by {
-    unfold holds_the_rest(before, tree)
-    unfold holds_the_rest(agenda, tree)
   }
 }
 
-proof fn nothing_cheaper_is_left(agenda: Agenda, next: Branch) {
-  require agenda.owes(next)
+proof fn nothing_cheaper_is_left(plan: Plan, agenda: Agenda, next: Branch, walk: Walk) {
+  require agenda.owes(next), plan.allows(next.interruptions)
   require every it: Branch {
     if agenda.owes(it) { it.interruptions >= next.interruptions }
   }
 
-  claim every tree: Tree {
-    if holds_the_rest(agenda, tree) {
-      tree.is_counted_rightly(next) and (tree.allows(next.interruptions) or tree.is_clear(Point {}))
+  claim every behavior: Behavior {
+    every is_whole: Bool {
+      if is_sound(plan, agenda, behavior, is_whole) and is_followed(plan, behavior, next, walk) {
+        behavior.explains(walk.run)
+          and if is_whole and not plan.skips_equivalent {
+            behavior.never_fails_with_fewer(walk.run.interruptions())
+          }
+      }
     }
   } by {
-    unfold holds_the_rest(agenda, tree)
+    cheaper = Tree.with_fewer(behavior, next.interruptions, plan.max_steps)
+    prove plan.covers(plan.tree(behavior)) and (plan.skips_equivalent or plan.covers(cheaper))
     prove every it: Branch {
-      if agenda.owes(it) and not tree.allows(next.interruptions) { tree.is_clear(tree.top_of(it)) }
+      if agenda.owes(it) and cheaper.is_counted_rightly(it) { cheaper.is_clear(cheaper.top_of(it)) }
     } by {
-      unfold tree.is_clear(tree.top_of(it))
+      unfold cheaper.is_clear(cheaper.top_of(it))
     }
+
+    no_simpler_failure_is_missed(behavior, next.interruptions, plan.max_steps)
   }
 }
 
-proof fn nothing_is_left(agenda: Agenda) {
+proof fn nothing_is_left(plan: Plan, agenda: Agenda) {
   require every branch: Branch { not agenda.owes(branch) }
-  claim every tree: Tree {
-    if holds_the_rest(agenda, tree) { tree.is_clear(Point {}) }
+  claim every behavior: Behavior {
+    if is_sound(plan, agenda, behavior, true)
+        and not plan.skips_equivalent
+        and plan.max_interruptions is some(most) {
+      behavior.never_fails_with_fewer(most + 1)
+    }
+  } by {
+    prove plan.covers(plan.tree(behavior))
+    prove plan.tree(behavior).is_clear(Point {})
+    no_simpler_failure_is_missed(behavior, (plan.max_interruptions else 0) + 1, plan.max_steps)
   }
 }
