@@ -1,7 +1,7 @@
 // What an exercise would do under every schedule, including those that were never run. Claims use
 // this to say what a verdict means. It knows nothing of the search, and none of it is built.
 
-import ./run { Next, Run, can_move }
+import ./run { Next, Run, are_swappable, can_move }
 
 pub spec data State {
   // `check_step` complains, or every thread has finished and `check_end` does.
@@ -67,6 +67,10 @@ pub spec fn Behavior.fails_on(self, schedule: [Int]) -> Bool {
   @can_run(schedule) and @state_after(schedule).is_failure()
 }
 
+pub spec fn Behavior.never_fails(self) -> Bool {
+  every schedule: List<Int> { not @fails_on(schedule) }
+}
+
 pub spec fn Behavior.never_fails_with_fewer(self, interruptions: Int) -> Bool {
   every schedule: List<Int> {
     if @fails_on(schedule) { @interruptions(schedule) >= interruptions }
@@ -78,4 +82,25 @@ pub spec fn Behavior.explains(self, run: Run) -> Bool {
   @agrees_with(run)
     and @can_run(run.movers())
     and run.interruptions() == @interruptions(run.movers())
+}
+
+// Says that steps which are described as independent really are. Unless it fails a check, neither
+// blocks the other, and both orders lead to the same state. That's so of an exercise that names
+// every shared variable that it touches.
+pub spec fn Behavior.is_described_truly(self) -> Bool {
+  every state in @states {
+    every first in 0..state.threads.size {
+      every second in 0..state.threads.size { @commute_if_independent(state, first, second) }
+    }
+  }
+}
+
+pub spec fn Behavior.commute_if_independent(self, state: State, first: Int, second: Int) -> Bool {
+  opaque
+
+  if first == second or not are_swappable(state.threads, first, second) { return true }
+  after_first = @step(state, first)
+  after_second = @step(state, second)
+  if state.fails_a_check or after_first.fails_a_check or after_second.fails_a_check { return true }
+  can_move(after_first.threads, second) and @step(after_first, second) == @step(after_second, first)
 }

@@ -45,6 +45,13 @@ export fn explore(options: Options) -> Report fails Problem {
       and found.limit is none
   }
 
+  // If it says correct, no schedule fails, even one that was skipped.
+  claim every behavior: Behavior {
+    if succeeds and behaves_as(behavior) and result.verdict is :correct {
+      if options.tries_every_order or behavior.is_described_truly() { behavior.never_fails() }
+    }
+  }
+
   // A reported schedule does fail, and has as many interruptions as the report says.
   claim every behavior: Behavior {
     if succeeds and behaves_as(behavior) and result.verdict is :failure(failure) {

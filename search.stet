@@ -14,7 +14,9 @@ import ./exercise { Problem, Thread }
 import ./report { Limit }
 import ./run { Next, Run, can_move }
 import ./step { are_independent, only_share_reads }
-import ./tree { Point, Tree, no_simpler_failure_is_missed, ranked, sleepers_after }
+import ./tree {
+  Point, Tree, no_failure_is_missed, no_simpler_failure_is_missed, ranked, sleepers_after,
+}
 
 pub data Plan {
   max_runs: Int,
@@ -22,6 +24,10 @@ pub data Plan {
   skips_equivalent: Bool,
   // Orders with more interruptions than this are of no interest.
   max_interruptions: Size? = none,
+}
+
+pub spec fn Plan.is_complete_for(self, behavior: Behavior) -> Bool {
+  @max_interruptions is none and (not @skips_equivalent or behavior.is_described_truly())
 }
 
 pub data Outcome {
@@ -58,6 +64,17 @@ pub fn search(plan: Plan) -> Outcome fails Problem {
   claim if succeeds and result.failure is none and result.limit is none {
     after follow(_, _) returned walk {
       every branch in walk.branches { follow(branch) called }
+    }
+  }
+
+  // With no failure, no limit and any number of interruptions allowed, no schedule fails.
+  claim every behavior: Behavior {
+    if succeeds
+        and behaves_as(behavior)
+        and plan.is_complete_for(behavior)
+        and result.failure is none
+        and result.limit is none {
+      behavior.never_fails()
     }
   }
 

@@ -3,7 +3,7 @@
 part proofs/tree
 
 import ./agenda { Branch, Choice }
-import ./behavior { Behavior }
+import ./behavior { Behavior, State }
 import ./run { Next, are_swappable, can_move }
 
 pub spec data Tree {
@@ -107,5 +107,16 @@ pub proof fn no_simpler_failure_is_missed(behavior: Behavior, interruptions: Int
     } by {
       every_schedule_is_a_point(tree, schedule)
     }
+  }
+}
+
+pub proof fn no_failure_is_missed(tree: Tree) {
+  require tree.is_clear(Point {}), tree.max_interruptions is none
+  require not tree.skips_equivalent or tree.behavior.is_described_truly()
+  claim tree.behavior.never_fails()
+
+  prove every schedule: List<Int> { not tree.behavior.fails_on(schedule) } by {
+    the_start_can_fail(tree.behavior, schedule, 0)
+    only_a_sleeper_leads_to_a_failure(tree, Point {}, schedule.size)
   }
 }

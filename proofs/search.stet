@@ -133,4 +133,13 @@ proof fn nothing_is_left(plan: Plan, agenda: Agenda) {
     prove plan.tree(behavior).is_clear(Point {})
     no_simpler_failure_is_missed(behavior, (plan.max_interruptions else 0) + 1, plan.max_steps)
   }
+
+  claim every behavior: Behavior {
+    if is_sound(plan, agenda, behavior, true) and plan.is_complete_for(behavior) {
+      behavior.never_fails()
+    }
+  } by {
+    prove plan.covers(plan.tree(behavior))
+    no_failure_is_missed(plan.tree(behavior))
+  }
 }
