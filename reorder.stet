@@ -12,6 +12,9 @@ import ./timeline { Timeline }
 claim never uses Exercise.step except [Run.advance]
 claim never uses Exercise.reset except [Run.start]
 
+// These two prove that a run's record matches the steps that the exercise took since its reset.
+claim never uses Run.inspect except [Run.replay, search.follow]
+
 // A thread is only stepped if the latest answer from `describe` says that it can move, and nothing
 // has happened to the exercise since. By the claim above, this covers every step that's taken.
 claim before Exercise.step(thread) inside Run.advance {

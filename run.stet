@@ -39,6 +39,12 @@ pub type Run {
 
 pub spec fn Run.movers(self) -> [Int] { @moves.map(move => Int(move.thread)) }
 
+// Says that the exercise was reset once, and has since taken just the steps that the run records.
+pub spec fn Run.is_up_to_date(self) -> Bool {
+  Exercise.reset.calls.size == 1
+    and Exercise.step.calls.map(call => Int(call.args.thread)) == @movers()
+}
+
 // Says that the ending follows from what the threads would do next, unless a check has failed.
 pub spec fn Run.has_fitting_ending(self) -> Bool {
   can_go_on = @threads.any(next => next is :ready(_))
@@ -77,6 +83,8 @@ spec fn Run.follows(self, schedule: [Int]) -> Bool {
 
 // Runs a schedule from the start, until it's used up or a check fails.
 pub fn Run.replay(schedule: [Int]) -> Run fails Problem {
+  claim before Exercise.reset() { Exercise.step never called }
+  claim before Run.inspect(inspected) { inspected.is_up_to_date() }
   claim if succeeds { result.follows(schedule) }
   claim if succeeds {
     result.moves.size == schedule.size or result.ending is :failed_check(_)
@@ -84,7 +92,7 @@ pub fn Run.replay(schedule: [Int]) -> Run fails Problem {
 
   var run = Run.start()
   for position, thread in schedule {
-    invariant run.moves.size == position and run.follows(schedule)
+    invariant run.moves.size == position and run.follows(schedule) and run.is_up_to_date()
 
     if run.ending is :failed_check(_) { break }
     if not run.advance(thread) { fail :cannot_step(BadChoice { position, thread }) }
@@ -113,7 +121,10 @@ pub fn Run.advance(edit self, thread: Int) -> Bool {
   }
 
   // Every step is followed by an inspection, so no state goes unchecked.
-  claim before Run.inspect(_) { Exercise.step called }
+  claim before Run.inspect(it) {
+    Exercise.step called and it.movers() == (old self).movers() + [thread]
+  }
+
   claim if result {
     any Run.inspect(inspected) returned _ { inspected == self }
   }

@@ -10,7 +10,7 @@ part proofs/follow, proofs/search
 
 import ./agenda { Agenda, Branch, Choice }
 import ./behavior { Behavior, behaves_as }
-import ./exercise { Problem, Thread }
+import ./exercise { Exercise, Problem, Thread }
 import ./report { Limit }
 import ./run { Next, Run, can_move }
 import ./step { are_independent, only_share_reads }
@@ -176,6 +176,8 @@ spec fn is_followed(plan: Plan, behavior: Behavior, branch: Branch, walk: Walk) 
 }
 
 fn follow(branch: Branch, plan: Plan) -> Walk fails Problem {
+  claim before Exercise.reset() { Exercise.step never called }
+  claim before Run.inspect(inspected) { inspected.is_up_to_date() }
   claim if succeeds { (result.end is :passed) == (result.run.ending is :passed) }
   claim if succeeds { result.run.has_fitting_ending() }
   claim if succeeds {
@@ -196,6 +198,7 @@ fn follow(branch: Branch, plan: Plan) -> Walk fails Problem {
   var run = Run.start(), branches = List<Branch>(), asleep = List<Thread>(), choices_made = 0
   proof starts_on_track(branch, Progress { run, asleep, choices_made, branches })
   loop {
+    invariant run.is_up_to_date()
     invariant run.has_fitting_ending() and 0 <= choices_made <= branch.choices.size
     invariant every tree: Tree {
       if behaves_as(tree.behavior) and plan.covers(tree) and tree.is_counted_rightly(branch) {

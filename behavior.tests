@@ -1,0 +1,86 @@
+// The claims about verdicts suppose that an exercise has a Behavior. They'd say nothing if real
+// runs didn't meet that, so this works out a generated program's, and checks that they do.
+
+import random
+import ./exercise { Exercise }
+import ./machine { Machine, Program }
+import ./model { Shape, Sketch, survey }
+import ./step { Access, Step }
+
+data Row { fails_a_check: Bool, threads: List<Next>, successors: List<Int> }
+
+fn next_in(program: Program, state: machine.State, thread: Int) -> Next {
+  instruction = program.next(state, thread) else return :finished
+  var accesses = List<Access>()
+  for it in instruction.reads() {
+    accesses.push_unique(Access { variable: it.name, mode: :reads })
+  }
+
+  for it in instruction.writes() {
+    accesses.push_unique(Access { variable: it.name, mode: :writes })
+  }
+
+  step = Step { label: "{instruction}", accesses }
+  if program.can_step(state, thread) { :ready(step) } else { :blocked(step) }
+}
+
+// A state that the survey didn't reach gets the number -1.
+fn rows_of(program: Program, states: [machine.State]) -> List<Row> {
+  states.map(state => {
+    threads = List.filled_by(program.threads.size, thread => next_in(program, state, thread))
+    is_over = threads.all(next => next is :finished)
+    successors = List.filled_by(threads.size, thread => {
+      if program.can_step(state, thread) {
+        states.find(program.after(state, thread)) else -1
+      } else {
+        -1
+      }
+    })
+
+    Row {
+      fails_a_check: program.is_forbidden(state) or (is_over and program.ends_badly(state)),
+      threads,
+      successors,
+    }
+  })
+}
+
+spec fn behavior_of(rows: [Row]) -> Behavior {
+  Behavior {
+    states: rows.map(row => State {
+      fails_a_check: row.fails_a_check,
+      threads: row.threads,
+      successors: row.successors,
+    }),
+  }
+}
+
+// Returns a program's table, and a run for each step of a schedule that the seed picks.
+fn tabulate_and_run(sketch: Sketch, shape: Shape) -> (List<Row>, List<Run>) {
+  tested claim if succeeds { behavior_of(result.0).is_described_truly() }
+  tested claim if succeeds {
+    every run in result.1 {
+      behavior_of(result.0).explains(run)
+        and behavior_of(result.0).fails_on(run.movers())
+          == (run.ending is :failed_check(_) | :deadlock)
+    }
+  }
+
+  program = sketch.program(shape)
+  truth = survey(program)
+  var rng = random.new(sketch.seed), runs = List<Run>()
+  with Exercise = Machine(program) {
+    var run = Run.start()
+    runs.push(run)
+    while run.ending is :unfinished and run.moves.size < truth.max_steps {
+      if run.advance(rng.below(program.threads.size)) { runs.push(run) }
+    }
+  }
+
+  (rows_of(program, truth.states.keys()), runs)
+}
+
+test "a generated program meets what the proofs suppose" (sketch: Sketch, shape: Shape) {
+  set_time_limit(120s)
+  expect tabulate_and_run(sketch, shape) succeeds
+}
