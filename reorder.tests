@@ -12,6 +12,16 @@ test "a lost update needs one interruption" with Exercise = Machine(lost_update)
   expect failure.timeline.ending == :failed_check("x is 1")
 }
 
+test "a search ends in its failure's state, and does the same again"
+    with Exercise = Machine(lost_update) {
+  report = explore(default_options())
+  expect Exercise.check_end() is not none
+
+  // The failure is replayed, and so is the first run of each of the two searches.
+  expect Exercise.reset.calls.size == report.runs + 3
+  expect explore(default_options()) == report
+}
+
 test "a deadlock is a failure" with Exercise = Machine(crossed_locks) {
   timeline = failure_of(explore(default_options())).timeline
   expect timeline.ending == :deadlock and timeline.schedule == [0, 1]
@@ -56,6 +66,21 @@ test "a failure is still reported if no runs are left to simplify it"
   failure = failure_of(report)
   expect failure.timeline.schedule == [0, 1, 0] and not failure.has_fewest_interruptions
   expect report.runs == 3
+}
+
+// With no interruption, both flags are only up after four steps.
+const slow_flags = Program {
+  threads: [[:store(:x), :think, :think], [:store(:y), :think, :think]],
+  forbidden: [1, 1, 0],
+}
+
+test "a failure isn't called simplest if a longer schedule may be simpler"
+    with Exercise = Machine(slow_flags) {
+  short = failure_of(explore(Options { max_steps: 3 }))
+  expect short.timeline.schedule == [0, 1] and not short.has_fewest_interruptions
+
+  long = failure_of(explore(Options { max_steps: 4 }))
+  expect long.timeline.schedule == [0, 0, 0, 1] and long.has_fewest_interruptions
 }
 
 test "a failure has the fewest interruptions, and replays" (

@@ -18,6 +18,17 @@ test "a run stops at the first check that fails" with Exercise = Machine(two_fla
   expect run.ending == :failed_check("forbidden state") and run.schedule() == [0, 1]
 }
 
+test "a failed check is reported though its step also deadlocks"
+    with Exercise = Machine(Program { ..crossed_locks, forbidden: [1, 1, 0] }) {
+  expect Run.replay([0, 1]).ending == :failed_check("forbidden state")
+}
+
+test "a thread that's left waiting is a deadlock, and not the end"
+    with Exercise = Machine(Program { threads: [[:think], [:wait(:y)]], final_x: 1 }) {
+  expect Run.replay([0]).ending == :deadlock
+  expect Exercise.check_end never called
+}
+
 test "the state is checked before the first step"
     with Exercise = Machine(Program { ..two_flags, forbidden: [0, 0, 0] }) {
   expect Run.start().ending == :failed_check("forbidden state")
