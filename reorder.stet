@@ -16,7 +16,7 @@ claim never uses Exercise.reset except [Run.start]
 claim never uses Run.inspect except [Run.replay, search.follow]
 
 // A thread is only stepped if the latest answer from `describe` says that it can move, and nothing
-// has happened to the exercise since. By the claim above, this covers every step that's taken.
+// has happened to the exercise since. By the first claim, this covers every step that's taken.
 claim before Exercise.step(thread) inside Run.advance {
   last Exercise.describe(described) returned next
     and described == thread

@@ -100,6 +100,12 @@ pub fn search(plan: Plan) -> Outcome fails Problem {
       if agenda.owes(branch) { plan.allows(branch.interruptions) }
     }
 
+    // The prover can do without these two, but takes much longer.
+    invariant follow(Branch {}) called or agenda.owes(Branch {})
+    invariant if outcome.limit is none {
+      every follow(_, _) returned walk { walk.end is :passed | :redundant }
+    }
+
     invariant after follow(_, _) returned walk {
       every branch in walk.branches { follow(branch) called or agenda.owes(branch) }
     }
@@ -165,6 +171,7 @@ spec fn accounts_for(
     and if is_harmless and are_clear(tree, branches) { tree.is_clear(tree.top_of(branch)) }
 }
 
+// Says that a walk accounts for its branch, in every tree that the plan covers.
 spec fn is_followed(plan: Plan, behavior: Behavior, branch: Branch, walk: Walk) -> Bool {
   opaque
 
@@ -176,8 +183,10 @@ spec fn is_followed(plan: Plan, behavior: Behavior, branch: Branch, walk: Walk) 
 }
 
 fn follow(branch: Branch, plan: Plan) -> Walk fails Problem {
+  // The run's record always matches what the exercise has done since its reset.
   claim before Exercise.reset() { Exercise.step never called }
   claim before Run.inspect(inspected) { inspected.is_up_to_date() }
+
   claim if succeeds { (result.end is :passed) == (result.run.ending is :passed) }
   claim if succeeds { result.run.has_fitting_ending() }
   claim if succeeds {
@@ -234,12 +243,9 @@ fn follow(branch: Branch, plan: Plan) -> Walk fails Problem {
 
     if not run.advance(thread) { fail :not_repeatable }
     if plan.skips_equivalent and run.hidden_access() is some(found) { fail :hidden_access(found) }
-    proof stays_on_track(plan, branch, before, rank, Progress {
-      run,
-      asleep,
-      choices_made,
-      branches,
-    })
+
+    spec now = Progress { run, asleep, choices_made, branches }
+    proof stays_on_track(plan, branch, before, rank, now)
   }
 }
 

@@ -135,6 +135,7 @@ fn uses_in(moves: [Move]) -> Uses {
 
   var uses: Uses = Map()
   for at, move in moves {
+    // The moves so far are all listed.
     invariant lists_just(uses, moves[..at])
 
     for done, access in move.step.accesses {

@@ -115,36 +115,11 @@ proof fn stays_on_track_in(
   require is_on_track(tree, branch, before)
   claim is_on_track(tree, branch, now)
 
-  unfold is_on_track(tree, branch, before)
   point = point_of(tree, branch, before)
   a_step_leads_to_a_child(tree, plan, point, before, rank, now)
-  prove now.run.moves.size == before.run.moves.size + 1
-  prove point_of(tree, branch, now) == tree.child(point, rank)
   if before.choices_made == branch.choices.size {
     branches_are_the_other_children(tree, plan, branch, before, now)
-  } else {
-    if now.choices_made == branch.choices.size {
-      prove tree.top_of(branch) == point_of(tree, branch, now)
-    }
   }
-
-  unfold is_on_track(tree, branch, now)
-}
-
-proof fn has_the_same_candidates(tree: Tree, point: Point, now: Progress) {
-  require is_at(tree, point, now),
-    now.run.ending is :unfinished | :passed,
-    now.run.has_fitting_ending()
-  claim tree.behavior.running(point.schedule) == now.run.running()
-  claim tree.candidates(point) == candidates_in(now)
-  claim not tree.behavior.state_after(point.schedule).is_failure()
-}
-
-proof fn cost_of_a_child(tree: Tree, point: Point, rank: Int) {
-  require 0 <= rank < tree.candidates(point).size
-  claim tree.behavior.interruptions(tree.child(point, rank).schedule)
-    == tree.behavior.interruptions(point.schedule)
-      + if tree.behavior.running(point.schedule) is none or rank == 0 { 0 } else { 1 }
 }
 
 proof fn a_step_leads_to_a_child(
@@ -158,9 +133,6 @@ proof fn a_step_leads_to_a_child(
   require has_stepped(plan, before, rank, now), plan.covers(tree)
   require is_at(tree, point, before), tree.behavior.agrees_with(now.run)
   claim is_at(tree, tree.child(point, rank), now)
-
-  has_the_same_candidates(tree, point, before)
-  cost_of_a_child(tree, point, rank)
 }
 
 proof fn top_of_a_branch(tree: Tree, parent: Branch, steps: Int, rank: Int, branch: Branch) {
@@ -196,29 +168,17 @@ proof fn branches_are_the_other_children(
     tree.is_clear(point) and are_clear(tree, before.branches)
   }
 
-  has_the_same_candidates(tree, point, before)
   kept = before.branches.size
   prove every at in kept..now.branches.size {
     tree.top_of(now.branches[at]) == tree.child(point, at - kept + 1)
       and tree.is_counted_rightly(now.branches[at])
   } by {
     top_of_a_branch(tree, branch, steps, at - kept + 1, now.branches[at])
-    cost_of_a_child(tree, point, at - kept + 1)
   }
 
   if tree.is_clear(tree.child(point, 0)) and are_clear(tree, now.branches) {
-    prove every rank in 1..tree.candidates(point).size {
-      tree.is_clear(tree.child(point, rank))
-    } by {
-      cost_of_a_child(tree, point, rank)
-      if now.branches.size > kept {
-        prove tree.top_of(now.branches[kept + rank - 1]) == tree.child(point, rank)
-      } else {
-        unfold tree.is_clear(tree.child(point, rank))
-      }
-    }
-
-    unfold tree.is_clear(point)
+    // A child that got no branch has too many interruptions to matter.
+    prove every rank in 1..tree.candidates(point).size { tree.is_clear(tree.child(point, rank)) }
   }
 }
 
@@ -236,9 +196,5 @@ proof fn ends_on_track(branch: Branch, now: Progress) {
     }
   } by {
     unfold is_on_track(tree, branch, now)
-    if now.run.ending is :unfinished | :passed {
-      has_the_same_candidates(tree, point_of(tree, branch, now), now)
-      unfold tree.is_clear(point_of(tree, branch, now))
-    }
   }
 }

@@ -21,7 +21,8 @@ spec fn holds_the_rest(agenda: Agenda, tree: Tree) -> Bool {
   if is_clear { tree.is_clear(Point {}) }
 }
 
-// `is_whole` says that no run has been too long.
+// Says both of those, of every tree that the plan covers. `is_whole` is false once a run has been
+// too long, since no branch stands for the orders that it gave up on.
 spec fn is_sound(plan: Plan, agenda: Agenda, behavior: Behavior, is_whole: Bool) -> Bool {
   opaque
 
@@ -75,23 +76,10 @@ proof fn branches_replace_their_parent(
       }
     }
   }
-
-  prove every tree: Tree {
-    if is_counted_rightly(before, tree) {
-      tree.is_counted_rightly(parent)
-        and if every it in walk.branches { tree.is_counted_rightly(it) } {
-          is_counted_rightly(agenda, tree)
-        }
-    }
-  }
-
-  prove every tree: Tree {
-    if holds_the_rest(before, tree) and accounts_for(tree, parent, walk.run, walk.branches, true) {
-      holds_the_rest(agenda, tree)
-    }
-  }
 }
 
+// Every branch that's owed has at least as many interruptions as the next one, so all the orders
+// with fewer have been tried.
 proof fn nothing_cheaper_is_left(plan: Plan, agenda: Agenda, next: Branch, walk: Walk) {
   require agenda.owes(next), plan.allows(next.interruptions)
   require every it: Branch {
@@ -110,11 +98,6 @@ proof fn nothing_cheaper_is_left(plan: Plan, agenda: Agenda, next: Branch, walk:
   } by {
     cheaper = Tree.with_fewer(behavior, next.interruptions, plan.max_steps)
     prove plan.covers(plan.tree(behavior)) and (plan.skips_equivalent or plan.covers(cheaper))
-    prove every it: Branch {
-      if agenda.owes(it) and cheaper.is_counted_rightly(it) { cheaper.is_clear(cheaper.top_of(it)) }
-    } by {
-      unfold cheaper.is_clear(cheaper.top_of(it))
-    }
 
     no_simpler_failure_is_missed(behavior, next.interruptions, plan.max_steps)
   }
@@ -129,8 +112,6 @@ proof fn nothing_is_left(plan: Plan, agenda: Agenda) {
       behavior.never_fails_with_fewer(most + 1)
     }
   } by {
-    prove plan.covers(plan.tree(behavior))
-    prove plan.tree(behavior).is_clear(Point {})
     no_simpler_failure_is_missed(behavior, (plan.max_interruptions else 0) + 1, plan.max_steps)
   }
 
@@ -139,7 +120,6 @@ proof fn nothing_is_left(plan: Plan, agenda: Agenda) {
       behavior.never_fails()
     }
   } by {
-    prove plan.covers(plan.tree(behavior))
     no_failure_is_missed(plan.tree(behavior))
   }
 }

@@ -31,8 +31,4 @@ proof fn a_listed_rival_is_a_real_one(
 ) {
   require lists_just(uses, moves), shows(events, moves)
   claim lists_a_rival(uses, thread, access) == is_contested(access, thread, events)
-
-  prove every other in events {
-    every theirs in other.step.accesses { is_listed(uses, other.thread, theirs) }
-  }
 }

@@ -13,14 +13,7 @@ proof fn every_schedule_is_a_point(tree: Tree, schedule: [Int]) {
   if schedule.last() is some(thread) {
     parent = Point { schedule: schedule[..schedule.size - 1] }
     every_schedule_is_a_point(tree, parent.schedule)
-    unfold tree.is_clear(parent)
-    prove tree.candidates(parent).has(thread)
-    if tree.candidates(parent).find(thread) is some(rank) {
-      prove tree.child(parent, rank) == Point { schedule }
-    }
   }
-
-  unfold tree.is_clear(Point { schedule })
 }
 
 // Says that some failure is at most this many steps away.
@@ -51,8 +44,6 @@ proof fn the_start_can_fail(behavior: Behavior, schedule: [Int], steps: Int) {
 
   if schedule.last() is some(thread) {
     before = schedule[..schedule.size - 1]
-    prove leads_to_a_failure(behavior, behavior.state_after(before), thread, steps + 1)
-    unfold can_fail(behavior, behavior.state_after(before), steps + 1)
     the_start_can_fail(behavior, before, steps + 1)
   }
 }
@@ -71,19 +62,15 @@ proof fn only_a_sleeper_leads_to_a_failure(tree: Tree, point: Point, steps: Int)
 
   claim any sleeper in point.asleep { leads_to_a_failure(behavior, state, sleeper, steps) }
 
-  unfold tree.is_clear(point)
   unfold can_fail(behavior, state, steps)
   candidates = tree.candidates(point)
   if candidates.find_where(it => leads_to_a_failure(behavior, state, it, steps)) is some(rank) {
     mover = candidates[rank]
     child = tree.child(point, rank)
     next = behavior.step(state, mover)
-    prove tree.is_clear(child) and behavior.state_after(child.schedule) == next
-    prove not next.is_failure() by { unfold tree.is_clear(child) }
     only_a_sleeper_leads_to_a_failure(tree, child, steps - 1)
     if child.asleep.first_where(it => leads_to_a_failure(behavior, next, it, steps - 1))
         is some(sleeper) {
-      prove are_swappable(state.threads, sleeper, mover)
       prove point.asleep.has(sleeper) or candidates[..rank].has(sleeper)
       a_sleeper_can_go_first(behavior, point.schedule, mover, sleeper, steps)
     }
@@ -106,9 +93,4 @@ proof fn a_sleeper_can_go_first(
   require leads_to_a_failure(behavior, next, sleeper, steps - 1)
 
   claim leads_to_a_failure(behavior, state, sleeper, steps)
-
-  prove behavior.states.has(state)
-  prove behavior.commute_if_independent(state, sleeper, mover)
-  unfold behavior.commute_if_independent(state, sleeper, mover)
-  unfold can_fail(behavior, behavior.step(state, sleeper), steps - 1)
 }
