@@ -115,6 +115,14 @@ pub fn Run.advance(edit self, thread: Int) -> Bool {
   claim if result { @movers() == (old self).movers() + [thread] } else { self == old self }
 
   claim if result {
+    @moves.last() is some(move)
+      and @moves == old @moves + [move]
+      and any Exercise.describe(described) returned next {
+        described == thread and is_described_by(:ready(move.step), next)
+      }
+  }
+
+  claim if result {
     @interruptions()
       == (old self).interruptions()
         + if (old self).running() is some(running) and running != thread { 1 } else { 0 }
