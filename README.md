@@ -105,19 +105,39 @@ threads that reach both limits take about 15 seconds.
 
 ## What's proved and what's tested
 
-These are proved of the library. They don't cover c/exercise.c, which is only tested.
+These are proved of the library, whatever an exercise does.
 - A thread is only stepped straight after the exercise has said that it's neither blocked nor
-  finished. The library checks that before every step.
-- Two steps count as independent exactly when every variable that they share is only read by both.
-  Splitting the lists of names, and the search's use of the answer, are only tested.
+  finished. One function checks that before every step, and no other code can take a step.
+- The step check runs after the reset and after every step, and a complaint from either check always
+  fails the run. A run has passed only if every thread has finished and both checks held. It's a
+  deadlock only if no thread can move and some thread hasn't finished.
+- A step has just the accesses that its description names. Two steps count as independent exactly
+  when every variable that they share is only read by both, and no others let an order be skipped.
+- An access is marked exactly when it conflicts with another thread's in the timeline.
+- A search that a limit kept from trying some order never has the verdict "correct".
 - A failure is only reported after its schedule has been replayed to the same ending. That's checked
   on every call.
-- The verdict is "correct" only if no run was found to fail or be too long, and every alternative
-  order that the search came across was run. That it comes across all the orders that matter, and
-  judges each run rightly, is only tested.
 
-Generated programs are compared with a plain walk of every schedule. That tests that the verdicts
-agree, that no state is missed, that just one of each set of equivalent orders runs to its end, that
-tight limits never make a report untrue, and that "fewest interruptions" is right. The marks on
-conflicting accesses are tested against a comparison of every pair of steps. test/hosts.sh runs the
-demo, the example above and the C tests.
+These are proved for any exercise whose runs repeat, so that the same steps after a reset always get
+the same answers. behavior.stet defines that, and what it means for a schedule to fail.
+- A reported schedule fails, and has as many interruptions as the report says.
+- If a report says that no failing schedule has fewer interruptions, then none has, of any length.
+- If the verdict is "correct", no schedule fails, including those that were skipped. Unless
+  `tries_every_order` is set, this also supposes that the exercise names every shared variable, so
+  that steps which are described as independent lead to the same state in either order.
+
+The library can't be sure that an exercise repeats, or names its variables. It looks for signs of
+both mistakes as it runs, and may miss one.
+
+The rest is only tested.
+- That a search ends, keeps within its limits, and isn't refused or cut short needlessly. The proofs
+  say that a verdict is true, and not that there will be one.
+- That a report says "fewest" when no limit is in the way, that just one of each set of equivalent
+  orders runs to its end, and the counts of runs and orders.
+- Noticing an exercise that doesn't repeat or leaves a variable out.
+- A check's message, and all printed text, including the `!` that shows a mark.
+- c/exercise.c. test/hosts.sh runs the demo, the example above and the C tests.
+
+The tests compare the search with a plain walk of every schedule, on generated programs of up to six
+threads and 16 steps. A step may read and write a variable, touch two or touch none, and a thread may
+block, retry or spin forever. Those programs are also tested to meet what the proofs suppose.
