@@ -107,14 +107,15 @@ threads that reach both limits take about 15 seconds.
 
 These are proved of the library, whatever an exercise does.
 - A thread is only stepped straight after the exercise has said that it's neither blocked nor
-  finished. One function checks that before every step, and no other code can take a step.
+  finished. One function checks that before every step, and nothing else in the library takes one.
 - The step check runs after the reset and after every step, and a complaint from either check always
   fails the run. A run has passed only if every thread has finished and both checks held. It's a
   deadlock only if no thread can move and some thread hasn't finished.
 - A step has just the accesses that its description names. Two steps count as independent exactly
   when every variable that they share is only read by both, and no others let an order be skipped.
 - An access is marked exactly when it conflicts with another thread's in the timeline.
-- A search that a limit kept from trying some order never has the verdict "correct".
+- The verdict is "correct" only if no run was found to fail or be too long, and every alternative
+  order that the search came across was run.
 - A failure is only reported after its schedule has been replayed to the same ending. That's checked
   on every call.
 
@@ -139,5 +140,5 @@ The rest is only tested.
 - c/exercise.c. test/hosts.sh runs the demo, the example above and the C tests.
 
 The tests compare the search with a plain walk of every schedule, on generated programs of up to six
-threads and 16 steps. A step may read and write a variable, touch two or touch none, and a thread may
-block, retry or spin forever. Those programs are also tested to meet what the proofs suppose.
+threads and 16 steps. A step may read and write a variable, touch two or touch none, and a thread
+may block, retry or spin forever. Those programs are also tested to meet what the proofs suppose.

@@ -71,6 +71,7 @@ proof fn only_a_sleeper_leads_to_a_failure(tree: Tree, point: Point, steps: Int)
     only_a_sleeper_leads_to_a_failure(tree, child, steps - 1)
     if child.asleep.first_where(it => leads_to_a_failure(behavior, next, it, steps - 1))
         is some(sleeper) {
+      // It was either asleep already, or passed over for the mover.
       prove point.asleep.has(sleeper) or candidates[..rank].has(sleeper)
       a_sleeper_can_go_first(behavior, point.schedule, mover, sleeper, steps)
     }
