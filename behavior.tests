@@ -84,3 +84,7 @@ test "a generated program meets what the proofs suppose" (sketch: Sketch, shape:
   set_time_limit(120s)
   expect tabulate_and_run(sketch, shape) succeeds
 }
+
+test "so does one that has states beyond the survey's reach" {
+  expect tabulate_and_run(Sketch { seed: 29 }, :looping) succeeds
+}
