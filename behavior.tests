@@ -24,14 +24,30 @@ fn next_in(program: Program, state: machine.State, thread: Int) -> Next {
   if program.can_step(state, thread) { :ready(step) } else { :blocked(step) }
 }
 
-// A state that the survey didn't reach gets the number -1.
-fn rows_of(program: Program, states: [machine.State]) -> List<Row> {
+// Returns every state that the program can reach, however many steps that takes. The start is
+// first.
+fn states_of(program: Program) -> List<machine.State> {
+  var states: List<machine.State> = [program.start()], done = 0
+  while done < states.size {
+    state = states[done]
+    for thread in 0..program.threads.size {
+      if program.can_step(state, thread) { states.push_unique(program.after(state, thread)) }
+    }
+
+    done += 1
+  }
+
+  states
+}
+
+fn rows_of(program: Program) -> List<Row> {
+  states = states_of(program)
   states.map(state => {
     threads = List.filled_by(program.threads.size, thread => next_in(program, state, thread))
     is_over = threads.all(next => next is :finished)
     successors = List.filled_by(threads.size, thread => {
       if program.can_step(state, thread) {
-        states.find(program.after(state, thread)) else -1
+        states.find(program.after(state, thread)) else panic("every state is listed")
       } else {
         -1
       }
@@ -77,7 +93,7 @@ fn tabulate_and_run(sketch: Sketch, shape: Shape) -> (List<Row>, List<Run>) {
     }
   }
 
-  (rows_of(program, truth.states.keys()), runs)
+  (rows_of(program), runs)
 }
 
 test "a generated program meets what the proofs suppose" (sketch: Sketch, shape: Shape) {
