@@ -138,6 +138,24 @@ static void test_only_a_whole_search_that_passes_is_correct(void) {
   EXPECT(prints(&exercise, NULL, false, "The exercise needs at least one thread.\n"));
 }
 
+// A thread's label is freed once it has finished.
+static NextStep describe_with_a_stale_label(const void *state, int thread) {
+  NextStep next = describe(state, thread);
+  if (next.is_finished) {
+    next.label = strdup("done");
+    free((char *)next.label);
+  }
+
+  return next;
+}
+
+static void test_a_finished_thread_needs_no_label(void) {
+  Counter counter;
+  Exercise exercise = counting(&counter);
+  exercise.describe = describe_with_a_stale_label;
+  EXPECT(prints(&exercise, NULL, false, "Failed check: count is 1\n"));
+}
+
 static void reset_after_another_search(void *state) {
   test_a_reported_schedule_replays();
   reset(state);
@@ -166,6 +184,7 @@ int main(void) {
   test_an_empty_or_bad_schedule();
   test_a_reported_schedule_replays();
   test_only_a_whole_search_that_passes_is_correct();
+  test_a_finished_thread_needs_no_label();
   test_a_callback_can_explore_another_exercise();
   test_real_threads_can_search_at_the_same_time();
 }
