@@ -156,6 +156,70 @@ static void test_a_finished_thread_needs_no_label(void) {
   EXPECT(prints(&exercise, NULL, false, "Failed check: count is 1\n"));
 }
 
+// These callbacks give no more than exercise.h asks for, so the sanitizers catch any other use. A
+// string is freed at the next callback, and a field that's said to be ignored is filled with junk.
+static char *lent[3];
+static int junk;
+
+static void free_what_was_lent(void) {
+  for (int i = 0; i < 3; i++) free(lent[i]), lent[i] = NULL;
+}
+
+static const char *lend(int slot, const char *text) {
+  return lent[slot] = text ? strdup(text) : NULL;
+}
+
+static void strict_reset(void *state) {
+  free_what_was_lent();
+  reset(state);
+}
+
+static NextStep strict_describe(const void *state, int thread) {
+  free_what_was_lent();
+  NextStep next = describe(state, thread);
+  if (next.is_finished) {
+    memset(&next, junk, sizeof next);
+    next.is_finished = true;
+  } else {
+    next.label = lend(0, next.label);
+    next.reads = lend(1, next.reads);
+    next.writes = lend(2, next.writes);
+  }
+
+  return next;
+}
+
+static void strict_step(void *state, int thread) {
+  free_what_was_lent();
+  step(state, thread);
+}
+
+static const char *strict_check_step(const void *state) {
+  (void)state;
+  free_what_was_lent();
+  return NULL;
+}
+
+static const char *strict_check_end(const void *state) {
+  free_what_was_lent();
+  return lend(0, check_end(state));
+}
+
+static void test_only_what_the_header_asks_for_is_used(void) {
+  Counter counter;
+  Exercise plain = counting(&counter);
+  char report[2000] = "";
+  FILE *out = fmemopen(report, sizeof report, "w");
+  exercise_print_report(&plain, NULL, out);
+  fclose(out);
+
+  Exercise strict = {.thread_count = 2, .state = &counter, .reset = strict_reset,
+                     .describe = strict_describe, .step = strict_step,
+                     .check_step = strict_check_step, .check_end = strict_check_end};
+  for (junk = 0; junk < 256; junk++) EXPECT(prints(&strict, NULL, false, report));
+  free_what_was_lent();
+}
+
 static void reset_after_another_search(void *state) {
   test_a_reported_schedule_replays();
   reset(state);
@@ -185,6 +249,7 @@ int main(void) {
   test_a_reported_schedule_replays();
   test_only_a_whole_search_that_passes_is_correct();
   test_a_finished_thread_needs_no_label();
+  test_only_what_the_header_asks_for_is_used();
   test_a_callback_can_explore_another_exercise();
   test_real_threads_can_search_at_the_same_time();
 }
