@@ -23,6 +23,7 @@ void reorder_Exercise_reset(void) { current->reset(current->state); }
 
 reorder_Description reorder_Exercise_describe(int64_t thread) {
   NextStep next = current->describe(current->state, (int)thread);
+  if (next.is_finished) next = (NextStep){.is_finished = true};  // The rest may be unset.
   return (reorder_Description){
     .label = bytes(next.label),
     .reads = bytes(next.reads),
