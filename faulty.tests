@@ -14,6 +14,18 @@ test "state that a reset forgets isn't reported as a race" {
   }
 }
 
+// Thread 1 sets x if it catches thread 0 with z raised. From then on, every order fails.
+const stuck_alarm = Program {
+  threads: [[:store(:z), :clear(:z)], [:store(:y), :skip_if(:z), :skip_if(:y), :store(:x)]],
+  final_x: 0,
+  forgotten: :x,
+}
+
+test "an alarm that a reset leaves on isn't blamed on a harmless order"
+    with Exercise = Machine(stuck_alarm) {
+  expect explore(Options {}) fails :not_repeatable
+}
+
 test "an exercise that changes during a search isn't called correct" {
   later = each(
     Program { threads: [[:load(:x), :store(:y)], [:load(:y), :store(:x)]] },

@@ -44,6 +44,8 @@ pub data Program {
   final_x: Int? = none,
   // A variable that the descriptions leave out.
   hidden: Variable? = none,
+  // A variable that a reset leaves as it was.
+  forgotten: Variable? = none,
 }
 
 pub data State { memory: [Int; 3], positions: List<Int>, registers: List<Int> }
@@ -144,7 +146,8 @@ pub Machine is Exercise {
   fn reset(edit self) {
     if @runs_left == 0 and @later is some(later) { @program = later }
     @runs_left -= 1
-    @state = @program.start()
+    before = replace(edit @state, @program.start())
+    if @program.forgotten is some(v) { @state.memory[Int(v)] = before.memory[Int(v)] }
   }
 
   fn describe(self, thread: Thread) -> Description {
