@@ -2,8 +2,9 @@
 
 import ./exercise { Description, Exercise, Interference }
 import ./machine { Program, Machine, lost_update }
-import ./reorder { explore }
-import ./report { Options }
+import ./model { Shape, Sketch }
+import ./reorder { explore, replay }
+import ./report { Options, Verdict }
 
 const unchecked = Program { ..lost_update, final_x: none }
 
@@ -24,6 +25,78 @@ const stuck_alarm = Program {
 test "an alarm that a reset leaves on isn't blamed on a harmless order"
     with Exercise = Machine(stuck_alarm) {
   expect explore(Options {}) fails :not_repeatable
+}
+
+// x is only set if the run before left y raised, which a run that sets x doesn't.
+const leftover = Program {
+  threads: [[:clear(:y)], [:assign(:x, :y), :store(:y)]],
+  final_x: 0,
+  forgotten: :y,
+}
+
+test "a failure that needs the first run just before it isn't reported"
+    with Exercise = Machine(leftover) {
+  expect explore(Options {}) fails :not_repeatable
+}
+
+// The ways in which state that's left over can make every order fail.
+type Damage = bad_start | bad_end | deadlock
+
+fn damaged(program: Program, damage: Damage) -> Program {
+  match damage {
+    :bad_start => Program { ..program, forbidden: [0, 0, 0] }
+    :bad_end => Program { ..program, final_x: -1 }
+    :deadlock => Program {
+      ..program,
+      threads: program.threads.map(code => code + [:lock(:z), :lock(:z), :lock(:z)]),
+    }
+  }
+}
+
+fn resets_needed(program: Program) -> Int {
+  with Exercise = Machine(program) {
+    _ = explore(Options {})
+    Exercise.reset.calls.size
+  }
+}
+
+// Whatever is reported has to happen again when a learner replays it in a new process.
+fn expect_no_false_failure(program: Program, damage: Damage, runs: Int) {
+  var verdict = Verdict.correct
+  with Exercise = Machine.changing(program, damaged(program, damage), runs) {
+    report = explore(Options {}) catch :not_repeatable { return }
+    verdict = report.verdict
+  }
+
+  with Exercise = Machine(program) {
+    if verdict is :failure(failure) {
+      expect replay(failure.timeline.schedule) == failure.timeline
+    } else {
+      expect explore(Options {}).verdict == verdict
+    }
+  }
+}
+
+test "an exercise that breaks at any reset gets no false failure" {
+  program = each(lost_update, unchecked)
+  expect_no_false_failure(program, each(Damage.all), each(1..resets_needed(program)))
+}
+
+// If no run has ended when an exercise breaks, there may be no sign of it. So these don't loop.
+test "nor does a generated one" (sketch: Sketch, damage: Damage, moment: u16) {
+  set_time_limit(120s)
+  program = sketch.program(each(Shape.small, :long, :wide))
+  expect_no_false_failure(program, damage, 1 + moment % (resets_needed(program) - 1))
+}
+
+// Its first run is too long, so the first that ends follows the third reset.
+const spins_first = Program {
+  threads: [[:spin(:y), :load(:x), :store(:x)], [:store(:y), :load(:x), :store(:x)]],
+  final_x: 2,
+}
+
+test "nor does one that spins, once some run has passed" {
+  expect_no_false_failure(spins_first, each(Damage.all), each(3..resets_needed(spins_first)))
 }
 
 test "an exercise that changes during a search isn't called correct" {
