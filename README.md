@@ -85,7 +85,8 @@ A verdict is only as good as the exercise, so keep to these rules.
   that matter may be skipped. The library only notices when that changes or blocks another thread's
   next step. To be sure, compare the verdict with the one that `tries_every_order` gives.
 - **Have `reset` restore everything,** and let nothing else, such as a clock, affect a run. The
-  library refuses an exercise if it sees one schedule go two ways.
+  library replays a few of its runs, and refuses an exercise if one goes differently. It misses
+  leftover state that doesn't change those, so to be sure of a failure, replay it in a new process.
 - **Describe a thread that's waiting as blocked.** One that spins in a loop has endless schedules, so
   the search can find a failure in it, but can never call it correct.
 

@@ -91,6 +91,13 @@ export fn explore(options: Options) -> Report fails Problem {
   simplest = simpler.failure else run
   simplest.confirm()
 
+  // State that a reset forgets, such as an alarm, can make a harmless order fail every time. So an
+  // early run has to go as it did. Then the failure is run again, to leave the exercise there.
+  if outcome.control is some(control) {
+    control.confirm()
+    simplest.confirm()
+  }
+
   has_fewest_interruptions = simpler.limit is none or simplest.interruptions() == 0
   Report {
     verdict: :failure(Failure { timeline: Timeline.of(simplest), has_fewest_interruptions }),

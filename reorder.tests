@@ -17,8 +17,8 @@ test "a search ends in its failure's state, and does the same again"
   report = explore(default_options())
   expect Exercise.check_end() is not none
 
-  // The failure is replayed, and so is the first run of each of the two searches.
-  expect Exercise.reset.calls.size == report.runs + 3
+  // Each search replays its first run. Then come the failure, the control and the failure again.
+  expect Exercise.reset.calls.size == report.runs + 5
   expect explore(default_options()) == report
 }
 

@@ -37,6 +37,8 @@ pub data Outcome {
   runs: Size = 0,
   // The runs in which every thread finished, and no check failed.
   passed: Size = 0,
+  // An early run that didn't fail: the first that passed, if any did, or else the first.
+  control: Run? = none,
 }
 
 // A run is redundant if every thread that could move is asleep.
@@ -137,6 +139,7 @@ pub fn search(plan: Plan) -> Outcome fails Problem {
       :too_long => outcome.limit = :max_steps
     }
 
+    if outcome.runs == 1 or (end is :passed and outcome.passed == 1) { outcome.control = run }
     agenda.add_all(branches)
     proof branches_replace_their_parent(plan, before, next, walked, agenda)
   }
