@@ -83,6 +83,29 @@ test "a failure isn't called simplest if a longer schedule may be simpler"
   expect long.timeline.schedule == [0, 0, 0, 1] and long.has_fewest_interruptions
 }
 
+// If thread 2 is interrupted, thread 0 can spin, or thread 1 can fail. Sleep sets only reach that
+// failure with a second, needless interruption.
+const spin_or_fail = Program {
+  threads: [
+    [:skip_if(:x), :store(:y), :spin(:y)],
+    [:think, :assign(:z, :x)],
+    [:store(:x), :clear(:x)],
+  ],
+  forbidden: [1, 0, 1],
+}
+
+test "a longer schedule casts no doubt on a failure with as few interruptions"
+    with Exercise = Machine(spin_or_fail) {
+  failure = failure_of(explore(Options { max_steps: 10 }))
+  expect failure.timeline.interruptions == 1 and failure.has_fewest_interruptions
+}
+
+test "trying every order needs no more runs to show that a failure is simplest"
+    with Exercise = Machine(lost_update) {
+  failure = failure_of(explore(Options { tries_every_order: true, max_runs: 3 }))
+  expect failure.timeline.schedule == [0, 1, 1, 0] and failure.has_fewest_interruptions
+}
+
 test "a failure has the fewest interruptions, and replays" (
   sketch: Sketch,
   tries_every_order: Bool,
