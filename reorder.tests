@@ -118,7 +118,7 @@ test "a failure has the fewest interruptions, and replays" (
     if truth.fewest_interruptions is some(fewest) {
       failure = failure_of(report)
       expect failure.timeline.interruptions == fewest
-      expect failure.has_fewest_interruptions or may_have_fewer(truth, fewest + 1)
+      expect failure.has_fewest_interruptions != may_have_fewer(truth, fewest)
       expect replay(failure.timeline.schedule) == failure.timeline
     } else if truth.fewest_unfinished is none {
       expect report.verdict == :correct
@@ -131,6 +131,17 @@ test "a failure has the fewest interruptions, and replays" (
 // Returns whether a schedule with fewer interruptions than this was too long to walk to its end.
 fn may_have_fewer(truth: Truth, interruptions: Int) -> Bool {
   truth.fewest_unfinished is some(fewest) and fewest < interruptions
+}
+
+test "trying every order gives the same report with no runs to spare" (sketch: Sketch) {
+  set_time_limit(120s)
+  program = sketch.program(each(Shape.all))
+  max_steps = survey(program).max_steps
+  with Exercise = Machine(program) {
+    roomy = Options { tries_every_order: true, max_steps }
+    needed = search(Plan { max_runs: roomy.max_runs, max_steps, skips_equivalent: false }).runs
+    expect explore(Options { ..roomy, max_runs: needed }) == explore(roomy)
+  }
 }
 
 type Tight = Int where 1 <= it <= 12
