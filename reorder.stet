@@ -87,7 +87,13 @@ export fn explore(options: Options) -> Report fails Problem {
     return Report { verdict, runs: outcome.runs, orders_passed: outcome.passed }
   }
 
-  simpler = search_for_fewer(run.interruptions(), plan.max_runs - outcome.runs, plan.max_steps)
+  // A search that skipped nothing has already tried the orders with fewer interruptions.
+  simpler = if plan.skips_equivalent {
+    search_for_fewer(run.interruptions(), plan.max_runs - outcome.runs, plan.max_steps)
+  } else {
+    Outcome { limit: outcome.limit, min_interruptions: outcome.min_interruptions }
+  }
+
   simplest = simpler.failure else run
   simplest.confirm()
 
@@ -98,7 +104,8 @@ export fn explore(options: Options) -> Report fails Problem {
     simplest.confirm()
   }
 
-  has_fewest_interruptions = simpler.limit is none or simplest.interruptions() == 0
+  has_fewest_interruptions =
+    simpler.limit is none or simplest.interruptions() == simpler.min_interruptions
   Report {
     verdict: :failure(Failure { timeline: Timeline.of(simplest), has_fewest_interruptions }),
     runs: outcome.runs + simpler.runs,

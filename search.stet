@@ -37,6 +37,8 @@ pub data Outcome {
   runs: Size = 0,
   // The runs in which every thread finished, and no check failed.
   passed: Size = 0,
+  // No schedule fails with fewer interruptions than this. It stays 0 if orders are skipped.
+  min_interruptions: Size = 0,
   // An early run that didn't fail: the first that passed, if any did, or else the first.
   control: Run? = none,
 }
@@ -92,6 +94,12 @@ pub fn search(plan: Plan) -> Outcome fails Problem {
     }
   }
 
+  claim every behavior: Behavior {
+    if succeeds and behaves_as(behavior) {
+      behavior.never_fails_with_fewer(result.min_interruptions)
+    }
+  }
+
   var outcome = Outcome {}, agenda = Agenda(plan.max_runs)
   agenda.add(Branch {})
   proof the_first_branch_holds_all(plan, agenda)
@@ -116,6 +124,10 @@ pub fn search(plan: Plan) -> Outcome fails Problem {
       if behaves_as(behavior) { is_sound(plan, agenda, behavior, outcome.limit is none) }
     }
 
+    invariant every behavior: Behavior {
+      if behaves_as(behavior) { behavior.never_fails_with_fewer(outcome.min_interruptions) }
+    }
+
     // If both limits are reached, more runs wouldn't be enough, so the other one is reported.
     if outcome.runs >= plan.max_runs {
       return Outcome { ..outcome, limit: outcome.limit else :max_runs }
@@ -132,6 +144,10 @@ pub fn search(plan: Plan) -> Outcome fails Problem {
     if outcome.runs == 1 { run.confirm() }
 
     proof nothing_cheaper_is_left(plan, before, next, walked)
+    if not plan.skips_equivalent and outcome.limit is none {
+      outcome.min_interruptions = run.interruptions()
+    }
+
     match end {
       :passed => outcome.passed += 1
       :failed => return Outcome { ..outcome, failure: run }
