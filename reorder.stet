@@ -26,6 +26,14 @@ claim before Exercise.step(thread) inside Run.advance {
     and Exercise.reset never called
 }
 
+// Says that a timeline has the kind of failure that its schedule leads to, if any. That's claimed
+// of both `explore` and `replay`, so they can't disagree.
+spec fn ends_rightly(timeline: Timeline, behavior: Behavior) -> Bool {
+  state = behavior.state_after(timeline.schedule)
+  (timeline.ending is :failed_check(_)) == state.fails_a_check
+    and (timeline.ending is :failed_check(_) | :deadlock) == state.is_failure()
+}
+
 export fn default_options() -> Options { Options {} }
 
 // Tries the exercise's orders until one fails, all have passed or a limit is reached.
@@ -55,10 +63,11 @@ export fn explore(options: Options) -> Report fails Problem {
     }
   }
 
-  // A reported schedule does fail, and has as many interruptions as the report says.
+  // A reported schedule fails in the way that the report says, with that many interruptions.
   claim every behavior: Behavior {
     if succeeds and behaves_as(behavior) and result.verdict is :failure(failure) {
       behavior.fails_on(failure.timeline.schedule)
+        and ends_rightly(failure.timeline, behavior)
         and behavior.interruptions(failure.timeline.schedule) == failure.timeline.interruptions
     }
   }
@@ -130,6 +139,16 @@ fn search_for_fewer(interruptions: Size, max_runs: Int, max_steps: Int) -> Outco
 // fails. The exercise is left as the last step left it.
 export fn replay(schedule: [Int]) -> Timeline fails Problem {
   claim if succeeds { result.is_marked_rightly() }
+
+  // It takes just the steps that it's given, and all of them unless a check fails.
+  claim if succeeds {
+    result.schedule.is_prefix_of(schedule)
+      and (result.schedule.size == schedule.size or result.ending is :failed_check(_))
+  }
+
+  claim every behavior: Behavior {
+    if succeeds and behaves_as(behavior) { ends_rightly(result, behavior) }
+  }
 
   Timeline.of(Run.replay(schedule))
 }

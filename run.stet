@@ -81,11 +81,16 @@ spec fn Run.follows(self, schedule: [Int]) -> Bool {
   @moves.size <= schedule.size and every at, move in @moves { move.thread == schedule[at] }
 }
 
+// Says that the run is just as an inspection left it.
+spec fn Run.was_inspected(self) -> Bool {
+  @has_fitting_ending() and any Run.inspect(inspected) returned _ { inspected == self }
+}
+
 // Runs a schedule from the start, until it's used up or a check fails.
 pub fn Run.replay(schedule: [Int]) -> Run fails Problem {
   claim before Exercise.reset() { Exercise.step never called }
   claim before Run.inspect(inspected) { inspected.is_up_to_date() }
-  claim if succeeds { result.follows(schedule) }
+  claim if succeeds { result.follows(schedule) and result.was_inspected() }
   claim if succeeds {
     result.moves.size == schedule.size or result.ending is :failed_check(_)
   }
@@ -93,6 +98,7 @@ pub fn Run.replay(schedule: [Int]) -> Run fails Problem {
   var run = Run.start()
   for position, thread in schedule {
     invariant run.moves.size == position and run.follows(schedule) and run.is_up_to_date()
+    invariant run.was_inspected()
 
     if run.ending is :failed_check(_) { break }
     if not run.advance(thread) { fail :cannot_step(BadChoice { position, thread }) }
