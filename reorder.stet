@@ -5,7 +5,7 @@ import ./display
 import ./exercise { Exercise, Problem }
 import ./report { Failure, Options, Report, Verdict }
 import ./run { Run }
-import ./search { Outcome, Plan, search }
+import ./search { Outcome, Plan, has_left_a_run_at, search }
 import ./timeline { Timeline }
 
 // No export has another way to step or reset the exercise.
@@ -79,6 +79,16 @@ export fn explore(options: Options) -> Report fails Problem {
         and result.verdict is :failure(failure)
         and failure.has_fewest_interruptions {
       behavior.never_fails_with_fewer(failure.timeline.interruptions)
+    }
+  }
+
+  // It keeps to its limits, and is only cut short by one that it reached.
+  claim if succeeds {
+    result.runs <= options.max_runs and match result.verdict {
+      :correct => true
+      :failure(failure) => failure.timeline.schedule.size <= options.max_steps
+      :cut_short(:max_runs) => result.runs == options.max_runs
+      :cut_short(:max_steps) => has_left_a_run_at(options.max_steps)
     }
   }
 

@@ -49,6 +49,22 @@ type End = passed | failed | redundant | too_long
 // A run, and the branches that leave it after its own last choice.
 type Walk { run: Run, end: End, branches: List<Branch> }
 
+// Says that some run was given up after this many steps, though it could have gone on.
+pub spec fn has_left_a_run_at(steps: Int) -> Bool {
+  any follow(_, _) returned walk {
+    walk.run.ending is :unfinished and walk.run.moves.size == steps
+  }
+}
+
+spec fn Outcome.keeps_to(self, plan: Plan) -> Bool {
+  max_runs = max(plan.max_runs, 0)
+  max_steps = max(plan.max_steps, 0)
+  @runs <= max_runs
+    and if @failure is some(run) { run.moves.size <= max_steps }
+    and if @limit is some(:max_runs) { @runs == max_runs }
+    and if @limit is some(:max_steps) { has_left_a_run_at(max_steps) }
+}
+
 pub fn search(plan: Plan) -> Outcome fails Problem {
   claim if succeeds and result.failure is some(run) { run.ending is :failed_check(_) | :deadlock }
   claim every behavior: Behavior {
@@ -99,6 +115,8 @@ pub fn search(plan: Plan) -> Outcome fails Problem {
       behavior.never_fails_with_fewer(result.min_interruptions)
     }
   }
+
+  claim if succeeds { result.keeps_to(plan) }
 
   var outcome = Outcome {}, agenda = Agenda(plan.max_runs)
   agenda.add(Branch {})
@@ -208,6 +226,8 @@ fn follow(branch: Branch, plan: Plan) -> Walk fails Problem {
 
   claim if succeeds { (result.end is :passed) == (result.run.ending is :passed) }
   claim if succeeds { result.run.has_fitting_ending() }
+  claim if succeeds { result.run.moves.size <= max(plan.max_steps, 0) }
+  claim if succeeds and result.end is :too_long { result.run.moves.size >= plan.max_steps }
   claim if succeeds {
     (result.end is :failed) == (result.run.ending is :failed_check(_) | :deadlock)
   }
