@@ -8,6 +8,9 @@
 - **Which accesses are "the conflicting" ones?** Here it's all that conflict with another thread's,
   including those to a lock and those that a lock protects. The library doesn't guess which of them
   caused the failure.
+- **May a label show a variable that its step doesn't touch?** Here it may not: the exercise is
+  refused when an independent step changes the label. Ignoring labels would accept it, but would
+  also call some exercises correct that left a variable out.
 
 ## Rules that must always hold
 1. A schedule that's reported replays to the same failure.

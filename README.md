@@ -81,9 +81,10 @@ return the verdict and the timeline as structs that out/reorder.h declares.
 
 A verdict is only as good as the exercise, so keep to these rules.
 - **Name every shared variable that a step touches,** including any that decides whether it's
-  blocked or what it does. Taking or releasing a lock writes the lock. If you leave one out, orders
-  that matter may be skipped. The library only notices when that changes or blocks another thread's
-  next step. To be sure, compare the verdict with the one that `tries_every_order` gives.
+  blocked, what it does or what its label says. Taking or releasing a lock writes the lock. If you
+  leave one out, orders that matter may be skipped. The library only notices when that changes or
+  blocks another thread's next step. To be sure, compare the verdict with the one that
+  `tries_every_order` gives.
 - **Have `reset` restore everything,** and let nothing else, such as a clock, affect a run. The
   library replays a few of its runs, and refuses an exercise if one goes differently. It misses
   leftover state that doesn't change those, so to be sure of a failure, replay it in a new process.

@@ -147,6 +147,14 @@ test "a lock that's left out of the descriptions is noticed" with Exercise = Mac
   expect explore(Options {}) fails :hidden_access(found)
 }
 
+test "a label that an independent step changes counts as a hidden access"
+    with Exercise = Machine(Program { threads: [[:store(:x)], [:think]] }) {
+  Exercise.describe.answer_next(Exercise.describe(0))
+  Exercise.describe.answer_next(Description { label: copy "x is 0".bytes })
+  found = Interference { thread: 0, label: "store(x)", other_thread: 1, other_label: "x is 0" }
+  expect explore(Options {}) fails :hidden_access(found)
+}
+
 test "trying every order doesn't rely on the descriptions" with Exercise = Machine(hidden_lock) {
   report = explore(Options { tries_every_order: true })
   expect report.verdict == :correct and report.orders_passed == 2

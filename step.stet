@@ -4,7 +4,7 @@ pub type Mode = reads | writes
 
 pub data Access { variable: Text, mode: Mode }
 
-// One indivisible action of a thread. The label is only for people to read.
+// One indivisible action of a thread. Its label has no say in what it conflicts with.
 pub data Step { label: Text, accesses: List<Access> }
 
 // Makes a step from the names of the variables that it reads and writes, which are separated by

@@ -1,4 +1,5 @@
 // What an exercise in C includes. It describes the exercise as a struct of callbacks.
+// Call the functions below in place of reorder_explore and reorder_replay, which take no exercise.
 #ifndef EXERCISE_H
 #define EXERCISE_H
 
@@ -13,14 +14,15 @@ extern "C" {
 // What a thread would do next. Any string may be NULL. The strings are copied before the next
 // callback, so they can be in a buffer that's used again, but not in a local variable.
 typedef struct {
-  const char *label;   // What the timeline shows, such as "seen = balance".
+  const char *label;   // What the timeline shows, such as "seen = balance". If it shows a shared
+                       // variable's current value, list that variable in `reads`.
   const char *reads;   // The shared variables that it reads, separated by spaces or commas.
   const char *writes;  // Those that it writes. Taking or releasing a lock writes the lock.
   bool is_blocked;     // The thread can't take this step yet.
   bool is_finished;    // The thread has no more steps, so the other fields are ignored.
 } NextStep;
 
-// Each callback is given `state`. Threads are numbered from 0.
+// Each callback is given `state`. Threads are numbered from 0. Only the checks may be NULL.
 typedef struct {
   int thread_count;
   void *state;
