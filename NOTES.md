@@ -11,6 +11,13 @@
 - **May a label show a variable that its step doesn't touch?** Here it may not: the exercise is
   refused when an independent step changes the label. Ignoring labels would accept it, but would
   also call some exercises correct that left a variable out.
+- **Should "correct" rest on the exercise's own word?** Here it does, so one that leaves a variable
+  out of a description or a reset can be called correct when it isn't. Spare runs could be spent on
+  the skipped orders, which would catch the first but take longer. The second needs a way to see the
+  exercise's state, which the spec's callbacks don't give.
+- **Should a search that runs out of runs try the simplest orders too?** Here it doesn't. Sleep sets
+  may keep only a much-interrupted version of a simple order, so five threads of five steps can be
+  cut short though one order fails with no interruption.
 
 ## Rules that must always hold
 1. A schedule that's reported replays to the same failure.

@@ -86,8 +86,9 @@ A verdict is only as good as the exercise, so keep to these rules.
   blocks another thread's next step. To be sure, compare the verdict with the one that
   `tries_every_order` gives.
 - **Have `reset` restore everything,** and let nothing else, such as a clock, affect a run. The
-  library replays a few of its runs, and refuses an exercise if one goes differently. It misses
-  leftover state that doesn't change those, so to be sure of a failure, replay it in a new process.
+  library replays a few of its runs, and refuses an exercise if one goes differently. Leftover state
+  that doesn't change those isn't noticed, and can hide a failure or cause a false one. So assign
+  the whole struct, as above.
 - **Describe a thread that's waiting as blocked.** One that spins in a loop has endless schedules, so
   the search can find a failure in it, but can never call it correct.
 
@@ -103,7 +104,8 @@ what `reorder_default_options()` returns, and pass its address in place of NULL.
 | `tries_every_order` | false | Turns off the skipping of equivalent orders |
 
 Three threads of four steps that all conflict have 34,650 orders, which take under a second. Two
-threads that reach both limits take about 15 seconds.
+threads that reach both limits take about 15 seconds. If a search is cut short by `max_runs`, also
+try `tries_every_order`, which can reach a failure with few interruptions much sooner.
 
 ## What's proved and what's tested
 
@@ -120,10 +122,15 @@ These are proved of the library, whatever an exercise does.
   order that the search came across was run.
 - A failure is only reported after its schedule has been replayed to the same ending. That's checked
   on every call.
+- A report never counts more than `max_runs` runs, or has a schedule longer than `max_steps`. A
+  search is only called cut short by a limit that it reached.
+- Unless it's refused, a replay takes just the steps that it's given, and only stops early at a
+  failed check.
 
 These are proved for any exercise whose runs repeat, so that the same steps after a reset always get
 the same answers. behavior.stet defines that, and what it means for a schedule to fail.
-- A reported schedule fails, and has as many interruptions as the report says.
+- A reported schedule fails a check or deadlocks, whichever the report says, with as many
+  interruptions as it says. Unless it's refused, a replay of it ends in the same kind of failure.
 - If a report says that no failing schedule has fewer interruptions, then none has, of any length.
 - If the verdict is "correct", no schedule fails, including those that were skipped. Unless
   `tries_every_order` is set, this also supposes that the exercise names every shared variable, so
@@ -133,8 +140,8 @@ The library can't be sure that an exercise repeats, or names its variables. It l
 both mistakes as it runs, and may miss one.
 
 The rest is only tested.
-- That a search ends, keeps within its limits, and isn't refused or cut short needlessly. The proofs
-  say that a verdict is true, and not that there will be one.
+- That a search ends, and that neither it nor a replay is refused needlessly. The proofs say that a
+  verdict is true, and not that there will be one.
 - That a report says "fewest" when no limit is in the way, that just one of each set of equivalent
   orders runs to its end, and the counts of runs and orders.
 - Noticing an exercise that doesn't repeat or leaves a variable out.
