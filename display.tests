@@ -48,6 +48,15 @@ test "a step with no label or accesses still has a row" with Exercise = Machine(
   expect shown([1]).ends_with("\nstep  thread 1  accesses\n   1  step\n")
 }
 
+test "a label that was pasted from source code prints with spaces"
+    with Exercise = Machine(lost_update) {
+  pasted = Description { label: copy "\tseen = balance\n".bytes, reads: copy "x".bytes }
+  for _ in 0..3 { Exercise.describe.answer_next(pasted) }
+  timeline = Timeline.of(Run.replay([1]))
+  expect timeline_text(timeline).ends_with("\n   1   seen = balance   reads x\n")
+  expect timeline.events[0].step.label == "\tseen = balance\n"
+}
+
 expect problem_text(:cannot_step(BadChoice { position: 2, thread: 1 }))
   == "Thread 1 can't take step 3, since it's blocked, has finished or doesn't exist.\n"
 
