@@ -2,6 +2,7 @@ import ./exercise { BadChoice, Description, Exercise, Interference }
 import ./machine { Machine, crossed_locks, lost_update, two_flags }
 import ./report { Failure, Limit }
 import ./run { Run }
+import ./step { Step }
 
 fn shown(schedule: [Int]) -> Text { timeline_text(Timeline.of(Run.replay(schedule))) }
 
@@ -55,6 +56,39 @@ test "a label that was pasted from source code prints with spaces"
   timeline = Timeline.of(Run.replay([1]))
   expect timeline_text(timeline).ends_with("\n   1   seen = balance   reads x\n")
   expect timeline.events[0].step.label == "\tseen = balance\n"
+}
+
+table Piece       | written: Str | printed: Str {
+  letter          | "a"          | "a"
+  accented_letter | "ũ"          | "ũ"
+  space           | " "          | " "
+  tab             | "\t"         | " "
+  carriage_return | "\r"         | " "
+  line_feed       | "\n"         | " "
+}
+
+// The places where a label is printed.
+type Place = taken_step | blocked_step | changing_step | changed_step
+
+fn text_with(label: Text, place: Place) -> Text {
+  step = Step.parse(label, "x", "")
+  event = Event { thread: 0, step, conflicts: [], is_interruption: false }
+  timeline = Timeline { ending: :deadlock, schedule: [], interruptions: 0, events: [], waiting: [] }
+  found = Interference { thread: 0, label: "lock", other_thread: 1, other_label: "enter" }
+  match place {
+    :taken_step => timeline_text(Timeline { ..timeline, events: [event] })
+    :blocked_step => timeline_text(Timeline { ..timeline, waiting: [event] })
+    :changing_step => problem_text(:hidden_access(Interference { ..found, label }))
+    :changed_step => problem_text(:hidden_access(Interference { ..found, other_label: label }))
+  }
+}
+
+test "wherever a label is printed, each tab or line ending is one space" (pieces: List<Piece>) {
+  place = each(Place.all)
+  written = pieces.map(piece => piece.written).join("")
+  printed = pieces.map(piece => piece.printed).join("")
+  expect text_with(written, place) == text_with(printed, place)
+  expect printed.is_blank() or text_with(written, place).contains(printed)
 }
 
 expect problem_text(:cannot_step(BadChoice { position: 2, thread: 1 }))
