@@ -47,4 +47,6 @@
 - An exercise with no threads is refused, and so is a limit below 1.
 - Names of variables are compared exactly, so `x` and `X` differ, and so do `a` and `a[0]`.
 - Bytes that aren't UTF-8, in a label, a name or a message, become U+FFFD.
+- Each tab, carriage return or line feed in a label prints as one space, in a table or a refusal. The
+  label that's returned is unchanged.
 - A timeline's table has no column for a thread that neither took a step nor is shown as blocked.

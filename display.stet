@@ -82,8 +82,13 @@ fn row(number: Str, threads: [Int], thread: Int, cell: Str, accesses: Str) -> Li
 }
 
 // A step with no label still has to show in its thread's column.
-fn label(event: Event) -> Str {
-  if event.step.label.is_blank() { "step" } else { event.step.label }
+fn label(event: Event) -> Text {
+  if event.step.label.is_blank() { "step" } else { on_one_line(event.step.label) }
+}
+
+// A label may have been pasted from source code.
+fn on_one_line(text: Str) -> Text {
+  text.replace("\t", " ").replace("\r", " ").replace("\n", " ")
 }
 
 fn accesses(event: Event) -> Text {
@@ -101,9 +106,9 @@ pub fn problem_text(problem: Problem) -> Text {
     :bad_limit => "max_runs and max_steps have to be at least 1."
     :not_repeatable => "The same schedule went two different ways. Reset has to restore all of the "
       + "exercise's state, and nothing else may affect it."
-    :hidden_access(it) => "Thread {it.thread}'s step \"{it.label}\" changed or blocked thread "
-      + "{it.other_thread}'s next step \"{it.other_label}\". They share a variable that isn't in "
-      + "their reads and writes."
+    :hidden_access(it) => "Thread {it.thread}'s step \"{on_one_line(it.label)}\" changed or "
+      + "blocked thread {it.other_thread}'s next step \"{on_one_line(it.other_label)}\". They "
+      + "share a variable that isn't in their reads and writes."
     :cannot_step(choice) => "Thread {choice.thread} can't take step {choice.position + 1}, "
       + "since it's blocked, has finished or doesn't exist."
   }
