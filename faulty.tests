@@ -164,3 +164,14 @@ test "a thread may wait for another without naming a variable, as in a join"
     with Exercise = Machine(Program { threads: [[:wait(:y)], [:store(:y)]], hidden: :y }) {
   expect explore(Options {}).verdict == :correct
 }
+
+const unnamed_update = Program { ..lost_update, hidden: :x }
+
+test "a race on a variable that's left out is found" with Exercise = Machine(unnamed_update) {
+  report = explore(Options {})
+  :failure(failure) = report.verdict else panic("expected a failure, and not {report.verdict}")
+  expect failure.timeline.schedule == [0, 1, 1, 0] and failure.has_fewest_interruptions
+  expect failure.timeline.ending == :failed_check("x is 1")
+  expect failure.timeline.events.all(event => event.conflicts.is_empty())
+  expect report.runs == 3 and report.orders_passed == 1
+}
