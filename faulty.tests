@@ -1,8 +1,8 @@
 // Exercises with mistakes of their own, which a search has to tell apart from races.
 
 import ./exercise { Description, Exercise, Interference }
-import ./machine { Program, Machine, lost_update }
-import ./model { Shape, Sketch }
+import ./machine { Program, Machine, Variable, lost_update }
+import ./model { Shape, Sketch, survey }
 import ./reorder { explore, replay }
 import ./report { Options, Verdict }
 
@@ -174,4 +174,24 @@ test "a race on a variable that's left out is found" with Exercise = Machine(unn
   expect failure.timeline.ending == :failed_check("x is 1")
   expect failure.timeline.events.all(event => event.conflicts.is_empty())
   expect report.runs == 3 and report.orders_passed == 1
+}
+
+test "a small program is refused or judged rightly, whichever variable it leaves out" (
+  sketch: Sketch,
+  hidden: Variable,
+) {
+  set_time_limit(120s)
+  program = Program { ..sketch.program(each(Shape.all)), hidden }
+  truth = survey(program)
+  with Exercise = Machine(program) {
+    report = explore(Options { max_steps: truth.max_steps }) catch :hidden_access(_) { return }
+    match report.verdict {
+      :correct => expect truth.fewest_interruptions is none and truth.fewest_unfinished is none
+      :cut_short(limit) => expect limit is :max_steps and truth.fewest_unfinished is not none
+      :failure(failure) => {
+        expect failure.timeline.interruptions == truth.fewest_interruptions
+        expect replay(failure.timeline.schedule) == failure.timeline
+      }
+    }
+  }
 }
