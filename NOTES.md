@@ -33,7 +33,8 @@
 - If an exercise can fail in several ways, the report has one of them, chosen for few interruptions.
 - Looking for a failure with fewer interruptions uses what's left of `max_runs`. If that runs out,
   the failure that was found is still reported, and the report says that there may be a simpler one.
-- The first run is replayed at once, and so is the first run of any search for fewer interruptions.
+- The first run is replayed at once. So is the first run of any search for fewer interruptions, and
+  the first extra run.
   A failure is replayed twice before it's reported, and in between so is the first run that passed,
   or else the first run. If the first run is the failure, once is enough. The exercise is refused if
   any replay differs, and replays don't count as runs.

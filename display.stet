@@ -8,8 +8,10 @@ import ./timeline { Event, Timeline }
 pub fn report_text(report: Report) -> Text {
   runs = report.runs.with_noun("run")
   orders = report.orders_passed.with_noun("order")
+  extra_runs = report.extra_runs.with_noun("extra run")
+  extra_line = if report.extra_runs == 0 { "" } else { "No failure turned up in {extra_runs}.\n" }
   match report.verdict {
-    :correct => "Correct: no order fails. {orders} passed, in {runs}.\n"
+    :correct => "Correct: no order fails. {orders} passed, in {runs}.\n{extra_line}"
 
     :cut_short(limit) => {
       advice = match limit {
@@ -18,7 +20,8 @@ pub fn report_text(report: Report) -> Text {
           "Raise max_steps. If a thread waits in a loop, describe it as blocked instead."
       }
 
-      "Cut short: {orders} passed, in {runs}, but others weren't tried and may fail.\n{advice}\n"
+      "Cut short: {orders} passed, in {runs}, but others weren't tried and may fail.\n"
+        + "{extra_line}{advice}\n"
     }
 
     :failure(failure) => {
@@ -28,7 +31,15 @@ pub fn report_text(report: Report) -> Text {
         "A limit was reached, so a schedule with fewer interruptions may fail too."
       }
 
-      "{timeline_text(failure.timeline)}\nThe search took {runs}. {fewest}\n"
+      hint = if failure.was_missed_by_skipping {
+        "Skipping orders missed this failure, so some step probably leaves a shared variable out "
+          + "of its reads and writes.\n"
+      } else {
+        ""
+      }
+
+      all_runs = if report.extra_runs == 0 { runs } else { "{runs} and {extra_runs}" }
+      "{timeline_text(failure.timeline)}\nThe search took {all_runs}. {fewest}\n{hint}"
     }
   }
 }
@@ -103,7 +114,7 @@ fn accesses(event: Event) -> Text {
 pub fn problem_text(problem: Problem) -> Text {
   message: Text = match problem {
     :no_threads => "The exercise needs at least one thread."
-    :bad_limit => "max_runs and max_steps have to be at least 1."
+    :bad_limit => "max_runs and max_steps have to be at least 1, and max_extra_runs at least 0."
     :not_repeatable => "The same schedule went two different ways. Reset has to restore all of the "
       + "exercise's state, and nothing else may affect it."
     :hidden_access(it) => "Thread {it.thread}'s step \"{on_one_line(it.label)}\" changed or "

@@ -1,6 +1,6 @@
 import ./exercise { BadChoice, Description, Exercise, Interference }
 import ./machine { Machine, crossed_locks, lost_update, two_flags }
-import ./report { Failure, Limit }
+import ./report { Failure, Limit, Verdict }
 import ./run { Run }
 import ./step { Step }
 
@@ -116,6 +116,24 @@ test "a failure says whether it's the simplest" with Exercise = Machine(crossed_
   text = report_text(Report { verdict: :failure(failure), runs: 5, orders_passed: 2 })
   expect text.starts_with(shown([0, 1]) + "\nThe search took 5 runs.")
   expect text.contains("No failing schedule has fewer") == has_fewest_interruptions
+}
+
+test "a failure from an extra run says so" with Exercise = Machine(crossed_locks) {
+  was_missed_by_skipping = each(false, true)
+  timeline = Timeline.of(Run.replay([0, 1]))
+  failure = Failure { timeline, has_fewest_interruptions: true, was_missed_by_skipping }
+  text =
+    report_text(Report { verdict: :failure(failure), runs: 5, orders_passed: 2, extra_runs: 1 })
+  expect text.contains("\nThe search took 5 runs and 1 extra run. No failing schedule has fewer")
+  expect text.contains("probably leaves a shared variable out") == was_missed_by_skipping
+}
+
+test "extra runs that found nothing are counted, unless there were none" {
+  verdict = each(Verdict.correct, :cut_short(:max_runs), :cut_short(:max_steps))
+  report = Report { verdict, runs: 3, orders_passed: 1 }
+  expect not report_text(report).contains("extra")
+  expect report_text(Report { ..report, extra_runs: 1200 })
+    .contains("\nNo failure turned up in 1,200 extra runs.\n")
 }
 
 test "an access that conflicts with nothing has no mark" with Exercise = Machine(two_flags) {

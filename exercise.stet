@@ -36,7 +36,7 @@ pub port Exercise {
 // Why an exercise can't be explored or replayed. None of these says whether it has a race.
 pub type Problem =
   | no_threads
-  // `max_runs` or `max_steps` is less than 1.
+  // `max_runs` or `max_steps` is less than 1, or `max_extra_runs` is negative.
   | bad_limit
   // The same schedule went two different ways.
   | not_repeatable

@@ -4,9 +4,10 @@ import ./exercise { Description, Exercise, Interference }
 import ./machine { Program, Machine, Variable, lost_update }
 import ./model { Shape, Sketch, survey }
 import ./reorder { explore, replay }
-import ./report { Options, Verdict }
+import ./report { Options, Report, Verdict }
 
 const unchecked = Program { ..lost_update, final_x: none }
+const unnamed_update = Program { ..lost_update, hidden: :x }
 
 test "state that a reset forgets isn't reported as a race" {
   later = Program { ..lost_update, final_x: 0 }
@@ -78,7 +79,7 @@ fn expect_no_false_failure(program: Program, damage: Damage, runs: Int) {
 }
 
 test "an exercise that breaks at any reset gets no false failure" {
-  program = each(lost_update, unchecked)
+  program = each(lost_update, unchecked, unnamed_update)
   expect_no_false_failure(program, each(Damage.all), each(1..resets_needed(program)))
 }
 
@@ -165,15 +166,32 @@ test "a thread may wait for another without naming a variable, as in a join"
   expect explore(Options {}).verdict == :correct
 }
 
-const unnamed_update = Program { ..lost_update, hidden: :x }
-
 test "a race on a variable that's left out is found" with Exercise = Machine(unnamed_update) {
   report = explore(Options {})
   :failure(failure) = report.verdict else panic("expected a failure, and not {report.verdict}")
   expect failure.timeline.schedule == [0, 1, 1, 0] and failure.has_fewest_interruptions
   expect failure.timeline.ending == :failed_check("x is 1")
   expect failure.timeline.events.all(event => event.conflicts.is_empty())
-  expect report.runs == 3 and report.orders_passed == 1
+  expect report.runs == 3 and report.orders_passed == 1 and report.extra_runs == 3
+  expect failure.was_missed_by_skipping
+
+  // Each search replays its first run. Then come the failure, the control and the failure again.
+  expect Exercise.reset.calls.size == report.runs + report.extra_runs + 5
+  expect Exercise.check_end() is not none
+}
+
+test "it's still missed if it lies beyond the extra runs" with Exercise = Machine(unnamed_update) {
+  max_extra_runs = each(0, 2)
+  expect explore(Options { max_extra_runs })
+    == Report { verdict: :correct, runs: 3, orders_passed: 1, extra_runs: max_extra_runs }
+}
+
+const busy_flag = Program { threads: [[:spin_while(:x)], [:store(:x), :clear(:x)]], hidden: :x }
+
+test "a spin that only an extra run reaches cuts the search short"
+    with Exercise = Machine(busy_flag) {
+  expect explore(Options { max_extra_runs: 0 }).verdict == :correct
+  expect explore(Options {}).verdict == :cut_short(:max_steps)
 }
 
 test "a small program is refused or judged rightly, whichever variable it leaves out" (

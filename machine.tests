@@ -18,6 +18,8 @@ pub type Instruction =
   | skip_if(Variable)
   // Stays on this instruction while a variable is 0, without blocking.
   | spin(Variable)
+  // The same, while it isn't 0.
+  | spin_while(Variable)
   // Adds one to a variable, in a single step.
   | increment(Variable)
   // Sets the first variable to the second.
@@ -81,6 +83,7 @@ pub fn Program.after(self, before: State, thread: Int) -> State {
     :wait(_) => {}
     :skip_if(v) => if before.memory[Int(v)] != 0 { distance = 2 }
     :spin(v) => if before.memory[Int(v)] == 0 { distance = 0 }
+    :spin_while(v) => if before.memory[Int(v)] != 0 { distance = 0 }
     :increment(v) => state.memory[Int(v)] += 1
     :assign(to, from) => state.memory[Int(to)] = before.memory[Int(from)]
     :load_sum(a, b) => state.registers[thread] = before.memory[Int(a)] + before.memory[Int(b)]
@@ -108,7 +111,7 @@ pub fn Instruction.reads(self) -> List<Variable> {
   match self {
     :store(_) | :lock(_) | :clear(_) | :lock_both(_, _) | :think => []
     :load(v) | :wait(v) | :skip_if(v) | :spin(v) | :increment(v) | :assign(_, v) => [v]
-    :compare_and_add(v) | :repeat_until_two(v) => [v]
+    :compare_and_add(v) | :repeat_until_two(v) | :spin_while(v) => [v]
     :load_sum(a, b) | :exchange(a, b) => [a, b]
   }
 }
@@ -116,7 +119,7 @@ pub fn Instruction.reads(self) -> List<Variable> {
 pub fn Instruction.writes(self) -> List<Variable> {
   match self {
     :load(_) | :wait(_) | :skip_if(_) | :spin(_) | :load_sum(_, _) | :think => []
-    :repeat_until_two(_) => []
+    :repeat_until_two(_) | :spin_while(_) => []
     :store(v) | :lock(v) | :clear(v) | :increment(v) | :assign(v, _) | :compare_and_add(v) => [v]
     :exchange(a, b) | :lock_both(a, b) => [a, b]
   }

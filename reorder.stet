@@ -48,12 +48,17 @@ export fn explore(options: Options) -> Report fails Problem {
 
   claim if succeeds and result.verdict is :failure(failure) { failure.timeline.is_marked_rightly() }
 
-  // It's correct only if the whole search was made, with no failure and no limit in the way.
+  // It's correct only if the whole search was made, with no failure and no limit in the way. Extra
+  // runs may run out, but none of them fails or is too long.
   claim if succeeds and result.verdict is :correct {
-    last search(made) returned found
-      and made.max_interruptions is none
-      and found.failure is none
-      and found.limit is none
+    every search(made) returned found {
+      made.max_interruptions is none
+        and found.failure is none
+        and found.limit is not some(:max_steps)
+    }
+      and any search(made) returned found {
+        made.skips_equivalent != options.tries_every_order and found.limit is none
+      }
   }
 
   // If it says correct, no schedule fails, even one that was skipped.
@@ -84,15 +89,17 @@ export fn explore(options: Options) -> Report fails Problem {
 
   // It keeps to its limits, and is only cut short by one that it reached.
   claim if succeeds {
-    result.runs <= options.max_runs and match result.verdict {
-      :correct => true
-      :failure(failure) => failure.timeline.schedule.size <= options.max_steps
-      :cut_short(:max_runs) => result.runs == options.max_runs
-      :cut_short(:max_steps) => has_left_a_run_at(options.max_steps)
-    }
+    result.runs <= options.max_runs
+      and result.extra_runs <= options.max_extra_runs
+      and match result.verdict {
+        :correct => true
+        :failure(failure) => failure.timeline.schedule.size <= options.max_steps
+        :cut_short(:max_runs) => result.runs == options.max_runs
+        :cut_short(:max_steps) => has_left_a_run_at(options.max_steps)
+      }
   }
 
-  if options.max_runs < 1 or options.max_steps < 1 { fail :bad_limit }
+  if options.max_runs < 1 or options.max_steps < 1 or options.max_extra_runs < 0 { fail :bad_limit }
 
   plan = Plan {
     max_runs: options.max_runs,
@@ -102,8 +109,18 @@ export fn explore(options: Options) -> Report fails Problem {
 
   outcome = search(plan)
   run = outcome.failure else {
-    verdict: Verdict = if outcome.limit is some(limit) { :cut_short(limit) } else { :correct }
-    return Report { verdict, runs: outcome.runs, orders_passed: outcome.passed }
+    extra = if plan.skips_equivalent and outcome.limit is none {
+      search(Plan { ..plan, max_runs: options.max_extra_runs, skips_equivalent: false })
+    } else {
+      Outcome {}
+    }
+
+    return Report {
+      verdict: verdict_after(outcome, extra),
+      runs: outcome.runs,
+      orders_passed: outcome.passed,
+      extra_runs: extra.runs,
+    }
   }
 
   // A search that skipped nothing has already tried the orders with fewer interruptions.
@@ -113,23 +130,39 @@ export fn explore(options: Options) -> Report fails Problem {
     Outcome { limit: outcome.limit, min_interruptions: outcome.min_interruptions }
   }
 
-  simplest = simpler.failure else run
-  simplest.confirm()
-
-  // State that a reset forgets, such as an alarm, can make a harmless order fail every time. So an
-  // early run has to go as it did. Then the failure is run again, to leave the exercise there.
-  if outcome.control is some(control) {
-    control.confirm()
-    simplest.confirm()
-  }
-
-  has_fewest_interruptions =
-    simpler.limit is none or simplest.interruptions() == simpler.min_interruptions
   Report {
-    verdict: :failure(Failure { timeline: Timeline.of(simplest), has_fewest_interruptions }),
+    verdict: :failure(confirm_failure(simpler.failure else run, outcome.control, simpler)),
     runs: outcome.runs + simpler.runs,
     orders_passed: outcome.passed,
   }
+}
+
+// Returns the verdict on a search that found no failure, given what the extra runs then found.
+fn verdict_after(outcome: Outcome, extra: Outcome) -> Verdict fails Problem {
+  if extra.failure is some(run) {
+    failure = confirm_failure(run, outcome.control, extra)
+    return :failure(Failure { ..failure, was_missed_by_skipping: true })
+  }
+
+  if extra.limit is some(:max_steps) { return :cut_short(:max_steps) }
+  if outcome.limit is some(limit) { :cut_short(limit) } else { :correct }
+}
+
+// Replays a run that failed, and returns it as it's reported. `unskipped` is the outcome of a
+// search that skipped nothing, which may have shown that no failure has fewer interruptions.
+fn confirm_failure(run: Run, control: Run?, unskipped: Outcome) -> Failure fails Problem {
+  run.confirm()
+
+  // State that a reset forgets, such as an alarm, can make a harmless order fail every time. So an
+  // early run has to go as it did. Then the failure is run again, to leave the exercise there.
+  if control is some(early) {
+    early.confirm()
+    run.confirm()
+  }
+
+  has_fewest_interruptions =
+    unskipped.limit is none or run.interruptions() == unskipped.min_interruptions
+  Failure { timeline: Timeline.of(run), has_fewest_interruptions }
 }
 
 // Looks for a failure with fewer interruptions than one that was found. This can't skip anything,

@@ -51,6 +51,13 @@ test "a limit can be any number from 1 up" with Exercise = Machine(locked) {
     == :correct
 }
 
+test "the limit on extra runs can be any number from 0 up" with Exercise = Machine(locked) {
+  options = Options { tries_every_order: each(false, true) }
+  expect explore(Options { ..options, max_extra_runs: each(-1, Int.min_value()) }) fails :bad_limit
+  expect explore(Options { ..options, max_extra_runs: Int.max_value() }) == explore(options)
+  expect explore(Options { ..options, max_extra_runs: 0 }).extra_runs == 0
+}
+
 // It fails if thread 1 stores first. Of those orders, sleep sets keep one in which thread 0 is
 // interrupted after its load, though thread 1 could simply have started.
 const late_start = Program { threads: [[:load(:z), :store(:x)], [:clear(:x)]], final_x: 0 }
@@ -152,7 +159,8 @@ fn expect_true_report(options: Options, truth: Truth) {
   match report.verdict {
     :correct => expect truth.fewest_interruptions is none and truth.fewest_unfinished is none
     :cut_short(limit) => expect limit is :max_steps or report.runs == options.max_runs
-    :failure(Failure { timeline, has_fewest_interruptions }) => {
+    :failure(Failure { timeline, has_fewest_interruptions, was_missed_by_skipping }) => {
+      expect not was_missed_by_skipping
       expect truth.fewest_interruptions is not none and timeline.schedule.size <= options.max_steps
       if has_fewest_interruptions {
         expect timeline.interruptions == truth.fewest_interruptions

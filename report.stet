@@ -9,6 +9,9 @@ pub data Options {
   max_steps: Int = 100,
   // Turns sleep sets off. That's slower, but doesn't depend on what the steps say that they touch.
   tries_every_order: Bool = false,
+  // The most schedules to try, with none skipped, after a search that skips orders has found no
+  // failure. 0 turns that off, and it can't be negative.
+  max_extra_runs: Int = 10_000,
 }
 
 pub type Limit = max_runs | max_steps
@@ -18,6 +21,9 @@ pub data Failure {
   timeline: Timeline,
   // No failing schedule has fewer interruptions. It's false if a limit kept that from being shown.
   has_fewest_interruptions: Bool,
+  // An extra run found it, after a search that had ended as correct. So some step probably leaves a
+  // shared variable out of its reads and writes.
+  was_missed_by_skipping: Bool = false,
 }
 
 pub type Verdict =
@@ -34,4 +40,6 @@ pub data Report {
   runs: Size,
   // The orders that ran to the end and passed, before any failure was found.
   orders_passed: Size,
+  // The schedules that were tried under `max_extra_runs`. They're in neither of the other counts.
+  extra_runs: Size = 0,
 }
