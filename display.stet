@@ -11,7 +11,14 @@ pub fn report_text(report: Report) -> Text {
   extra_runs = report.extra_runs.with_noun("extra run")
   extra_line = if report.extra_runs == 0 { "" } else { "No failure turned up in {extra_runs}.\n" }
   match report.verdict {
-    :correct => "Correct: no order fails. {orders} passed, in {runs}.\n{extra_line}"
+    :correct(basis) => {
+      grounds = match basis {
+        :every_order => "Every order was tried."
+        :reads_and_writes => "This verdict rests on the steps' reads and writes being complete."
+      }
+
+      "Correct: no order fails. {orders} passed, in {runs}.\n{extra_line}{grounds}\n"
+    }
 
     :cut_short(limit) => {
       advice = match limit {

@@ -1,6 +1,6 @@
 import ./exercise { BadChoice, Description, Exercise, Interference }
 import ./machine { Machine, crossed_locks, lost_update, two_flags }
-import ./report { Failure, Limit, Verdict }
+import ./report { Basis, Failure, Limit, Verdict }
 import ./run { Run }
 import ./step { Step }
 
@@ -100,8 +100,12 @@ test "a hidden access names both steps" {
     .starts_with(`Thread 0's step "lock" changed or blocked thread 1's next step "enter".`)
 }
 
-expect report_text(Report { verdict: :correct, runs: 3, orders_passed: 1 })
+expect report_text(Report { verdict: :correct(:every_order), runs: 3, orders_passed: 1 })
+  == "Correct: no order fails. 1 order passed, in 3 runs.\nEvery order was tried.\n"
+
+expect report_text(Report { verdict: :correct(:reads_and_writes), runs: 3, orders_passed: 1 })
   == "Correct: no order fails. 1 order passed, in 3 runs.\n"
+    + "This verdict rests on the steps' reads and writes being complete.\n"
 
 test "a search that was cut short names its limit, and doesn't say correct" {
   limit = each(Limit.all)
@@ -129,7 +133,7 @@ test "a failure from an extra run says so" with Exercise = Machine(crossed_locks
 }
 
 test "extra runs that found nothing are counted, unless there were none" {
-  verdict = each(Verdict.correct, :cut_short(:max_runs), :cut_short(:max_steps))
+  verdict = each(Verdict.correct(each(Basis.all)), :cut_short(each(Limit.all)))
   report = Report { verdict, runs: 3, orders_passed: 1 }
   expect not report_text(report).contains("extra")
   expect report_text(Report { ..report, extra_runs: 1200 })

@@ -63,7 +63,7 @@ fn resets_needed(program: Program) -> Int {
 
 // Whatever is reported has to happen again when a learner replays it in a new process.
 fn expect_no_false_failure(program: Program, damage: Damage, runs: Int) {
-  var verdict = Verdict.correct
+  var verdict = Verdict.correct(:every_order)
   with Exercise = Machine.changing(program, damaged(program, damage), runs) {
     report = explore(Options {}) catch :not_repeatable { return }
     verdict = report.verdict
@@ -158,12 +158,12 @@ test "a label that an independent step changes counts as a hidden access"
 
 test "trying every order doesn't rely on the descriptions" with Exercise = Machine(hidden_lock) {
   report = explore(Options { tries_every_order: true })
-  expect report.verdict == :correct and report.orders_passed == 2
+  expect report.verdict == :correct(:every_order) and report.orders_passed == 2
 }
 
 test "a thread may wait for another without naming a variable, as in a join"
     with Exercise = Machine(Program { threads: [[:wait(:y)], [:store(:y)]], hidden: :y }) {
-  expect explore(Options {}).verdict == :correct
+  expect explore(Options {}).verdict == :correct(:every_order)
 }
 
 test "a race on a variable that's left out is found" with Exercise = Machine(unnamed_update) {
@@ -182,15 +182,19 @@ test "a race on a variable that's left out is found" with Exercise = Machine(unn
 
 test "it's still missed if it lies beyond the extra runs" with Exercise = Machine(unnamed_update) {
   max_extra_runs = each(0, 2)
-  expect explore(Options { max_extra_runs })
-    == Report { verdict: :correct, runs: 3, orders_passed: 1, extra_runs: max_extra_runs }
+  expect explore(Options { max_extra_runs }) == Report {
+    verdict: :correct(:reads_and_writes),
+    runs: 3,
+    orders_passed: 1,
+    extra_runs: max_extra_runs,
+  }
 }
 
 const busy_flag = Program { threads: [[:spin_while(:x)], [:store(:x), :clear(:x)]], hidden: :x }
 
 test "a spin that only an extra run reaches cuts the search short"
     with Exercise = Machine(busy_flag) {
-  expect explore(Options { max_extra_runs: 0 }).verdict == :correct
+  expect explore(Options { max_extra_runs: 0 }).verdict == :correct(:reads_and_writes)
   expect explore(Options {}).verdict == :cut_short(:max_steps)
 }
 
@@ -204,7 +208,11 @@ test "a small program is refused or judged rightly, whichever variable it leaves
   with Exercise = Machine(program) {
     report = explore(Options { max_steps: truth.max_steps }) catch :hidden_access(_) { return }
     match report.verdict {
-      :correct => expect truth.fewest_interruptions is none and truth.fewest_unfinished is none
+      :correct(basis) => {
+        expect truth.fewest_interruptions is none and truth.fewest_unfinished is none
+        expect basis is :every_order and report.extra_runs == truth.schedules
+      }
+
       :cut_short(limit) => expect limit is :max_steps and truth.fewest_unfinished is not none
       :failure(failure) => {
         expect failure.timeline.interruptions == truth.fewest_interruptions

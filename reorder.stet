@@ -50,7 +50,7 @@ export fn explore(options: Options) -> Report fails Problem {
 
   // It's correct only if the whole search was made, with no failure and no limit in the way. Extra
   // runs may run out, but none of them fails or is too long.
-  claim if succeeds and result.verdict is :correct {
+  claim if succeeds and result.verdict is :correct(_) {
     every search(made) returned found {
       made.max_interruptions is none
         and found.failure is none
@@ -63,8 +63,15 @@ export fn explore(options: Options) -> Report fails Problem {
 
   // If it says correct, no schedule fails, even one that was skipped.
   claim every behavior: Behavior {
-    if succeeds and behaves_as(behavior) and result.verdict is :correct {
+    if succeeds and behaves_as(behavior) and result.verdict is :correct(_) {
       if options.tries_every_order or behavior.is_described_truly() { behavior.never_fails() }
+    }
+  }
+
+  // If it says that every order was tried, that holds whatever the steps say that they touch.
+  claim every behavior: Behavior {
+    if succeeds and behaves_as(behavior) and result.verdict is :correct(:every_order) {
+      behavior.never_fails()
     }
   }
 
@@ -92,7 +99,7 @@ export fn explore(options: Options) -> Report fails Problem {
     result.runs <= options.max_runs
       and result.extra_runs <= options.max_extra_runs
       and match result.verdict {
-        :correct => true
+        :correct(_) => true
         :failure(failure) => failure.timeline.schedule.size <= options.max_steps
         :cut_short(:max_runs) => result.runs == options.max_runs
         :cut_short(:max_steps) => has_left_a_run_at(options.max_steps)
@@ -145,7 +152,8 @@ fn verdict_after(outcome: Outcome, extra: Outcome) -> Verdict fails Problem {
   }
 
   if extra.limit is some(:max_steps) { return :cut_short(:max_steps) }
-  if outcome.limit is some(limit) { :cut_short(limit) } else { :correct }
+  if outcome.limit is some(limit) { return :cut_short(limit) }
+  :correct(if extra.limit is none { :every_order } else { :reads_and_writes })
 }
 
 // Replays a run that failed, and returns it as it's reported. `unskipped` is the outcome of a

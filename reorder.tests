@@ -34,13 +34,28 @@ const locked = Program {
 
 test "a lock makes the update correct" with Exercise = Machine(locked) {
   report = explore(Options { tries_every_order: each(false, true) })
-  expect report.verdict == :correct and report.orders_passed == 6
+  expect report.verdict == :correct(:every_order) and report.orders_passed == 6
+}
+
+test "every order was tried if the extra runs are just enough" with Exercise = Machine(locked) {
+  max_extra_runs = each(0..=7)
+  expect explore(Options { max_extra_runs }) == Report {
+    verdict: :correct(if max_extra_runs >= 6 { :every_order } else { :reads_and_writes }),
+    runs: 6,
+    orders_passed: 6,
+    extra_runs: min(max_extra_runs, 6),
+  }
+}
+
+test "trying every order needs no extra runs" with Exercise = Machine(locked) {
+  report = explore(Options { tries_every_order: true, max_extra_runs: each(0, 10) })
+  expect report.verdict == :correct(:every_order) and report.extra_runs == 0
 }
 
 test "a search that's cut short says which limit did it" with Exercise = Machine(locked) {
   expect explore(Options { max_runs: 5 }).verdict == :cut_short(:max_runs)
   expect explore(Options { max_steps: 11 }).verdict == :cut_short(:max_steps)
-  expect explore(Options { max_runs: 6, max_steps: 12 }).verdict == :correct
+  expect explore(Options { max_runs: 6, max_steps: 12 }).verdict == :correct(:every_order)
 }
 
 test "a limit can be any number from 1 up" with Exercise = Machine(locked) {
@@ -48,7 +63,7 @@ test "a limit can be any number from 1 up" with Exercise = Machine(locked) {
   expect explore(Options { max_runs: bad }) fails :bad_limit
   expect explore(Options { max_steps: bad }) fails :bad_limit
   expect explore(Options { max_runs: Int.max_value(), max_steps: Int.max_value() }).verdict
-    == :correct
+    == :correct(:every_order)
 }
 
 test "the limit on extra runs can be any number from 0 up" with Exercise = Machine(locked) {
@@ -128,7 +143,7 @@ test "a failure has the fewest interruptions, and replays" (
       expect failure.has_fewest_interruptions != may_have_fewer(truth, fewest)
       expect replay(failure.timeline.schedule) == failure.timeline
     } else if truth.fewest_unfinished is none {
-      expect report.verdict == :correct
+      expect report.verdict == :correct(:every_order)
     } else {
       expect report.verdict == :cut_short(:max_steps)
     }
@@ -157,7 +172,7 @@ fn expect_true_report(options: Options, truth: Truth) {
   report = explore(options)
   expect report.runs <= options.max_runs
   match report.verdict {
-    :correct => expect truth.fewest_interruptions is none and truth.fewest_unfinished is none
+    :correct(_) => expect truth.fewest_interruptions is none and truth.fewest_unfinished is none
     :cut_short(limit) => expect limit is :max_steps or report.runs == options.max_runs
     :failure(Failure { timeline, has_fewest_interruptions, was_missed_by_skipping }) => {
       expect not was_missed_by_skipping

@@ -16,6 +16,13 @@ pub data Options {
 
 pub type Limit = max_runs | max_steps
 
+// What a verdict of correct rests on.
+pub type Basis =
+  // Every order was tried, by the extra runs or by `tries_every_order`.
+  | every_order
+  // The steps' reads and writes have to be complete, or an order that was skipped may fail.
+  | reads_and_writes
+
 pub data Failure {
   // It ends in a failed check or a deadlock.
   timeline: Timeline,
@@ -28,7 +35,7 @@ pub data Failure {
 
 pub type Verdict =
   // No order fails a check or deadlocks.
-  | correct
+  | correct(Basis)
   | failure(Failure)
   // This limit was reached, so the exercise may or may not be correct.
   | cut_short(Limit)

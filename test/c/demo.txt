@@ -16,6 +16,7 @@ The search took 5 runs. No failing schedule has fewer interruptions.
 $ demo locked-wallet
 Correct: no order fails. 2 orders passed, in 2 runs.
 No failure turned up in 2 extra runs.
+Every order was tried.
 [exit 0]
 $ demo transfer
 Deadlock: every thread that hasn't finished is blocked.
