@@ -1,4 +1,4 @@
-import ./machine { Machine, Program, crossed_locks, lost_update }
+import ./machine { Instruction, Machine, Program, crossed_locks, lost_update }
 import ./model { Shape, Sketch, Truth, survey }
 
 fn failure_of(report: Report) -> Failure {
@@ -126,6 +126,24 @@ test "trying every order needs no more runs to show that a failure is simplest"
     with Exercise = Machine(lost_update) {
   failure = failure_of(explore(Options { tries_every_order: true, max_runs: 3 }))
   expect failure.timeline.schedule == [0, 1, 1, 0] and failure.has_fewest_interruptions
+}
+
+// Each thread passes a value down to the one before it, in its last step.
+const relay = Program {
+  threads: [
+    List.filled(9, Instruction.think) + [:assign(:x, :y)],
+    List.filled(9, Instruction.think) + [:assign(:y, :z)],
+    List.filled(9, Instruction.think) + [:store(:z)],
+  ],
+  forbidden: [10, 10, 10],
+}
+
+test "a simple failure is found though the search runs out of runs" with Exercise = Machine(relay) {
+  report = explore(Options { max_runs: 10 })
+  failure = failure_of(report)
+  expect failure.timeline.schedule == [2, 1, 0].flat_map(thread => List.filled(10, thread))
+  expect failure.has_fewest_interruptions and not failure.was_missed_by_skipping
+  expect report.runs == 10 and report.extra_runs == 6
 }
 
 test "a failure has the fewest interruptions, and replays" (
