@@ -1,4 +1,4 @@
-import ./machine { Instruction, Machine, Program, crossed_locks, lost_update }
+import ./machine { Instruction, Machine, Program, Variable, crossed_locks, lost_update }
 import ./model { Shape, Sketch, Truth, survey }
 
 fn failure_of(report: Report) -> Failure {
@@ -212,6 +212,44 @@ test "tight limits never make a report untrue" (sketch: Sketch, runs: Tight, ste
     for max_runs in [runs, max(needed - 1, 1), needed] {
       for max_steps in [min(steps, truth.max_steps), truth.max_steps] {
         expect_true_report(Options { max_runs, max_steps }, truth)
+      }
+    }
+  }
+}
+
+// Returns the verdict that's due, from those of a search with no failure and of trying every order.
+fn combined(skipping: Verdict, unskipped: Verdict) -> Verdict {
+  match unskipped {
+    :failure(it) => :failure(Failure { ..it, was_missed_by_skipping: skipping is :correct(_) })
+    :cut_short(:max_steps) => unskipped
+    :cut_short(:max_runs) => skipping
+    :correct(_) => if skipping is :correct(_) { unskipped } else { skipping }
+  }
+}
+
+test "extra runs find what trying every order does, and change nothing else" (
+  sketch: Sketch,
+  hidden: Variable?,
+  runs: Tight,
+  extra_runs: Tight,
+) {
+  set_time_limit(120s)
+  program = Program { ..sketch.program(each(Shape.all)), hidden }
+  max_steps = survey(program).max_steps
+  with Exercise = Machine(program) {
+    for max_runs in [Int(runs), 10_000] {
+      options = Options { max_runs, max_steps, max_extra_runs: 0 }
+      without = explore(options) catch :hidden_access(_) { return }
+      expect without.extra_runs == 0
+      for max_extra_runs in [Int(extra_runs), 10_000] {
+        report = explore(Options { ..options, max_extra_runs })
+        if without.verdict is :failure(_) {
+          expect report == without
+        } else {
+          plain = explore(Options { max_runs: max_extra_runs, max_steps, tries_every_order: true })
+          verdict = combined(without.verdict, plain.verdict)
+          expect report == Report { ..without, verdict, extra_runs: plain.runs }
+        }
       }
     }
   }
