@@ -54,18 +54,23 @@ fn damaged(program: Program, damage: Damage) -> Program {
   }
 }
 
-fn resets_needed(program: Program) -> Int {
+fn resets_needed(program: Program, options: Options = Options {}) -> Int {
   with Exercise = Machine(program) {
-    _ = explore(Options {})
+    _ = explore(options)
     Exercise.reset.calls.size
   }
 }
 
 // Whatever is reported has to happen again when a learner replays it in a new process.
-fn expect_no_false_failure(program: Program, damage: Damage, runs: Int) {
+fn expect_no_false_failure(
+  program: Program,
+  damage: Damage,
+  runs: Int,
+  options: Options = Options {},
+) {
   var verdict = Verdict.correct(:every_order)
   with Exercise = Machine.changing(program, damaged(program, damage), runs) {
-    report = explore(Options {}) catch :not_repeatable { return }
+    report = explore(options) catch :not_repeatable { return }
     verdict = report.verdict
   }
 
@@ -73,7 +78,7 @@ fn expect_no_false_failure(program: Program, damage: Damage, runs: Int) {
     if verdict is :failure(failure) {
       expect replay(failure.timeline.schedule) == failure.timeline
     } else {
-      expect explore(Options {}).verdict == verdict
+      expect explore(options).verdict == verdict
     }
   }
 }
@@ -98,6 +103,14 @@ const spins_first = Program {
 
 test "nor does one that spins, once some run has passed" {
   expect_no_false_failure(spins_first, each(Damage.all), each(3..resets_needed(spins_first)))
+}
+
+// The only run is too long, and so is the first extra one. Each is replayed, so the first run that
+// ends follows the fifth reset.
+test "even if only an extra run has passed" {
+  options = Options { max_runs: 1, max_steps: 10 }
+  runs = each(5..resets_needed(spins_first, options))
+  expect_no_false_failure(spins_first, each(Damage.all), runs, options)
 }
 
 test "an exercise that changes during a search isn't called correct" {

@@ -116,7 +116,7 @@ export fn explore(options: Options) -> Report fails Problem {
 
   outcome = search(plan)
   run = outcome.failure else {
-    extra = if plan.skips_equivalent and outcome.limit is none {
+    extra = if plan.skips_equivalent {
       search(Plan { ..plan, max_runs: options.max_extra_runs, skips_equivalent: false })
     } else {
       Outcome {}
@@ -147,8 +147,10 @@ export fn explore(options: Options) -> Report fails Problem {
 // Returns the verdict on a search that found no failure, given what the extra runs then found.
 fn verdict_after(outcome: Outcome, extra: Outcome) -> Verdict fails Problem {
   if extra.failure is some(run) {
-    failure = confirm_failure(run, outcome.control, extra)
-    return :failure(Failure { ..failure, was_missed_by_skipping: true })
+    // The control is the first run that passed, which may have been an extra one.
+    control = if outcome.passed == 0 and extra.passed > 0 { extra.control } else { outcome.control }
+    failure = confirm_failure(run, control, extra)
+    return :failure(Failure { ..failure, was_missed_by_skipping: outcome.limit is none })
   }
 
   if extra.limit is some(:max_steps) { return :cut_short(:max_steps) }

@@ -58,6 +58,11 @@ test "a search that's cut short says which limit did it" with Exercise = Machine
   expect explore(Options { max_runs: 6, max_steps: 12 }).verdict == :correct(:every_order)
 }
 
+test "it stays cut short, though the extra runs try every order" with Exercise = Machine(locked) {
+  expect explore(Options { max_runs: 1 })
+    == Report { verdict: :cut_short(:max_runs), runs: 1, orders_passed: 1, extra_runs: 6 }
+}
+
 test "a limit can be any number from 1 up" with Exercise = Machine(locked) {
   bad = each(0, -1, Int.min_value())
   expect explore(Options { max_runs: bad }) fails :bad_limit
