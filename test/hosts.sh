@@ -14,6 +14,9 @@ compile() {
 compile dist/api test/c/api.c
 dist/api
 
+compile dist/extra_runs test/c/extra_runs.c demo/wallet.c
+dist/extra_runs
+
 compile dist/demo demo/*.c
 for arguments in wallet locked-wallet transfer "wallet 0 1 1 0" "wallet 1 1 0 0" "transfer 0 0 1" \
   "wallet one" other; do
