@@ -5,7 +5,7 @@ import ./display
 import ./exercise { Exercise, Problem }
 import ./report { Failure, Options, Report, Verdict }
 import ./run { Run }
-import ./search { Outcome, Plan, has_left_a_run_at, search }
+import ./search { Outcome, Plan, has_left_a_run_at, runs_made, search }
 import ./timeline { Timeline }
 
 // No export has another way to step or reset the exercise.
@@ -36,7 +36,8 @@ spec fn ends_rightly(timeline: Timeline, behavior: Behavior) -> Bool {
 
 export fn default_options() -> Options { Options {} }
 
-// Tries the exercise's orders until one fails, all have passed or a limit is reached.
+// Tries the exercise's orders until one fails, all have passed or a limit is reached. If it skipped
+// orders and found no failure, extra runs then try the simplest orders with none skipped.
 export fn explore(options: Options) -> Report fails Problem {
   // A failure is only reported once its schedule has been replayed, to the same end.
   claim if succeeds and result.verdict is :failure(failure) {
@@ -75,6 +76,21 @@ export fn explore(options: Options) -> Report fails Problem {
     }
   }
 
+  // It only rests on what they say if the extra runs were used up.
+  claim if succeeds and result.verdict is :correct(:reads_and_writes) {
+    not options.tries_every_order and result.extra_runs == options.max_extra_runs
+  }
+
+  // An exercise that names every shared variable is never told that it left one out.
+  claim every behavior: Behavior {
+    if succeeds
+        and behaves_as(behavior)
+        and result.verdict is :failure(failure)
+        and failure.was_missed_by_skipping {
+      not behavior.is_described_truly()
+    }
+  }
+
   // A reported schedule fails in the way that the report says, with that many interruptions.
   claim every behavior: Behavior {
     if succeeds and behaves_as(behavior) and result.verdict is :failure(failure) {
@@ -105,6 +121,9 @@ export fn explore(options: Options) -> Report fails Problem {
         :cut_short(:max_steps) => has_left_a_run_at(options.max_steps)
       }
   }
+
+  // The two counts add up to the runs that were really made.
+  claim if succeeds { runs_made() == result.runs + result.extra_runs }
 
   if options.max_runs < 1 or options.max_steps < 1 or options.max_extra_runs < 0 { fail :bad_limit }
 

@@ -56,6 +56,9 @@ pub spec fn has_left_a_run_at(steps: Int) -> Bool {
   }
 }
 
+// Returns how many runs have been made. A replay isn't one.
+pub spec fn runs_made() -> Int { follow.calls.size }
+
 spec fn Outcome.keeps_to(self, plan: Plan) -> Bool {
   max_runs = max(plan.max_runs, 0)
   max_steps = max(plan.max_steps, 0)
@@ -116,7 +119,7 @@ pub fn search(plan: Plan) -> Outcome fails Problem {
     }
   }
 
-  claim if succeeds { result.keeps_to(plan) }
+  claim if succeeds { result.keeps_to(plan) and result.runs == runs_made() }
 
   var outcome = Outcome {}, agenda = Agenda(plan.max_runs)
   agenda.add(Branch {})
