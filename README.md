@@ -82,9 +82,10 @@ return the verdict and the timeline as structs that out/reorder.h declares.
 A verdict is only as good as the exercise, so keep to these rules.
 - **Name every shared variable that a step touches,** including any that decides whether it's
   blocked, what it does or what its label says. Taking or releasing a lock writes the lock. If you
-  leave one out, orders that matter may be skipped. The library only notices when that changes or
-  blocks another thread's next step. To be sure, compare the verdict with the one that
-  `tries_every_order` gives.
+  leave one out, orders that matter may be skipped. The library notices when that changes or blocks
+  another thread's next step, or when one of the extra runs below fails. A race on a variable that
+  was left out is still missed if it lies beyond the extra runs. To be sure, raise `max_extra_runs`
+  until the report says that every order was tried.
 - **Have `reset` restore everything,** and let nothing else, such as a clock, affect a run. The
   library replays a few of its runs, and refuses an exercise if one goes differently. Leftover state
   that doesn't change those isn't noticed, and can hide a failure or cause a false one. So assign
@@ -92,20 +93,38 @@ A verdict is only as good as the exercise, so keep to these rules.
 - **Describe a thread that's waiting as blocked.** One that spins in a loop has endless schedules, so
   the search can find a failure in it, but can never call it correct.
 
+## Extra runs
+
+When a search that skips orders finds no failure, up to `max_extra_runs` extra runs follow. They skip
+nothing, and start with the orders that have the fewest interruptions, as `tries_every_order` does.
+The report counts them in `extra_runs`, and not in `runs` or `orders_passed`.
+
+- The first one that fails is reported like any other failure. If the search had ended as correct,
+  the failure's `was_missed_by_skipping` is set, and the text says that some step probably leaves a
+  shared variable out.
+- If none fails but one reaches `max_steps`, the verdict is cut short by `max_steps`.
+- Otherwise the search's verdict stands. "Correct" stays so if the extra runs are used up, and "cut
+  short" stays so even if they try every order.
+
+A "correct" report says which kind it is, in its text and in `verdict.correct`. That's
+`reorder_Basis_every_order` if every order was tried, by the extra runs or by `tries_every_order`.
+It's `reorder_Basis_reads_and_writes` if it rests on the steps' reads and writes being complete.
+
 ## Limits
 
-A search ends as correct, with a failure, or cut short by one of these limits. To change them, edit
-what `reorder_default_options()` returns, and pass its address in place of NULL.
+A search ends as correct, with a failure, or cut short by `max_runs` or `max_steps`. To change an
+option, edit what `reorder_default_options()` returns, and pass its address in place of NULL.
 
 | Option | Default | What it is |
 |-|-|-|
-| `max_runs` | 100,000 | The most schedules to try |
+| `max_runs` | 100,000 | The most schedules to try, apart from extra runs |
 | `max_steps` | 100 | The most steps in one schedule |
 | `tries_every_order` | false | Turns off the skipping of equivalent orders |
+| `max_extra_runs` | 10,000 | The most extra runs. 0 turns them off |
 
 Three threads of four steps that all conflict have 34,650 orders, which take under a second. Two
-threads that reach both limits take about 15 seconds. If a search is cut short by `max_runs`, also
-try `tries_every_order`, which can reach a failure with few interruptions much sooner.
+threads that reach both limits take about 15 seconds. Lowering `max_runs` doesn't lower the number of
+extra runs, so lower both for a quick answer.
 
 ## What's proved and what's tested
 
@@ -118,12 +137,14 @@ These are proved of the library, whatever an exercise does.
 - A step has just the accesses that its description names. Two steps count as independent exactly
   when every variable that they share is only read by both, and no others let an order be skipped.
 - An access is marked exactly when it conflicts with another thread's in the timeline.
-- The verdict is "correct" only if no run was found to fail or be too long, and every alternative
-  order that the search came across was run.
+- The verdict is "correct" only if no run or extra run was found to fail or be too long, and every
+  alternative order that the search came across before the extra runs was run. It only rests on the
+  reads and writes if `tries_every_order` is off and the extra runs were used up.
 - A failure is only reported after its schedule has been replayed to the same ending. That's checked
   on every call.
-- A report never counts more than `max_runs` runs, or has a schedule longer than `max_steps`. A
-  search is only called cut short by a limit that it reached.
+- A report never counts more than `max_runs` runs or `max_extra_runs` extra runs, and the two counts
+  add up to the runs that were made. It never has a schedule longer than `max_steps`. A search is
+  only called cut short by a limit that it or an extra run reached.
 - Unless it's refused, a replay takes just the steps that it's given, and only stops early at a
   failed check.
 
@@ -132,9 +153,10 @@ the same answers. behavior.stet defines that, and what it means for a schedule t
 - A reported schedule fails a check or deadlocks, whichever the report says, with as many
   interruptions as it says. Unless it's refused, a replay of it ends in the same kind of failure.
 - If a report says that no failing schedule has fewer interruptions, then none has, of any length.
-- If the verdict is "correct", no schedule fails, including those that were skipped. Unless
-  `tries_every_order` is set, this also supposes that the exercise names every shared variable, so
-  that steps which are described as independent lead to the same state in either order.
+- If the verdict is "correct", no schedule fails, including those that were skipped. Unless the
+  report says that every order was tried, this also supposes that the exercise names every shared
+  variable, so that steps which are described as independent lead to the same state in either order.
+- An exercise that does name them all is never told that skipping missed its failure.
 
 The library can't be sure that an exercise repeats, or names its variables. It looks for signs of
 both mistakes as it runs, and may miss one.
@@ -144,10 +166,12 @@ The rest is only tested.
   verdict is true, and not that there will be one.
 - That a report says "fewest" when no limit is in the way, that just one of each set of equivalent
   orders runs to its end, and the counts of runs and orders.
+- That the extra runs find just what `tries_every_order` does, and change nothing else in a report.
 - Noticing an exercise that doesn't repeat or leaves a variable out.
 - A check's message, and all printed text, including the `!` that shows a mark.
 - c/exercise.c. test/hosts.sh runs the demo, the example above and the C tests.
 
 The tests compare the search with a plain walk of every schedule, on generated programs of up to six
 threads and 16 steps. A step may read and write a variable, touch two or touch none, and a thread
-may block, retry or spin forever. Those programs are also tested to meet what the proofs suppose.
+may block, retry or spin forever. Those programs are also tested to meet what the proofs suppose, and
+are tried with a variable left out of their descriptions.
