@@ -1,13 +1,17 @@
 # Notes
 
 ## Open questions
-None.
+- A livelock that's too large to report may take fewer interruptions to reach than the one that's
+  reported. Should the report still say "fewest"? It doesn't, since rule 6 would then be false.
+- Should a livelock be said to have been missed by skipping, if the search had ended as correct? It
+  isn't, since the ticket only says that of a failed check or a deadlock.
 
 ## Rules that must always hold
 1. A schedule that's reported replays to the same failure.
 2. A thread that's blocked, or has finished, is never stepped.
 3. Two steps that touch the same variable count as independent only if both just read it.
-4. A search that was cut short never says that the exercise is correct.
+4. A search that was cut short never says that the exercise is correct, unless a complete visit of
+   its states then leaves nothing untried.
 5. Skipping equivalent orders never hides a failure that some order has, if the steps name every
    shared variable that they touch.
 6. If a report says that its schedule has the fewest interruptions, no failing schedule has fewer.
@@ -15,8 +19,13 @@ None.
 8. If a report says that every order was tried, no schedule fails, whatever the steps say that they
    touch.
 9. Extra runs never change a failure that the search itself found, or its `runs` or `orders_passed`.
-   With `max_extra_runs` at 0, the verdict is the search's own.
+   With `max_extra_runs` at 0 and no visit, the verdict is the search's own.
 10. There are never more extra runs than `max_extra_runs`, and rule 1 holds of their failures too.
+11. If a report says correct because every state was visited, no schedule of any length fails, and
+    the exercise can finish from every reachable state, unless it's meant to run for ever.
+12. A reported livelock replays to a livelock, and nothing that follows it can finish.
+13. An exercise that gives no size gets no visit and no livelock, and its text mentions neither.
+14. The library never writes an exercise's state.
 
 ## Other rules
 - An interruption is a switch away from a thread that could have taken another step. A switch after
@@ -40,15 +49,27 @@ None.
 - If a search reaches both limits, its report names `max_steps`. So it does if the search ran out of
   runs and an extra run then reached `max_steps`.
 - A report's text gives the number of extra runs unless it's 0.
+- Every reset of an exercise that gives a size is compared with the call's first, in a replay too,
+  and even with `max_states` at 0.
+- A visit also refuses an exercise if it sees the same steps lead from equal bytes to different
+  ones. A replay that looks for a livelock refuses what a visit would.
+- A visit only takes a failure away by reporting one with fewer interruptions.
+- If every failing schedule with the fewest interruptions is longer than `max_steps`, a visit reports
+  the one with the fewest that fits. Of those with equally few, it reports a shortest.
+- A failure from a visit that isn't complete is only said to have the fewest if it has none.
+- If a visit reaches both its limits, its report names `max_states`.
+- A replay has no options, so it looks for a livelock whatever `max_states` and `max_steps` were.
+- Whatever "correct" rests on, it says that no livelocks were looked for if the exercise gives a size
+  and is meant to run for ever.
 - A failed check after a step is reported even if that step also caused a deadlock.
 - A deadlock's blocked steps count as part of its timeline when accesses are marked.
 - After a failure is reported or a schedule is replayed, the exercise is left in its last state.
 - A replay stops at a failed check, and ignores the rest of its schedule. One whose schedule ends
   early is "unfinished". One that names a thread that can't move is refused.
 - An exercise with no threads is refused, and so is a `max_runs` or `max_steps` below 1, or a
-  negative `max_extra_runs`, even with `tries_every_order`.
+  negative `max_extra_runs` or `max_states`, even if it wouldn't be used.
 - Names of variables are compared exactly, so `x` and `X` differ, and so do `a` and `a[0]`.
 - Bytes that aren't UTF-8, in a label, a name or a message, become U+FFFD.
 - Each tab, carriage return or line feed in a label prints as one space, in a table or a refusal. The
   label that's returned is unchanged.
-- A timeline's table has no column for a thread that neither took a step nor is shown as blocked.
+- A timeline's table has no column for a thread that has no row.
