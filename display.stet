@@ -129,6 +129,8 @@ pub fn problem_text(problem: Problem) -> Text {
       + "share a variable that isn't in their reads and writes."
     :cannot_step(choice) => "Thread {choice.thread} can't take step {choice.position + 1}, "
       + "since it's blocked, has finished or doesn't exist."
+    :reset_differs(offset) => "Two resets left different bytes in the state, first at offset "
+      + "{offset}. Reset has to set every byte, including any padding."
   }
 
   "{message}\n"

@@ -94,6 +94,8 @@ test "wherever a label is printed, each tab or line ending is one space" (pieces
 expect problem_text(:cannot_step(BadChoice { position: 2, thread: 1 }))
   == "Thread 1 can't take step 3, since it's blocked, has finished or doesn't exist.\n"
 
+expect problem_text(:reset_differs(28)).contains("first at offset 28.")
+
 test "a hidden access names both steps" {
   found = Interference { thread: 0, label: "lock", other_thread: 1, other_label: "enter" }
   expect problem_text(:hidden_access(found))

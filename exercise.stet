@@ -31,6 +31,10 @@ pub port Exercise {
 
   // Returns what's wrong, if anything. It's called once every thread has finished.
   check_end() readonly -> List<u8>?
+
+  // Returns a copy of the bytes that hold everything that affects a run. It's empty if the exercise
+  // gives no size.
+  state() readonly -> List<u8>
 }
 
 // Why an exercise can't be explored or replayed. None of these says whether it has a race.
@@ -44,6 +48,8 @@ pub type Problem =
   | hidden_access(Interference)
   // A schedule names a thread that's blocked, finished or unknown at that point.
   | cannot_step(BadChoice)
+  // A reset left different bytes from the call's first, starting at this offset.
+  | reset_differs(Size)
 
 // The position counts from 0.
 pub data BadChoice { position: Size, thread: Int }

@@ -234,3 +234,16 @@ test "a small program is refused or judged rightly, whichever variable it leaves
     }
   }
 }
+
+test "given a size, a variable that a reset forgets is refused with its offset" {
+  program = Program { threads: [[:store(:z), :store(:y)]], forgotten: :y, gives_size: true }
+  with Exercise = Machine(program) { expect explore(Options {}) fails :reset_differs(4) }
+}
+
+test "every reset is compared with the call's first" {
+  program = Program { ..each(lost_update, unchecked, unnamed_update), gives_size: true }
+  later = Program { ..program, forgotten: :x }
+  with Exercise = Machine.changing(program, later, runs: each(1..resets_needed(program))) {
+    expect explore(Options {}) fails :reset_differs(0)
+  }
+}

@@ -48,9 +48,14 @@ pub data Program {
   hidden: Variable? = none,
   // A variable that a reset leaves as it was.
   forgotten: Variable? = none,
+  gives_size: Bool = false,
 }
 
 pub data State { memory: [Int; 3], positions: List<Int>, registers: List<Int> }
+
+pub fn State.bytes(self) -> List<u8> {
+  (@memory[..] + @positions + @registers).flat_map(number => copy u32(number).le_bytes()[..])
+}
 
 pub fn Program.start(self) -> State {
   zeros = List.filled(@threads.size, 0)
@@ -171,6 +176,10 @@ pub Machine is Exercise {
 
   fn check_end(self) -> List<u8>? {
     if @program.ends_badly(@state) { "x is {@state.memory[0]}".into_bytes() } else { none }
+  }
+
+  fn state(self) -> List<u8> {
+    if @program.gives_size { @state.bytes() } else { [] }
   }
 }
 

@@ -134,9 +134,10 @@ export fn explore(options: Options) -> Report fails Problem {
   }
 
   outcome = search(plan)
+  unskipped = Plan { ..plan, skips_equivalent: false, first_state: outcome.first_state }
   run = outcome.failure else {
     extra = if plan.skips_equivalent {
-      search(Plan { ..plan, max_runs: options.max_extra_runs, skips_equivalent: false })
+      search(Plan { ..unskipped, max_runs: options.max_extra_runs })
     } else {
       Outcome {}
     }
@@ -151,7 +152,10 @@ export fn explore(options: Options) -> Report fails Problem {
 
   // A search that skipped nothing has already tried the orders with fewer interruptions.
   simpler = if plan.skips_equivalent {
-    search_for_fewer(run.interruptions(), plan.max_runs - outcome.runs, plan.max_steps)
+    search_for_fewer(run.interruptions(), Plan {
+      ..unskipped,
+      max_runs: plan.max_runs - outcome.runs,
+    })
   } else {
     Outcome { limit: outcome.limit, min_interruptions: outcome.min_interruptions }
   }
@@ -196,15 +200,10 @@ fn confirm_failure(run: Run, control: Run?, unskipped: Outcome) -> Failure fails
 
 // Looks for a failure with fewer interruptions than one that was found. This can't skip anything,
 // because the order that sleep sets keep may have more interruptions than those that it stands for.
-fn search_for_fewer(interruptions: Size, max_runs: Int, max_steps: Int) -> Outcome fails Problem {
+fn search_for_fewer(interruptions: Size, unskipped: Plan) -> Outcome fails Problem {
   if interruptions == 0 { return Outcome {} }
 
-  search(Plan {
-    max_runs,
-    max_steps,
-    skips_equivalent: false,
-    max_interruptions: interruptions - 1,
-  })
+  search(Plan { ..unskipped, max_interruptions: interruptions - 1 })
 }
 
 // Resets the exercise, and steps the threads that the schedule names. It stops early if a check

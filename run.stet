@@ -27,6 +27,8 @@ pub data Move { thread: Thread, step: Step, is_interruption: Bool }
 
 pub type Run {
   thread_count: Size,
+  // The bytes that the reset left. It's empty if the exercise gives no size.
+  pub readonly first_state: List<u8>,
   pub readonly moves: List<Move> = [],
   // Each thread's next step. It's empty if `check_step` has failed.
   pub readonly threads: List<Next> = [],
@@ -56,7 +58,8 @@ pub spec fn Run.has_fitting_ending(self) -> Bool {
   }
 }
 
-pub fn Run.start() -> Run fails Problem {
+// `expected` is what an earlier reset in this call left, if there was one.
+pub fn Run.start(expected: [u8] = []) -> Run fails Problem {
   // It resets the exercise, and then returns what an inspection of all its threads found.
   claim before Run.inspect(_) { Exercise.reset called }
   claim if succeeds {
@@ -71,7 +74,12 @@ pub fn Run.start() -> Run fails Problem {
   if thread_count == 0 { fail :no_threads }
 
   Exercise.reset()
-  var run = Run { thread_count }
+  first_state = Exercise.state()
+  for offset, byte in expected {
+    if first_state.get(offset) != byte { fail :reset_differs(offset) }
+  }
+
+  var run = Run { thread_count, first_state }
   run.inspect()
   run
 }
@@ -87,7 +95,7 @@ spec fn Run.was_inspected(self) -> Bool {
 }
 
 // Runs a schedule from the start, until it's used up or a check fails.
-pub fn Run.replay(schedule: [Int]) -> Run fails Problem {
+pub fn Run.replay(schedule: [Int], first_state: [u8] = []) -> Run fails Problem {
   claim before Exercise.reset() { Exercise.step never called }
   claim before Run.inspect(inspected) { inspected.is_up_to_date() }
   claim if succeeds { result.follows(schedule) and result.was_inspected() }
@@ -95,7 +103,7 @@ pub fn Run.replay(schedule: [Int]) -> Run fails Problem {
     result.moves.size == schedule.size or result.ending is :failed_check(_)
   }
 
-  var run = Run.start()
+  var run = Run.start(first_state)
   for position, thread in schedule {
     invariant run.moves.size == position and run.follows(schedule) and run.is_up_to_date()
     invariant run.was_inspected()
@@ -109,7 +117,10 @@ pub fn Run.replay(schedule: [Int]) -> Run fails Problem {
 
 // Runs the same schedule again, and fails unless it takes the same steps to the same end.
 pub fn Run.confirm(self) fails Problem {
-  again = Run.replay(@schedule()) catch _ { fail :not_repeatable }
+  again = Run.replay(@schedule(), @first_state) catch problem {
+    fail if problem is :reset_differs(_) { problem } else { :not_repeatable }
+  }
+
   if again != self { fail :not_repeatable }
 }
 

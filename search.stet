@@ -24,6 +24,8 @@ pub data Plan {
   skips_equivalent: Bool,
   // Orders with more interruptions than this are of no interest.
   max_interruptions: Size? = none,
+  // The bytes that each reset has to leave, if an earlier search has seen them.
+  first_state: List<u8> = [],
 }
 
 pub spec fn Plan.is_complete_for(self, behavior: Behavior) -> Bool {
@@ -41,6 +43,8 @@ pub data Outcome {
   min_interruptions: Size = 0,
   // An early run that didn't fail: the first that passed, if any did, or else the first.
   control: Run? = none,
+  // The bytes that each reset left. It's empty if the exercise gives no size.
+  first_state: List<u8> = [],
 }
 
 // A run is redundant if every thread that could move is asleep.
@@ -121,7 +125,7 @@ pub fn search(plan: Plan) -> Outcome fails Problem {
 
   claim if succeeds { result.keeps_to(plan) and result.runs == runs_made() }
 
-  var outcome = Outcome {}, agenda = Agenda(plan.max_runs)
+  var outcome = Outcome { first_state: plan.first_state }, agenda = Agenda(plan.max_runs)
   agenda.add(Branch {})
   proof the_first_branch_holds_all(plan, agenda)
 
@@ -156,13 +160,16 @@ pub fn search(plan: Plan) -> Outcome fails Problem {
 
     spec before = agenda
     next = agenda.next()
-    walk = follow(next, plan)
+    walk = follow(next, plan, outcome.first_state)
     spec walked = walk
     Walk { run, end, branches } = take walk
     outcome.runs += 1
 
     // A reset that forgets a variable would otherwise look like a race in the second run.
-    if outcome.runs == 1 { run.confirm() }
+    if outcome.runs == 1 {
+      run.confirm()
+      outcome.first_state = run.first_state
+    }
 
     proof nothing_cheaper_is_left(plan, before, next, walked)
     if not plan.skips_equivalent and outcome.limit is none {
@@ -222,7 +229,7 @@ spec fn is_followed(plan: Plan, behavior: Behavior, branch: Branch, walk: Walk) 
   }
 }
 
-fn follow(branch: Branch, plan: Plan) -> Walk fails Problem {
+fn follow(branch: Branch, plan: Plan, first_state: [u8]) -> Walk fails Problem {
   // The run's record always matches what the exercise has done since its reset.
   claim before Exercise.reset() { Exercise.step never called }
   claim before Run.inspect(inspected) { inspected.is_up_to_date() }
@@ -246,7 +253,10 @@ fn follow(branch: Branch, plan: Plan) -> Walk fails Problem {
     if succeeds and behaves_as(behavior) { is_followed(plan, behavior, branch, result) }
   }
 
-  var run = Run.start(), branches = List<Branch>(), asleep = List<Thread>(), choices_made = 0
+  var run = Run.start(first_state)
+  var branches = List<Branch>()
+  var asleep = List<Thread>()
+  var choices_made = 0
   proof starts_on_track(branch, Progress { run, asleep, choices_made, branches })
   loop {
     invariant run.is_up_to_date()

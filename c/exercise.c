@@ -39,6 +39,11 @@ reorder_U8ListOrNone reorder_Exercise_check_step(void) { return run_check(curren
 
 reorder_U8ListOrNone reorder_Exercise_check_end(void) { return run_check(current->check_end); }
 
+reorder_U8List reorder_Exercise_state(void) {
+  if (current->state_size == 0) return bytes(NULL);  // `state` may then be anything.
+  return (reorder_U8List){.data = current->state, .size = current->state_size, .capacity = 0};
+}
+
 reorder_ReportOrProblem exercise_explore(const Exercise *exercise, const reorder_Options *options) {
   reorder_Options chosen = options ? *options : reorder_default_options();
   const Exercise *outer = current;  // A callback may itself call the library.

@@ -37,6 +37,10 @@ typedef struct {
   // A check returns what's wrong, or NULL if nothing is. Either check may be left out.
   const char *(*check_step)(const void *state);  // Runs after a reset, and after every step.
   const char *(*check_end)(const void *state);   // Runs once every thread has finished.
+
+  // Optional. It promises that this many bytes at `state` hold everything that affects a run, so
+  // that equal bytes are the same state. The library reads them, padding too, and never writes them.
+  size_t state_size;
 } Exercise;
 
 // Tries the exercise's orders until one fails, all have passed or a limit is reached. `options` may
