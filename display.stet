@@ -131,6 +131,8 @@ pub fn problem_text(problem: Problem) -> Text {
       + "since it's blocked, has finished or doesn't exist."
     :reset_differs(offset) => "Two resets left different bytes in the state, first at offset "
       + "{offset}. Reset has to set every byte, including any padding."
+    :hidden_state => "The exercise did different things when its state had the same bytes. "
+      + "state_size has to cover everything that affects a run, including each thread's place."
   }
 
   "{message}\n"

@@ -50,6 +50,8 @@ pub type Problem =
   | cannot_step(BadChoice)
   // A reset left different bytes from the call's first, starting at this offset.
   | reset_differs(Size)
+  // Equal bytes had different descriptions or check results, or led to different states.
+  | hidden_state
 
 // The position counts from 0.
 pub data BadChoice { position: Size, thread: Int }

@@ -35,7 +35,9 @@ pub type Run {
   // The same, as it was before the last move.
   earlier_threads: List<Next> = [],
   pub readonly ending: Ending = :unfinished,
-  // A checksum of how the exercise has described its threads, in every state so far.
+  // A checksum of how the exercise describes its threads now.
+  pub readonly checksum: u32 = 0,
+  // The same, of every state so far.
   pub readonly fingerprint: u32 = 0,
 }
 
@@ -205,6 +207,9 @@ pub fn Run.hidden_access(self) -> Interference? {
   none
 }
 
+// Returns the exercise's bytes, which claims take to be those of the state that this run is in.
+pub fn Run.state(self) -> List<u8> { Exercise.state() }
+
 pub fn Run.schedule(self) -> List<Int> { @moves.map(move => move.thread) }
 
 pub fn Run.interruptions(self) -> Size { @moves.count(move => move.is_interruption) }
@@ -255,6 +260,7 @@ fn Run.inspect(edit self) {
 
   swap(edit @threads, edit @earlier_threads)
   @threads.clear()
+  @checksum = 0
   if Exercise.check_step() is some(message) {
     @ending = :failed_check(message.utf8_lossy())
     return
@@ -262,10 +268,11 @@ fn Run.inspect(edit self) {
 
   for thread in 0..@thread_count {
     description = Exercise.describe(thread)
-    @fingerprint = add_to_checksum(@fingerprint, description)
+    @checksum = add_to_checksum(@checksum, description)
     @threads.push(next_of(description))
   }
 
+  @fingerprint = crc.crc32c(@fingerprint, @checksum.le_bytes())
   @ending = if @threads.any(next => next is :ready(_)) {
     :unfinished
   } else if @threads.any(next => next is :blocked(_)) {
@@ -302,8 +309,8 @@ fn next_of(description: Description) -> Next {
 fn add_to_checksum(checksum: u32, description: Description) -> u32 {
   if description.is_finished { return crc.crc32c(checksum, "finished") }
 
-  var sum = crc.crc32c(checksum, if description.is_blocked { "blocked" } else { "ready" })
-  sum = crc.crc32c(sum, description.label)
+  var sum = crc.crc32c(checksum, description.label)
+  sum = crc.crc32c(sum, if description.is_blocked { "blocked" } else { "ready" })
   sum = crc.crc32c(sum, description.reads)
   sum = crc.crc32c(sum, "|")
   crc.crc32c(sum, description.writes)

@@ -1,0 +1,119 @@
+// An exercise that's just a table of states, so that it can loop in any way. What's true of one is
+// worked out from its table, with no help from the library.
+
+import random
+import ./exercise { Description, Exercise, Thread }
+
+// What a thread can do in a room.
+pub type Door = finished | blocked | to(Size)
+
+// The check after each step fails in a bad room.
+pub data Room { doors: List<Door>, is_bad: Bool = false }
+
+// A reset leads to room 0.
+pub data Maze {
+  rooms: List<Room>,
+  gives_size: Bool = true,
+  // Every step says that it writes the same variable. Otherwise none names any.
+  names_a_variable: Bool = true,
+  // The first of these rooms has the second's bytes.
+  disguise: (Size, Size)? = none,
+}
+
+// Most doors lead a little way on, so that some rooms take several interruptions to reach.
+pub fn Maze.generate(seed: u64) -> Maze {
+  var rng = random.new(seed)
+  size = 1 + rng.below(14)
+  threads = 2 + rng.below(2)
+  can_fail = rng.below(2) == 0
+  rooms = List.filled_by(size, room => {
+    doors = List.filled_by(threads, _ => {
+      target = match rng.below(10) {
+        0 => rng.below(size)
+        1 | 2 => max(room - rng.below(2), 0)
+        3 => size
+        else => room + 1 + rng.below(3)
+      }
+
+      if target < size { return Door.to(target) }
+      if can_fail and rng.below(3) == 0 { :blocked } else { :finished }
+    })
+
+    Room { doors, is_bad: can_fail and room > 2 and rng.below(8) == 0 }
+  })
+
+  Maze { rooms }
+}
+
+// Makes a maze from the room that each thread leads to, in each room. -1 means that it has
+// finished.
+pub fn Maze.of(targets: [List<Int>]) -> Maze {
+  Maze {
+    rooms: targets.map(row => Room {
+      doors: row.map(it => if it < 0 { Door.finished } else { :to(it) }),
+    }),
+  }
+}
+
+// Returns each thread that can move, with the room that it leads to.
+pub fn Maze.exits(self, room: Int) -> List<(Int, Int)> {
+  var exits = List<(Int, Int)>()
+  for thread, door in @rooms[room].doors {
+    if not @rooms[room].is_bad and door is :to(target) { exits.push((thread, target)) }
+  }
+
+  exits
+}
+
+// Returns every room that this one leads to, itself included, with the fewest steps that takes.
+pub fn Maze.distances(self, start: Int) -> Map<Int, Int> {
+  var distances = Map<Int, Int>(), rooms = Set.of([start])
+  for steps in 0..@rooms.size {
+    for room in rooms { _ = distances.get_or_insert(room, steps) }
+    rooms = Set.of(rooms.keys().flat_map(room => @exits(room).map(exit => exit.1)))
+  }
+
+  distances
+}
+
+pub fn Maze.can_be_visited(self, max_states: Int, max_steps: Int) -> Bool {
+  distances = @distances(0)
+  distances.size <= max_states
+    and distances.all((room, steps) => steps < max_steps or @exits(room).is_empty())
+}
+
+pub shared type Walker { maze: Maze, pub room: Size = 0 }
+
+pub fn Walker.new(maze: Maze) -> Walker { Walker { maze } }
+
+pub Walker is Exercise {
+  fn thread_count(self) -> Int { @maze.rooms[0].doors.size }
+
+  fn reset(edit self) { @room = 0 }
+
+  fn describe(self, thread: Thread) -> Description {
+    door = @maze.rooms[@room].doors[thread]
+    Description {
+      writes: if @maze.names_a_variable { copy "room".bytes } else { [] },
+      is_blocked: door is :blocked,
+      is_finished: door is :finished,
+    }
+  }
+
+  fn step(edit self, thread: Thread) {
+    if @maze.rooms[@room].is_bad { panic("went past a failure") }
+    :to(target) = @maze.rooms[@room].doors[thread] else panic("stepped a thread that can't move")
+    @room = target
+  }
+
+  fn check_step(self) -> List<u8>? {
+    if @maze.rooms[@room].is_bad { "room {@room} is bad".into_bytes() } else { none }
+  }
+
+  fn check_end(self) -> List<u8>? { none }
+
+  fn state(self) -> List<u8> {
+    shown = if @maze.disguise is some((room, other)) and room == @room { other } else { @room }
+    if @maze.gives_size { copy u32(shown).le_bytes()[..] } else { [] }
+  }
+}

@@ -1,0 +1,60 @@
+import ./exercise { Description, Exercise }
+import ./maze { Maze, Walker }
+
+const roomy = Scope { first_state: [], max_states: 1000, max_steps: 1000 }
+
+type Tight = Int where 1 <= it <= 15
+
+test "a visit sees the states within its limits, and knows if that's all" (
+  seed: u64,
+  max_states: Tight,
+  max_steps: Tight,
+) {
+  maze = Maze.generate(seed)
+  near = maze.distances(0).count((_, steps) => steps <= max_steps)
+  with Exercise = Walker(maze) {
+    states = States.visit(Scope { ..roomy, max_states, max_steps })
+    expect states.nodes.size == min(near, max_states)
+    expect states.has_overflowed == (near > max_states)
+    expect states.is_complete() == maze.can_be_visited(max_states, max_steps)
+  }
+}
+
+const fork = Maze.of([[1, 2], [-1, 3], [3, -1], [-1, -1]])
+
+test "a visit can begin partway through a run" with Exercise = Walker(fork) {
+  expect States.visit(Scope { ..roomy, schedule: [1] }).nodes.map(it => it.movers) == [[0], []]
+}
+
+test "equal bytes with different threads that can move are refused"
+    with Exercise = Walker(Maze { ..fork, disguise: (2, 1) }) {
+  expect States.visit(roomy) fails :hidden_state
+}
+
+test "so are equal bytes with a different label or different accesses"
+    with Exercise = Walker(Maze.of([[0]])) {
+  usual = Exercise.describe(0)
+  Exercise.describe.answer_next(
+    each(
+      Description { ..usual, label: ['a'] },
+      Description { ..usual, reads: ['a'] },
+      Description { ..usual, writes: ['a'] },
+    )
+  )
+
+  expect States.visit(roomy) fails :hidden_state
+}
+
+test "so are equal bytes of which one fails a check, or both do with different messages" {
+  var maze = Maze { ..Maze.of([[1, 2], [-1, -1], [-1, -1]]), disguise: (2, 1) }
+  maze.rooms[1].is_bad = each(false, true)
+  maze.rooms[2].is_bad = true
+  with Exercise = Walker(maze) { expect States.visit(roomy) fails :hidden_state }
+}
+
+test "a long row of states isn't replayed for each of them" {
+  row = Maze.of(List.filled_by(500, room => [(room + 1) % 500]))
+  with Exercise = Walker(row) {
+    expect States.visit(roomy).nodes.size == 500 and Exercise.step.calls.size < 1500
+  }
+}
