@@ -6,6 +6,26 @@ import ./report { Report }
 import ./timeline { Event, Timeline }
 
 pub fn report_text(report: Report) -> Text {
+  forever = if report.ignores_livelocks {
+    "No livelocks were looked for, since the exercise is meant to run for ever.\n"
+  } else {
+    ""
+  }
+
+  "{verdict_text(report)}{visit_text(report)}{forever}"
+}
+
+fn visit_text(report: Report) -> Text {
+  states = report.states.with_noun("state")
+  match report.visit {
+    :not_made => ""
+    :complete => "The visit was complete, with {states}.\n"
+    :stopped_by_max_states => "max_states stopped the visit, after {states}.\n"
+    :stopped_by_max_steps => "max_steps stopped the visit, after {states}.\n"
+  }
+}
+
+fn verdict_text(report: Report) -> Text {
   runs = report.runs.with_noun("run")
   orders = report.orders_passed.with_noun("order")
   extra_runs = report.extra_runs.with_noun("extra run")
@@ -15,6 +35,7 @@ pub fn report_text(report: Report) -> Text {
       grounds = match basis {
         :every_order => "Every order was tried."
         :reads_and_writes => "This verdict rests on the steps' reads and writes being complete."
+        :every_state => "Every state was visited."
       }
 
       "Correct: no order fails. {orders} passed, in {runs}.\n{extra_line}{grounds}\n"
@@ -121,7 +142,9 @@ fn accesses(event: Event) -> Text {
 pub fn problem_text(problem: Problem) -> Text {
   message: Text = match problem {
     :no_threads => "The exercise needs at least one thread."
-    :bad_limit => "max_runs and max_steps have to be at least 1, and max_extra_runs at least 0."
+    :bad_limit(:runs) =>
+      "max_runs and max_steps have to be at least 1, and max_extra_runs at least 0."
+    :bad_limit(:visit) => "max_states has to be at least 0."
     :not_repeatable => "The same schedule went two different ways. Reset has to restore all of the "
       + "exercise's state, and nothing else may affect it."
     :hidden_access(it) => "Thread {it.thread}'s step \"{on_one_line(it.label)}\" changed or "

@@ -1,6 +1,6 @@
 import ./exercise { BadChoice, Description, Exercise, Interference }
 import ./machine { Machine, crossed_locks, lost_update, two_flags }
-import ./report { Basis, Failure, Limit, Verdict }
+import ./report { Basis, Failure, Limit, Verdict, Visit }
 import ./run { Run }
 import ./step { Step }
 
@@ -141,6 +141,39 @@ test "extra runs that found nothing are counted, unless there were none" {
   expect report_text(Report { ..report, extra_runs: 1200 })
     .contains("\nNo failure turned up in 1,200 extra runs.\n")
 }
+
+test "a verdict that rests on a visit counts its states, and says if it ignores livelocks" {
+  report = Report {
+    verdict: :correct(:every_state),
+    runs: 3,
+    orders_passed: 1,
+    states: 58,
+    visit: :complete,
+  }
+
+  expect report_text(report) == """
+    Correct: no order fails. 1 order passed, in 3 runs.
+    Every state was visited.
+    The visit was complete, with 58 states.
+
+    """
+
+  expect report_text(Report { ..report, ignores_livelocks: true })
+    == report_text(report)
+      + "No livelocks were looked for, since the exercise is meant to run for ever.\n"
+}
+
+test "a visit that leaves the verdict as it was adds a line to say why" {
+  report = Report { verdict: :cut_short(:max_steps), runs: 3, orders_passed: 1 }
+  (visit, line) = each(
+    (Visit.stopped_by_max_states, "max_states stopped the visit, after 1,200 states.\n"),
+    (Visit.stopped_by_max_steps, "max_steps stopped the visit, after 1,200 states.\n"),
+  )
+
+  expect report_text(Report { ..report, states: 1200, visit }) == report_text(report) + line
+}
+
+expect problem_text(:bad_limit(:visit)) == "max_states has to be at least 0.\n"
 
 test "an access that conflicts with nothing has no mark" with Exercise = Machine(two_flags) {
   expect shown([1, 1, 0, 0]) == """

@@ -35,13 +35,15 @@ pub port Exercise {
   // Returns a copy of the bytes that hold everything that affects a run. It's empty if the exercise
   // gives no size.
   state() readonly -> List<u8>
+
+  // Returns whether it's meant never to finish, so that it has no livelocks.
+  runs_forever() readonly -> Bool
 }
 
 // Why an exercise can't be explored or replayed. None of these says whether it has a race.
 pub type Problem =
   | no_threads
-  // `max_runs` or `max_steps` is less than 1, or `max_extra_runs` is negative.
-  | bad_limit
+  | bad_limit(BadLimit)
   // The same schedule went two different ways.
   | not_repeatable
   // One thread's step changed another's, though their descriptions don't conflict.
@@ -52,6 +54,12 @@ pub type Problem =
   | reset_differs(Size)
   // Equal bytes had different descriptions or check results, or led to different states.
   | hidden_state
+
+pub type BadLimit =
+  // `max_runs` or `max_steps` is less than 1, or `max_extra_runs` is negative.
+  | runs
+  // `max_states` is negative.
+  | visit
 
 // The position counts from 0.
 pub data BadChoice { position: Size, thread: Int }

@@ -181,6 +181,8 @@ pub Machine is Exercise {
   fn state(self) -> List<u8> {
     if @program.gives_size { @state.bytes() } else { [] }
   }
+
+  fn runs_forever(self) -> Bool { false }
 }
 
 // Two threads add one to x, with no lock.

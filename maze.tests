@@ -14,6 +14,7 @@ pub data Room { doors: List<Door>, is_bad: Bool = false }
 pub data Maze {
   rooms: List<Room>,
   gives_size: Bool = true,
+  runs_forever: Bool = false,
   // Every step says that it writes the same variable. Otherwise none names any.
   names_a_variable: Bool = true,
   // The first of these rooms has the second's bytes.
@@ -116,4 +117,6 @@ pub Walker is Exercise {
     shown = if @maze.disguise is some((room, other)) and room == @room { other } else { @room }
     if @maze.gives_size { copy u32(shown).le_bytes()[..] } else { [] }
   }
+
+  fn runs_forever(self) -> Bool { @maze.runs_forever }
 }

@@ -6,14 +6,16 @@ import ./exercise { Exercise, Problem }
 import ./report { Failure, Options, Report, Verdict }
 import ./run { Run }
 import ./search { Outcome, Plan, has_left_a_run_at, runs_made, search }
+import ./states { States }
 import ./timeline { Timeline }
+import ./visit { conclude }
 
 // No export has another way to step or reset the exercise.
 claim never uses Exercise.step except [Run.advance]
 claim never uses Exercise.reset except [Run.start]
 
-// These two prove that a run's record matches the steps that the exercise took since its reset.
-claim never uses Run.inspect except [Run.replay, search.follow]
+// These three prove that a run's record matches the steps that the exercise took since its reset.
+claim never uses Run.inspect except [Run.replay, search.follow, States.walk_from]
 
 // A thread is only stepped if the latest answer from `describe` says that it can move, and nothing
 // has happened to the exercise since. By the first claim, this covers every step that's taken.
@@ -37,7 +39,8 @@ spec fn ends_rightly(timeline: Timeline, behavior: Behavior) -> Bool {
 export fn default_options() -> Options { Options {} }
 
 // Tries the exercise's orders until one fails, all have passed or a limit is reached. If it skipped
-// orders and found no failure, extra runs then try the simplest orders with none skipped.
+// orders and found no failure, extra runs then try the simplest orders with none skipped. If that
+// leaves a doubt, and the exercise gives its state's size, its states are then visited.
 export fn explore(options: Options) -> Report fails Problem {
   // A failure is only reported once its schedule has been replayed, to the same end.
   claim if succeeds and result.verdict is :failure(failure) {
@@ -125,7 +128,11 @@ export fn explore(options: Options) -> Report fails Problem {
   // The two counts add up to the runs that were really made.
   claim if succeeds { runs_made() == result.runs + result.extra_runs }
 
-  if options.max_runs < 1 or options.max_steps < 1 or options.max_extra_runs < 0 { fail :bad_limit }
+  if options.max_runs < 1 or options.max_steps < 1 or options.max_extra_runs < 0 {
+    fail :bad_limit(:runs)
+  }
+
+  if options.max_states < 0 { fail :bad_limit(:visit) }
 
   plan = Plan {
     max_runs: options.max_runs,
@@ -142,12 +149,14 @@ export fn explore(options: Options) -> Report fails Problem {
       Outcome {}
     }
 
-    return Report {
+    report = Report {
       verdict: verdict_after(outcome, extra),
       runs: outcome.runs,
       orders_passed: outcome.passed,
       extra_runs: extra.runs,
     }
+
+    return conclude(report, outcome, options)
   }
 
   // A search that skipped nothing has already tried the orders with fewer interruptions.
@@ -160,11 +169,13 @@ export fn explore(options: Options) -> Report fails Problem {
     Outcome { limit: outcome.limit, min_interruptions: outcome.min_interruptions }
   }
 
-  Report {
+  report = Report {
     verdict: :failure(confirm_failure(simpler.failure else run, outcome.control, simpler)),
     runs: outcome.runs + simpler.runs,
     orders_passed: outcome.passed,
   }
+
+  conclude(report, outcome, options)
 }
 
 // Returns the verdict on a search that found no failure, given what the extra runs then found.

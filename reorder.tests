@@ -65,15 +65,17 @@ test "it stays cut short, though the extra runs try every order" with Exercise =
 
 test "a limit can be any number from 1 up" with Exercise = Machine(locked) {
   bad = each(0, -1, Int.min_value())
-  expect explore(Options { max_runs: bad }) fails :bad_limit
-  expect explore(Options { max_steps: bad }) fails :bad_limit
+  expect explore(Options { max_runs: bad }) fails :bad_limit(:runs)
+  expect explore(Options { max_steps: bad }) fails :bad_limit(:runs)
   expect explore(Options { max_runs: Int.max_value(), max_steps: Int.max_value() }).verdict
     == :correct(:every_order)
 }
 
 test "the limit on extra runs can be any number from 0 up" with Exercise = Machine(locked) {
   options = Options { tries_every_order: each(false, true) }
-  expect explore(Options { ..options, max_extra_runs: each(-1, Int.min_value()) }) fails :bad_limit
+  expect explore(Options { ..options, max_extra_runs: each(-1, Int.min_value()) }) fails :bad_limit(
+    :runs
+  )
   expect explore(Options { ..options, max_extra_runs: Int.max_value() }) == explore(options)
   expect explore(Options { ..options, max_extra_runs: 0 }).extra_runs == 0
 }

@@ -12,6 +12,9 @@ pub data Options {
   // The most schedules to try, with none skipped, after a search that skips orders has found no
   // failure. 0 turns that off, and it can't be negative.
   max_extra_runs: Int = 10_000,
+  // The most states to visit, if the exercise gives their size. 0 turns the visit off, and it can't
+  // be negative.
+  max_states: Int = 100_000,
 }
 
 pub type Limit = max_runs | max_steps
@@ -22,6 +25,11 @@ pub type Basis =
   | every_order
   // The steps' reads and writes have to be complete, or an order that was skipped may fail.
   | reads_and_writes
+  // Every state was visited. Their bytes have to hold everything that affects a run.
+  | every_state
+
+// How the visit of the exercise's states went.
+pub type Visit = not_made | complete | stopped_by_max_states | stopped_by_max_steps
 
 pub data Failure {
   // It ends in a failed check or a deadlock.
@@ -49,4 +57,9 @@ pub data Report {
   orders_passed: Size,
   // The schedules that were tried under `max_extra_runs`. They're in neither of the other counts.
   extra_runs: Size = 0,
+  // The distinct states that were visited.
+  states: Size = 0,
+  visit: Visit = :not_made,
+  // It's correct, but no livelocks were looked for, since it's meant to run for ever.
+  ignores_livelocks: Bool = false,
 }

@@ -3,7 +3,7 @@
 // The library never writes those bytes, so the only way back to a state is to replay the steps that
 // lead there.
 
-import ./exercise { Problem, Thread }
+import ./exercise { Exercise, Problem, Thread }
 import ./run { Ending, Run }
 
 // A state. It's numbered by its place in a list, in which the first is where the visit began.
@@ -71,6 +71,10 @@ pub fn States.visit(scope: Scope) -> States fails Problem {
 // its cost, it goes on with up to as many untried steps as it replayed. If it went further, distant
 // states could use up `max_states` before the near ones were seen.
 fn States.walk_from(edit self, start: Size, path: [Int], scope: Scope) fails Problem {
+  // After the replay, the run's record always matches what the exercise has done since its reset.
+  claim before Exercise.reset() { Exercise.step never called }
+  claim before Run.inspect(inspected) { inspected.is_up_to_date() }
+
   var run = retrace(scope.schedule + path, scope.first_state), state = start
   if @recognize(run, scope.max_states) != start { fail :hidden_state }
 

@@ -44,6 +44,8 @@ reorder_U8List reorder_Exercise_state(void) {
   return (reorder_U8List){.data = current->state, .size = current->state_size, .capacity = 0};
 }
 
+bool reorder_Exercise_runs_forever(void) { return current->runs_forever; }
+
 reorder_ReportOrProblem exercise_explore(const Exercise *exercise, const reorder_Options *options) {
   reorder_Options chosen = options ? *options : reorder_default_options();
   const Exercise *outer = current;  // A callback may itself call the library.

@@ -41,6 +41,8 @@ typedef struct {
   // Optional. It promises that this many bytes at `state` hold everything that affects a run, so
   // that equal bytes are the same state. The library reads them, padding too, and never writes them.
   size_t state_size;
+  // The exercise is meant never to finish, so it has no livelocks. This only matters with a size.
+  bool runs_forever;
 } Exercise;
 
 // Tries the exercise's orders until one fails, all have passed or a limit is reached. `options` may

@@ -1,0 +1,68 @@
+import ./machine { Machine, Program, lost_update }
+import ./maze { Maze, Walker }
+import ./reorder { explore }
+
+// Thread 0 spins until thread 1 has moved.
+const spinning = Maze.of([[0, 1], [2, -1], [-1, -1]])
+
+test "spinning that another thread can end is correct" with Exercise = Walker(spinning) {
+  options = Options { max_runs: each(1, 1000), max_steps: 5, max_states: each(3, Int.max_value()) }
+  earlier = explore(Options { ..options, max_states: 0 })
+  expect earlier.verdict == :cut_short(:max_steps) and earlier.visit == :not_made
+  expect explore(options)
+    == Report { ..earlier, verdict: :correct(:every_state), states: 3, visit: :complete }
+}
+
+test "a limit that stops the visit is named, and the verdict stands"
+    with Exercise = Walker(spinning) {
+  (options, visit) = each(
+    (Options { max_steps: 5, max_states: 2 }, Visit.stopped_by_max_states),
+    (Options { max_steps: 1 }, Visit.stopped_by_max_steps),
+  )
+
+  earlier = explore(Options { ..options, max_states: 0 })
+  expect explore(options) == Report { ..earlier, states: 2, visit }
+}
+
+test "a negative max_states is refused, with or without a size"
+    with Exercise = Walker(Maze { ..spinning, gives_size: each(false, true) }) {
+  expect explore(Options { max_states: each(-1, Int.min_value()) }) fails :bad_limit(:visit)
+}
+
+test "there's no visit if the runs have settled it" {
+  program = Program { ..lost_update, final_x: each(none, 2), gives_size: true }
+  with Exercise = Machine(program) {
+    report = explore(Options {})
+    expect report.states == 0 and report.visit == :not_made
+  }
+}
+
+const ring = Maze.of([[1], [0]])
+
+test "an exercise that never finishes is only correct if it's meant to run for ever" {
+  runs_forever = each(false, true)
+  with Exercise = Walker(Maze { ..ring, runs_forever }) {
+    report = explore(Options {})
+    expect (report.verdict is :correct(_)) == runs_forever
+    expect report.ignores_livelocks == runs_forever
+  }
+}
+
+test "without a size, that declaration changes nothing" {
+  gives_size = each(false, true)
+  with Exercise = Walker(Maze { ..Maze.of([[1], [-1]]), runs_forever: true, gives_size }) {
+    report = explore(Options {})
+    expect report.verdict == :correct(:every_order) and report.ignores_livelocks == gives_size
+  }
+}
+
+test "a failure that the visit can't see stands" {
+  // Room 2 passes for room 0, so the visit never tries its doors.
+  var maze = Maze { ..Maze.of([[0, 2], [-1, -1], [1, 2]]), disguise: (2, 0), runs_forever: true }
+  maze.rooms[1].is_bad = true
+  with Exercise = Walker(maze) {
+    report = explore(Options { max_steps: 5 })
+    expect report.visit == :complete
+    expect report.verdict is :failure(it) and not it.has_fewest_interruptions
+  }
+}
