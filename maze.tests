@@ -83,6 +83,30 @@ pub fn Maze.can_be_visited(self, max_states: Int, max_steps: Int) -> Bool {
     and distances.all((room, steps) => steps < max_steps or @exits(room).is_empty())
 }
 
+// How a schedule ends.
+pub data Trip { room: Int = 0, last: Int? = none, interruptions: Int = 0, steps: Int = 0 }
+
+// Returns how every schedule ends, up to a length at which it has to have gone in a circle.
+pub fn Maze.trips(self) -> List<Trip> {
+  var all = List<Trip>(), latest: List<Trip> = [Trip {}]
+  for steps in 1..=@rooms.size * @rooms[0].doors.size + 1 {
+    all.extend(latest)
+    var next = Set<Trip>()
+    for trip in latest {
+      exits = @exits(trip.room)
+      for (thread, room) in exits {
+        interrupts = trip.last != thread and exits.any(exit => trip.last == exit.0)
+        interruptions = trip.interruptions + if interrupts { 1 } else { 0 }
+        next.add(Trip { room, last: thread, interruptions, steps })
+      }
+    }
+
+    latest = next.keys()
+  }
+
+  all
+}
+
 pub shared type Walker { maze: Maze, pub room: Size = 0 }
 
 pub fn Walker.new(maze: Maze) -> Walker { Walker { maze } }
