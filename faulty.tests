@@ -247,3 +247,10 @@ test "every reset is compared with the call's first" {
     expect explore(Options {}) fails :reset_differs(0)
   }
 }
+
+test "an exercise that breaks during a visit gets no false failure" {
+  program = Program { ..each(lost_update, unchecked), gives_size: true }
+  options = Options { max_runs: 1, max_extra_runs: 0 }
+  runs = each(1..resets_needed(program, options))
+  expect_no_false_failure(program, each(Damage.all), runs, options) catch :hidden_state {}
+}

@@ -66,6 +66,10 @@ pub fn Maze.exits(self, room: Int) -> List<(Int, Int)> {
   exits
 }
 
+pub fn Maze.is_failure(self, room: Int) -> Bool {
+  @rooms[room].is_bad or (@exits(room).is_empty() and @rooms[room].doors.has(:blocked))
+}
+
 // Returns every room that this one leads to, itself included, with the fewest steps that takes.
 pub fn Maze.distances(self, start: Int) -> Map<Int, Int> {
   var distances = Map<Int, Int>(), rooms = Set.of([start])

@@ -149,14 +149,16 @@ export fn explore(options: Options) -> Report fails Problem {
       Outcome {}
     }
 
+    // The control is the first run that passed, which may have been an extra one.
+    control = if outcome.passed == 0 and extra.passed > 0 { extra.control } else { outcome.control }
     report = Report {
-      verdict: verdict_after(outcome, extra),
+      verdict: verdict_after(outcome, extra, control),
       runs: outcome.runs,
       orders_passed: outcome.passed,
       extra_runs: extra.runs,
     }
 
-    return conclude(report, outcome, options)
+    return conclude(report, outcome, control, options)
   }
 
   // A search that skipped nothing has already tried the orders with fewer interruptions.
@@ -175,14 +177,12 @@ export fn explore(options: Options) -> Report fails Problem {
     orders_passed: outcome.passed,
   }
 
-  conclude(report, outcome, options)
+  conclude(report, outcome, outcome.control, options)
 }
 
 // Returns the verdict on a search that found no failure, given what the extra runs then found.
-fn verdict_after(outcome: Outcome, extra: Outcome) -> Verdict fails Problem {
+fn verdict_after(outcome: Outcome, extra: Outcome, control: Run?) -> Verdict fails Problem {
   if extra.failure is some(run) {
-    // The control is the first run that passed, which may have been an extra one.
-    control = if outcome.passed == 0 and extra.passed > 0 { extra.control } else { outcome.control }
     failure = confirm_failure(run, control, extra)
     return :failure(Failure { ..failure, was_missed_by_skipping: outcome.limit is none })
   }
@@ -195,15 +195,7 @@ fn verdict_after(outcome: Outcome, extra: Outcome) -> Verdict fails Problem {
 // Replays a run that failed, and returns it as it's reported. `unskipped` is the outcome of a
 // search that skipped nothing, which may have shown that no failure has fewer interruptions.
 fn confirm_failure(run: Run, control: Run?, unskipped: Outcome) -> Failure fails Problem {
-  run.confirm()
-
-  // State that a reset forgets, such as an alarm, can make a harmless order fail every time. So an
-  // early run has to go as it did. Then the failure is run again, to leave the exercise there.
-  if control is some(early) {
-    early.confirm()
-    run.confirm()
-  }
-
+  run.confirm_against(control)
   has_fewest_interruptions =
     unskipped.limit is none or run.interruptions() == unskipped.min_interruptions
   Failure { timeline: Timeline.of(run), has_fewest_interruptions }

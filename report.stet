@@ -36,8 +36,8 @@ pub data Failure {
   timeline: Timeline,
   // No failing schedule has fewer interruptions. It's false if a limit kept that from being shown.
   has_fewest_interruptions: Bool,
-  // An extra run found it, after a search that had ended as correct. So some step probably leaves a
-  // shared variable out of its reads and writes.
+  // An extra run or the visit found it, after a search that had ended as correct. So some step
+  // probably leaves a shared variable out of its reads and writes.
   was_missed_by_skipping: Bool = false,
 }
 

@@ -2,50 +2,105 @@
 
 import ./exercise { Exercise, Problem }
 import ./livelock { can_always_finish }
-import ./report { Options, Report, Verdict, Visit }
+import ./report { Failure, Options, Report, Verdict, Visit }
+import ./routes { Routes }
+import ./run { Run }
 import ./search { Outcome }
-import ./states { Scope, States }
+import ./states { Scope, States, retrace }
+import ./timeline { Timeline }
+
+// What the runs found. The search may have ended as correct though the extra runs then didn't.
+data Earlier { verdict: Verdict, was_search_correct: Bool, control: Run? }
 
 // Returns whether a visit would have nothing to add.
 fn is_settled(verdict: Verdict) -> Bool {
   verdict is :correct(:every_order) or (verdict is :failure(it) and it.has_fewest_interruptions)
 }
 
-// Returns the final report, given the one on the runs, and the outcome of the first search.
-pub fn conclude(earlier: Report, outcome: Outcome, options: Options) -> Report fails Problem {
-  if outcome.first_state.is_empty() { return earlier }
+// Returns the final report, given the one on the runs, the outcome of the first search, and an
+// early run to confirm a failure against.
+pub fn conclude(on_runs: Report, outcome: Outcome, control: Run?, options: Options) -> Report
+    fails Problem {
+  if outcome.first_state.is_empty() { return on_runs }
 
   runs_forever = Exercise.runs_forever()
-  var report = earlier
-  if options.max_states > 0 and not is_settled(earlier.verdict) {
-    report = visit(earlier, outcome, options, runs_forever)
+  var report = on_runs
+  if options.max_states > 0 and not is_settled(on_runs.verdict) {
+    was_search_correct = outcome.failure is none and outcome.limit is none
+    earlier = Earlier { verdict: on_runs.verdict, was_search_correct, control }
+    scope = Scope {
+      first_state: outcome.first_state,
+      max_states: options.max_states,
+      max_steps: options.max_steps,
+    }
+
+    states = States.visit(scope)
+    report.states = states.nodes.size
+    report.visit = extent_of(states)
+    report.verdict = judge(states, scope, earlier, runs_forever)
   }
 
   Report { ..report, ignores_livelocks: runs_forever and report.verdict is :correct(_) }
 }
 
-fn visit(earlier: Report, outcome: Outcome, options: Options, runs_forever: Bool) -> Report
-    fails Problem {
-  states = States.visit(Scope {
-    first_state: outcome.first_state,
-    max_states: options.max_states,
-    max_steps: options.max_steps,
-  })
-
-  nodes = states.nodes
-  report = Report { ..earlier, states: nodes.size, visit: extent_of(states) }
-  if nodes.any(node => node.is_failure()) { return report }
-
-  // An earlier failure really happened, even if state that's kept elsewhere hid it from the visit.
-  if report.visit is not :complete or earlier.verdict is :failure(_) { return report }
-  if runs_forever or can_always_finish(nodes) {
-    return Report { ..report, verdict: :correct(:every_state) }
-  }
-
-  report
-}
-
 fn extent_of(states: States) -> Visit {
   if states.is_complete() { return :complete }
   if states.has_overflowed { :stopped_by_max_states } else { :stopped_by_max_steps }
+}
+
+// Returns the verdict after a visit.
+fn judge(states: States, scope: Scope, earlier: Earlier, runs_forever: Bool) -> Verdict
+    fails Problem {
+  if states.nodes.any(node => node.is_failure()) {
+    return :failure(simplest_failure(states, scope, earlier))
+  }
+
+  // An earlier failure really happened, even if state that's kept elsewhere hid it from the visit.
+  if earlier.verdict is :failure(failure) {
+    return_to(failure.timeline, scope)
+    return earlier.verdict
+  }
+
+  if not states.is_complete() { return earlier.verdict }
+  if runs_forever or can_always_finish(states.nodes) { return :correct(:every_state) }
+  earlier.verdict
+}
+
+// Returns the visit's simplest failed check or deadlock, unless the earlier one is as simple.
+fn simplest_failure(states: States, scope: Scope, earlier: Earlier) -> Failure fails Problem {
+  routes = Routes.through(states.nodes)
+  is_failure = states.nodes.map(node => node.is_failure())
+  run = run_to(is_failure, routes, scope)
+  if run.ending is not :failed_check(_) | :deadlock { fail :hidden_state }
+
+  // A state that wasn't visited might fail with no interruption at all.
+  fewest = if states.is_complete() { routes.fewest_interruptions(is_failure) } else { 0 }
+  if earlier.verdict is :failure(failure)
+      and failure.timeline.interruptions <= run.interruptions() {
+    return_to(failure.timeline, scope)
+    return Failure { ..failure, has_fewest_interruptions: fewest == failure.timeline.interruptions }
+  }
+
+  run.confirm_against(earlier.control)
+  Failure {
+    timeline: Timeline.of(run),
+    has_fewest_interruptions: fewest == run.interruptions(),
+    was_missed_by_skipping: earlier.was_search_correct,
+  }
+}
+
+fn run_to(is_goal: [Bool], routes: Routes, scope: Scope) -> Run fails Problem {
+  schedule = routes.simplest(is_goal, scope.max_steps)
+    else panic("some state is a goal, and each was reached within max_steps")
+
+  retrace(schedule, scope.first_state)
+}
+
+// Leaves the exercise at the end of an earlier failure, as it was before the visit.
+fn return_to(timeline: Timeline, scope: Scope) fails Problem {
+  run = Run.replay(timeline.schedule, scope.first_state) catch :cannot_step(_) {
+    fail :not_repeatable
+  }
+
+  if Timeline.of(run) != timeline { fail :not_repeatable }
 }

@@ -1,6 +1,12 @@
-import ./machine { Machine, Program, lost_update }
+import ./machine { Machine, Program, Variable, lost_update }
 import ./maze { Maze, Walker }
-import ./reorder { explore }
+import ./model { Shape, Sketch, survey }
+import ./reorder { explore, replay }
+
+fn failure_of(report: Report) -> Failure {
+  :failure(failure) = report.verdict else panic("expected a failure, and not {report.verdict}")
+  failure
+}
 
 // Thread 0 spins until thread 1 has moved.
 const spinning = Maze.of([[0, 1], [2, -1], [-1, -1]])
@@ -64,5 +70,45 @@ test "a failure that the visit can't see stands" {
     report = explore(Options { max_steps: 5 })
     expect report.visit == :complete
     expect report.verdict is :failure(it) and not it.has_fewest_interruptions
+    expect Exercise.room == 1
+  }
+}
+
+test "a visit finds a race that skipping missed, and ends in its state"
+    with Exercise = Machine(Program { ..lost_update, hidden: :x, gives_size: true }) {
+  failure = failure_of(explore(Options { max_extra_runs: 0 }))
+  expect failure.timeline.schedule == [0, 1, 1, 0] and failure.has_fewest_interruptions
+  expect failure.was_missed_by_skipping and Exercise.check_end() is not none
+}
+
+test "skipping isn't blamed if the search was cut short"
+    with Exercise = Machine(Program { ..lost_update, gives_size: true }) {
+  failure = failure_of(explore(Options { max_runs: 1, max_extra_runs: 0 }))
+  expect failure.has_fewest_interruptions and not failure.was_missed_by_skipping
+}
+
+test "one run and a visit find a program's simplest failure, whatever its steps name" (
+  sketch: Sketch,
+  shape: Shape,
+  hidden: Variable?,
+) {
+  set_time_limit(120s)
+  program = Program { ..sketch.program(shape), hidden, gives_size: true }
+  truth = survey(program)
+  with Exercise = Machine(program) {
+    report = explore(Options { max_runs: 1, tries_every_order: true })
+    if truth.fewest_interruptions is some(fewest) {
+      failure = failure_of(report)
+      expect failure.has_fewest_interruptions
+        and replay(failure.timeline.schedule) == failure.timeline
+
+      // The visit looks further than the survey did.
+      expect failure.timeline.interruptions == fewest
+        or (failure.timeline.interruptions < fewest
+          and failure.timeline.schedule.size > truth.max_steps)
+    } else if truth.fewest_unfinished is none {
+      expect report.verdict is :correct(_)
+      expect report.states == if truth.schedules == 1 { 0 } else { truth.states.size }
+    }
   }
 }
