@@ -78,6 +78,7 @@ pub fn timeline_text(timeline: Timeline) -> Text {
     :passed => "Passed: every thread finished, and no check failed."
     :failed_check(message) => "Failed check: {message}"
     :deadlock => "Deadlock: every thread that hasn't finished is blocked."
+    :livelock => "Livelock: some thread can still move, but the exercise can never finish."
   }
 
   steps = timeline.schedule.map(thread => "{thread}").join(" ")
@@ -101,7 +102,8 @@ fn steps_table(timeline: Timeline) -> Text {
   }
 
   for event in timeline.waiting {
-    rows.push(row("", threads, event.thread, "{label(event)} (blocked)", accesses(event)))
+    status = if event.is_spinning { "spinning" } else { "blocked" }
+    rows.push(row("", threads, event.thread, "{label(event)} ({status})", accesses(event)))
   }
 
   table_text = unicode.format_table(rows, [:right])

@@ -1,5 +1,5 @@
 import ./exercise { BadChoice, Description, Exercise, Interference }
-import ./machine { Machine, crossed_locks, lost_update, two_flags }
+import ./machine { Machine, crossed_locks, lost_update, spin_under_lock, two_flags }
 import ./report { Basis, Failure, Limit, Verdict, Visit }
 import ./run { Run }
 import ./step { Step }
@@ -34,6 +34,22 @@ test "a deadlock is shown with the blocked steps" with Exercise = Machine(crosse
        2                     lock(y)            writes y !
           lock(y) (blocked)                     writes y !
                              lock(x) (blocked)  writes x !
+
+    ! Another thread touches this variable too, and at least one of the two writes it.
+
+    """
+}
+
+test "a livelock is shown with the spinning and blocked steps"
+    with Exercise = Machine(spin_under_lock) {
+  expect timeline_text(Timeline.of(Run.replay([0]), is_livelock: true)) == """
+    Livelock: some thread can still move, but the exercise can never finish.
+    Schedule: 0 (0 interruptions)
+
+    step  thread 0            thread 1           accesses
+       1  lock(y)                                writes y !
+          spin(x) (spinning)                     reads x
+                              lock(y) (blocked)  writes y !
 
     ! Another thread touches this variable too, and at least one of the two writes it.
 

@@ -1,7 +1,32 @@
 // Finds the states from which an exercise can never finish.
 
 import graph
-import ./states { Node }
+import ./exercise { Exercise, Problem }
+import ./run { Run }
+import ./states { Node, Scope, States }
+
+// A livelock that can reach more states than this isn't given, so that a replay's work is bounded.
+pub const max_livelock_states = 1000
+
+// Returns whether a run has ended in a livelock, by visiting what can follow it. It leaves the
+// exercise at the end of the run.
+pub fn ends_in_a_livelock(run: Run) -> Bool fails Problem {
+  if run.ending is not :unfinished or run.first_state.is_empty() or Exercise.runs_forever() {
+    return false
+  }
+
+  states = States.visit(Scope {
+    first_state: run.first_state,
+    schedule: run.schedule(),
+    max_states: max_livelock_states,
+    max_steps: Int.max_value(),
+  })
+
+  run.confirm()
+  states.is_complete()
+    and states.nodes.all(node => node.ending is :unfinished)
+    and graph_of(states.nodes).strongly_connected_components().count == 1
+}
 
 // Returns whether every state leads to one in which the exercise has passed.
 pub fn can_always_finish(nodes: [Node]) -> Bool {

@@ -205,3 +205,9 @@ pub const two_flags = Program {
   threads: [[:store(:x), :clear(:x)], [:store(:y), :clear(:y)]],
   forbidden: [1, 1, 0],
 }
+
+// Thread 0 spins until x is set, while it holds a lock that thread 1 needs in order to set it.
+pub const spin_under_lock = Program {
+  threads: [[:lock(:y), :spin(:x), :clear(:y)], [:lock(:y), :store(:x), :clear(:y)]],
+  gives_size: true,
+}

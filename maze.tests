@@ -56,6 +56,9 @@ pub fn Maze.of(targets: [List<Int>]) -> Maze {
   }
 }
 
+// Makes a maze in which one thread goes round and round.
+pub fn Maze.ring(size: Size) -> Maze { Maze.of(List.filled_by(size, room => [(room + 1) % size])) }
+
 // Returns each thread that can move, with the room that it leads to.
 pub fn Maze.exits(self, room: Int) -> List<(Int, Int)> {
   var exits = List<(Int, Int)>()
@@ -79,6 +82,12 @@ pub fn Maze.distances(self, start: Int) -> Map<Int, Int> {
   }
 
   distances
+}
+
+pub fn Maze.is_livelock(self, room: Int) -> Bool {
+  not @runs_forever
+    and not @exits(room).is_empty()
+    and @distances(room).all((later, _) => @distances(later).has(room))
 }
 
 pub fn Maze.can_be_visited(self, max_states: Int, max_steps: Int) -> Bool {

@@ -3,6 +3,7 @@
 import ./behavior { Behavior, behaves_as }
 import ./display
 import ./exercise { Exercise, Problem }
+import ./livelock { ends_in_a_livelock }
 import ./report { Failure, Options, Report, Verdict }
 import ./run { Run }
 import ./search { Outcome, Plan, has_left_a_run_at, runs_made, search }
@@ -210,7 +211,8 @@ fn search_for_fewer(interruptions: Size, unskipped: Plan) -> Outcome fails Probl
 }
 
 // Resets the exercise, and steps the threads that the schedule names. It stops early if a check
-// fails. The exercise is left as the last step left it.
+// fails. Given the state's size, it also says whether they end in a livelock. The exercise is left
+// as the last step left it.
 export fn replay(schedule: [Int]) -> Timeline fails Problem {
   claim if succeeds { result.is_marked_rightly() }
 
@@ -224,7 +226,8 @@ export fn replay(schedule: [Int]) -> Timeline fails Problem {
     if succeeds and behaves_as(behavior) { ends_rightly(result, behavior) }
   }
 
-  Timeline.of(Run.replay(schedule))
+  run = Run.replay(schedule)
+  Timeline.of(run, is_livelock: ends_in_a_livelock(run))
 }
 
 // Returns the verdict in words, with a failure's timeline.

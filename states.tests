@@ -53,8 +53,7 @@ test "so are equal bytes of which one fails a check, or both do with different m
 }
 
 test "a long row of states isn't replayed for each of them" {
-  row = Maze.of(List.filled_by(500, room => [(room + 1) % 500]))
-  with Exercise = Walker(row) {
+  with Exercise = Walker(Maze.ring(500)) {
     expect States.visit(roomy).nodes.size == 500 and Exercise.step.calls.size < 1500
   }
 }

@@ -14,6 +14,8 @@ pub data Event {
   conflicts: List<Access>,
   // Another thread took the step before, and could have gone on.
   is_interruption: Bool,
+  // It's a waiting thread's step, which it could take. The other waiting threads are blocked.
+  is_spinning: Bool = false,
 }
 
 pub data Timeline {
@@ -23,7 +25,7 @@ pub data Timeline {
   interruptions: Size,
   // The steps that were taken, in order.
   events: List<Event>,
-  // In a deadlock, the step that each blocked thread is waiting to take.
+  // In a deadlock or a livelock, the next step of each thread that hasn't finished.
   waiting: List<Event>,
 }
 
@@ -48,17 +50,18 @@ spec fn has_right_marks(events: [Event]) -> Bool {
 // Says that an access is marked exactly when it conflicts with another thread's in the timeline.
 pub spec fn Timeline.is_marked_rightly(self) -> Bool { has_right_marks(@events + @waiting) }
 
-pub fn Timeline.of(run: Run) -> Timeline {
+pub fn Timeline.of(run: Run, is_livelock: Bool = false) -> Timeline {
   claim result.is_marked_rightly()
-  claim result.ending == run.ending and result.schedule == run.schedule()
+  claim result.ending == if is_livelock { :livelock } else { run.ending }
+  claim result.schedule == run.schedule()
   claim result.interruptions == run.interruptions()
   claim shows(result.events, run.moves)
-  claim shows(result.waiting, blocked_moves(run))
+  claim shows(result.waiting, waiting_moves(run, is_livelock))
 
-  var events = mark_conflicts(run.moves + blocked_moves(run))
+  var events = mark_conflicts(run.moves + waiting_moves(run, is_livelock))
   waiting = events.split_off(run.moves.size)
   Timeline {
-    ending: run.ending,
+    ending: if is_livelock { :livelock } else { run.ending },
     schedule: run.schedule(),
     interruptions: run.interruptions(),
     events,
@@ -66,22 +69,27 @@ pub fn Timeline.of(run: Run) -> Timeline {
   }
 }
 
-// Returns the step that each thread in a deadlock is waiting to take.
-fn blocked_moves(run: Run) -> List<Move> {
+// Returns the next step of each unfinished thread, in a deadlock or a livelock.
+fn waiting_moves(run: Run, is_livelock: Bool) -> List<Move> {
+  spec is_stuck = is_livelock or run.ending is :deadlock
+
   claim every move in result {
-    run.ending is :deadlock and run.threads.get(move.thread) == Next.blocked(move.step)
+    spec next = if move.is_spinning { Next.ready(move.step) } else { Next.blocked(move.step) }
+    is_stuck and run.threads.get(move.thread) == next
   }
 
   claim every thread, next in run.threads {
-    if run.ending is :deadlock and next is :blocked(_) {
+    if is_stuck and next is not :finished {
       any move in result { move.thread == thread }
     }
   }
 
   var moves = List<Move>()
-  if run.ending is :deadlock {
+  if is_livelock or run.ending is :deadlock {
     for thread, next in run.threads {
-      if next is :blocked(step) { moves.push(Move { thread, step, is_interruption: false }) }
+      if next is :ready(step) | :blocked(step) {
+        moves.push(Move { thread, step, is_interruption: false, is_spinning: next is :ready(_) })
+      }
     }
   }
 
@@ -90,8 +98,12 @@ fn blocked_moves(run: Run) -> List<Move> {
 
 spec fn shows(events: [Event], moves: [Move]) -> Bool {
   events.size == moves.size and every at, event in events {
-    moves[at]
-      == Move { thread: event.thread, step: event.step, is_interruption: event.is_interruption }
+    moves[at] == Move {
+      thread: event.thread,
+      step: event.step,
+      is_interruption: event.is_interruption,
+      is_spinning: event.is_spinning,
+    }
   }
 }
 
@@ -105,6 +117,7 @@ fn mark_conflicts(moves: [Move]) -> List<Event> {
     step: move.step,
     conflicts: move.step.accesses.filter(access => has_conflict(access, move.thread, uses)),
     is_interruption: move.is_interruption,
+    is_spinning: move.is_spinning,
   })
 
   proof looking_up_marks_rightly(uses, moves, events)

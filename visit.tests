@@ -43,11 +43,9 @@ test "there's no visit if the runs have settled it" {
   }
 }
 
-const ring = Maze.of([[1], [0]])
-
 test "an exercise that never finishes is only correct if it's meant to run for ever" {
   runs_forever = each(false, true)
-  with Exercise = Walker(Maze { ..ring, runs_forever }) {
+  with Exercise = Walker(Maze { ..Maze.ring(2), runs_forever }) {
     report = explore(Options {})
     expect (report.verdict is :correct(_)) == runs_forever
     expect report.ignores_livelocks == runs_forever

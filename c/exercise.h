@@ -54,8 +54,8 @@ reorder_ReportOrProblem exercise_explore(const Exercise *exercise, const reorder
 bool exercise_print_report(const Exercise *exercise, const reorder_Options *options, FILE *out);
 
 // Resets the exercise, and steps the threads that the schedule names. It stops early if a check
-// fails. Free the result's `ok` with reorder_drop_Timeline, or its `failed` with
-// reorder_drop_Problem.
+// fails. Given `state_size`, it also tries what can follow, to say whether they end in a livelock.
+// Free the result's `ok` with reorder_drop_Timeline, or its `failed` with reorder_drop_Problem.
 reorder_TimelineOrProblem exercise_replay(const Exercise *exercise, const int64_t *schedule,
                                           size_t size);
 

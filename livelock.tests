@@ -1,0 +1,48 @@
+import random
+import ./machine { Machine, Program, spin_under_lock }
+import ./maze { Maze, Walker }
+import ./reorder { replay }
+
+test "a replay ends in a livelock just where there is one, and stays there" (seed: u64) {
+  set_time_limit(120s)
+  maze = Maze.generate(seed)
+  var rng = random.new(seed), schedule = List<Int>(), room = 0
+  with Exercise = Walker(maze) {
+    for _ in 0..10 {
+      timeline = replay(schedule)
+      expect (timeline.ending is :livelock) == maze.is_livelock(room)
+      expect Exercise.room == room
+
+      exits = maze.exits(room)
+      (thread, next) = rng.choice(exits) else break
+      schedule.push(thread)
+      room = next
+    }
+  }
+}
+
+test "a livelock lists each thread that hasn't finished"
+    with Exercise =
+      Machine(Program { ..spin_under_lock, threads: spin_under_lock.threads + [[:think]] }) {
+  expect replay([0]).ending == :unfinished and replay([0]).waiting.is_empty()
+  expect replay([0, 2]).waiting.map(it => (it.thread, it.is_spinning)) == [(0, true), (1, false)]
+}
+
+test "a replay looks no further without a size, or if it's meant to run for ever" {
+  ring = Maze.ring(1)
+  maze = each(Maze { ..ring, gives_size: false }, Maze { ..ring, runs_forever: true })
+  with Exercise = Walker(maze) {
+    expect replay([0]).ending == :unfinished
+    expect Exercise.reset.calls.size == 1 and Exercise.step.calls.size == 1
+  }
+}
+
+test "a replay gives a livelock of up to 1,000 states" {
+  with Exercise = Walker(Maze.ring(1000)) { expect replay([]).ending == :livelock }
+  with Exercise = Walker(Maze.ring(1001)) { expect replay([]).ending == :unfinished }
+}
+
+test "a replay that looks for a livelock checks its resets"
+    with Exercise = Machine(Program { ..spin_under_lock, forgotten: :y }) {
+  expect replay([0]) fails :reset_differs(4)
+}
