@@ -2,6 +2,7 @@
 
 import unicode
 import ./exercise { Problem }
+import ./livelock { max_livelock_states }
 import ./report { Report }
 import ./timeline { Event, Timeline }
 
@@ -22,6 +23,8 @@ fn visit_text(report: Report) -> Text {
     :complete => "The visit was complete, with {states}.\n"
     :stopped_by_max_states => "max_states stopped the visit, after {states}.\n"
     :stopped_by_max_steps => "max_steps stopped the visit, after {states}.\n"
+    :livelock_too_large => "The visit of {states} found a livelock that's too large to show, since "
+      + "it can reach over {max_livelock_states.with_commas()} of them.\n"
   }
 }
 

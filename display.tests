@@ -184,6 +184,10 @@ test "a visit that leaves the verdict as it was adds a line to say why" {
   (visit, line) = each(
     (Visit.stopped_by_max_states, "max_states stopped the visit, after 1,200 states.\n"),
     (Visit.stopped_by_max_steps, "max_steps stopped the visit, after 1,200 states.\n"),
+    (
+      Visit.livelock_too_large,
+      "The visit of 1,200 states found a livelock that's too large to show, since it can reach over 1,000 of them.\n",
+    ),
   )
 
   expect report_text(Report { ..report, states: 1200, visit }) == report_text(report) + line

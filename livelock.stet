@@ -33,6 +33,25 @@ pub fn can_always_finish(nodes: [Node]) -> Bool {
   graph_of(nodes).ancestors(nodes.map(node => node.ending is :passed)).all(it => it)
 }
 
+// For each state of a complete visit that's a livelock, returns how many states it can reach.
+pub fn livelock_sizes(nodes: [Node]) -> List<Size?> {
+  var sizes = List<Size?>.filled(nodes.size, none)
+  components = graph_of(nodes).strongly_connected_components()
+  for label in 0..components.count {
+    members = components.members(label)
+    has_no_way_out = members.all(state => {
+      nodes[state].ending is :unfinished
+        and nodes[state].targets.all(target => components.labels[target] == label)
+    })
+
+    if has_no_way_out {
+      for state in members { sizes[state] = members.size }
+    }
+  }
+
+  sizes
+}
+
 fn graph_of(nodes: [Node]) -> graph.Graph {
   graph.Graph.of(nodes, (edges, node) => edges.add_all(node.targets))
 }

@@ -29,10 +29,16 @@ pub type Basis =
   | every_state
 
 // How the visit of the exercise's states went.
-pub type Visit = not_made | complete | stopped_by_max_states | stopped_by_max_steps
+pub type Visit =
+  | not_made
+  | complete
+  | stopped_by_max_states
+  | stopped_by_max_steps
+  // It was complete, and all it found were livelocks that can reach over 1,000 states.
+  | livelock_too_large
 
 pub data Failure {
-  // It ends in a failed check or a deadlock.
+  // It ends in a failed check, a deadlock or a livelock.
   timeline: Timeline,
   // No failing schedule has fewer interruptions. It's false if a limit kept that from being shown.
   has_fewest_interruptions: Bool,

@@ -1,12 +1,12 @@
 // What a visit of an exercise's states adds to the report on its runs.
 
 import ./exercise { Exercise, Problem }
-import ./livelock { can_always_finish }
+import ./livelock { can_always_finish, ends_in_a_livelock, livelock_sizes, max_livelock_states }
 import ./report { Failure, Options, Report, Verdict, Visit }
 import ./routes { Routes }
 import ./run { Run }
 import ./search { Outcome }
-import ./states { Scope, States, retrace }
+import ./states { Node, Scope, States, retrace }
 import ./timeline { Timeline }
 
 // What the runs found. The search may have ended as correct though the extra runs then didn't.
@@ -35,9 +35,8 @@ pub fn conclude(on_runs: Report, outcome: Outcome, control: Run?, options: Optio
     }
 
     states = States.visit(scope)
-    report.states = states.nodes.size
-    report.visit = extent_of(states)
-    report.verdict = judge(states, scope, earlier, runs_forever)
+    (verdict, visit) = judge(states, scope, earlier, runs_forever)
+    report = Report { ..on_runs, verdict, visit, states: states.nodes.size }
   }
 
   Report { ..report, ignores_livelocks: runs_forever and report.verdict is :correct(_) }
@@ -48,22 +47,27 @@ fn extent_of(states: States) -> Visit {
   if states.has_overflowed { :stopped_by_max_states } else { :stopped_by_max_steps }
 }
 
-// Returns the verdict after a visit.
-fn judge(states: States, scope: Scope, earlier: Earlier, runs_forever: Bool) -> Verdict
+// Returns the verdict after a visit, and how that visit went.
+fn judge(states: States, scope: Scope, earlier: Earlier, runs_forever: Bool) -> (Verdict, Visit)
     fails Problem {
+  extent = extent_of(states)
   if states.nodes.any(node => node.is_failure()) {
-    return :failure(simplest_failure(states, scope, earlier))
+    return (:failure(simplest_failure(states, scope, earlier)), extent)
   }
 
   // An earlier failure really happened, even if state that's kept elsewhere hid it from the visit.
   if earlier.verdict is :failure(failure) {
     return_to(failure.timeline, scope)
-    return earlier.verdict
+    return (earlier.verdict, extent)
   }
 
-  if not states.is_complete() { return earlier.verdict }
-  if runs_forever or can_always_finish(states.nodes) { return :correct(:every_state) }
-  earlier.verdict
+  if extent is not :complete { return (earlier.verdict, extent) }
+  if runs_forever or can_always_finish(states.nodes) { return (:correct(:every_state), extent) }
+
+  failure = simplest_livelock(states.nodes, scope, earlier.control)
+    else return (earlier.verdict, :livelock_too_large)
+
+  (:failure(failure), extent)
 }
 
 // Returns the visit's simplest failed check or deadlock, unless the earlier one is as simple.
@@ -86,6 +90,25 @@ fn simplest_failure(states: States, scope: Scope, earlier: Earlier) -> Failure f
     timeline: Timeline.of(run),
     has_fewest_interruptions: fewest == run.interruptions(),
     was_missed_by_skipping: earlier.was_search_correct,
+  }
+}
+
+// Returns none if every livelock is too large.
+fn simplest_livelock(nodes: [Node], scope: Scope, control: Run?) -> Failure? fails Problem {
+  sizes = livelock_sizes(nodes)
+  is_small = sizes.map(it => it is some(size) and size <= max_livelock_states)
+  if not is_small.has(true) { return none }
+
+  routes = Routes.through(nodes)
+  run = run_to(is_small, routes, scope)
+  if not ends_in_a_livelock(run) { fail :hidden_state }
+  run.confirm_against(control)
+
+  // A livelock that's too large to show is still a way to fail.
+  fewest = routes.fewest_interruptions(sizes.map(it => it is not none))
+  Failure {
+    timeline: Timeline.of(run, is_livelock: true),
+    has_fewest_interruptions: fewest == run.interruptions(),
   }
 }
 

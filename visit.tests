@@ -1,4 +1,4 @@
-import ./machine { Machine, Program, Variable, lost_update }
+import ./machine { Machine, Program, Variable, lost_update, spin_under_lock }
 import ./maze { Maze, Walker }
 import ./model { Shape, Sketch, survey }
 import ./reorder { explore, replay }
@@ -108,5 +108,38 @@ test "one run and a visit find a program's simplest failure, whatever its steps 
       expect report.verdict is :correct(_)
       expect report.states == if truth.schedules == 1 { 0 } else { truth.states.size }
     }
+  }
+}
+
+test "a livelock is reported, and the exercise is left in it"
+    with Exercise = Machine(spin_under_lock) {
+  report = explore(Options { max_steps: 10 })
+  failure = failure_of(report)
+  expect report.states == 8 and Exercise.describe(1).is_blocked
+  expect failure.timeline.ending == :livelock and failure.has_fewest_interruptions
+  expect failure.timeline == replay([0])
+}
+
+test "a livelock of over 1,000 states leaves the verdict as it was" {
+  options = Options { max_steps: 2000 }
+  with Exercise = Walker(Maze.ring(1000)) {
+    expect failure_of(explore(options)).timeline.schedule == []
+  }
+
+  with Exercise = Walker(Maze.ring(1001)) {
+    report = explore(options)
+    expect report.verdict == :cut_short(:max_steps) and report.visit == :livelock_too_large
+  }
+}
+
+test "a small livelock is reported beside a large one, and is only simplest if it is" {
+  is_large_simpler = each(false, true)
+  fork: List<Int> = if is_large_simpler { [3, 2] } else { [2, 3] }
+  start: List<List<Int>> = [[1, -1], fork, [2, -1]]
+  maze = Maze.of(start + List<List<Int>>.filled_by(1001, at => [3 + (at + 1) % 1001, -1]))
+  with Exercise = Walker(maze) {
+    failure = failure_of(explore(Options { max_steps: 2000, max_extra_runs: 0 }))
+    expect failure.timeline.schedule == if is_large_simpler { [0, 1] } else { [0, 0] }
+    expect failure.has_fewest_interruptions != is_large_simpler
   }
 }
