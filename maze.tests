@@ -157,3 +157,17 @@ pub Walker is Exercise {
 
   fn runs_forever(self) -> Bool { @maze.runs_forever }
 }
+
+// Without this, a change to the generator could leave the other tests with nothing hard to find.
+test "some mazes take an interruption to fail, and some to reach a livelock" {
+  mazes = List.filled_by(200, seed => Maze.generate(u64(seed)))
+  wants_livelock = each(false, true)
+  expect 5 <= mazes.count(maze => {
+    goals = List.filled_by(maze.rooms.size, room => {
+      if wants_livelock { maze.is_livelock(room) } else { maze.is_failure(room) }
+    })
+
+    trips = maze.trips().filter(trip => goals[trip.room])
+    not trips.is_empty() and trips.all(trip => trip.interruptions > 0)
+  })
+}

@@ -143,3 +143,116 @@ test "a small livelock is reported beside a large one, and is only simplest if i
     expect failure.has_fewest_interruptions != is_large_simpler
   }
 }
+
+type Tight = Int where 1 <= it <= 15
+
+// Returns the interruptions and the steps of each schedule that ends in one of these rooms.
+fn costs_of(maze: Maze, is_goal: fn(Int) -> Bool) -> List<(Int, Int)> {
+  goals = List.filled_by(maze.rooms.size, room => is_goal(room))
+  maze.trips().filter(trip => goals[trip.room]).map(trip => (trip.interruptions, trip.steps))
+}
+
+// Checks the verdict of a complete visit.
+fn expect_due_verdict(maze: Maze, max_steps: Int, earlier: Verdict, report: Report) {
+  failures = costs_of(maze, room => maze.is_failure(room))
+  costs = if failures.is_empty() {
+    costs_of(maze, room => maze.is_livelock(room))
+  } else {
+    failures
+  }
+
+  (fewest, _) = costs.min() else {
+    expect report.verdict == :correct(:every_state)
+    return
+  }
+
+  (interruptions, steps) = costs.filter(it => it.1 <= max_steps).min() else panic("it's complete")
+  Failure { timeline, has_fewest_interruptions, .. } = failure_of(report)
+  expect (timeline.ending is :livelock) == failures.is_empty()
+  expect timeline.interruptions == interruptions
+  expect has_fewest_interruptions == (interruptions == fewest)
+  if earlier is :failure(it) and it.timeline.interruptions == interruptions {
+    expect timeline == it.timeline
+  } else {
+    expect timeline.schedule.size == steps
+  }
+}
+
+fn expect_due_report(maze: Maze, options: Options) {
+  earlier = explore(Options { ..options, max_states: 0 }) catch :hidden_access(_) { return }
+  search_alone = explore(Options { ..options, max_states: 0, max_extra_runs: 0 })
+  report = explore(options)
+  expect report.runs == earlier.runs and report.extra_runs == earlier.extra_runs
+  expect report.orders_passed == earlier.orders_passed
+  expect report.ignores_livelocks == (maze.runs_forever and report.verdict is :correct(_))
+
+  if report.verdict is :failure(failure) {
+    room = Exercise.state()
+    expect replay(failure.timeline.schedule) == failure.timeline and Exercise.state() == room
+    expect failure.was_missed_by_skipping
+      == (search_alone.verdict is :correct(_) and failure.timeline.ending is not :livelock)
+  }
+
+  if earlier.verdict is :correct(:every_order)
+      | :failure(Failure { has_fewest_interruptions: true, .. }) {
+    expect report == earlier
+  } else if maze.can_be_visited(options.max_states, options.max_steps) {
+    expect report.visit == :complete and report.states == maze.distances(0).size
+    expect_due_verdict(maze, options.max_steps, earlier.verdict, report)
+  } else {
+    near = maze.distances(0).count((_, steps) => steps <= options.max_steps)
+    expect report.states == min(near, options.max_states)
+    expect report.visit
+      == if near > options.max_states { :stopped_by_max_states } else { :stopped_by_max_steps }
+    if report.verdict != earlier.verdict {
+      Failure { timeline, has_fewest_interruptions, .. } = failure_of(report)
+      expect timeline.ending is :failed_check(_) | :deadlock
+      expect has_fewest_interruptions == (timeline.interruptions == 0)
+      if earlier.verdict is :failure(it) {
+        expect timeline.interruptions < it.timeline.interruptions
+      }
+    }
+  }
+}
+
+test "a maze gets the report that's due, under any limits" (
+  seed: u64,
+  max_runs: Tight,
+  max_steps: Tight,
+  max_states: Tight,
+  tries_every_order: Bool,
+) {
+  set_time_limit(120s)
+  maze = Maze {
+    ..Maze.generate(seed),
+    runs_forever: each(false, true),
+    names_a_variable: each(true, false),
+  }
+
+  options = Options { max_runs, max_steps, max_states, tries_every_order, max_extra_runs: 3 }
+  with Exercise = Walker(maze) {
+    expect_due_report(maze, options)
+    expect_due_report(maze, Options { max_runs: 1, max_steps, max_extra_runs: 0 })
+  }
+}
+
+test "a maze whose bytes hide a room is refused, or gets no failure that can't be replayed" (
+  seed: u64,
+  room: Tight,
+  other: Tight,
+) {
+  set_time_limit(120s)
+  plain = Maze.generate(seed)
+  maze = Maze { ..plain, disguise: (room % plain.rooms.size, other % plain.rooms.size) }
+  with Exercise = Walker(maze) {
+    report = explore(Options {
+      max_runs: 3,
+      max_steps: 15,
+      max_extra_runs: 0,
+    }) catch :hidden_state {
+      return
+    }
+
+    if report.verdict is :failure(it) { expect replay(it.timeline.schedule) == it.timeline }
+  }
+}
