@@ -1,4 +1,4 @@
 // The demo's exercises.
 #include "exercise.h"
 
-extern const Exercise racy_wallet, locked_wallet, transfer;
+extern const Exercise racy_wallet, locked_wallet, transfer, peterson, spinning_flags;

@@ -7,7 +7,7 @@
 #include "exercises.h"
 
 static int usage(void) {
-  fputs("usage: demo wallet|locked-wallet|transfer [THREAD...]\n", stderr);
+  fputs("usage: demo wallet|locked-wallet|transfer|peterson|flags [THREAD...]\n", stderr);
   return 2;
 }
 
@@ -15,6 +15,8 @@ static const Exercise *exercise_named(const char *name) {
   if (strcmp(name, "wallet") == 0) return &racy_wallet;
   if (strcmp(name, "locked-wallet") == 0) return &locked_wallet;
   if (strcmp(name, "transfer") == 0) return &transfer;
+  if (strcmp(name, "peterson") == 0) return &peterson;
+  if (strcmp(name, "flags") == 0) return &spinning_flags;
   return NULL;
 }
 

@@ -19,7 +19,7 @@ dist/extra_runs
 
 compile dist/demo demo/*.c
 for arguments in wallet locked-wallet transfer "wallet 0 1 1 0" "wallet 1 1 0 0" "transfer 0 0 1" \
-  "wallet one" other; do
+  peterson flags "flags 0 1 0" "wallet one" other; do
   echo "\$ demo $arguments"
   status=0
   dist/demo $arguments 2>&1 || status=$?

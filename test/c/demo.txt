@@ -61,9 +61,46 @@ step  thread 0              thread 1              accesses
 $ demo transfer 0 0 1
 Thread 1 can't take step 3, since it's blocked, has finished or doesn't exist.
 [exit 1]
+$ demo peterson
+Correct: no order fails. 2,070 orders passed, in 4,996 runs.
+No failure turned up in 10,000 extra runs.
+Every state was visited.
+The visit was complete, with 58 states.
+[exit 0]
+$ demo flags
+Livelock: some thread can still move, but the exercise can never finish.
+Schedule: 0 1 (1 interruption)
+
+step  thread 0                        thread 1                        accesses
+   1  flag[me] = 1                                                    writes flag[0] !
+      (interrupted)
+   2                                  flag[me] = 1                    writes flag[1] !
+      while (flag[other]) (spinning)                                  reads flag[1] !
+                                      while (flag[other]) (spinning)  reads flag[0] !
+
+! Another thread touches this variable too, and at least one of the two writes it.
+
+The search took 295 runs and 10,000 extra runs. No failing schedule has fewer interruptions.
+The visit was complete, with 27 states.
+[exit 1]
+$ demo flags 0 1 0
+Livelock: some thread can still move, but the exercise can never finish.
+Schedule: 0 1 0 (2 interruptions)
+
+step  thread 0                        thread 1                        accesses
+   1  flag[me] = 1                                                    writes flag[0] !
+      (interrupted)
+   2                                  flag[me] = 1                    writes flag[1] !
+                                      (interrupted)
+   3  while (flag[other])                                             reads flag[1] !
+      while (flag[other]) (spinning)                                  reads flag[1] !
+                                      while (flag[other]) (spinning)  reads flag[0] !
+
+! Another thread touches this variable too, and at least one of the two writes it.
+[exit 1]
 $ demo wallet one
-usage: demo wallet|locked-wallet|transfer [THREAD...]
+usage: demo wallet|locked-wallet|transfer|peterson|flags [THREAD...]
 [exit 2]
 $ demo other
-usage: demo wallet|locked-wallet|transfer [THREAD...]
+usage: demo wallet|locked-wallet|transfer|peterson|flags [THREAD...]
 [exit 2]
