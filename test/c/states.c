@@ -1,0 +1,340 @@
+// Tests exercises that give their state's size, by a report's fields and by its text.
+#include <stdlib.h>
+#include <string.h>
+#include <sys/mman.h>
+
+#include "../../demo/exercises.h"
+
+#define EXPECT(condition) \
+  if (!(condition)) fprintf(stderr, "%s:%d: failed: %s\n", __FILE__, __LINE__, #condition), exit(1)
+
+// The latest report, and its text.
+static reorder_Report report;
+static const reorder_Failure *const failure = &report.verdict.failure;
+static char text[10000];
+
+static void explore(const Exercise *exercise, const reorder_Options *options) {
+  reorder_drop_Report(&report);
+  reorder_ReportOrProblem result = exercise_explore(exercise, options);
+  EXPECT(result.kind == reorder_ReportOrProblem_ok);
+  report = result.ok;
+
+  reorder_Text shown = reorder_report_text(&report);
+  snprintf(text, sizeof text, "%.*s", (int)shown.size, shown.data);
+  reorder_drop_Text(&shown);
+}
+
+static reorder_Problem refusal(const Exercise *exercise, const reorder_Options *options) {
+  reorder_ReportOrProblem result = exercise_explore(exercise, options);
+  EXPECT(result.kind == reorder_ReportOrProblem_failed);
+  return result.failed;
+}
+
+static bool visited(int64_t states, reorder_Visit visit) {
+  return report.states == states && report.visit == visit;
+}
+
+static bool is_correct(void) {
+  return report.verdict.kind == reorder_Verdict_correct &&
+         report.verdict.correct == reorder_Basis_every_state;
+}
+
+static bool is_cut_short(void) {
+  return report.verdict.kind == reorder_Verdict_cut_short &&
+         report.verdict.cut_short == reorder_Limit_max_steps;
+}
+
+// Says whether it failed in this way, with this many interruptions, which are the fewest.
+static bool fails(int ending, int64_t interruptions) {
+  return report.verdict.kind == reorder_Verdict_failure && failure->has_fewest_interruptions &&
+         failure->timeline.ending.kind == ending && failure->timeline.interruptions == interruptions;
+}
+
+// In these two, a schedule has a digit for each step.
+static bool has_schedule(const char *digits) {
+  reorder_IntList schedule = failure->timeline.schedule;
+  if (schedule.size != strlen(digits)) return false;
+  for (size_t at = 0; at < schedule.size; at++) {
+    if (schedule.data[at] != digits[at] - '0') return false;
+  }
+
+  return true;
+}
+
+static int ending_of(const Exercise *exercise, const char *digits) {
+  int64_t schedule[10];
+  for (size_t at = 0; digits[at]; at++) schedule[at] = digits[at] - '0';
+  reorder_TimelineOrProblem result = exercise_replay(exercise, schedule, strlen(digits));
+  EXPECT(result.kind == reorder_TimelineOrProblem_ok);
+  int ending = result.ok.ending.kind;
+  reorder_drop_Timeline(&result.ok);
+  return ending;
+}
+
+// The variants of Peterson's lock wrap the demo's, whose state this is.
+typedef struct {
+  int flag[2], turn, inside, line[2];
+} Lock;
+
+static void test_petersons_lock(void) {
+  EXPECT(peterson.state_size == sizeof(Lock));
+  explore(&peterson, NULL);
+  EXPECT(is_correct() && visited(58, reorder_Visit_complete) && !report.ignores_livelocks);
+
+  reorder_Options options = reorder_default_options();
+  EXPECT(options.max_states == 100000);
+  options.max_states = 58;
+  explore(&peterson, &options);
+  EXPECT(is_correct() && visited(58, reorder_Visit_complete));
+
+  Exercise resized = peterson;
+  resized.state_size = 0;
+  explore(&resized, NULL);
+  EXPECT(is_cut_short() && visited(0, reorder_Visit_not_made));
+  char *unvisited = strdup(text);
+
+  options.max_states = 57;
+  explore(&peterson, &options);
+  EXPECT(is_cut_short() && visited(57, reorder_Visit_stopped_by_max_states));
+  EXPECT(strstr(text, unvisited) && strstr(text, "max_states stopped the visit"));
+
+  options.max_states = 0;
+  explore(&peterson, &options);
+  EXPECT(visited(0, reorder_Visit_not_made) && strcmp(text, unvisited) == 0);
+  free(unvisited);
+
+  options.max_states = -1;
+  EXPECT(refusal(&peterson, &options).kind == reorder_Problem_bad_limit);
+  resized.state_size = offsetof(Lock, line);
+  EXPECT(refusal(&resized, NULL).kind == reorder_Problem_hidden_state);
+}
+
+static void reset_swapped(void *state) { *(Lock *)state = (Lock){.line = {1, 1}}; }
+
+static void step_swapped(void *state, int thread) {
+  int *line = &((Lock *)state)->line[thread], taken = *line;
+  peterson.step(state, thread);
+  if (taken < 2) *line = taken == 1 ? 0 : 2;
+}
+
+static void test_petersons_lock_with_two_steps_swapped(void) {
+  Exercise swapped = peterson;
+  swapped.reset = reset_swapped;
+  swapped.step = step_swapped;
+  explore(&swapped, NULL);
+  EXPECT(fails(reorder_Ending_failed_check, 2) && has_schedule("011110000"));
+  EXPECT(((Lock *)swapped.state)->inside == 2);
+}
+
+static void step_for_ever(void *state, int thread) {
+  peterson.step(state, thread);
+  ((Lock *)state)->line[thread] %= 7;
+}
+
+static void test_petersons_lock_in_a_loop(void) {
+  Exercise looping = peterson;
+  looping.step = step_for_ever;
+  explore(&looping, NULL);
+  EXPECT(fails(reorder_Ending_livelock, 0) && has_schedule(""));
+
+  looping.runs_forever = true;
+  explore(&looping, NULL);
+  EXPECT(is_correct() && visited(48, reorder_Visit_complete) && report.ignores_livelocks);
+  EXPECT(strstr(text, "No livelocks were looked for"));
+}
+
+static void test_the_flags(void) {
+  explore(&spinning_flags, NULL);
+  EXPECT(fails(reorder_Ending_livelock, 1) && has_schedule("01"));
+  EXPECT(visited(27, reorder_Visit_complete) && failure->timeline.waiting.size == 2);
+  for (int at = 0; at < 2; at++) {
+    reorder_Event waiting = failure->timeline.waiting.data[at];
+    EXPECT(waiting.is_spinning && waiting.conflicts.size == 1);
+    EXPECT(failure->timeline.events.data[at].conflicts.size == 1);
+  }
+
+  Exercise flags = spinning_flags;
+  EXPECT(ending_of(&flags, "01") == reorder_Ending_livelock);
+  EXPECT(ending_of(&flags, "010") == reorder_Ending_livelock);
+  EXPECT(ending_of(&flags, "0") == reorder_Ending_unfinished);
+  EXPECT(ending_of(&flags, "001") == reorder_Ending_unfinished);
+  flags.state_size = 0;
+  EXPECT(ending_of(&flags, "01") == reorder_Ending_unfinished);
+}
+
+// Both threads take a lock. Thread 0 then spins until `ready` is set, and thread 1 sets it.
+typedef struct {
+  int lock, ready, line[2];
+} Handover;
+
+static void reset_handover(void *state) { *(Handover *)state = (Handover){0}; }
+
+static NextStep describe_handover(const void *state, int thread) {
+  const Handover *it = state;
+  int line = it->line[thread];
+  if (line == 1) return thread == 0 ? (NextStep){.reads = "ready"} : (NextStep){.writes = "ready"};
+  return (NextStep){.writes = "lock", .is_blocked = line == 0 && it->lock, .is_finished = line == 3};
+}
+
+static void step_handover(void *state, int thread) {
+  Handover *it = state;
+  if (it->line[thread] != 1) it->lock = !it->lock;
+  else if (thread == 1) it->ready = 1;
+  else if (!it->ready) return;
+  it->line[thread]++;
+}
+
+static void test_spinning_under_a_lock(void) {
+  Handover state;
+  explore(&(Exercise){.thread_count = 2, .state = &state, .state_size = sizeof state,
+                      .reset = reset_handover, .describe = describe_handover, .step = step_handover},
+          NULL);
+  EXPECT(fails(reorder_Ending_livelock, 0) && has_schedule("0") && visited(8, reorder_Visit_complete));
+
+  reorder_EventList waiting = failure->timeline.waiting;
+  EXPECT(waiting.size == 2 && waiting.data[0].is_spinning && !waiting.data[1].is_spinning);
+}
+
+typedef struct {
+  char fork[7], line[7];
+} Table;
+
+static void reset_table(void *state) { *(Table *)state = (Table){0}; }
+
+static int fork_of(int thread, int line) { return (thread + line % 2) % 7; }
+
+static NextStep describe_table(const void *state, int thread) {
+  static const char *const names[] = {"f0", "f1", "f2", "f3", "f4", "f5", "f6"};
+  const Table *table = state;
+  int line = table->line[thread], fork = fork_of(thread, line);
+  if (line == 2) return (NextStep){.label = "eat"};
+  return (NextStep){.label = line < 2 ? "lock" : "unlock", .writes = names[fork],
+                    .is_blocked = line < 2 && table->fork[fork], .is_finished = line == 5};
+}
+
+static void step_table(void *state, int thread) {
+  Table *table = state;
+  int line = table->line[thread]++;
+  if (line != 2) table->fork[fork_of(thread, line)] = line < 2;
+}
+
+static void test_seven_philosophers(void) {
+  Table state;
+  explore(&(Exercise){.thread_count = 7, .state = &state, .state_size = sizeof state,
+                      .reset = reset_table, .describe = describe_table, .step = step_table},
+          NULL);
+  EXPECT(fails(reorder_Ending_deadlock, 1) && has_schedule("0654321"));
+  EXPECT(visited(61183, reorder_Visit_complete));
+}
+
+static int modulus;
+
+static void reset_count(void *state) { *(int *)state = 0; }
+
+static NextStep describe_count(const void *state, int thread) {
+  (void)state, (void)thread;
+  return (NextStep){.reads = "n", .writes = "n"};
+}
+
+static void step_count(void *state, int thread) {
+  (void)thread;
+  *(int *)state = (*(int *)state + 1) % modulus;
+}
+
+static void test_the_largest_livelock(void) {
+  int n;
+  Exercise count = {.thread_count = 1, .state = &n, .state_size = sizeof n, .reset = reset_count,
+                    .describe = describe_count, .step = step_count};
+  reorder_Options options = reorder_default_options();
+  options.max_steps = 2000;
+
+  modulus = 1000;
+  explore(&count, &options);
+  EXPECT(fails(reorder_Ending_livelock, 0) && has_schedule("") && visited(1000, reorder_Visit_complete));
+  explore(&count, NULL);
+  EXPECT(is_cut_short() && visited(101, reorder_Visit_stopped_by_max_steps));
+  EXPECT(strstr(text, "max_steps stopped the visit"));
+
+  modulus = 1001;
+  explore(&count, &options);
+  EXPECT(is_cut_short() && visited(1001, reorder_Visit_livelock_too_large) && strstr(text, "too large"));
+  EXPECT(ending_of(&count, "") == reorder_Ending_unfinished);
+}
+
+static NextStep describe_without_names(const void *state, int thread) {
+  NextStep next = racy_wallet.describe(state, thread);
+  next.reads = next.writes = NULL;
+  return next;
+}
+
+// This has the size of the demo's.
+typedef struct {
+  int fields[7];
+} Wallet;
+
+static void step_and_leave_a_mark(void *state, int thread) {
+  racy_wallet.step(state, thread);
+  ((char *)state)[sizeof(Wallet)] = 1;
+}
+
+static void test_the_racy_wallet(void) {
+  Exercise wallet = racy_wallet;
+  wallet.state = calloc(1, sizeof(Wallet) + 1);
+  explore(&wallet, NULL);
+  char *without_size = strdup(text);
+  wallet.state_size = sizeof(Wallet);
+  explore(&wallet, NULL);
+  EXPECT(strcmp(text, without_size) == 0 && visited(0, reorder_Visit_not_made));
+  free(without_size);
+
+  reorder_Options options = reorder_default_options();
+  options.max_extra_runs = 0;
+  Exercise unnamed = wallet;
+  unnamed.describe = describe_without_names;
+  explore(&unnamed, &options);
+  EXPECT(fails(reorder_Ending_failed_check, 1) && failure->was_missed_by_skipping);
+  EXPECT(strstr(text, "probably leaves a shared variable out"));
+
+  wallet.state_size++;
+  wallet.step = step_and_leave_a_mark;
+  reorder_Problem problem = refusal(&wallet, NULL);
+  EXPECT(problem.kind == reorder_Problem_reset_differs && problem.reset_differs == sizeof(Wallet));
+  free(wallet.state);
+}
+
+// The state can only be written during these two callbacks.
+static void reset_guarded(void *state) {
+  EXPECT(!mprotect(state, 1, PROT_READ | PROT_WRITE));
+  spinning_flags.reset(state);
+  EXPECT(!mprotect(state, 1, PROT_READ));
+}
+
+static void step_guarded(void *state, int thread) {
+  EXPECT(!mprotect(state, 1, PROT_READ | PROT_WRITE));
+  spinning_flags.step(state, thread);
+  EXPECT(!mprotect(state, 1, PROT_READ));
+}
+
+static void test_the_library_never_writes_the_state(void) {
+  Exercise flags = spinning_flags;
+  flags.state = mmap(NULL, flags.state_size, PROT_READ, MAP_PRIVATE | MAP_ANONYMOUS, -1, 0);
+  EXPECT(flags.state != MAP_FAILED);
+  flags.reset = reset_guarded;
+  flags.step = step_guarded;
+  explore(&flags, &(reorder_Options){.max_runs = 10, .max_steps = 20, .max_states = 100});
+  EXPECT(fails(reorder_Ending_livelock, 1));
+  munmap(flags.state, flags.state_size);
+}
+
+int main(void) {
+  test_petersons_lock();
+  test_petersons_lock_with_two_steps_swapped();
+  test_petersons_lock_in_a_loop();
+  test_the_flags();
+  test_spinning_under_a_lock();
+  test_seven_philosophers();
+  test_the_largest_livelock();
+  test_the_racy_wallet();
+  test_the_library_never_writes_the_state();
+  reorder_drop_Report(&report);
+}
