@@ -9,6 +9,8 @@ pub spec data State {
   threads: List<Next> = [],
   // For each thread that can move, the number of the state that its step leads to.
   successors: List<Int> = [],
+  // It's empty if the exercise gives no size.
+  bytes: List<u8> = [],
 }
 
 // Any exercise whose runs repeat is one of these. A reset leads to state 0.
@@ -18,6 +20,20 @@ pub spec data Behavior { states: List<State> }
 // steps taken since the reset.
 pub spec fn behaves_as(behavior: Behavior) -> Bool {
   every Run.inspect(run) returned _ { behavior.agrees_with(run) }
+}
+
+// Says that the exercise kept the promise of its size: whenever a visit read its bytes, they told
+// which state it was in. That's so of any exercise that had no visit.
+pub spec fn shows_its_state(behavior: Behavior) -> Bool {
+  every Run.state(run) returned bytes {
+    behavior.state_with(bytes) == behavior.state_after(run.movers())
+  }
+}
+
+pub spec fn Behavior.state_with(self, bytes: [u8]) -> State {
+  opaque
+
+  @states.first_where(state => state.bytes == bytes) else State {}
 }
 
 pub spec fn Behavior.agrees_with(self, run: Run) -> Bool {
@@ -30,6 +46,14 @@ pub spec fn Behavior.agrees_with(self, run: Run) -> Bool {
 pub spec fn State.is_failure(self) -> Bool {
   @fails_a_check
     or (@threads.any(next => next is :blocked(_)) and not @threads.any(next => next is :ready(_)))
+}
+
+pub spec fn State.can_go_on(self) -> Bool {
+  not @fails_a_check and @threads.any(next => next is :ready(_))
+}
+
+pub spec fn State.has_passed(self) -> Bool {
+  not @fails_a_check and @threads.all(next => next is :finished)
 }
 
 pub spec fn Behavior.step(self, state: State, thread: Int) -> State {

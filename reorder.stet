@@ -17,6 +17,7 @@ claim never uses Exercise.reset except [Run.start]
 
 // These three prove that a run's record matches the steps that the exercise took since its reset.
 claim never uses Run.inspect except [Run.replay, search.follow, States.walk_from]
+claim never uses Run.state except [States.walk_from]
 
 // A thread is only stepped if the latest answer from `describe` says that it can move, and nothing
 // has happened to the exercise since. By the first claim, this covers every step that's taken.

@@ -1,13 +1,12 @@
 // Finds the schedules that reach a visit's states with the fewest interruptions.
 
-import ./exercise { Thread }
 import ./states { Node }
 
 // A schedule that leads to a state. It's an earlier route and one more step, unless it's empty.
 data Route {
   state: Size = 0,
   // The thread that takes its last step.
-  thread: Thread? = none,
+  thread: Int? = none,
   previous: Size = 0,
   steps: Size = 0,
   interruptions: Size = 0,
@@ -18,7 +17,7 @@ data Route {
 pub type Routes { all: List<Route> }
 
 pub fn Routes.through(nodes: [Node]) -> Routes {
-  var all: List<Route> = [Route {}], fewest = Map<(Size, Thread), Size>(), done = 0
+  var all: List<Route> = [Route {}], fewest = Map<(Size, Int), Size>(), done = 0
   while done < all.size {
     route = all[done]
     node = nodes[route.state]

@@ -1,6 +1,7 @@
 // One run of an exercise, from a reset. Nothing else resets or steps it.
 
 import crc
+import ./behavior { Behavior, behaves_as }
 import ./exercise { BadChoice, Description, Exercise, Interference, Problem, Thread }
 import ./step { Step, are_independent, only_share_reads }
 
@@ -108,10 +109,20 @@ pub fn Run.replay(schedule: [Int], first_state: [u8] = []) -> Run fails Problem 
     result.moves.size == schedule.size or result.ending is :failed_check(_)
   }
 
+  claim if succeeds { result.is_up_to_date() }
+  claim every behavior: Behavior {
+    if succeeds and behaves_as(behavior) {
+      result.interruptions() == behavior.interruptions(result.movers())
+    }
+  }
+
   var run = Run.start(first_state)
   for position, thread in schedule {
     invariant run.moves.size == position and run.follows(schedule) and run.is_up_to_date()
     invariant run.was_inspected()
+    invariant every behavior: Behavior {
+      if behaves_as(behavior) { run.interruptions() == behavior.interruptions(run.movers()) }
+    }
 
     if run.ending is :failed_check(_) { break }
     if not run.advance(thread) { fail :cannot_step(BadChoice { position, thread }) }

@@ -3,8 +3,9 @@
 // The library never writes those bytes, so the only way back to a state is to replay the steps that
 // lead there.
 
-import ./exercise { Exercise, Problem, Thread }
-import ./run { Ending, Run }
+import ./behavior { Behavior, State, behaves_as, shows_its_state }
+import ./exercise { Exercise, Problem }
+import ./run { Ending, Run, can_move }
 
 // A state. It's numbered by its place in a list, in which the first is where the visit began.
 pub data Node {
@@ -12,15 +13,47 @@ pub data Node {
   // A checksum of how the exercise describes its threads here.
   checksum: u32,
   // The threads that can move.
-  movers: List<Thread>,
+  movers: List<Int>,
   // The state that each mover's step leads to, for those that have been tried.
   targets: List<Size> = [],
+  bytes: ProofOnly<List<u8>> = proof_only([]),
 }
 
 pub fn Node.is_failure(self) -> Bool { @ending is :failed_check(_) | :deadlock }
 
 // Returns the next thread whose step has yet to be tried.
-fn Node.untried(self) -> Thread? { @movers.get(@targets.size) }
+fn Node.untried(self) -> Int? { @movers.get(@targets.size) }
+
+pub spec fn Node.state_in(self, behavior: Behavior) -> State { behavior.state_with(@bytes) }
+
+pub spec fn describes(ending: Ending, movers: [Int], state: State) -> Bool {
+  opaque
+
+  (ending is :failed_check(_) | :deadlock) == state.is_failure()
+    and (ending is :unfinished) == state.can_go_on()
+    and (ending is :passed) == state.has_passed()
+    and every thread: Int {
+      movers.has(thread) == (state.can_go_on() and can_move(state.threads, thread))
+    }
+}
+
+// Says that each node is like its state, and that each step that was tried leads where it should.
+pub spec fn mirrors(nodes: [Node], behavior: Behavior) -> Bool {
+  every node in nodes {
+    describes(node.ending, node.movers, node.state_in(behavior))
+      and node.targets.size <= node.movers.size
+      and every rank, target in node.targets {
+        target < nodes.size
+          and nodes[target].state_in(behavior)
+            == behavior.step(node.state_in(behavior), node.movers[rank])
+      }
+  }
+}
+
+// Says that a schedule leads to the state with this number.
+pub spec fn leads_to(schedule: [Int], number: Int, nodes: [Node], behavior: Behavior) -> Bool {
+  0 <= number < nodes.size and nodes[number].state_in(behavior) == behavior.state_after(schedule)
+}
 
 pub data Scope {
   // The bytes that each reset has to leave.
@@ -38,12 +71,30 @@ pub type States {
   // Some state was left out, since there were more than `max_states`.
   pub readonly has_overflowed: Bool = false,
 }
+  claim every bytes, number in @numbers { number < @nodes.size and @nodes[number].bytes == bytes }
 
 // Returns whether every step of every state was tried.
 pub fn States.is_complete(self) -> Bool { @nodes.all(node => node.untried() is none) }
 
+spec fn States.is_true_so_far(self, scope: Scope) -> Bool {
+  every behavior: Behavior {
+    if behaves_as(behavior) and shows_its_state(behavior) {
+      mirrors(@nodes, behavior) and leads_to(scope.schedule, 0, @nodes, behavior)
+    }
+  }
+}
+
+// Says that each state has kept its number.
+spec fn States.extends(self, before: States) -> Bool {
+  before.nodes.size <= @nodes.size
+    and every number, node in before.nodes { @nodes[number].bytes == node.bytes }
+}
+
 pub fn States.visit(scope: Scope) -> States fails Problem {
   require scope.max_states >= 1
+  claim if succeeds {
+    result.nodes.size <= scope.max_states and result.is_true_so_far(scope)
+  }
 
   var states = States {}
   states.walk_from(0, [], scope)
@@ -53,7 +104,11 @@ pub fn States.visit(scope: Scope) -> States fails Problem {
   queue.push_back((0, []))
   queued.add(0)
   while queue.pop_front() is some((state, path)) and path.size < scope.max_steps {
+    invariant states.nodes.size <= scope.max_states and states.is_true_so_far(scope)
+
     while states.nodes[state].untried() is not none {
+      invariant states.nodes.size <= scope.max_states and states.is_true_so_far(scope)
+
       if states.has_overflowed { return states }
       states.walk_from(state, path, scope)
     }
@@ -71,14 +126,35 @@ pub fn States.visit(scope: Scope) -> States fails Problem {
 // its cost, it goes on with up to as many untried steps as it replayed. If it went further, distant
 // states could use up `max_states` before the near ones were seen.
 fn States.walk_from(edit self, start: Size, path: [Int], scope: Scope) fails Problem {
-  // After the replay, the run's record always matches what the exercise has done since its reset.
+  // The run's record always matches what the exercise has done since its reset.
   claim before Exercise.reset() { Exercise.step never called }
   claim before Run.inspect(inspected) { inspected.is_up_to_date() }
+  claim before Run.state(asked) { asked.is_up_to_date() }
+
+  claim @extends(old self) and @nodes.size <= max(old @nodes.size, scope.max_states)
+  claim every behavior: Behavior {
+    if succeeds
+        and behaves_as(behavior)
+        and shows_its_state(behavior)
+        and mirrors(old @nodes, behavior) {
+      mirrors(@nodes, behavior) and leads_to(scope.schedule + path, start, @nodes, behavior)
+    }
+  }
 
   var run = retrace(scope.schedule + path, scope.first_state), state = start
   if @recognize(run, scope.max_states) != start { fail :hidden_state }
 
   for _ in 0..min(run.moves.size + 1, scope.max_steps - path.size) {
+    invariant run.is_up_to_date()
+    invariant @extends(old self) and @nodes.size <= max(old @nodes.size, scope.max_states)
+    invariant every behavior: Behavior {
+      if behaves_as(behavior) and shows_its_state(behavior) and mirrors(old @nodes, behavior) {
+        mirrors(@nodes, behavior)
+          and leads_to(scope.schedule + path, start, @nodes, behavior)
+          and leads_to(run.movers(), state, @nodes, behavior)
+      }
+    }
+
     thread = @nodes[state].untried() else return
     if not run.advance(thread) { fail :hidden_state }
     target = @recognize(run, scope.max_states) else return
@@ -90,6 +166,18 @@ fn States.walk_from(edit self, start: Size, path: [Int], scope: Scope) fails Pro
 // Returns the number of the state that a run has just reached, or none if it's new and there's no
 // room for it.
 fn States.recognize(edit self, run: Run, max_states: Int) -> Size? fails Problem {
+  proved require run.has_fitting_ending()
+  claim (old @nodes).is_prefix_of(@nodes) and @nodes.size <= max(old @nodes.size, max_states)
+  claim every behavior: Behavior {
+    if succeeds
+        and behavior.agrees_with(run)
+        and shows_its_state(behavior)
+        and mirrors(old @nodes, behavior) {
+      mirrors(@nodes, behavior)
+        and if result is some(number) { leads_to(run.movers(), number, @nodes, behavior) }
+    }
+  }
+
   bytes = run.state()
   if @numbers.get(bytes) is some(number) {
     node = @nodes[number]
@@ -103,13 +191,23 @@ fn States.recognize(edit self, run: Run, max_states: Int) -> Size? fails Problem
     return none
   }
 
-  @nodes.push(Node { ending: run.ending, checksum: run.checksum, movers: movers_of(run) })
+  @nodes.push(Node {
+    ending: run.ending,
+    checksum: run.checksum,
+    movers: movers_of(run),
+    bytes: proof_only(bytes),
+  })
+
   @numbers[bytes] = number
   number
 }
 
-fn movers_of(run: Run) -> List<Thread> {
-  var movers = List<Thread>()
+fn movers_of(run: Run) -> List<Int> {
+  claim every thread: Int {
+    result.has(thread) == (run.ending is :unfinished and can_move(run.threads, thread))
+  }
+
+  var movers = List<Int>()
   for thread, next in run.threads {
     if run.ending is :unfinished and next is :ready(_) { movers.push(thread) }
   }
@@ -120,6 +218,13 @@ fn movers_of(run: Run) -> List<Thread> {
 // Replays a schedule that was pieced together from a visit's steps. It can only stop short if equal
 // bytes weren't the same state.
 pub fn retrace(schedule: [Int], first_state: [u8]) -> Run fails Problem {
+  claim if succeeds { result.movers() == schedule and result.has_fitting_ending() }
+  claim every behavior: Behavior {
+    if succeeds and behaves_as(behavior) {
+      behavior.agrees_with(result) and result.interruptions() == behavior.interruptions(schedule)
+    }
+  }
+
   run = Run.replay(schedule, first_state) catch :cannot_step(_) { fail :hidden_state }
   if run.moves.size < schedule.size { fail :hidden_state }
   run
