@@ -73,8 +73,16 @@ pub type States {
 }
   claim every bytes, number in @numbers { number < @nodes.size and @nodes[number].bytes == bytes }
 
+pub spec fn are_complete(nodes: [Node]) -> Bool {
+  every node in nodes { node.targets.size >= node.movers.size }
+}
+
 // Returns whether every step of every state was tried.
-pub fn States.is_complete(self) -> Bool { @nodes.all(node => node.untried() is none) }
+pub fn States.is_complete(self) -> Bool {
+  claim result == are_complete(@nodes)
+
+  @nodes.all(node => node.untried() is none)
+}
 
 spec fn States.is_true_so_far(self, scope: Scope) -> Bool {
   every behavior: Behavior {
