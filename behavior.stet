@@ -101,6 +101,33 @@ pub spec fn Behavior.never_fails_with_fewer(self, interruptions: Int) -> Bool {
   }
 }
 
+// Says that at most this many steps can lead from a state to one in which the exercise has passed.
+pub spec fn Behavior.can_finish(self, state: State, steps: Int) -> Bool {
+  opaque
+
+  decreases steps
+
+  state.has_passed()
+    or (steps > 0 and state.can_go_on() and any thread in 0..state.threads.size {
+      can_move(state.threads, thread) and @can_finish(@step(state, thread), steps - 1)
+    })
+}
+
+pub spec fn Behavior.can_always_finish(self) -> Bool {
+  every schedule: List<Int> {
+    if @can_run(schedule) {
+      any steps: Int { @can_finish(@state_after(schedule), steps) }
+    }
+  }
+}
+
+// Says that after this schedule, and whatever follows it, some thread can move and nothing fails.
+pub spec fn Behavior.never_ends_after(self, schedule: [Int]) -> Bool {
+  every longer: List<Int> {
+    if schedule.is_prefix_of(longer) and @can_run(longer) { @state_after(longer).can_go_on() }
+  }
+}
+
 // Says that this behavior could have made the run, with that many interruptions.
 pub spec fn Behavior.explains(self, run: Run) -> Bool {
   @agrees_with(run)

@@ -1,9 +1,14 @@
 // Finds the states from which an exercise can never finish.
 
+part proofs/livelock
+
 import graph
+import ./behavior { Behavior, behaves_as, shows_its_state }
 import ./exercise { Exercise, Problem }
 import ./run { Run }
-import ./states { Node, Scope, States }
+import ./states {
+  Node, Scope, States, a_complete_visit_misses_nothing, are_complete, leads_to, mirrors,
+}
 
 // A livelock that can reach more states than this isn't given, so that a replay's work is bounded.
 pub const max_livelock_states = 1000
@@ -11,6 +16,13 @@ pub const max_livelock_states = 1000
 // Returns whether a run has ended in a livelock, by visiting what can follow it. It leaves the
 // exercise at the end of the run.
 pub fn ends_in_a_livelock(run: Run) -> Bool fails Problem {
+  claim if succeeds and result { run.ending is :unfinished }
+  claim every behavior: Behavior {
+    if succeeds and result and behaves_as(behavior) and shows_its_state(behavior) {
+      behavior.never_ends_after(run.movers())
+    }
+  }
+
   if run.ending is not :unfinished or run.first_state.is_empty() or Exercise.runs_forever() {
     return false
   }
@@ -22,6 +34,7 @@ pub fn ends_in_a_livelock(run: Run) -> Bool fails Problem {
     max_steps: Int.max_value(),
   })
 
+  proof nothing_ends(states.nodes, run.movers())
   run.confirm()
   states.is_complete()
     and states.nodes.all(node => node.ending is :unfinished)
@@ -30,7 +43,49 @@ pub fn ends_in_a_livelock(run: Run) -> Bool fails Problem {
 
 // Returns whether every state leads to one in which the exercise has passed.
 pub fn can_always_finish(nodes: [Node]) -> Bool {
-  graph_of(nodes).ancestors(nodes.map(node => node.ending is :passed)).all(it => it)
+  claim every behavior: Behavior {
+    if result
+        and are_complete(nodes)
+        and mirrors(nodes, behavior)
+        and leads_to([], 0, nodes, behavior) {
+      behavior.can_always_finish()
+    }
+  }
+
+  all_states = List.filled_by(nodes.size, state => Int(state))
+  sources = sources_of(nodes)
+  ends = all_states.filter(state => nodes[state].ending is :passed)
+  finishing = graph.reachable(ends, state => sources[state])
+  proof all_can_finish(nodes, finishing.keys())
+  all_states.all(state => finishing.has(state))
+}
+
+spec fn has_step(nodes: [Node], source: Int, target: Int) -> Bool {
+  nodes.get(source) is some(node) and any it in node.targets { it == target }
+}
+
+spec fn are_sources(sources: [List<Int>], nodes: [Node]) -> Bool {
+  sources.size == nodes.size and every target, list in sources {
+    every source in list { has_step(nodes, source, target) }
+  }
+}
+
+// For each state, returns those that have a step to it.
+fn sources_of(nodes: [Node]) -> List<List<Int>> {
+  claim are_sources(result, nodes)
+
+  var sources = List.filled(nodes.size, List<Int>())
+  for source, node in nodes {
+    invariant are_sources(sources, nodes)
+
+    for target in node.targets {
+      invariant are_sources(sources, nodes)
+
+      sources[target].push(source)
+    }
+  }
+
+  sources
 }
 
 // For each state of a complete visit that's a livelock, returns how many states it can reach.

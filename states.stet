@@ -3,6 +3,8 @@
 // The library never writes those bytes, so the only way back to a state is to replay the steps that
 // lead there.
 
+part proofs/states
+
 import ./behavior { Behavior, State, behaves_as, shows_its_state }
 import ./exercise { Exercise, Problem }
 import ./run { Ending, Run, can_move }
