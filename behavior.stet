@@ -2,6 +2,7 @@
 // this to say what a verdict means. It knows nothing of the search, and none of it is built.
 
 import ./run { Next, Run, are_swappable, can_move }
+import ./timeline { Timeline }
 
 pub spec data State {
   // `check_step` complains, or every thread has finished and `check_end` does.
@@ -114,6 +115,8 @@ pub spec fn Behavior.can_finish(self, state: State, steps: Int) -> Bool {
 }
 
 pub spec fn Behavior.can_always_finish(self) -> Bool {
+  opaque
+
   every schedule: List<Int> {
     if @can_run(schedule) {
       any steps: Int { @can_finish(@state_after(schedule), steps) }
@@ -123,9 +126,25 @@ pub spec fn Behavior.can_always_finish(self) -> Bool {
 
 // Says that after this schedule, and whatever follows it, some thread can move and nothing fails.
 pub spec fn Behavior.never_ends_after(self, schedule: [Int]) -> Bool {
+  opaque
+
   every longer: List<Int> {
     if schedule.is_prefix_of(longer) and @can_run(longer) { @state_after(longer).can_go_on() }
   }
+}
+
+// Says that a timeline's schedule fails, or for a livelock, that it can run and then never ends.
+pub spec fn Behavior.goes_wrong_in(self, timeline: Timeline) -> Bool {
+  if timeline.ending is not :livelock { return @fails_on(timeline.schedule) }
+  @can_run(timeline.schedule) and @never_ends_after(timeline.schedule)
+}
+
+// Says that a timeline has the kind of failure that its schedule leads to, if any. That's claimed
+// of both `explore` and `replay`, so they can't disagree.
+pub spec fn ends_rightly(timeline: Timeline, behavior: Behavior) -> Bool {
+  state = behavior.state_after(timeline.schedule)
+  (timeline.ending is :failed_check(_)) == state.fails_a_check
+    and (timeline.ending is :failed_check(_) | :deadlock) == state.is_failure()
 }
 
 // Says that this behavior could have made the run, with that many interruptions.

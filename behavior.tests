@@ -7,7 +7,7 @@ import ./machine { Machine, Program }
 import ./model { Shape, Sketch, survey }
 import ./step { Access, Step }
 
-data Row { fails_a_check: Bool, threads: List<Next>, successors: List<Int> }
+data Row { fails_a_check: Bool, threads: List<Next>, successors: List<Int>, bytes: List<u8> }
 
 fn next_in(program: Program, state: machine.State, thread: Int) -> Next {
   instruction = program.next(state, thread) else return :finished
@@ -57,6 +57,7 @@ fn rows_of(program: Program) -> List<Row> {
       fails_a_check: program.is_forbidden(state) or (is_over and program.ends_badly(state)),
       threads,
       successors,
+      bytes: state.bytes(),
     }
   })
 }
@@ -67,12 +68,14 @@ spec fn behavior_of(rows: [Row]) -> Behavior {
       fails_a_check: row.fails_a_check,
       threads: row.threads,
       successors: row.successors,
+      bytes: row.bytes,
     }),
   }
 }
 
-// Returns a program's table, and a run for each step of a schedule that the seed picks.
-fn tabulate_and_run(sketch: Sketch, shape: Shape) -> (List<Row>, List<Run>) {
+// Returns a program's table, and the run and the bytes at each step of a schedule that the seed
+// picks.
+fn tabulate_and_run(sketch: Sketch, shape: Shape) -> (List<Row>, List<Run>, List<List<u8>>) {
   tested claim if succeeds { behavior_of(result.0).is_described_truly() }
   tested claim if succeeds {
     every run in result.1 {
@@ -82,18 +85,29 @@ fn tabulate_and_run(sketch: Sketch, shape: Shape) -> (List<Row>, List<Run>) {
     }
   }
 
-  program = sketch.program(shape)
-  truth = survey(program)
-  var rng = random.new(sketch.seed), runs = List<Run>()
-  with Exercise = Machine(program) {
-    var run = Run.start()
-    runs.push(run)
-    while run.ending is :unfinished and run.moves.size < truth.max_steps {
-      if run.advance(rng.below(program.threads.size)) { runs.push(run) }
+  tested claim if succeeds {
+    every at, run in result.1 {
+      behavior_of(result.0).state_with(result.2[at])
+        == behavior_of(result.0).state_after(run.movers())
     }
   }
 
-  (rows_of(program), runs)
+  program = Program { ..sketch.program(shape), gives_size: true }
+  truth = survey(program)
+  var rng = random.new(sketch.seed), runs = List<Run>(), bytes = List<List<u8>>()
+  with Exercise = Machine(program) {
+    var run = Run.start()
+    runs.push(run)
+    bytes.push(run.state())
+    while run.ending is :unfinished and run.moves.size < truth.max_steps {
+      if run.advance(rng.below(program.threads.size)) {
+        runs.push(run)
+        bytes.push(run.state())
+      }
+    }
+  }
+
+  (rows_of(program), runs, bytes)
 }
 
 test "a generated program meets what the proofs suppose" (sketch: Sketch, shape: Shape) {

@@ -1,15 +1,15 @@
 // Tries the orders in which an exercise's simulated threads could run, to find one that fails.
 
-import ./behavior { Behavior, behaves_as }
+import ./behavior { Behavior, behaves_as, ends_rightly, shows_its_state }
 import ./display
 import ./exercise { Exercise, Problem }
 import ./livelock { ends_in_a_livelock }
 import ./report { Failure, Options, Report, Verdict }
-import ./run { Run }
+import ./run { Run, gives_a_size }
 import ./search { Outcome, Plan, has_left_a_run_at, runs_made, search }
 import ./states { States }
 import ./timeline { Timeline }
-import ./visit { conclude }
+import ./visit { conclude, was_replayed }
 
 // No export has another way to step or reset the exercise.
 claim never uses Exercise.step except [Run.advance]
@@ -30,14 +30,6 @@ claim before Exercise.step(thread) inside Run.advance {
     and Exercise.reset never called
 }
 
-// Says that a timeline has the kind of failure that its schedule leads to, if any. That's claimed
-// of both `explore` and `replay`, so they can't disagree.
-spec fn ends_rightly(timeline: Timeline, behavior: Behavior) -> Bool {
-  state = behavior.state_after(timeline.schedule)
-  (timeline.ending is :failed_check(_)) == state.fails_a_check
-    and (timeline.ending is :failed_check(_) | :deadlock) == state.is_failure()
-}
-
 export fn default_options() -> Options { Options {} }
 
 // Tries the exercise's orders until one fails, all have passed or a limit is reached. If it skipped
@@ -45,18 +37,18 @@ export fn default_options() -> Options { Options {} }
 // leaves a doubt, and the exercise gives its state's size, its states are then visited.
 export fn explore(options: Options) -> Report fails Problem {
   // A failure is only reported once its schedule has been replayed, to the same end.
-  claim if succeeds and result.verdict is :failure(failure) {
-    failure.timeline.ending is :failed_check(_) | :deadlock
-      and last Run.replay(schedule) returned again
-      and schedule == failure.timeline.schedule
-      and again.ending == failure.timeline.ending
-  }
+  claim if succeeds and result.verdict is :failure(failure) { was_replayed(failure.timeline) }
 
   claim if succeeds and result.verdict is :failure(failure) { failure.timeline.is_marked_rightly() }
 
-  // It's correct only if the whole search was made, with no failure and no limit in the way. Extra
-  // runs may run out, but none of them fails or is too long.
+  // It's never correct once a run has failed.
   claim if succeeds and result.verdict is :correct(_) {
+    every search(_) returned found { found.failure is none }
+  }
+
+  // Unless it rests on a visit, it's correct only if the whole search was made, with no limit in
+  // the way. Extra runs may run out, but none of them fails or is too long.
+  claim if succeeds and result.verdict is :correct(:every_order | :reads_and_writes) {
     every search(made) returned found {
       made.max_interruptions is none
         and found.failure is none
@@ -67,9 +59,11 @@ export fn explore(options: Options) -> Report fails Problem {
       }
   }
 
-  // If it says correct, no schedule fails, even one that was skipped.
+  // It then holds that no schedule fails, even one that was skipped.
   claim every behavior: Behavior {
-    if succeeds and behaves_as(behavior) and result.verdict is :correct(_) {
+    if succeeds
+        and behaves_as(behavior)
+        and result.verdict is :correct(:every_order | :reads_and_writes) {
       if options.tries_every_order or behavior.is_described_truly() { behavior.never_fails() }
     }
   }
@@ -86,10 +80,29 @@ export fn explore(options: Options) -> Report fails Problem {
     not options.tries_every_order and result.extra_runs == options.max_extra_runs
   }
 
+  // If it says that every state was visited, no schedule fails, and it can finish from every state
+  // unless it's meant to run for ever.
+  claim every behavior: Behavior {
+    if succeeds
+        and behaves_as(behavior)
+        and shows_its_state(behavior)
+        and result.verdict is :correct(:every_state) {
+      behavior.never_fails() and (result.ignores_livelocks or behavior.can_always_finish())
+    }
+  }
+
+  claim if succeeds and result.ignores_livelocks { Exercise.runs_forever returned true }
+
+  // With no size there's no visit. So `shows_its_state` holds, and the claims below don't need it.
+  claim if succeeds {
+    gives_a_size() or (Run.state never called and result.visit is :not_made)
+  }
+
   // An exercise that names every shared variable is never told that it left one out.
   claim every behavior: Behavior {
     if succeeds
         and behaves_as(behavior)
+        and shows_its_state(behavior)
         and result.verdict is :failure(failure)
         and failure.was_missed_by_skipping {
       not behavior.is_described_truly()
@@ -98,8 +111,11 @@ export fn explore(options: Options) -> Report fails Problem {
 
   // A reported schedule fails in the way that the report says, with that many interruptions.
   claim every behavior: Behavior {
-    if succeeds and behaves_as(behavior) and result.verdict is :failure(failure) {
-      behavior.fails_on(failure.timeline.schedule)
+    if succeeds
+        and behaves_as(behavior)
+        and shows_its_state(behavior)
+        and result.verdict is :failure(failure) {
+      behavior.goes_wrong_in(failure.timeline)
         and ends_rightly(failure.timeline, behavior)
         and behavior.interruptions(failure.timeline.schedule) == failure.timeline.interruptions
     }
@@ -109,6 +125,7 @@ export fn explore(options: Options) -> Report fails Problem {
   claim every behavior: Behavior {
     if succeeds
         and behaves_as(behavior)
+        and shows_its_state(behavior)
         and result.verdict is :failure(failure)
         and failure.has_fewest_interruptions {
       behavior.never_fails_with_fewer(failure.timeline.interruptions)
@@ -119,6 +136,7 @@ export fn explore(options: Options) -> Report fails Problem {
   claim if succeeds {
     result.runs <= options.max_runs
       and result.extra_runs <= options.max_extra_runs
+      and result.states <= options.max_states
       and match result.verdict {
         :correct(_) => true
         :failure(failure) => failure.timeline.schedule.size <= options.max_steps
@@ -225,6 +243,16 @@ export fn replay(schedule: [Int]) -> Timeline fails Problem {
 
   claim every behavior: Behavior {
     if succeeds and behaves_as(behavior) { ends_rightly(result, behavior) }
+  }
+
+  // After a livelock, some thread can always move, so nothing that follows can finish.
+  claim every behavior: Behavior {
+    if succeeds
+        and behaves_as(behavior)
+        and shows_its_state(behavior)
+        and result.ending is :livelock {
+      behavior.never_ends_after(result.schedule)
+    }
   }
 
   run = Run.replay(schedule)

@@ -64,6 +64,10 @@ pub spec fn Run.has_fitting_ending(self) -> Bool {
   }
 }
 
+pub spec fn gives_a_size() -> Bool {
+  any Exercise.state() returned bytes { not bytes.is_empty() }
+}
+
 // `expected` is what an earlier reset in this call left, if there was one.
 pub fn Run.start(expected: [u8] = []) -> Run fails Problem {
   // It resets the exercise, and then returns what an inspection of all its threads found.

@@ -12,7 +12,7 @@ import ./agenda { Agenda, Branch, Choice }
 import ./behavior { Behavior, behaves_as }
 import ./exercise { Exercise, Problem, Thread }
 import ./report { Limit }
-import ./run { Next, Run, can_move }
+import ./run { Next, Run, can_move, gives_a_size }
 import ./step { are_independent, only_share_reads }
 import ./tree {
   Point, Tree, no_failure_is_missed, no_simpler_failure_is_missed, ranked, sleepers_after,
@@ -125,6 +125,10 @@ pub fn search(plan: Plan) -> Outcome fails Problem {
 
   claim if succeeds { result.keeps_to(plan) and result.runs == runs_made() }
 
+  claim if succeeds and not result.first_state.is_empty() {
+    gives_a_size() or not plan.first_state.is_empty()
+  }
+
   var outcome = Outcome { first_state: plan.first_state }, agenda = Agenda(plan.max_runs)
   agenda.add(Branch {})
   proof the_first_branch_holds_all(plan, agenda)
@@ -134,6 +138,8 @@ pub fn search(plan: Plan) -> Outcome fails Problem {
     invariant every branch: Branch {
       if agenda.owes(branch) { plan.allows(branch.interruptions) }
     }
+
+    invariant outcome.first_state.is_empty() or gives_a_size() or not plan.first_state.is_empty()
 
     // The prover can do without these two, but takes much longer.
     invariant follow(Branch {}) called or agenda.owes(Branch {})
@@ -236,6 +242,7 @@ fn follow(branch: Branch, plan: Plan, first_state: [u8]) -> Walk fails Problem {
 
   claim if succeeds { (result.end is :passed) == (result.run.ending is :passed) }
   claim if succeeds { result.run.has_fitting_ending() }
+  claim if succeeds and not result.run.first_state.is_empty() { gives_a_size() }
   claim if succeeds { result.run.moves.size <= max(plan.max_steps, 0) }
   claim if succeeds and result.end is :too_long { result.run.moves.size >= plan.max_steps }
   claim if succeeds {

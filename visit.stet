@@ -1,16 +1,76 @@
 // What a visit of an exercise's states adds to the report on its runs.
 
+part proofs/visit
+
+import ./behavior { Behavior, behaves_as, ends_rightly, shows_its_state }
 import ./exercise { Exercise, Problem }
 import ./livelock { can_always_finish, ends_in_a_livelock, livelock_sizes, max_livelock_states }
 import ./report { Failure, Options, Report, Verdict, Visit }
-import ./routes { Routes }
+import ./routes { Routes, maps, no_schedule_is_missed }
 import ./run { Run }
 import ./search { Outcome }
-import ./states { Node, Scope, States, retrace }
+import ./states { Node, Scope, States, a_complete_visit_misses_nothing, are_complete, retrace }
 import ./timeline { Timeline }
 
 // What the runs found. The search may have ended as correct though the extra runs then didn't.
 data Earlier { verdict: Verdict, was_search_correct: Bool, control: Run? }
+
+// Says that a timeline is a failure's, and that the latest replay was of its schedule, to the same
+// end. For a livelock, it also passed the test that `replay` makes.
+pub spec fn was_replayed(timeline: Timeline) -> Bool {
+  last Run.replay(schedule) returned again
+    and schedule == timeline.schedule
+    and if timeline.ending is :livelock {
+      any ends_in_a_livelock(run) returned true { run == again }
+    } else {
+      timeline.ending is :failed_check(_) | :deadlock and again.ending == timeline.ending
+    }
+}
+
+spec fn is_from_runs(verdict: Verdict) -> Bool {
+  verdict is not :correct(:every_state)
+    and if verdict is :failure(it) { it.timeline.ending is :failed_check(_) | :deadlock }
+}
+
+// Says that a failure is as the report gives it.
+spec fn is_true_of(failure: Failure, behavior: Behavior) -> Bool {
+  timeline = failure.timeline
+  behavior.goes_wrong_in(timeline)
+    and ends_rightly(timeline, behavior)
+    and behavior.interruptions(timeline.schedule) == timeline.interruptions
+    and if failure.has_fewest_interruptions {
+      behavior.never_fails_with_fewer(timeline.interruptions)
+    }
+}
+
+// Says the same of either verdict that a visit can give.
+spec fn holds_of(verdict: Verdict, behavior: Behavior, runs_forever: Bool) -> Bool {
+  match verdict {
+    :failure(failure) => is_true_of(failure, behavior)
+    :correct(:every_state) =>
+      behavior.never_fails() and (runs_forever or behavior.can_always_finish())
+    else => true
+  }
+}
+
+// Says that a failure is the earlier one, or else one that a visit may report.
+spec fn may_follow(
+  failure: Failure,
+  earlier: Verdict,
+  was_search_correct: Bool,
+  max_steps: Int,
+) -> Bool {
+  timeline = failure.timeline
+  is_earlier = earlier is :failure(it)
+    and it.timeline == timeline
+    and it.was_missed_by_skipping == failure.was_missed_by_skipping
+  is_earlier
+    or (timeline.is_marked_rightly()
+      and timeline.schedule.size <= max_steps
+      and if failure.was_missed_by_skipping {
+        was_search_correct and timeline.ending is not :livelock
+      })
+}
 
 // Returns whether a visit would have nothing to add.
 fn is_settled(verdict: Verdict) -> Bool {
@@ -21,6 +81,25 @@ fn is_settled(verdict: Verdict) -> Bool {
 // early run to confirm a failure against.
 pub fn conclude(on_runs: Report, outcome: Outcome, control: Run?, options: Options) -> Report
     fails Problem {
+  proved require is_from_runs(on_runs.verdict)
+  claim if succeeds and result.verdict is :failure(it) {
+    may_follow(
+      it,
+      on_runs.verdict,
+      outcome.failure is none and outcome.limit is none,
+      options.max_steps,
+    )
+  }
+
+  claim every behavior: Behavior {
+    if succeeds
+        and behaves_as(behavior)
+        and shows_its_state(behavior)
+        and holds_of(on_runs.verdict, behavior, false) {
+      holds_of(result.verdict, behavior, result.ignores_livelocks)
+    }
+  }
+
   if outcome.first_state.is_empty() { return on_runs }
 
   runs_forever = Exercise.runs_forever()
@@ -50,6 +129,27 @@ fn extent_of(states: States) -> Visit {
 // Returns the verdict after a visit, and how that visit went.
 fn judge(states: States, scope: Scope, earlier: Earlier, runs_forever: Bool) -> (Verdict, Visit)
     fails Problem {
+  proved require is_from_runs(earlier.verdict)
+  claim if succeeds {
+    match result.0 {
+      :failure(it) => may_follow(it, earlier.verdict, earlier.was_search_correct, scope.max_steps)
+      else => earlier.verdict is not :failure(_)
+        and (result.0 == earlier.verdict or result.0 is :correct(:every_state))
+    }
+  }
+
+  claim if succeeds and result.0 is :failure(it) { was_replayed(it.timeline) }
+  claim every behavior: Behavior {
+    if succeeds
+        and behaves_as(behavior)
+        and shows_its_state(behavior)
+        and maps(states.nodes, behavior)
+        and holds_of(earlier.verdict, behavior, runs_forever) {
+      holds_of(result.0, behavior, runs_forever)
+    }
+  }
+
+  proof no_failure_is_missed(states.nodes)
   extent = extent_of(states)
   if states.nodes.any(node => node.is_failure()) {
     return (:failure(simplest_failure(states, scope, earlier)), extent)
@@ -72,6 +172,21 @@ fn judge(states: States, scope: Scope, earlier: Earlier, runs_forever: Bool) -> 
 
 // Returns the visit's simplest failed check or deadlock, unless the earlier one is as simple.
 fn simplest_failure(states: States, scope: Scope, earlier: Earlier) -> Failure fails Problem {
+  proved require is_from_runs(earlier.verdict)
+  claim if succeeds { was_replayed(result.timeline) }
+  claim if succeeds {
+    may_follow(result, earlier.verdict, earlier.was_search_correct, scope.max_steps)
+  }
+
+  claim every behavior: Behavior {
+    if succeeds
+        and behaves_as(behavior)
+        and maps(states.nodes, behavior)
+        and (if earlier.verdict is :failure(it) { is_true_of(it, behavior) }) {
+      is_true_of(result, behavior)
+    }
+  }
+
   routes = Routes.through(states.nodes)
   is_failure = states.nodes.map(node => node.is_failure())
   run = run_to(is_failure, routes, scope)
@@ -79,6 +194,7 @@ fn simplest_failure(states: States, scope: Scope, earlier: Earlier) -> Failure f
 
   // A state that wasn't visited might fail with no interruption at all.
   fewest = if states.is_complete() { routes.fewest_interruptions(is_failure) } else { 0 }
+  proof none_has_fewer(routes, fewest else 0)
   if earlier.verdict is :failure(failure)
       and failure.timeline.interruptions <= run.interruptions() {
     return_to(failure.timeline, scope)
@@ -95,6 +211,24 @@ fn simplest_failure(states: States, scope: Scope, earlier: Earlier) -> Failure f
 
 // Returns none if every livelock is too large.
 fn simplest_livelock(nodes: [Node], scope: Scope, control: Run?) -> Failure? fails Problem {
+  claim if succeeds and result is some(it) { was_replayed(it.timeline) }
+  claim if succeeds and result is some(it) {
+    it.timeline.is_marked_rightly()
+      and it.timeline.schedule.size <= scope.max_steps
+      and not it.was_missed_by_skipping
+  }
+
+  claim every behavior: Behavior {
+    if succeeds
+        and result is some(it)
+        and behaves_as(behavior)
+        and shows_its_state(behavior)
+        and maps(nodes, behavior)
+        and behavior.never_fails() {
+      is_true_of(it, behavior)
+    }
+  }
+
   sizes = livelock_sizes(nodes)
   is_small = sizes.map(it => it is some(size) and size <= max_livelock_states)
   if not is_small.has(true) { return none }
