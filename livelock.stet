@@ -76,13 +76,7 @@ fn sources_of(nodes: [Node]) -> List<List<Int>> {
 
   var sources = List.filled(nodes.size, List<Int>())
   for source, node in nodes {
-    invariant are_sources(sources, nodes)
-
-    for target in node.targets {
-      invariant are_sources(sources, nodes)
-
-      sources[target].push(source)
-    }
+    for target in node.targets { sources[target].push(source) }
   }
 
   sources

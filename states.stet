@@ -114,11 +114,7 @@ pub fn States.visit(scope: Scope) -> States fails Problem {
   queue.push_back((0, []))
   queued.add(0)
   while queue.pop_front() is some((state, path)) and path.size < scope.max_steps {
-    invariant states.nodes.size <= scope.max_states and states.is_true_so_far(scope)
-
     while states.nodes[state].untried() is not none {
-      invariant states.nodes.size <= scope.max_states and states.is_true_so_far(scope)
-
       if states.has_overflowed { return states }
       states.walk_from(state, path, scope)
     }

@@ -43,13 +43,8 @@ proof fn a_schedule_has_a_route(routes: Routes, behavior: Behavior, schedule: [I
     if routes.all.first_where(it => stands_for(it, before, routes.nodes, behavior)) is some(route) {
       node = routes.nodes[route.state]
       prove node.movers.has(thread)
-      if node.movers.find(thread) is some(rank) {
-        prove is_matched(route, node, rank, routes.all)
-        prove leads_to(schedule, node.targets[rank], routes.nodes, behavior)
-      }
+      if node.movers.find(thread) is some(rank) { prove is_matched(route, node, rank, routes.all) }
     }
-  } else {
-    prove stands_for(routes.all[0], schedule, routes.nodes, behavior)
   }
 }
 

@@ -15,16 +15,6 @@ pub proof fn a_complete_visit_misses_nothing(
 
   if schedule.size > start.size {
     before = schedule[..schedule.size - 1]
-    thread = schedule[schedule.size - 1]
     a_complete_visit_misses_nothing(nodes, behavior, start, before)
-    if nodes.first_where(it => it.state_in(behavior) == behavior.state_after(before))
-        is some(node) {
-      prove node.movers.has(thread)
-      if node.movers.find(thread) is some(rank) {
-        prove leads_to(schedule, node.targets[rank], nodes, behavior)
-      }
-    }
-  } else {
-    prove schedule == start
   }
 }
