@@ -8,6 +8,8 @@
 #define EXPECT(condition) \
   if (!(condition)) fprintf(stderr, "%s:%d: failed: %s\n", __FILE__, __LINE__, #condition), exit(1)
 
+static reorder_Options defaults;
+
 // The latest report, and its text.
 static reorder_Report report;
 static const reorder_Failure *const failure = &report.verdict.failure;
@@ -47,7 +49,8 @@ static bool is_cut_short(void) {
 // Says whether it failed in this way, with this many interruptions, which are the fewest.
 static bool fails(int ending, int64_t interruptions) {
   return report.verdict.kind == reorder_Verdict_failure && failure->has_fewest_interruptions &&
-         failure->timeline.ending.kind == ending && failure->timeline.interruptions == interruptions;
+         failure->timeline.ending.kind == ending &&
+         failure->timeline.interruptions == interruptions;
 }
 
 // In these two, a schedule has a digit for each step.
@@ -78,10 +81,10 @@ typedef struct {
 
 static void test_petersons_lock(void) {
   EXPECT(peterson.state_size == sizeof(Lock));
-  explore(&peterson, NULL);
+  explore(&peterson, &defaults);
   EXPECT(is_correct() && visited(58, reorder_Visit_complete) && !report.ignores_livelocks);
 
-  reorder_Options options = reorder_default_options();
+  reorder_Options options = defaults;
   EXPECT(options.max_states == 100000);
   options.max_states = 58;
   explore(&peterson, &options);
@@ -89,7 +92,7 @@ static void test_petersons_lock(void) {
 
   Exercise resized = peterson;
   resized.state_size = 0;
-  explore(&resized, NULL);
+  explore(&resized, &defaults);
   EXPECT(is_cut_short() && visited(0, reorder_Visit_not_made));
   char *unvisited = strdup(text);
 
@@ -106,7 +109,7 @@ static void test_petersons_lock(void) {
   options.max_states = -1;
   EXPECT(refusal(&peterson, &options).kind == reorder_Problem_bad_limit);
   resized.state_size = offsetof(Lock, line);
-  EXPECT(refusal(&resized, NULL).kind == reorder_Problem_hidden_state);
+  EXPECT(refusal(&resized, &defaults).kind == reorder_Problem_hidden_state);
 }
 
 static void reset_swapped(void *state) { *(Lock *)state = (Lock){.line = {1, 1}}; }
@@ -121,7 +124,7 @@ static void test_petersons_lock_with_two_steps_swapped(void) {
   Exercise swapped = peterson;
   swapped.reset = reset_swapped;
   swapped.step = step_swapped;
-  explore(&swapped, NULL);
+  explore(&swapped, &defaults);
   EXPECT(fails(reorder_Ending_failed_check, 2) && has_schedule("011110000"));
   EXPECT(((Lock *)swapped.state)->inside == 2);
 }
@@ -134,17 +137,17 @@ static void step_for_ever(void *state, int thread) {
 static void test_petersons_lock_in_a_loop(void) {
   Exercise looping = peterson;
   looping.step = step_for_ever;
-  explore(&looping, NULL);
+  explore(&looping, &defaults);
   EXPECT(fails(reorder_Ending_livelock, 0) && has_schedule(""));
 
   looping.runs_forever = true;
-  explore(&looping, NULL);
+  explore(&looping, &defaults);
   EXPECT(is_correct() && visited(48, reorder_Visit_complete) && report.ignores_livelocks);
   EXPECT(strstr(text, "No livelocks were looked for"));
 }
 
 static void test_the_flags(void) {
-  explore(&spinning_flags, NULL);
+  explore(&spinning_flags, &defaults);
   EXPECT(fails(reorder_Ending_livelock, 1) && has_schedule("01"));
   EXPECT(visited(27, reorder_Visit_complete) && failure->timeline.waiting.size == 2);
   for (int at = 0; at < 2; at++) {
@@ -173,7 +176,8 @@ static NextStep describe_handover(const void *state, int thread) {
   const Handover *it = state;
   int line = it->line[thread];
   if (line == 1) return thread == 0 ? (NextStep){.reads = "ready"} : (NextStep){.writes = "ready"};
-  return (NextStep){.writes = "lock", .is_blocked = line == 0 && it->lock, .is_finished = line == 3};
+  return (NextStep){.writes = "lock", .is_blocked = line == 0 && it->lock,
+                    .is_finished = line == 3};
 }
 
 static void step_handover(void *state, int thread) {
@@ -187,9 +191,11 @@ static void step_handover(void *state, int thread) {
 static void test_spinning_under_a_lock(void) {
   Handover state;
   explore(&(Exercise){.thread_count = 2, .state = &state, .state_size = sizeof state,
-                      .reset = reset_handover, .describe = describe_handover, .step = step_handover},
-          NULL);
-  EXPECT(fails(reorder_Ending_livelock, 0) && has_schedule("0") && visited(8, reorder_Visit_complete));
+                      .reset = reset_handover, .describe = describe_handover,
+                      .step = step_handover},
+          &defaults);
+  EXPECT(fails(reorder_Ending_livelock, 0) && has_schedule("0"));
+  EXPECT(visited(8, reorder_Visit_complete));
 
   reorder_EventList waiting = failure->timeline.waiting;
   EXPECT(waiting.size == 2 && waiting.data[0].is_spinning && !waiting.data[1].is_spinning);
@@ -222,7 +228,7 @@ static void test_seven_philosophers(void) {
   Table state;
   explore(&(Exercise){.thread_count = 7, .state = &state, .state_size = sizeof state,
                       .reset = reset_table, .describe = describe_table, .step = step_table},
-          NULL);
+          &defaults);
   EXPECT(fails(reorder_Ending_deadlock, 1) && has_schedule("0654321"));
   EXPECT(visited(61183, reorder_Visit_complete));
 }
@@ -245,19 +251,21 @@ static void test_the_largest_livelock(void) {
   int n;
   Exercise count = {.thread_count = 1, .state = &n, .state_size = sizeof n, .reset = reset_count,
                     .describe = describe_count, .step = step_count};
-  reorder_Options options = reorder_default_options();
+  reorder_Options options = defaults;
   options.max_steps = 2000;
 
   modulus = 1000;
   explore(&count, &options);
-  EXPECT(fails(reorder_Ending_livelock, 0) && has_schedule("") && visited(1000, reorder_Visit_complete));
-  explore(&count, NULL);
+  EXPECT(fails(reorder_Ending_livelock, 0) && has_schedule(""));
+  EXPECT(visited(1000, reorder_Visit_complete));
+  explore(&count, &defaults);
   EXPECT(is_cut_short() && visited(101, reorder_Visit_stopped_by_max_steps));
   EXPECT(strstr(text, "max_steps stopped the visit"));
 
   modulus = 1001;
   explore(&count, &options);
-  EXPECT(is_cut_short() && visited(1001, reorder_Visit_livelock_too_large) && strstr(text, "too large"));
+  EXPECT(is_cut_short() && visited(1001, reorder_Visit_livelock_too_large));
+  EXPECT(strstr(text, "too large"));
   EXPECT(ending_of(&count, "") == reorder_Ending_unfinished);
 }
 
@@ -280,14 +288,14 @@ static void step_and_leave_a_mark(void *state, int thread) {
 static void test_the_racy_wallet(void) {
   Exercise wallet = racy_wallet;
   wallet.state = calloc(1, sizeof(Wallet) + 1);
-  explore(&wallet, NULL);
+  explore(&wallet, &defaults);
   char *without_size = strdup(text);
   wallet.state_size = sizeof(Wallet);
-  explore(&wallet, NULL);
+  explore(&wallet, &defaults);
   EXPECT(strcmp(text, without_size) == 0 && visited(0, reorder_Visit_not_made));
   free(without_size);
 
-  reorder_Options options = reorder_default_options();
+  reorder_Options options = defaults;
   options.max_extra_runs = 0;
   Exercise unnamed = wallet;
   unnamed.describe = describe_without_names;
@@ -297,7 +305,7 @@ static void test_the_racy_wallet(void) {
 
   wallet.state_size++;
   wallet.step = step_and_leave_a_mark;
-  reorder_Problem problem = refusal(&wallet, NULL);
+  reorder_Problem problem = refusal(&wallet, &defaults);
   EXPECT(problem.kind == reorder_Problem_reset_differs && problem.reset_differs == sizeof(Wallet));
   free(wallet.state);
 }
@@ -326,7 +334,13 @@ static void test_the_library_never_writes_the_state(void) {
   munmap(flags.state, flags.state_size);
 }
 
-int main(void) {
+// The runs before each visit take most of the time, so there are fewer unless it's given --full.
+int main(int argc, char **argv) {
+  defaults = reorder_default_options();
+  if (argc < 2 || strcmp(argv[1], "--full") != 0) {
+    defaults.max_runs = defaults.max_extra_runs = 2000;
+  }
+
   test_petersons_lock();
   test_petersons_lock_with_two_steps_swapped();
   test_petersons_lock_in_a_loop();
