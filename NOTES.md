@@ -4,7 +4,7 @@
 - A livelock that's too large to report may take fewer interruptions to reach than the one that's
   reported. Should the report still say "fewest"? It doesn't, since rule 6 would then be false.
 - Should a livelock be said to have been missed by skipping, if the search had ended as correct? It
-  isn't, since the ticket only says that of a failed check or a deadlock.
+  isn't, since that was only asked of a failed check or a deadlock.
 
 ## Rules that must always hold
 1. A schedule that's reported replays to the same failure.
@@ -15,6 +15,7 @@
 5. Skipping equivalent orders never hides a failure that some order has, if the steps name every
    shared variable that they touch.
 6. If a report says that its schedule has the fewest interruptions, no failing schedule has fewer.
+   Schedules that lead to a livelock count only if the report is of one.
 7. An access is marked exactly when it conflicts with another thread's access in the timeline.
 8. If a report says that every order was tried, no schedule fails, whatever the steps say that they
    touch.

@@ -3,7 +3,8 @@
 A library for C that makes a race condition happen on demand. You write an exercise as a few
 simulated threads that each take one step at a time. The library tries the orders in which those
 steps could run, skips the ones that are equivalent, and shows a failing order with as few
-interruptions as it can find.
+interruptions as it can find. Given the size of an exercise's state, it also judges threads that
+spin, and finds livelocks.
 
 ## Try it
 
@@ -29,6 +30,7 @@ The search took 5 runs. No failing schedule has fewer interruptions.
 
 `out/demo locked-wallet` is the same exercise with a lock, and `out/demo transfer` deadlocks. To
 replay a schedule, or try one of your own, list its threads: `out/demo wallet 0 1 1 0`.
+`out/demo peterson` spins and is correct, and `out/demo flags` has a livelock.
 
 ## Write an exercise
 
@@ -90,8 +92,8 @@ A verdict is only as good as the exercise, so keep to these rules.
   library replays a few of its runs, and refuses an exercise if one goes differently. Leftover state
   that doesn't change those isn't noticed, and can hide a failure or cause a false one. So assign
   the whole struct, as above.
-- **Describe a thread that's waiting as blocked.** One that spins in a loop has endless schedules, so
-  the search can find a failure in it, but can never call it correct.
+- **Describe a thread that's waiting as blocked, or give the state's size.** One that spins in a loop
+  has endless schedules, so without a size it can be found to fail, but never called correct.
 
 ## Extra runs
 
@@ -103,12 +105,62 @@ The report counts them in `extra_runs`, and not in `runs` or `orders_passed`.
   the failure's `was_missed_by_skipping` is set, and the text says that some step probably leaves a
   shared variable out.
 - If none fails but one reaches `max_steps`, the verdict is cut short by `max_steps`.
-- Otherwise the search's verdict stands. "Correct" stays so if the extra runs are used up, and "cut
-  short" stays so even if they try every order.
+- Otherwise the search's verdict stands, until any visit. "Correct" stays so if the extra runs are
+  used up, and "cut short" stays so even if they try every order.
 
 A "correct" report says which kind it is, in its text and in `verdict.correct`. That's
 `reorder_Basis_every_order` if every order was tried, by the extra runs or by `tries_every_order`.
-It's `reorder_Basis_reads_and_writes` if it rests on the steps' reads and writes being complete.
+It's `reorder_Basis_reads_and_writes` if it rests on the steps' reads and writes being complete, and
+`reorder_Basis_every_state` if it rests on the visit below.
+
+## Visiting states
+
+Add `.state_size = sizeof matatu` to an exercise to promise that those bytes hold everything that
+affects a run. Equal bytes are then the same state. After the runs, the library visits each state that
+can be reached, whatever the steps say that they touch. There's no visit if every order was tried, or
+if a failure is already known to have the fewest interruptions.
+
+- A failed check or a deadlock that it finds is reported, unless the earlier failure has no more
+  interruptions. After a complete visit the failure has the fewest, unless that would take more than
+  `max_steps` steps. `was_missed_by_skipping` is set as it is for an extra run.
+- A complete visit with no failure or livelock makes the verdict correct, even if the runs were cut
+  short.
+- Otherwise the earlier verdict stands.
+
+The report's `states` counts the distinct states that were visited, and its `visit` is one of these.
+
+| `reorder_Visit_…` | When |
+|-|-|
+| `not_made` | There's no size, `max_states` is 0, or the runs left nothing to settle |
+| `complete` | Every state was visited |
+| `stopped_by_max_states` | There are more states than that |
+| `stopped_by_max_steps` | A state that can go on takes at least that many steps to reach |
+| `livelock_too_large` | It was complete, but each livelock that it found is too large to report |
+
+The promise has limits, and the library can only partly check it.
+- **Padding counts.** The library compares bytes, and C needn't set those between or after a struct's
+  fields. Stray values there can get an exercise refused, or make one state count as several. So use
+  fields of one size, or have `reset` start with `memset`. A pointer or an unused variable counts too.
+  If a reset leaves different bytes from the call's first, the exercise is refused with
+  `reorder_Problem_reset_differs`, which holds the offset.
+- **State that's kept elsewhere is invisible,** as in a global, behind a pointer or beyond the size.
+  If a visit sees equal bytes with different descriptions or check results, or sees them lead to
+  different states, the exercise is refused with `reorder_Problem_hidden_state`. Descriptions are
+  compared by a checksum. If it sees no such sign, two states pass for one, so it may miss a failure
+  or report a false livelock.
+
+## Livelocks
+
+A livelock is a state in which some thread can move, and to which the exercise can always return,
+whatever steps follow. So it can never finish. Spinning that another thread could end isn't one.
+
+One is reported after a complete visit that found no failed check or deadlock. It's a failure whose
+timeline has `reorder_Ending_livelock`, with the fewest interruptions and then the fewest steps. The
+timeline's `waiting` has each unfinished thread's next step, which is blocked unless `is_spinning` is
+set. A replay that ends in a livelock says so too. Neither gives one that can reach over 1,000 states.
+
+Set `.runs_forever = true`, beside the size, if the exercise is meant never to finish. It then has no
+livelocks, and a correct report says that none were looked for, and sets `ignores_livelocks`.
 
 ## Limits
 
@@ -121,10 +173,14 @@ option, edit what `reorder_default_options()` returns, and pass its address in p
 | `max_steps` | 100 | The most steps in one schedule |
 | `tries_every_order` | false | Turns off the skipping of equivalent orders |
 | `max_extra_runs` | 10,000 | The most extra runs. 0 turns them off |
+| `max_states` | 100,000 | The most states to visit. 0 turns the visit off |
 
 Three threads of four steps that all conflict have 34,650 orders, which take under a second. Two
 threads that reach both limits take about 15 seconds. Lowering `max_runs` doesn't lower the number of
 extra runs, so lower both for a quick answer.
+
+A visit adds to the time of the runs. 100,000 states of five threads take about 3 seconds and 50 MB,
+plus a copy of each state's bytes. With 200 threads they take about 20 seconds and 300 MB.
 
 ## What's proved and what's tested
 
@@ -137,11 +193,13 @@ These are proved of the library, whatever an exercise does.
 - A step has just the accesses that its description names. Two steps count as independent exactly
   when every variable that they share is only read by both, and no others let an order be skipped.
 - An access is marked exactly when it conflicts with another thread's in the timeline.
-- The verdict is "correct" only if no run or extra run was found to fail or be too long, and every
-  alternative order that the search came across before the extra runs was run. It only rests on the
-  reads and writes if `tries_every_order` is off and the extra runs were used up.
-- A failure is only reported after its schedule has been replayed to the same ending. That's checked
-  on every call.
+- The verdict is never "correct" once a run or an extra run was found to fail. Unless it rests on a
+  visit, none was too long either, and every alternative order that the search came across before the
+  extra runs was run. It only rests on the reads and writes if `tries_every_order` is off and the
+  extra runs were used up.
+- A failure is only reported after its schedule has been replayed to the same ending, and a livelock
+  after it has passed the test that a replay makes. That's checked on every call.
+- An exercise that gives no size gets no visit, and a report never counts more than `max_states`.
 - A report never counts more than `max_runs` runs or `max_extra_runs` extra runs, and the two counts
   add up to the runs that were made. It never has a schedule longer than `max_steps`. A search is
   only called cut short by a limit that it or an extra run reached.
@@ -149,17 +207,24 @@ These are proved of the library, whatever an exercise does.
   failed check.
 
 These are proved for any exercise whose runs repeat, so that the same steps after a reset always get
-the same answers. behavior.stet defines that, and what it means for a schedule to fail.
-- A reported schedule fails a check or deadlocks, whichever the report says, with as many
-  interruptions as it says. Unless it's refused, a replay of it ends in the same kind of failure.
-- If a report says that no failing schedule has fewer interruptions, then none has, of any length.
-- If the verdict is "correct", no schedule fails, including those that were skipped. Unless the
-  report says that every order was tried, this also supposes that the exercise names every shared
-  variable, so that steps which are described as independent lead to the same state in either order.
+the same answers. behavior.stet defines that, and what it means for a schedule to fail. If it gives a
+size, they also suppose that equal bytes are the same state.
+- A reported schedule has as many interruptions as the report says. If that says it fails a check or
+  deadlocks, it does, and so does any replay of it that isn't refused.
+- After a livelock that's reported or replayed, some thread can always move and no check fails, so
+  nothing that follows can finish.
+- If a report says that no failing schedule has fewer interruptions, then none that fails a check or
+  deadlocks has, of any length.
+- If the verdict is "correct", no schedule fails a check or deadlocks, including those that were
+  skipped. If it rests on the reads and writes, this also supposes that the exercise names every
+  shared variable, so that steps which are described as independent lead to the same state in either
+  order.
 - An exercise that does name them all is never told that skipping missed its failure.
+- If it's correct because every state was visited, the exercise can finish from every state that it
+  can reach, unless it's meant to run for ever.
 
-The library can't be sure that an exercise repeats, or names its variables. It looks for signs of
-both mistakes as it runs, and may miss one.
+The library can't be sure that an exercise repeats, names its variables or keeps all its state in
+those bytes. It looks for signs of each mistake as it runs, and may miss one.
 
 The rest is only tested.
 - That a search ends, and that neither it nor a replay is refused needlessly. The proofs say that a
@@ -167,11 +232,18 @@ The rest is only tested.
 - That a report says "fewest" when no limit is in the way, that just one of each set of equivalent
   orders runs to its end, and the counts of runs and orders.
 - That the extra runs find just what `tries_every_order` does, and change nothing else in a report.
-- Noticing an exercise that doesn't repeat or leaves a variable out.
+- When a visit is made, that it's complete within its limits, its count of states, and the limit
+  that it names.
+- That the exercise can always return to a livelock that's given, that every livelock of up to 1,000
+  states is recognized, and that the reported one has the fewest interruptions and steps.
+- Noticing an exercise that doesn't repeat, leaves a variable out, resets to different bytes or keeps
+  state elsewhere.
 - A check's message, and all printed text, including the `!` that shows a mark.
-- c/exercise.c. test/hosts.sh runs the demo, the example above and the C tests.
+- c/exercise.c, and that the state is never written. The scripts in test/ run the demo, the example
+  above and the C tests. slow/states.sh repeats those that give a size, at the default limits.
 
 The tests compare the search with a plain walk of every schedule, on generated programs of up to six
 threads and 16 steps. A step may read and write a variable, touch two or touch none, and a thread
 may block, retry or spin forever. Those programs are also tested to meet what the proofs suppose, and
-are tried with a variable left out of their descriptions.
+are tried with a variable left out of their descriptions. Visits are also compared with a plain model,
+on generated tables of up to 14 states that loop in any way.

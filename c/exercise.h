@@ -45,9 +45,10 @@ typedef struct {
   bool runs_forever;
 } Exercise;
 
-// Tries the exercise's orders until one fails, all have passed or a limit is reached. `options` may
-// be NULL, for reorder_default_options(). Free the result's `ok` with reorder_drop_Report, or its
-// `failed` with reorder_drop_Problem.
+// Tries the exercise's orders until one fails, all have passed or a limit is reached. Given
+// `state_size`, it then visits the states if any doubt is left. `options` may be NULL, for
+// reorder_default_options(). Free the result's `ok` with reorder_drop_Report, or its `failed` with
+// reorder_drop_Problem.
 reorder_ReportOrProblem exercise_explore(const Exercise *exercise, const reorder_Options *options);
 
 // Explores the exercise, and prints what was found. Returns whether it was shown to be correct.
