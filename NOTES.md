@@ -1,10 +1,14 @@
 # Notes
 
 ## Open questions
-- A livelock that's too large to report may take fewer interruptions to reach than the one that's
-  reported. Should the report still say "fewest"? It doesn't, since rule 6 would then be false.
-- Should a livelock be said to have been missed by skipping, if the search had ended as correct? It
-  isn't, since that was only asked of a failed check or a deadlock.
+- Should a bystander be left out even if the shorter schedule doesn't replay to the same failure? It
+  isn't, since rule 1 outranks that. So bystanders stay in a deadlock, a livelock or a failed end
+  check, which only come once they've finished. One also stays if the step check, its message or
+  another thread's steps depend on it.
+- Should a bystander be left out if that adds an interruption, as when it holds a lock that another
+  thread stopped at? It stays if the report says "fewest", since rule 6 would then be false.
+- Should a report come to say "fewest" if leaving bystanders out takes away its last interruption?
+  It doesn't, since the rest of the report was to stay as it is.
 
 ## Rules that must always hold
 1. A schedule that's reported replays to the same failure.
@@ -27,6 +31,9 @@
 12. A reported livelock replays to a livelock, and nothing that follows it can finish.
 13. An exercise that gives no size gets no visit and no livelock, and its text mentions neither.
 14. The library never writes an exercise's state.
+15. When bystanders are left out, a thread with a marked access keeps all of its steps, and the steps
+    that remain keep their order and their marks.
+16. Leaving bystanders out changes nothing in a report that has none.
 
 ## Other rules
 - An interruption is a switch away from a thread that could have taken another step. A switch after
@@ -46,6 +53,11 @@
   first run that passed, which may be an extra one, or else the first run. If the first run is the
   failure, once is enough. The exercise is refused if any replay differs, and replays don't count as
   runs or as extra runs.
+- Bystanders are left out last, so failures are compared, and `max_steps` is applied, with them in.
+  Each try at leaving some out is a replay, and the schedule that's chosen is confirmed as above.
+- If the bystanders of a failed step check can't all be left out, they're tried one at a time,
+  starting with the last to move, until no other can go. So two that could only go together both
+  stay if a third has to. For any other failure, they all go or all stay.
 - A schedule that reaches `max_steps` is dropped, and the search goes on with the others.
 - If a search reaches both limits, its report names `max_steps`. So it does if the search ran out of
   runs and an extra run then reached `max_steps`.
@@ -58,13 +70,16 @@
 - If every failing schedule with the fewest interruptions is longer than `max_steps`, a visit reports
   the one with the fewest that fits. Of those with equally few, it reports a shortest.
 - A failure from a visit that isn't complete is only said to have the fewest if it has none.
+- A report of a livelock doesn't say "fewest" if one that's too large takes fewer interruptions.
+- A livelock is never said to have been missed by skipping.
 - If a visit reaches both its limits, its report names `max_states`.
 - A replay has no options, so it looks for a livelock whatever `max_states` and `max_steps` were.
 - Whatever "correct" rests on, it says that no livelocks were looked for if the exercise gives a size
   and is meant to run for ever.
 - A failed check after a step is reported even if that step also caused a deadlock.
 - A deadlock's blocked steps count as part of its timeline when accesses are marked.
-- After a failure is reported or a schedule is replayed, the exercise is left in its last state.
+- After a failure is reported or a schedule is replayed, the exercise is left in its last state. A
+  bystander that was left out hasn't moved in that state.
 - A replay stops at a failed check, and ignores the rest of its schedule. One whose schedule ends
   early is "unfinished". One that names a thread that can't move is refused.
 - An exercise with no threads is refused, and so is a `max_runs` or `max_steps` below 1, or a
