@@ -148,6 +148,14 @@ export fn explore(options: Options) -> Report fails Problem {
   // The two counts add up to the runs that were really made.
   claim if succeeds { runs_made() == result.runs + result.extra_runs }
 
+  investigate(options).report
+}
+
+// A report, with what it takes to replay its failure and to confirm it.
+data Finding { report: Report, first_state: List<u8>, control: Run? }
+
+// Makes all of the runs, and any visit.
+fn investigate(options: Options) -> Finding fails Problem {
   if options.max_runs < 1 or options.max_steps < 1 or options.max_extra_runs < 0 {
     fail :bad_limit(:runs)
   }
@@ -178,7 +186,11 @@ export fn explore(options: Options) -> Report fails Problem {
       extra_runs: extra.runs,
     }
 
-    return conclude(report, outcome, control, options)
+    return Finding {
+      report: conclude(report, outcome, control, options),
+      first_state: outcome.first_state,
+      control,
+    }
   }
 
   // A search that skipped nothing has already tried the orders with fewer interruptions.
@@ -197,7 +209,11 @@ export fn explore(options: Options) -> Report fails Problem {
     orders_passed: outcome.passed,
   }
 
-  conclude(report, outcome, outcome.control, options)
+  Finding {
+    report: conclude(report, outcome, outcome.control, options),
+    first_state: outcome.first_state,
+    control: outcome.control,
+  }
 }
 
 // Returns the verdict on a search that found no failure, given what the extra runs then found.
