@@ -189,7 +189,8 @@ test "a race on a variable that's left out is found" with Exercise = Machine(unn
   expect failure.was_missed_by_skipping
 
   // Each search replays its first run. Then come the failure, the control and the failure again.
-  expect Exercise.reset.calls.size == report.runs + report.extra_runs + 5
+  // Nothing is marked, so it's tried without thread 1, and then replayed whole and confirmed.
+  expect Exercise.reset.calls.size == report.runs + report.extra_runs + 5 + 5
   expect Exercise.check_end() is not none
 }
 

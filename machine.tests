@@ -40,6 +40,8 @@ pub data Program {
   threads: List<List<Instruction>>,
   // The check after each step fails if x, y and z have these values.
   forbidden: [Int; 3]? = none,
+  // It also fails if x has this value, whatever the others have.
+  forbidden_x: Int? = none,
   // It also fails in just this state.
   forbidden_state: State? = none,
   // The check at the end fails unless x has this value.
@@ -105,7 +107,7 @@ pub fn Program.after(self, before: State, thread: Int) -> State {
 }
 
 pub fn Program.is_forbidden(self, state: State) -> Bool {
-  @forbidden == state.memory or @forbidden_state == state
+  @forbidden == state.memory or @forbidden_x == state.memory[0] or @forbidden_state == state
 }
 
 pub fn Program.ends_badly(self, state: State) -> Bool {

@@ -1,6 +1,7 @@
 // Tries the orders in which an exercise's simulated threads could run, to find one that fails.
 
 import ./behavior { Behavior, behaves_as, ends_rightly, shows_its_state }
+import ./bystanders { without_bystanders }
 import ./display
 import ./exercise { Exercise, Problem }
 import ./livelock { ends_in_a_livelock }
@@ -34,7 +35,8 @@ export fn default_options() -> Options { Options {} }
 
 // Tries the exercise's orders until one fails, all have passed or a limit is reached. If it skipped
 // orders and found no failure, extra runs then try the simplest orders with none skipped. If that
-// leaves a doubt, and the exercise gives its state's size, its states are then visited.
+// leaves a doubt, and the exercise gives its state's size, its states are then visited. A failure's
+// bystanders are left out, if it replays without them.
 export fn explore(options: Options) -> Report fails Problem {
   // A failure is only reported once its schedule has been replayed, to the same end.
   claim if succeeds and result.verdict is :failure(failure) { was_replayed(failure.timeline) }
@@ -148,7 +150,9 @@ export fn explore(options: Options) -> Report fails Problem {
   // The two counts add up to the runs that were really made.
   claim if succeeds { runs_made() == result.runs + result.extra_runs }
 
-  investigate(options).report
+  Finding { report, first_state, control } = investigate(options)
+  :failure(found) = report.verdict else return report
+  Report { ..report, verdict: :failure(without_bystanders(found, first_state, control)) }
 }
 
 // A report, with what it takes to replay its failure and to confirm it.

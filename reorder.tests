@@ -199,7 +199,7 @@ fn expect_true_report(options: Options, truth: Truth) {
   match report.verdict {
     :correct(_) => expect truth.fewest_interruptions is none and truth.fewest_unfinished is none
     :cut_short(limit) => expect limit is :max_steps or report.runs == options.max_runs
-    :failure(Failure { timeline, has_fewest_interruptions, was_missed_by_skipping }) => {
+    :failure(Failure { timeline, has_fewest_interruptions, was_missed_by_skipping, .. }) => {
       expect not was_missed_by_skipping
       expect truth.fewest_interruptions is not none and timeline.schedule.size <= options.max_steps
       if has_fewest_interruptions {

@@ -45,6 +45,10 @@ pub data Failure {
   // An extra run or the visit found it, after a search that had ended as correct. So some step
   // probably leaves a shared variable out of its reads and writes.
   was_missed_by_skipping: Bool = false,
+  // The bystanders whose steps were left out of the timeline, in ascending order.
+  threads_left_out: List<Int> = [],
+  // How many steps went with them.
+  steps_left_out: Size = 0,
 }
 
 pub type Verdict =

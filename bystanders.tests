@@ -1,0 +1,117 @@
+import ./exercise { Exercise }
+import ./machine { Instruction, Machine, Program, crossed_locks, lost_update, spin_under_lock }
+import ./reorder { explore, replay }
+import ./report { Options }
+
+// x counts the seats that were sold, and there's only one.
+const clerk: List<Instruction> = [:skip_if(:x), :increment(:x)]
+const sweeper: List<Instruction> = List.filled(3, Instruction.increment(:y))
+const thinker: List<Instruction> = [:think, :think]
+
+fn matatu(threads: [List<Instruction>]) -> Program { Program { threads, forbidden_x: 2 } }
+
+// Returns a program's failure, having checked that the exercise was left at its end, and that it
+// replays.
+fn failure_of(program: Program, options: Options = Options {}) -> Failure {
+  with Exercise = Machine(Program { ..program, gives_size: true }) {
+    :failure(failure) = explore(options).verdict else panic("expected a failure")
+    state = Exercise.state()
+    expect replay(failure.timeline.schedule) == failure.timeline and Exercise.state() == state
+    failure
+  }
+}
+
+fn Failure.summary(self) -> (List<Int>, List<Int>, Int) {
+  (@timeline.schedule, @threads_left_out, @steps_left_out)
+}
+
+test "a bystander is left out, however the failure was found" {
+  options = each(
+    Options {},
+    Options { tries_every_order: true },
+    Options { max_runs: 3 },   // An extra run finds it.
+    Options { max_runs: 14 },  // It takes a visit to show that it has the fewest interruptions.
+  )
+
+  failure = failure_of(matatu([sweeper, clerk, clerk]), options)
+  expect failure.summary() == ([1, 2, 2, 1], [0], 3)
+  expect failure.timeline.interruptions == 1 and failure.has_fewest_interruptions
+}
+
+test "a visit's own failure is a shortest, so it has none to leave out" {
+  failure = failure_of(matatu([sweeper, clerk, clerk]), Options { max_runs: 1, max_extra_runs: 0 })
+  expect failure.summary() == ([1, 2, 2, 1], [], 0)
+}
+
+test "an interruption by a bystander passes to the thread after it" {
+  failure = failure_of(matatu([clerk, sweeper, clerk]))
+  expect failure.summary() == ([0, 2, 2, 0], [1], 3)
+  expect failure.timeline.events.map(it => it.is_interruption) == [false, true, false, false]
+}
+
+expect failure_of(matatu([sweeper, thinker, clerk, clerk])).summary() == ([2, 3, 3, 2], [0, 1], 5)
+
+test "a thread with one marked access keeps all of its steps" {
+  expect failure_of(matatu([sweeper + [:load(:x)], clerk, clerk])).summary()
+    == ([0, 0, 0, 0, 1, 2, 2, 1], [], 0)
+}
+
+test "the thread that takes the last step stays" {
+  expect failure_of(matatu([sweeper, [:increment(:x), :increment(:x)]])).summary()
+    == ([1, 1], [0], 3)
+}
+
+test "a bystander stays if the step check depends on it" {
+  program = Program { threads: [sweeper, clerk, clerk], forbidden: [2, 3, 0] }
+  expect failure_of(program).summary() == ([0, 0, 0, 1, 2, 2, 1], [], 0)
+}
+
+test "a bystander stays if the failure only comes once it has finished" {
+  program = each(lost_update, crossed_locks, spin_under_lock)
+  failure = failure_of(
+    Program { ..program, threads: [thinker] + program.threads },
+    Options { max_steps: 10 },
+  )
+  expect failure.timeline.schedule.count(it => it == 0) == 2
+  expect failure.threads_left_out.is_empty() and failure.steps_left_out == 0
+}
+
+test "a bystander stays if another thread waits for it without naming a variable" {
+  program = Program { ..matatu([sweeper, [:wait(:y)] + clerk, clerk]), hidden: :y }
+  expect failure_of(program).summary() == ([0, 0, 0, 1, 1, 2, 2, 1], [], 0)
+}
+
+// Thread 1 stops at the lock that thread 0 has taken. Without thread 0, it would be interrupted.
+const held_lock = matatu([[:lock(:y)], [:increment(:x), :lock(:y), :clear(:x)], [:increment(:x)]])
+
+test "a bystander stays if the fewest interruptions take its help" {
+  failure = failure_of(held_lock)
+  expect failure.summary() == ([0, 1, 2], [], 0)
+  expect failure.timeline.interruptions == 0 and failure.has_fewest_interruptions
+}
+
+// Returns what becomes of the failure that a schedule leads to.
+fn shortened(schedule: [Int], has_fewest_interruptions: Bool = false) -> Failure {
+  without_bystanders(Failure { timeline: replay(schedule), has_fewest_interruptions }, [], none)
+}
+
+test "it goes if the report doesn't say that they're the fewest"
+    with Exercise = Machine(held_lock) {
+  failure = shortened([0, 1, 2])
+  expect failure.summary() == ([1, 2], [0], 1) and failure.timeline.interruptions == 1
+}
+
+test "interruptions are counted over what remains"
+    with Exercise = Machine(matatu([sweeper, clerk, clerk])) {
+  failure = shortened([1, 0, 2, 0, 2, 1])
+  expect failure.summary() == ([1, 2, 2, 1], [0], 2)
+  expect failure.timeline.interruptions == 1 and not failure.has_fewest_interruptions
+}
+
+test "a bystander stays if the message depends on it"
+    with Exercise = Machine(matatu([sweeper, clerk, clerk])) {
+  found = Failure { timeline: replay([0, 1, 2, 2, 1]), has_fewest_interruptions: false }
+  for _ in 0..4 { Exercise.check_step.answer_next(none) }
+  Exercise.check_step.answer_next(copy "nothing was swept".bytes)
+  expect without_bystanders(found, [], none) == found
+}
