@@ -3,7 +3,7 @@
 import unicode
 import ./exercise { Problem }
 import ./livelock { max_livelock_states }
-import ./report { Report }
+import ./report { Failure, Report }
 import ./timeline { Event, Timeline }
 
 pub fn report_text(report: Report) -> Text {
@@ -70,9 +70,17 @@ fn verdict_text(report: Report) -> Text {
       }
 
       all_runs = if report.extra_runs == 0 { runs } else { "{runs} and {extra_runs}" }
-      "{timeline_text(failure.timeline)}\nThe search took {all_runs}. {fewest}\n{hint}"
+      "{timeline_text(failure.timeline)}\n{bystanders_text(failure)}"
+        + "The search took {all_runs}. {fewest}\n{hint}"
     }
   }
+}
+
+fn bystanders_text(failure: Failure) -> Text {
+  if failure.threads_left_out.is_empty() { return "" }
+
+  threads = failure.threads_left_out.map(thread => "{thread}").join(" ")
+  "Bystanders left out: {threads} ({failure.steps_left_out.with_noun("step")})\n"
 }
 
 pub fn timeline_text(timeline: Timeline) -> Text {

@@ -1,6 +1,6 @@
 import ./exercise { BadChoice, Description, Exercise, Interference }
 import ./machine { Machine, crossed_locks, lost_update, spin_under_lock, two_flags }
-import ./report { Basis, Failure, Limit, Verdict, Visit }
+import ./report { Basis, Limit, Verdict, Visit }
 import ./run { Run }
 import ./step { Step }
 
@@ -148,6 +148,29 @@ test "a failure from an extra run says so" with Exercise = Machine(crossed_locks
     report_text(Report { verdict: :failure(failure), runs: 5, orders_passed: 2, extra_runs: 1 })
   expect text.contains("\nThe search took 5 runs and 1 extra run. No failing schedule has fewer")
   expect text.contains("probably leaves a shared variable out") == was_missed_by_skipping
+}
+
+test "the bystanders that were left out are named just above the count of runs"
+    with Exercise = Machine(lost_update) {
+  whole = Failure {
+    timeline: Timeline.of(Run.replay([0, 1, 1, 0])),
+    has_fewest_interruptions: true,
+  }
+
+  (failure, line) = each(
+    (whole, ""),
+    (
+      Failure { ..whole, threads_left_out: [2], steps_left_out: 1 },
+      "Bystanders left out: 2 (1 step)\n",
+    ),
+    (
+      Failure { ..whole, threads_left_out: [2, 10], steps_left_out: 1200 },
+      "Bystanders left out: 2 10 (1,200 steps)\n",
+    ),
+  )
+
+  expect report_text(Report { verdict: :failure(failure), runs: 5, orders_passed: 2 })
+    .starts_with("{shown([0, 1, 1, 0])}\n{line}The search took 5 runs.")
 }
 
 test "extra runs that found nothing are counted, unless there were none" {

@@ -17,6 +17,9 @@ dist/api
 compile dist/extra_runs test/c/extra_runs.c demo/wallet.c
 dist/extra_runs
 
+compile dist/bystanders test/c/bystanders.c
+dist/bystanders
+
 compile dist/demo demo/*.c
 for arguments in wallet locked-wallet transfer "wallet 0 1 1 0" "wallet 1 1 0 0" "transfer 0 0 1" \
   peterson flags "flags 0 1 0" "wallet one" other; do
