@@ -28,17 +28,37 @@ pub fn without_bystanders(found: Failure, first_state: [u8], control: Run?) -> F
   }
 }
 
+// The last to move comes first, since it may have waited for the others.
 fn bystanders_in(timeline: Timeline) -> List<Int> {
   marked = timeline.events.filter(event => not event.conflicts.is_empty())
   involved = Set.of((marked + timeline.waiting).map(event => Int(event.thread)))
-  Set.of(timeline.schedule).keys().filter(thread => {
+  Set.of(timeline.schedule.reversed()).keys().filter(thread => {
     not involved.has(thread) and timeline.schedule.last() != thread
   })
 }
 
 // Returns the bystanders that the failure can do without.
 fn needless(bystanders: [Int], found: Failure, first_state: [u8]) -> List<Int> fails Problem {
-  if replay_without(bystanders, found, first_state) is none { [] } else { bystanders }
+  if replay_without(bystanders, found, first_state) is not none { return bystanders }
+  if bystanders.size == 1 { return [] }
+
+  // Only the step check can fail while a bystander has yet to run, so a replay for each one would
+  // be wasted on any other failure.
+  whole = replay_without([], found, first_state) else fail :not_repeatable
+  if not whole.has_failed_the_step_check() { return [] }
+
+  // One that was needed may no longer be, once another has gone.
+  var left_out = List<Int>()
+  loop {
+    earlier_count = left_out.size
+    for thread in bystanders {
+      if left_out.has(thread) { continue }
+      left_out.push(thread)
+      if replay_without(left_out, found, first_state) is none { _ = left_out.pop() }
+    }
+
+    if left_out.size == earlier_count { return left_out }
+  }
 }
 
 // Replays a failure without some threads. Returns none unless it takes all of the other steps, with

@@ -115,3 +115,32 @@ test "a bystander stays if the message depends on it"
   Exercise.check_step.answer_next(copy "nothing was swept".bytes)
   expect without_bystanders(found, [], none) == found
 }
+
+test "the bystanders that a failure can do without go, though another has to stay" {
+  program = Program { threads: [thinker, sweeper, thinker, clerk, clerk], forbidden: [2, 3, 0] }
+  expect failure_of(program).summary() == ([1, 1, 1, 3, 4, 4, 3], [0, 2], 4)
+}
+
+test "a bystander goes once the one that needed it has gone" {
+  // Thread 0 can only take its first step after thread 1's, and yet it's tried second.
+  threads: List<List<Instruction>> = [
+    [:wait(:y)],
+    [:store(:y), :clear(:y)],
+    [:store(:z)],
+    [:store(:x)],
+  ]
+  with Exercise = Machine(Program { threads, forbidden: [1, 0, 1], hidden: :y }) {
+    expect shortened([1, 0, 1, 2, 3]).summary() == ([2, 3], [0, 1], 3)
+  }
+}
+
+test "bystanders aren't tried one at a time for a failure that needs them finished" {
+  threads = List.filled(20, thinker) + lost_update.threads
+  with Exercise = Machine(Program { ..lost_update, threads }) {
+    schedule = List.filled_by(40, step => step / 2) + [20, 21, 21, 20]
+    expect shortened(schedule).summary() == (schedule, [], 0)
+
+    // It's found, tried without them all, replayed whole twice and confirmed.
+    expect Exercise.reset.calls.size == 5
+  }
+}

@@ -242,6 +242,8 @@ pub fn Run.state(self) -> List<u8> { Exercise.state() }
 
 pub fn Run.schedule(self) -> List<Int> { @moves.map(move => move.thread) }
 
+pub fn Run.has_failed_the_step_check(self) -> Bool { @threads.is_empty() }
+
 pub fn Run.interruptions(self) -> Size { @moves.count(move => move.is_interruption) }
 
 // Says that the exercise was asked about each of its threads, and that `threads` has its answers.
