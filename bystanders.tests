@@ -1,7 +1,11 @@
+import random
 import ./exercise { Exercise }
-import ./machine { Instruction, Machine, Program, crossed_locks, lost_update, spin_under_lock }
-import ./reorder { explore, replay }
-import ./report { Options }
+import ./machine {
+  Instruction, Machine, Program, Variable, crossed_locks, lost_update, spin_under_lock,
+}
+import ./maze { Maze, Walker }
+import ./reorder { explore, explore_whole, replay }
+import ./report { Options, Report }
 
 // x counts the seats that were sold, and there's only one.
 const clerk: List<Instruction> = [:skip_if(:x), :increment(:x)]
@@ -143,4 +147,135 @@ test "bystanders aren't tried one at a time for a failure that needs them finish
     // It's found, tried without them all, replayed whole twice and confirmed.
     expect Exercise.reset.calls.size == 5
   }
+}
+
+// The rest compares whole reports with a plain model, which only uses `replay`.
+
+fn is_a_bystander(thread: Int, timeline: Timeline) -> Bool {
+  steps = timeline.events.filter(it => it.thread == thread)
+  not steps.is_empty()
+    and steps.all(it => it.conflicts.is_empty())
+    and timeline.events.last()?.thread != thread
+    and timeline.waiting.all(it => it.thread != thread)
+}
+
+// Returns the timeline without these threads, unless that would break a rule.
+fn due_timeline(found: Failure, threads: [Int]) -> Timeline? {
+  whole = found.timeline
+  shorter = replay(whole.schedule.filter(it => not threads.has(it))) catch :cannot_step(_) {
+    return none
+  }
+
+  rows = whole.events.filter(it => not threads.has(it.thread))
+  if shorter.events.map(it => (it.thread, it.step, it.conflicts))
+      != rows.map(it => (it.thread, it.step, it.conflicts)) {
+    return none
+  }
+
+  if shorter.ending != whole.ending or shorter.waiting != whole.waiting { return none }
+  if found.has_fewest_interruptions and shorter.interruptions > whole.interruptions { return none }
+  shorter
+}
+
+type Fate = no_bystanders | all_go | some_go | all_stay
+
+// Checks the report, and returns what became of its bystanders.
+fn expect_due_report(options: Options) -> Fate {
+  whole = explore_whole(options) catch :hidden_access(_) { return :no_bystanders }
+  report = explore(options)
+  last_state = Exercise.state()
+  (:failure(found), :failure(shown)) = (whole.verdict, report.verdict) else {
+    expect report == whole
+    return :no_bystanders
+  }
+
+  all = List
+    .filled_by(Exercise.thread_count(), thread => Int(thread))
+    .filter(it => is_a_bystander(it, found.timeline))
+  gone = all.filter(it => not shown.timeline.schedule.has(it))
+  failure = Failure {
+    ..found,
+    timeline: due_timeline(found, gone) else panic("leaving out {gone} breaks a rule"),
+    threads_left_out: gone,
+    steps_left_out: found.timeline.schedule.count(it => gone.has(it)),
+  }
+
+  expect report == Report { ..whole, verdict: :failure(failure) } and Exercise.state() == last_state
+  if all.is_empty() { return :no_bystanders }
+  if gone == all { return :all_go }
+
+  expect due_timeline(found, all) is none
+  if found.timeline.ending is :failed_check(_) {
+    for other in all {
+      expect gone.has(other) or due_timeline(found, gone + [other]) is none
+    }
+  }
+
+  if gone.is_empty() { :all_stay } else { :some_go }
+}
+
+// Makes a program whose threads mostly keep to one variable, or to none.
+fn crowd(seed: u64) -> Program {
+  var rng = random.new(seed)
+  threads = List.filled_by(3 + rng.below(3), _ => {
+    own = Variable.all[rng.below(3)]
+    choices: List<List<Instruction>> = [
+      [:think],
+      [:think],
+      [:increment(own)],
+      [:increment(own)],
+      [:load(own)],
+      [:lock(own)],
+      [:wait(own), :think],
+      [:spin(own)],
+      [:increment(:x), :lock(own)],
+      clerk,
+    ]
+
+    choices[rng.below(choices.size)]
+  })
+
+  hidden: Variable? = if rng.below(3) == 0 { Variable.all[rng.below(3)] } else { none }
+  program = Program { threads, hidden, gives_size: rng.below(2) == 0 }
+  match rng.below(4) {
+    0 => Program { ..program, final_x: 1 }
+    1 => Program { ..program, forbidden_x: 1 + rng.below(2) }
+    else => Program { ..program, forbidden: [1, rng.below(2), rng.below(2)] }
+  }
+}
+
+type Tight = Int where 1 <= it <= 15
+
+test "a program loses just the bystanders that can go" (
+  seed: u64,
+  max_runs: Tight,
+  tries_every_order: Bool,
+) {
+  set_time_limit(120s)
+  options = Options { max_runs, tries_every_order, max_steps: 10, max_extra_runs: 50 }
+  with Exercise = Machine(crowd(seed)) {
+    _ = expect_due_report(options)
+    _ = expect_due_report(Options { ..options, max_runs: 200 })
+  }
+}
+
+test "so does a maze whose steps name nothing" (seed: u64, max_runs: Tight, max_steps: Tight) {
+  set_time_limit(120s)
+  maze = Maze { ..Maze.generate(seed), names_a_variable: false, gives_size: each(false, true) }
+  with Exercise = Walker(maze) {
+    _ = expect_due_report(Options { max_runs, max_steps, max_extra_runs: 3 })
+    _ = expect_due_report(Options { max_runs, max_steps, tries_every_order: true })
+  }
+}
+
+// Without this, a change to the generator could leave that test with nothing to leave out.
+test "the generated programs' bystanders meet every fate" {
+  var fates = List<Fate>()
+  for seed in 0..200 {
+    with Exercise = Machine(crowd(u64(seed))) {
+      fates.push(expect_due_report(Options { max_runs: 50, max_steps: 10, max_extra_runs: 50 }))
+    }
+  }
+
+  for fate in Fate.all { expect fates.count(it => it == fate) >= 3 }
 }

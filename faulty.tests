@@ -1,7 +1,7 @@
 // Exercises with mistakes of their own, which a search has to tell apart from races.
 
 import ./exercise { Description, Exercise, Interference }
-import ./machine { Program, Machine, Variable, lost_update }
+import ./machine { Instruction, Program, Machine, Variable, lost_update }
 import ./model { Shape, Sketch, survey }
 import ./reorder { explore, replay }
 import ./report { Options, Report, Verdict }
@@ -85,6 +85,11 @@ fn expect_no_false_failure(
 
 test "an exercise that breaks at any reset gets no false failure" {
   program = each(lost_update, unchecked, unnamed_update)
+  expect_no_false_failure(program, each(Damage.all), each(1..resets_needed(program)))
+}
+
+test "nor does one whose bystander is being left out" {
+  program = Program { threads: [[:think], [:increment(:x), :increment(:x)]], forbidden_x: 2 }
   expect_no_false_failure(program, each(Damage.all), each(1..resets_needed(program)))
 }
 
@@ -243,6 +248,15 @@ test "given a size, a variable that a reset forgets is refused with its offset" 
 
 test "every reset is compared with the call's first" {
   program = Program { ..each(lost_update, unchecked, unnamed_update), gives_size: true }
+  later = Program { ..program, forgotten: :x }
+  with Exercise = Machine.changing(program, later, runs: each(1..resets_needed(program))) {
+    expect explore(Options {}) fails :reset_differs(0)
+  }
+}
+
+test "so is each reset that's made to leave bystanders out" {
+  threads: List<List<Instruction>> = [[:think], [:think], [:increment(:y)], [:increment(:x)]]
+  program = Program { threads, forbidden: [1, 1, 0], gives_size: true }
   later = Program { ..program, forgotten: :x }
   with Exercise = Machine.changing(program, later, runs: each(1..resets_needed(program))) {
     expect explore(Options {}) fails :reset_differs(0)

@@ -6,6 +6,9 @@ fn failure_of(report: Report) -> Failure {
   failure
 }
 
+// Returns the report as it is before any bystanders are left out.
+pub fn explore_whole(options: Options) -> Report { investigate(options).report }
+
 test "a lost update needs one interruption" with Exercise = Machine(lost_update) {
   failure = failure_of(explore(default_options()))
   expect failure.timeline.schedule == [0, 1, 1, 0] and failure.has_fewest_interruptions

@@ -1,7 +1,7 @@
 import ./machine { Machine, Program, Variable, lost_update, spin_under_lock }
 import ./maze { Maze, Walker }
 import ./model { Shape, Sketch, survey }
-import ./reorder { explore, replay }
+import ./reorder { explore, explore_whole, replay }
 
 fn failure_of(report: Report) -> Failure {
   :failure(failure) = report.verdict else panic("expected a failure, and not {report.verdict}")
@@ -179,9 +179,9 @@ fn expect_due_verdict(maze: Maze, max_steps: Int, earlier: Verdict, report: Repo
 }
 
 fn expect_due_report(maze: Maze, options: Options) {
-  earlier = explore(Options { ..options, max_states: 0 }) catch :hidden_access(_) { return }
-  search_alone = explore(Options { ..options, max_states: 0, max_extra_runs: 0 })
-  report = explore(options)
+  earlier = explore_whole(Options { ..options, max_states: 0 }) catch :hidden_access(_) { return }
+  search_alone = explore_whole(Options { ..options, max_states: 0, max_extra_runs: 0 })
+  report = explore_whole(options)
   expect report.runs == earlier.runs and report.extra_runs == earlier.extra_runs
   expect report.orders_passed == earlier.orders_passed
   expect report.ignores_livelocks == (maze.runs_forever and report.verdict is :correct(_))
