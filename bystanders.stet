@@ -12,7 +12,7 @@ import ./timeline { Event, Timeline }
 
 // Returns the failure without the bystanders that it can do without, and leaves the exercise at its
 // end. `control` is an early run to confirm it against.
-pub fn without_bystanders(found: Failure, first_state: [u8], control: Run?) -> Failure
+pub fn without_bystanders(take found: Failure, first_state: [u8], control: Run?) -> Failure
     fails Problem {
   bystanders = bystanders_in(found.timeline)
   if bystanders.is_empty() { return found }
@@ -30,8 +30,11 @@ pub fn without_bystanders(found: Failure, first_state: [u8], control: Run?) -> F
 
 // The last to move comes first, since it may have waited for the others.
 fn bystanders_in(timeline: Timeline) -> List<Int> {
-  marked = timeline.events.filter(event => not event.conflicts.is_empty())
-  involved = Set.of((marked + timeline.waiting).map(event => Int(event.thread)))
+  var involved = Set.of(timeline.waiting.map(event => Int(event.thread)))
+  for event in timeline.events {
+    if not event.conflicts.is_empty() { involved.add(event.thread) }
+  }
+
   Set.of(timeline.schedule.reversed()).keys().filter(thread => {
     not involved.has(thread) and timeline.schedule.last() != thread
   })

@@ -8,7 +8,7 @@ enum { MAX_THREADS = 200 };
 
 // Each thread takes `steps` steps, all on one variable or each on its own.
 typedef struct {
-  int threads, steps;
+  int threads, steps, needed;
   bool is_shared, fails_at_end;
   int line[MAX_THREADS];
   char names[MAX_THREADS][12];
@@ -54,6 +54,37 @@ static void expect(const char *title, Load load, const reorder_Options *options,
       result.ok.verdict.correct != reorder_Basis_reads_and_writes) exit(1);
 
   reorder_drop_Text(&text);
+  reorder_drop_Report(&result.ok);
+}
+
+// It fails once the last `needed` threads have all finished.
+static const char *check_crowd(const void *state) {
+  const Load *load = state;
+  for (int thread = load->threads - load->needed; thread < load->threads; thread++) {
+    if (load->line[thread] < load->steps) return NULL;
+  }
+
+  return "they finished";
+}
+
+// Each thread keeps to its own variable. It exits unless just those that aren't needed are left out.
+static void expect_bystanders(const char *title, Load load) {
+  for (int thread = 0; thread < load.threads; thread++) sprintf(load.names[thread], "v%d", thread);
+  Exercise exercise = {.thread_count = load.threads, .state = &load, .reset = reset,
+                       .describe = describe, .step = step, .check_step = check_crowd};
+  reorder_Options options = {.max_runs = 1, .max_steps = load.threads * load.steps};
+
+  clock_t start = clock();
+  reorder_ReportOrProblem result = exercise_explore(&exercise, &options);
+  printf("%s: %.2f s\n", title, (double)(clock() - start) / CLOCKS_PER_SEC);
+  if (result.kind != reorder_ReportOrProblem_ok) exit(1);
+  if (result.ok.verdict.kind != reorder_Verdict_failure) exit(1);
+
+  reorder_Failure failure = result.ok.verdict.failure;
+  int needless = load.threads - load.needed;
+  if ((int)failure.threads_left_out.size != needless) exit(1);
+  if (failure.steps_left_out != needless * load.steps) exit(1);
+  if ((int)failure.timeline.schedule.size != load.needed * load.steps) exit(1);
   reorder_drop_Report(&result.ok);
 }
 
@@ -124,6 +155,9 @@ int main(void) {
   expect("a long timeline",
          (Load){.threads = 2, .steps = 100000, .is_shared = true, .fails_at_end = true},
          &(reorder_Options){.max_runs = 10, .max_steps = 200000}, reorder_Verdict_failure, 1, 0, 0);
+
+  expect_bystanders("a long bystander", (Load){.threads = 2, .steps = 100000, .needed = 1});
+  expect_bystanders("half are needed", (Load){.threads = 100, .steps = 1, .needed = 50});
 
   expect_the_relay_to_fail();
 }
