@@ -4,34 +4,100 @@
 // the other threads to have finished. So steps are only left out if the rest still fail when
 // they're replayed.
 
+import ./behavior { Behavior, behaves_as, shows_its_state }
 import ./exercise { Problem }
 import ./livelock { ends_in_a_livelock }
 import ./report { Failure }
-import ./run { Run }
+import ./run { Run, gives_a_size }
 import ./timeline { Event, Timeline }
+import ./visit { is_true_of, was_replayed }
+
+// Says that a thread takes a step but not the last, has no marked access and isn't shown waiting.
+spec fn is_bystander(thread: Int, timeline: Timeline) -> Bool {
+  timeline.schedule.has(thread)
+    and timeline.schedule.last() != thread
+    and timeline.events.all(event => event.thread != thread or event.conflicts.is_empty())
+    and timeline.waiting.all(event => event.thread != thread)
+}
+
+// Says that two lists have the same steps, in the same order and with the same marks.
+spec fn have_same_rows(first: [Event], second: [Event]) -> Bool {
+  first.size == second.size and every at, event in first {
+    event.thread == second[at].thread
+      and event.step == second[at].step
+      and event.conflicts == second[at].conflicts
+  }
+}
+
+// Says that one timeline has just the other's steps that these threads didn't take, and its ending.
+spec fn lacks_just(threads: [Int], shorter: Timeline, whole: Timeline) -> Bool {
+  have_same_rows(shorter.events, whole.events.filter(event => not threads.has(event.thread)))
+    and shorter.schedule == shorter.events.map(event => Int(event.thread))
+    and shorter.ending == whole.ending
+    and shorter.waiting == whole.waiting
+}
+
+// Says that a failure is the one that was found, but for the bystanders that it names.
+pub spec fn is_shortened_from(failure: Failure, found: Failure) -> Bool {
+  if not found.timeline.schedule.any(it => is_bystander(it, found.timeline)) {
+    return failure == found
+  }
+
+  threads = failure.threads_left_out
+  threads.all(it => is_bystander(it, found.timeline))
+    and threads.is_sorted()
+    and lacks_just(threads, failure.timeline, found.timeline)
+    and failure.steps_left_out == found.timeline.schedule.size - failure.timeline.schedule.size
+    and failure.has_fewest_interruptions == found.has_fewest_interruptions
+    and failure.was_missed_by_skipping == found.was_missed_by_skipping
+}
 
 // Returns the failure without the bystanders that it can do without, and leaves the exercise at its
 // end. `control` is an early run to confirm it against.
 pub fn without_bystanders(take found: Failure, first_state: [u8], control: Run?) -> Failure
     fails Problem {
+  claim if succeeds { is_shortened_from(result, old found) }
+  claim if succeeds and (old found).timeline.is_marked_rightly() {
+    result.timeline.is_marked_rightly()
+  }
+
+  claim every behavior: Behavior {
+    if succeeds
+        and behaves_as(behavior)
+        and shows_its_state(behavior)
+        and is_true_of(old found, behavior) {
+      is_true_of(result, behavior)
+    }
+  }
+
+  claim if succeeds and (old found).timeline.ending is :failed_check(_) | :deadlock | :livelock {
+    was_replayed(result.timeline) or (result == old found and Run.replay never called)
+  }
+
+  claim gives_a_size() or Run.state never called
+
   bystanders = bystanders_in(found.timeline)
   if bystanders.is_empty() { return found }
 
   left_out = needless(bystanders, found, first_state).sorted()
-  run = replay_without(left_out, found, first_state) else fail :not_repeatable
+  (run, timeline) = replay_without(left_out, found, first_state) else fail :not_repeatable
   run.confirm_against(control)
-  Failure {
-    ..found,
-    timeline: Timeline.of(run, is_livelock: found.timeline.ending is :livelock),
-    threads_left_out: left_out,
-    steps_left_out: found.timeline.schedule.size - run.moves.size,
-  }
+  steps_left_out = found.timeline.schedule.size - timeline.schedule.size
+  Failure { ..found, timeline, threads_left_out: left_out, steps_left_out }
 }
 
 // The last to move comes first, since it may have waited for the others.
 fn bystanders_in(timeline: Timeline) -> List<Int> {
+  claim every thread: Int { result.has(thread) == is_bystander(thread, timeline) }
+
   var involved = Set.of(timeline.waiting.map(event => Int(event.thread)))
-  for event in timeline.events {
+  for at, event in timeline.events {
+    invariant every thread: Int {
+      involved.has(thread)
+        == (timeline.waiting.any(it => it.thread == thread)
+          or timeline.events[..at].any(it => it.thread == thread and not it.conflicts.is_empty()))
+    }
+
     if not event.conflicts.is_empty() { involved.add(event.thread) }
   }
 
@@ -42,12 +108,15 @@ fn bystanders_in(timeline: Timeline) -> List<Int> {
 
 // Returns the bystanders that the failure can do without.
 fn needless(bystanders: [Int], found: Failure, first_state: [u8]) -> List<Int> fails Problem {
+  claim if succeeds { result.all(thread => bystanders.has(thread)) }
+  claim gives_a_size() or Run.state never called
+
   if replay_without(bystanders, found, first_state) is not none { return bystanders }
   if bystanders.size == 1 { return [] }
 
   // Only the step check can fail while a bystander has yet to run, so a replay for each one would
   // be wasted on any other failure.
-  whole = replay_without([], found, first_state) else fail :not_repeatable
+  (whole, _) = replay_without([], found, first_state) else fail :not_repeatable
   if not whole.has_failed_the_step_check() { return [] }
 
   // One that was needed may no longer be, once another has gone.
@@ -66,7 +135,31 @@ fn needless(bystanders: [Int], found: Failure, first_state: [u8]) -> List<Int> f
 
 // Replays a failure without some threads. Returns none unless it takes all of the other steps, with
 // the same marks, to the same end.
-fn replay_without(threads: [Int], found: Failure, first_state: [u8]) -> Run? fails Problem {
+fn replay_without(threads: [Int], found: Failure, first_state: [u8]) -> (Run, Timeline)?
+    fails Problem {
+  claim if succeeds and result is some((run, timeline)) {
+    lacks_just(threads, timeline, found.timeline)
+      and timeline.is_marked_rightly()
+      and timeline.schedule == run.schedule()
+      and if timeline.ending is :livelock {
+        any ends_in_a_livelock(tested) returned true { tested == run }
+      } else {
+        timeline.ending == run.ending
+      }
+  }
+
+  claim every behavior: Behavior {
+    if succeeds
+        and result is some((_, timeline))
+        and behaves_as(behavior)
+        and shows_its_state(behavior)
+        and is_true_of(found, behavior) {
+      is_true_of(Failure { ..found, timeline }, behavior)
+    }
+  }
+
+  claim gives_a_size() or Run.state never called
+
   whole = found.timeline
   left_out = Set.of(threads)
   remaining = whole.events.filter(event => not left_out.has(event.thread))
@@ -83,11 +176,13 @@ fn replay_without(threads: [Int], found: Failure, first_state: [u8]) -> Run? fai
     and shorter.waiting == whole.waiting
     and are_alike(shorter.events, remaining)
     and (not is_livelock or ends_in_a_livelock(run))
-  if is_same { run } else { none }
+  if is_same { (run, shorter) } else { none }
 }
 
 // Returns whether two lists of steps differ only in which are interruptions.
 fn are_alike(first: [Event], second: [Event]) -> Bool {
+  claim result == have_same_rows(first, second)
+
   first.size == second.size and every at, event in first {
     other = second[at]
     event.thread == other.thread and event.step == other.step and event.conflicts == other.conflicts

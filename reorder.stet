@@ -1,7 +1,7 @@
 // Tries the orders in which an exercise's simulated threads could run, to find one that fails.
 
 import ./behavior { Behavior, behaves_as, ends_rightly, shows_its_state }
-import ./bystanders { without_bystanders }
+import ./bystanders { is_shortened_from, without_bystanders }
 import ./display
 import ./exercise { Exercise, Problem }
 import ./livelock { ends_in_a_livelock }
@@ -131,6 +131,19 @@ export fn explore(options: Options) -> Report fails Problem {
         and result.verdict is :failure(failure)
         and failure.has_fewest_interruptions {
       behavior.never_fails_with_fewer(failure.timeline.interruptions)
+    }
+  }
+
+  // It's what the runs and the visit found, but for a failure's bystanders.
+  claim if succeeds {
+    any investigate(_) returned finding {
+      if finding.report.verdict is :failure(found) {
+        result.verdict is :failure(failure)
+          and is_shortened_from(failure, found)
+          and result == Report { ..finding.report, verdict: result.verdict }
+      } else {
+        result == finding.report
+      }
     }
   }
 

@@ -115,9 +115,7 @@ pub fn Run.replay(schedule: [Int], first_state: [u8] = []) -> Run fails Problem 
 
   claim if succeeds { result.is_up_to_date() }
   claim every behavior: Behavior {
-    if succeeds and behaves_as(behavior) {
-      result.interruptions() == behavior.interruptions(result.movers())
-    }
+    if succeeds and behaves_as(behavior) { behavior.explains(result) }
   }
 
   var run = Run.start(first_state)
@@ -125,11 +123,12 @@ pub fn Run.replay(schedule: [Int], first_state: [u8] = []) -> Run fails Problem 
     invariant run.moves.size == position and run.follows(schedule) and run.is_up_to_date()
     invariant run.was_inspected()
     invariant every behavior: Behavior {
-      if behaves_as(behavior) { run.interruptions() == behavior.interruptions(run.movers()) }
+      if behaves_as(behavior) { behavior.explains(run) }
     }
 
     if run.ending is :failed_check(_) { break }
-    if not run.advance(thread) { fail :cannot_step(BadChoice { position, thread }) }
+    is_ready = run.threads.get(thread) is some(:ready(_))
+    if not is_ready or not run.advance(thread) { fail :cannot_step(BadChoice { position, thread }) }
   }
 
   run

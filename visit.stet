@@ -33,7 +33,7 @@ spec fn is_from_runs(verdict: Verdict) -> Bool {
 }
 
 // Says that a failure is as the report gives it.
-spec fn is_true_of(failure: Failure, behavior: Behavior) -> Bool {
+pub spec fn is_true_of(failure: Failure, behavior: Behavior) -> Bool {
   timeline = failure.timeline
   behavior.goes_wrong_in(timeline)
     and ends_rightly(timeline, behavior)
