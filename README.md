@@ -95,6 +95,25 @@ A verdict is only as good as the exercise, so keep to these rules.
 - **Describe a thread that's waiting as blocked, or give the state's size.** One that spins in a loop
   has endless schedules, so without a size it can be found to fail, but never called correct.
 
+## Bystanders
+
+A bystander is a thread that takes a step in a reported failure, and has no marked access there. The
+thread that takes the last step is never one, nor is one that's shown as blocked or spinning. A report
+leaves the bystanders' steps out of its schedule and timeline, numbers the steps and counts the
+interruptions over what remains, and adds a line:
+
+    Bystanders left out: 0 1 (5 steps)
+
+The failure's `threads_left_out` and `steps_left_out` say the same. The rest of the report is as it
+would have been, and a replay shows every step that it takes.
+
+A reported schedule has to replay to the same failure, so the library tries the shorter one first.
+A bystander stays in these cases, and the line doesn't name it.
+- The failure is a deadlock, a livelock or a failed `check_end`, which only comes once the bystander
+  has finished. To have a race shown without its bystanders, catch it in `check_step`.
+- `check_step`, its message or another thread's steps depend on what the bystander did.
+- The report says that its interruptions are the fewest, and there would be more without it.
+
 ## Extra runs
 
 When a search that skips orders finds no failure, up to `max_extra_runs` extra runs follow. They skip
@@ -182,6 +201,10 @@ extra runs, so lower both for a quick answer.
 A visit adds to the time of the runs. 100,000 states of five threads take about 3 seconds and 50 MB,
 plus a copy of each state's bytes. With 200 threads they take about 20 seconds and 300 MB.
 
+Leaving bystanders out takes up to six more replays. If some have to stay for `check_step`, each is
+also tried by itself, and again if others then go. That takes about 2 seconds for 200 threads of one
+step, and 17 for 200 of ten.
+
 ## What's proved and what's tested
 
 These are proved of the library, whatever an exercise does.
@@ -199,6 +222,9 @@ These are proved of the library, whatever an exercise does.
   extra runs were used up.
 - A failure is only reported after its schedule has been replayed to the same ending, and a livelock
   after it has passed the test that a replay makes. That's checked on every call.
+- Only bystanders are left out of a failure, and the fields say which and how many steps. The other
+  steps keep their order and their marks, and the ending is the same, which is checked on every call.
+  Nothing else in a report changes but the interruptions, and nothing at all if there's no bystander.
 - An exercise that gives no size gets no visit, and a report never counts more than `max_states`.
 - A report never counts more than `max_runs` runs or `max_extra_runs` extra runs, and the two counts
   add up to the runs that were made. It never has a schedule longer than `max_steps`. A search is
@@ -232,6 +258,7 @@ The rest is only tested.
 - That a report says "fewest" when no limit is in the way, that just one of each set of equivalent
   orders runs to its end, and the counts of runs and orders.
 - That the extra runs find just what `tries_every_order` does, and change nothing else in a report.
+- That the bystanders are left out whenever they can be, and that each is named once.
 - When a visit is made, that it's complete within its limits, its count of states, and the limit
   that it names.
 - That the exercise can always return to a livelock that's given, that every livelock of up to 1,000
@@ -246,4 +273,5 @@ The tests compare the search with a plain walk of every schedule, on generated p
 threads and 16 steps. A step may read and write a variable, touch two or touch none, and a thread
 may block, retry or spin forever. Those programs are also tested to meet what the proofs suppose, and
 are tried with a variable left out of their descriptions. Visits are also compared with a plain model,
-on generated tables of up to 14 states that loop in any way.
+on generated tables of up to 14 states that loop in any way. So is what becomes of the bystanders, on
+those tables and on programs whose threads mostly keep to themselves.

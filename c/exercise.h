@@ -46,9 +46,9 @@ typedef struct {
 } Exercise;
 
 // Tries the exercise's orders until one fails, all have passed or a limit is reached. Given
-// `state_size`, it then visits the states if any doubt is left. `options` may be NULL, for
-// reorder_default_options(). Free the result's `ok` with reorder_drop_Report, or its `failed` with
-// reorder_drop_Problem.
+// `state_size`, it then visits the states if any doubt is left. A failure's bystanders are left out,
+// if it replays without them. `options` may be NULL, for reorder_default_options(). Free the result's
+// `ok` with reorder_drop_Report, or its `failed` with reorder_drop_Problem.
 reorder_ReportOrProblem exercise_explore(const Exercise *exercise, const reorder_Options *options);
 
 // Explores the exercise, and prints what was found. Returns whether it was shown to be correct.
