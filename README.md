@@ -214,12 +214,13 @@ These are proved of the library, whatever an exercise does.
   fails the run. A run has passed only if every thread has finished and both checks held. It's a
   deadlock only if no thread can move and some thread hasn't finished.
 - A step has just the accesses that its description names. Two steps count as independent exactly
-  when every variable that they share is only read by both, and no others let an order be skipped.
+  when every variable that they share is only read by both. Only independent steps let an order be
+  skipped.
 - An access is marked exactly when it conflicts with another thread's in the timeline.
-- The verdict is never "correct" once a run or an extra run was found to fail. Unless it rests on a
-  visit, none was too long either, and every alternative order that the search came across before the
-  extra runs was run. It only rests on the reads and writes if `tries_every_order` is off and the
-  extra runs were used up.
+- Unless it rests on a visit, "correct" means that the search before the extra runs was finished. It
+  ran every order that it had set aside to try, and none of them failed or was too long.
+- "Correct" only rests on the reads and writes if `tries_every_order` is off and the extra runs were
+  used up.
 - A failure is only reported after its schedule has been replayed to the same ending, and a livelock
   after it has passed the test that a replay makes. That's checked on every call.
 - Only bystanders are left out of a failure, and the fields say which and how many steps. The other
@@ -229,14 +230,14 @@ These are proved of the library, whatever an exercise does.
 - A report never counts more than `max_runs` runs or `max_extra_runs` extra runs, and the two counts
   add up to the runs that were made. It never has a schedule longer than `max_steps`. A search is
   only called cut short by a limit that it or an extra run reached.
-- Unless it's refused, a replay takes just the steps that it's given, and only stops early at a
-  failed check.
+- A replay's timeline has just the steps that it was given, and only stops early at a failed check.
+  Given a size, a replay may also reset the exercise and take other steps, to look for a livelock.
 
 These are proved for any exercise whose runs repeat, so that the same steps after a reset always get
 the same answers. behavior.stet defines that, and what it means for a schedule to fail. If it gives a
 size, they also suppose that equal bytes are the same state.
-- A reported schedule has as many interruptions as the report says. If that says it fails a check or
-  deadlocks, it does, and so does any replay of it that isn't refused.
+- A reported schedule has as many interruptions as the report says. If it's said to fail a check or
+  to deadlock, it does, and so does any replay of it that isn't refused.
 - After a livelock that's reported or replayed, some thread can always move and no check fails, so
   nothing that follows can finish.
 - If a report says that no failing schedule has fewer interruptions, then none that fails a check or
@@ -252,13 +253,18 @@ size, they also suppose that equal bytes are the same state.
 The library can't be sure that an exercise repeats, names its variables or keeps all its state in
 those bytes. It looks for signs of each mistake as it runs, and may miss one.
 
+"Correct" says less if a thread runs for ever. `check_end` then never runs, and threads that block
+each other for good aren't a deadlock while that one can move.
+
 The rest is only tested.
 - That a search ends, and that neither it nor a replay is refused needlessly. The proofs say that a
   verdict is true, and not that there will be one.
 - That a report says "fewest" when no limit is in the way, that just one of each set of equivalent
   orders runs to its end, and the counts of runs and orders.
 - That the extra runs find just what `tries_every_order` does, and change nothing else in a report.
-- That the bystanders are left out whenever they can be, and that each is named once.
+- That a run which fails or is too long isn't forgotten when `max_runs` or `max_extra_runs` is used up.
+- That bystanders are left out in the cases given above, and that each is named once. Two that could
+  only go together both stay if a third has to.
 - When a visit is made, that it's complete within its limits, its count of states, and the limit
   that it names.
 - That the exercise can always return to a livelock that's given, that every livelock of up to 1,000
