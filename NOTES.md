@@ -1,14 +1,7 @@
 # Notes
 
 ## Open questions
-- Should a bystander be left out even if the shorter schedule doesn't replay to the same failure? It
-  isn't, since rule 1 outranks that. So bystanders stay in a deadlock, a livelock or a failed end
-  check, which only come once they've finished. One also stays if the step check, its message or
-  another thread's steps depend on it.
-- Should a bystander be left out if that adds an interruption, as when it holds a lock that another
-  thread stopped at? It stays if the report says "fewest", since rule 6 would then be false.
-- Should a report come to say "fewest" if leaving bystanders out takes away its last interruption?
-  It doesn't, since the rest of the report was to stay as it is.
+None.
 
 ## Rules that must always hold
 1. A schedule that's reported replays to the same failure.
@@ -55,6 +48,8 @@
   runs or as extra runs.
 - Bystanders are left out last, so failures are compared, and `max_steps` is applied, with them in.
   Each try at leaving some out is a replay, and the schedule that's chosen is confirmed as above.
+- Leaving bystanders out never makes a report say "fewest", even if it takes away the last
+  interruption.
 - If the bystanders of a failed step check can't all be left out, they're tried one at a time,
   starting with the last to move, until no other can go. So two that could only go together both
   stay if a third has to. For any other failure, they all go or all stay.

@@ -205,6 +205,14 @@ Leaving bystanders out takes up to six more replays. If some have to stay for `c
 also tried by itself, and again if others then go. That takes about 2 seconds for 200 threads of one
 step, and 17 for 200 of ten.
 
+Keep these in mind too.
+- A race among many threads may be missed. Eight wallet threads show theirs, and nine are cut short,
+  so use few threads.
+- A small exercise that spins waits for all of its runs. With a size, lowering `max_runs` and
+  `max_extra_runs` gives the verdict at once.
+- Threads that could back off and retry in step for ever are correct, if they can always still finish.
+- Steps that name dozens of variables are slow.
+
 ## What's proved and what's tested
 
 These are proved of the library, whatever an exercise does.
