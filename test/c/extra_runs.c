@@ -99,9 +99,33 @@ static void test_a_failure_that_needs_no_extra_runs(void) {
   EXPECT(strstr(text, "\n   1   seen = balance ") && !strstr(text, "\xef\xbf\xbd"));
 }
 
+static const char *complain_without_words(const void *state) {
+  (void)state;
+  return "";
+}
+
+static void test_a_check_with_an_empty_message(void) {
+  const char *start = "Failed check: (empty message; a check that passes returns NULL)\n"
+                      "Schedule: 0 0 1 1 (0 interruptions)\n";
+  Exercise wallet = racy_wallet;
+  wallet.check_end = complain_without_words;
+  explore(&wallet, reorder_default_options());
+  EXPECT(report.verdict.kind == reorder_Verdict_failure && counts(0, 1, 0));
+  EXPECT(strstr(text, start) == text);
+  EXPECT(report.verdict.failure.timeline.ending.failed_check.size == 0);
+
+  reorder_TimelineOrProblem again = exercise_replay(&wallet, (int64_t[]){0, 0, 1, 1}, 4);
+  EXPECT(again.kind == reorder_TimelineOrProblem_ok && again.ok.ending.failed_check.size == 0);
+  reorder_Text shown = reorder_timeline_text(&again.ok);
+  EXPECT(shown.size > strlen(start) && memcmp(shown.data, start, strlen(start)) == 0);
+  reorder_drop_Text(&shown);
+  reorder_drop_Timeline(&again.ok);
+}
+
 int main(void) {
   test_a_wallet_that_names_no_variable();
   test_the_locked_wallet();
   test_a_failure_that_needs_no_extra_runs();
+  test_a_check_with_an_empty_message();
   reorder_drop_Report(&report);
 }
