@@ -23,6 +23,25 @@ test "a failed check is shown with its interruption" with Exercise = Machine(los
     """
 }
 
+test "a failed check always gives a reason, which is its own if it has one" (message: Text) {
+  with Exercise = Machine(lost_update) {
+    if each(false, true) {
+      Exercise.check_step.answer_next(copy message.bytes)
+    } else {
+      Exercise.check_end.answer_next(copy message.bytes)
+    }
+
+    timeline = Timeline.of(Run.replay([0, 0, 1, 1]))
+    text = timeline_text(timeline)
+    expect timeline.ending == :failed_check(message)
+    if message.is_empty() {
+      expect text.starts_with("Failed check: (empty message; a check that passes returns NULL)\n")
+    } else {
+      expect text.starts_with("Failed check: {message}\nSchedule: ")
+    }
+  }
+}
+
 test "a deadlock is shown with the blocked steps" with Exercise = Machine(crossed_locks) {
   expect shown([0, 1]) == """
     Deadlock: every thread that hasn't finished is blocked.
