@@ -71,6 +71,8 @@ None.
 - A replay has no options, so it looks for a livelock whatever `max_states` and `max_steps` were.
 - Whatever "correct" rests on, it says that no livelocks were looked for if the exercise gives a size
   and is meant to run for ever.
+- A check that returns an empty message fails. The text says that it's empty, and that a check which
+  passes returns NULL. The message that's returned stays empty.
 - A failed check after a step is reported even if that step also caused a deadlock.
 - A deadlock's blocked steps count as part of its timeline when accesses are marked.
 - After a failure is reported or a schedule is replayed, the exercise is left in its last state. A

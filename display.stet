@@ -87,6 +87,7 @@ pub fn timeline_text(timeline: Timeline) -> Text {
   headline = match timeline.ending {
     :unfinished => "Unfinished: some thread can still move."
     :passed => "Passed: every thread finished, and no check failed."
+    :failed_check("") => "Failed check: (empty message; a check that passes returns NULL)"
     :failed_check(message) => "Failed check: {message}"
     :deadlock => "Deadlock: every thread that hasn't finished is blocked."
     :livelock => "Livelock: some thread can still move, but the exercise can never finish."
