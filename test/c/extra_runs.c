@@ -82,6 +82,18 @@ static void test_the_locked_wallet(void) {
   options.max_runs = 1;
   explore(&locked_wallet, options);
   EXPECT(is_cut_short(reorder_Limit_max_runs) && counts(1, 1, 2));
+  EXPECT(strstr(text, "extra runs tried every order") && !strstr(text, "weren't tried"));
+
+  options.max_extra_runs = 2;
+  explore(&locked_wallet, options);
+  EXPECT(is_cut_short(reorder_Limit_max_runs) && counts(1, 1, 2));
+  EXPECT(strstr(text, "extra runs tried every order") && !strstr(text, "weren't tried"));
+
+  options.max_extra_runs = 1;
+  explore(&locked_wallet, options);
+  EXPECT(!strcmp(text, "Cut short: 1 order passed, in 1 run, but others weren't tried and may fail.\n"
+                       "No failure turned up in 1 extra run.\n"
+                       "Raise max_runs, or make the exercise smaller.\n"));
 }
 
 static NextStep describe_with_a_pasted_label(const void *state, int thread) {

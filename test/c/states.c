@@ -99,7 +99,9 @@ static void test_petersons_lock(void) {
   options.max_states = 57;
   explore(&peterson, &options);
   EXPECT(is_cut_short() && visited(57, reorder_Visit_stopped_by_max_states));
-  EXPECT(strstr(text, unvisited) && strstr(text, "max_states stopped the visit"));
+  size_t advice_at = strstr(unvisited, "Raise") - unvisited;
+  EXPECT(!strncmp(text, unvisited, advice_at) && strstr(text, "max_states stopped the visit"));
+  EXPECT(strstr(text, "Raise max_states") == text + advice_at);
 
   options.max_states = 0;
   explore(&peterson, &options);
@@ -266,6 +268,7 @@ static void test_the_largest_livelock(void) {
   explore(&count, &options);
   EXPECT(is_cut_short() && visited(1001, reorder_Visit_livelock_too_large));
   EXPECT(strstr(text, "too large"));
+  EXPECT(strstr(text, "Make the exercise smaller") && !strstr(text, "max_"));
   EXPECT(ending_of(&count, "") == reorder_Ending_unfinished);
 }
 
