@@ -1,6 +1,8 @@
 import ./exercise { BadChoice, Description, Exercise, Interference }
 import ./machine { Machine, crossed_locks, lost_update, spin_under_lock, two_flags }
-import ./report { Basis, Limit, Verdict, Visit }
+import ./maze { Maze, Walker }
+import ./reorder { explore }
+import ./report { Basis, Limit, Options, Verdict, Visit }
 import ./run { Run }
 import ./step { Step }
 
@@ -149,6 +151,41 @@ test "a search that was cut short names its limit, and doesn't say correct" {
   text = report_text(Report { verdict: :cut_short(limit), runs: 3, orders_passed: 2 })
   expect text.starts_with("Cut short: 2 orders passed, in 3 runs, but others weren't tried")
   expect text.contains("Raise {limit.name}") and not text.lower_ascii().contains("correct")
+}
+
+type Tight = Int where 1 <= it <= 15
+
+test "what a maze is told when it's cut short is true, and the advice begins with what's in the way" (
+  seed: u64,
+  max_steps: Tight,
+  max_extra_runs: Tight,
+  max_states: Tight,
+) {
+  set_time_limit(120s)
+  maze = Maze { ..Maze.generate(seed), gives_size: each(false, true) }
+  tries_every_order = each(false, true)
+  options = Options { max_runs: 1, max_steps, tries_every_order, max_extra_runs, max_states }
+  with Exercise = Walker(maze) {
+    report = explore(options)
+    :cut_short(limit) = report.verdict else return
+    text = report_text(report)
+
+    unskipped = Options {
+      max_runs: max_extra_runs,
+      max_steps,
+      tries_every_order: true,
+      max_states: 0,
+    }
+
+    were_all_tried = not tries_every_order and explore(unskipped).verdict is :correct(_)
+    expect text.contains("weren't tried") != were_all_tried
+    expect text.contains("The extra runs tried every order, but the search itself was cut short.")
+      == were_all_tried
+
+    near = maze.distances(0).count((_, steps) => steps <= max_steps)
+    obstacle = if maze.gives_size and near > max_states { "max_states" } else { limit.name }
+    expect text.cut_text("\nRaise ").1 is some(advice) and advice.starts_with(obstacle)
+  }
 }
 
 test "a failure says whether it's the simplest" with Exercise = Machine(crossed_locks) {
