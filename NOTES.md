@@ -56,6 +56,8 @@ None.
 - A schedule that reaches `max_steps` is dropped, and the search goes on with the others.
 - If a search reaches both limits, its report names `max_steps`. So it does if the search ran out of
   runs and an extra run then reached `max_steps`.
+- "Cut short" advises raising the limit that it names. If `max_states` stopped the visit, it advises
+  raising that first. After a livelock that's too large, it only advises making the exercise smaller.
 - A report's text gives the number of extra runs unless it's 0.
 - Every reset of an exercise that gives a size is compared with the call's first, in a replay too,
   and even with `max_states` at 0.

@@ -125,7 +125,8 @@ The report counts them in `extra_runs`, and not in `runs` or `orders_passed`.
   shared variable out.
 - If none fails but one reaches `max_steps`, the verdict is cut short by `max_steps`.
 - Otherwise the search's verdict stands, until any visit. "Correct" stays so if the extra runs are
-  used up, and "cut short" stays so even if they try every order.
+  used up, and "cut short" stays so even if they try every order. Its text then says that they did, and
+  so does the report's `extra_runs_tried_every_order`.
 
 A "correct" report says which kind it is, in its text and in `verdict.correct`. That's
 `reorder_Basis_every_order` if every order was tried, by the extra runs or by `tries_every_order`.

@@ -3,7 +3,7 @@
 import unicode
 import ./exercise { Problem }
 import ./livelock { max_livelock_states }
-import ./report { Failure, Report }
+import ./report { Failure, Limit, Report, Visit }
 import ./timeline { Event, Timeline }
 
 pub fn report_text(report: Report) -> Text {
@@ -45,14 +45,13 @@ fn verdict_text(report: Report) -> Text {
     }
 
     :cut_short(limit) => {
-      advice = match limit {
-        :max_runs => "Raise max_runs, or make the exercise smaller."
-        :max_steps =>
-          "Raise max_steps. If a thread waits in a loop, describe it as blocked instead."
+      doubt = if report.extra_runs_tried_every_order {
+        ". The extra runs tried every order, but the search itself was cut short."
+      } else {
+        ", but others weren't tried and may fail."
       }
 
-      "Cut short: {orders} passed, in {runs}, but others weren't tried and may fail.\n"
-        + "{extra_line}{advice}\n"
+      "Cut short: {orders} passed, in {runs}{doubt}\n{extra_line}{advice(limit, report.visit)}\n"
     }
 
     :failure(failure) => {
@@ -73,6 +72,19 @@ fn verdict_text(report: Report) -> Text {
       "{timeline_text(failure.timeline)}\n{bystanders_text(failure)}"
         + "The search took {all_runs}. {fewest}\n{hint}"
     }
+  }
+}
+
+fn advice(limit: Limit, visit: Visit) -> Text {
+  for_runs = match limit {
+    :max_runs => "max_runs, or make the exercise smaller."
+    :max_steps => "max_steps. If a thread waits in a loop, describe it as blocked instead."
+  }
+
+  match visit {
+    :not_made | :complete | :stopped_by_max_steps => "Raise {for_runs}"
+    :stopped_by_max_states => "Raise max_states. If that isn't enough, raise {for_runs}"
+    :livelock_too_large => "Make the exercise smaller."
   }
 }
 

@@ -258,7 +258,7 @@ test "a verdict that rests on a visit counts its states, and says if it ignores 
       + "No livelocks were looked for, since the exercise is meant to run for ever.\n"
 }
 
-test "a visit that leaves the verdict as it was adds a line to say why" {
+test "a visit that settles nothing has its own advice, and a line to say why" {
   report = Report { verdict: :cut_short(:max_steps), runs: 3, orders_passed: 1 }
   (visit, line) = each(
     (Visit.stopped_by_max_states, "max_states stopped the visit, after 1,200 states.\n"),
@@ -269,7 +269,14 @@ test "a visit that leaves the verdict as it was adds a line to say why" {
     ),
   )
 
-  expect report_text(Report { ..report, states: 1200, visit }) == report_text(report) + line
+  advice = match visit {
+    :stopped_by_max_states => "Raise max_states. If that isn't enough, raise max_steps. If a thread waits in a loop, describe it as blocked instead."
+    :livelock_too_large => "Make the exercise smaller."
+    else => "Raise max_steps. If a thread waits in a loop, describe it as blocked instead."
+  }
+
+  expect report_text(Report { ..report, states: 1200, visit })
+    == "Cut short: 1 order passed, in 3 runs, but others weren't tried and may fail.\n{advice}\n{line}"
 }
 
 expect problem_text(:bad_limit(:visit)) == "max_states has to be at least 0.\n"

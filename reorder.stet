@@ -201,6 +201,9 @@ fn investigate(options: Options) -> Finding fails Problem {
       runs: outcome.runs,
       orders_passed: outcome.passed,
       extra_runs: extra.runs,
+      extra_runs_tried_every_order: extra.runs > 0
+        and extra.failure is none
+        and extra.limit is none,
     }
 
     return Finding {

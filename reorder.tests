@@ -47,6 +47,7 @@ test "every order was tried if the extra runs are just enough" with Exercise = M
     runs: 6,
     orders_passed: 6,
     extra_runs: min(max_extra_runs, 6),
+    extra_runs_tried_every_order: max_extra_runs >= 6,
   }
 }
 
@@ -62,8 +63,13 @@ test "a search that's cut short says which limit did it" with Exercise = Machine
 }
 
 test "it stays cut short, though the extra runs try every order" with Exercise = Machine(locked) {
-  expect explore(Options { max_runs: 1 })
-    == Report { verdict: :cut_short(:max_runs), runs: 1, orders_passed: 1, extra_runs: 6 }
+  expect explore(Options { max_runs: 1 }) == Report {
+    verdict: :cut_short(:max_runs),
+    runs: 1,
+    orders_passed: 1,
+    extra_runs: 6,
+    extra_runs_tried_every_order: true,
+  }
 }
 
 test "a limit can be any number from 1 up" with Exercise = Machine(locked) {
@@ -258,7 +264,12 @@ test "extra runs find what trying every order does, and change nothing else" (
         } else {
           plain = explore(Options { max_runs: max_extra_runs, max_steps, tries_every_order: true })
           verdict = combined(without.verdict, plain.verdict)
-          expect report == Report { ..without, verdict, extra_runs: plain.runs }
+          expect report == Report {
+            ..without,
+            verdict,
+            extra_runs: plain.runs,
+            extra_runs_tried_every_order: plain.verdict is :correct(_),
+          }
         }
       }
     }

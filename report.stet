@@ -67,6 +67,8 @@ pub data Report {
   orders_passed: Size,
   // The schedules that were tried under `max_extra_runs`. They're in neither of the other counts.
   extra_runs: Size = 0,
+  // There were extra runs, and they tried every order to its end. None failed.
+  extra_runs_tried_every_order: Bool = false,
   // The distinct states that were visited.
   states: Size = 0,
   visit: Visit = :not_made,
