@@ -272,6 +272,50 @@ static void test_the_largest_livelock(void) {
   EXPECT(ending_of(&count, "") == reorder_Ending_unfinished);
 }
 
+// Thread 1 sets x. Thread 0 finishes if it looks before that, and otherwise counts for ever.
+typedef struct {
+  int x, n, line;
+} Latecomer;
+
+static void reset_latecomer(void *state) { *(Latecomer *)state = (Latecomer){0}; }
+
+static NextStep describe_latecomer(const void *state, int thread) {
+  const Latecomer *it = state;
+  return (NextStep){.is_finished = thread == 1 ? it->x : it->line == 2};
+}
+
+static void step_latecomer(void *state, int thread) {
+  Latecomer *it = state;
+  if (thread == 1) it->x = 1;
+  else if (it->line == 0) it->line = it->x ? 1 : 2;
+  else it->n = (it->n + 1) % modulus;
+}
+
+static void test_a_large_livelock_that_the_runs_skip(void) {
+  Latecomer state;
+  Exercise late = {.thread_count = 2, .state = &state, .state_size = sizeof state,
+                   .reset = reset_latecomer, .describe = describe_latecomer, .step = step_latecomer};
+  reorder_Options options = defaults;
+  options.max_steps = 2000;
+
+  modulus = 1001;
+  for (int has_extra_runs = 1; has_extra_runs >= 0; has_extra_runs--) {
+    if (!has_extra_runs) options.max_extra_runs = 0;
+    explore(&late, &options);
+    EXPECT(is_cut_short() && report.runs == 2 && visited(1005, reorder_Visit_livelock_too_large));
+    EXPECT(strstr(text, "a livelock that's too large"));
+    EXPECT(strstr(text, "Make the exercise smaller") && !strstr(text, "max_"));
+
+    FILE *out = tmpfile();
+    EXPECT(out && !exercise_print_report(&late, &options, out));
+    fclose(out);
+  }
+
+  modulus = 1000;
+  explore(&late, &options);
+  EXPECT(fails(reorder_Ending_livelock, 0) && has_schedule("10"));
+}
+
 static NextStep describe_without_names(const void *state, int thread) {
   NextStep next = racy_wallet.describe(state, thread);
   next.reads = next.writes = NULL;
@@ -351,6 +395,7 @@ int main(int argc, char **argv) {
   test_spinning_under_a_lock();
   test_seven_philosophers();
   test_the_largest_livelock();
+  test_a_large_livelock_that_the_runs_skip();
   test_the_racy_wallet();
   test_the_library_never_writes_the_state();
   reorder_drop_Report(&report);
