@@ -93,6 +93,11 @@ export fn explore(options: Options) -> Report fails Problem {
     }
   }
 
+  // After a complete visit, that's the only way to be correct.
+  claim if succeeds and result.visit is :complete | :livelock_too_large {
+    if result.verdict is :correct(basis) { basis is :every_state }
+  }
+
   claim if succeeds and result.ignores_livelocks { Exercise.runs_forever returned true }
 
   // With no size there's no visit. So `shows_its_state` holds, and the claims below don't need it.
