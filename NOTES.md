@@ -27,6 +27,8 @@ None.
 15. When bystanders are left out, a thread with a marked access keeps all of its steps, and the steps
     that remain keep their order and their marks.
 16. Leaving bystanders out changes nothing in a report that has none.
+17. After a complete visit, an exercise that can reach a livelock, of any size, is never called
+    correct.
 
 ## Other rules
 - An interruption is a switch away from a thread that could have taken another step. A switch after

@@ -145,6 +145,7 @@ if a failure is already known to have the fewest interruptions.
   `max_steps` steps. `was_missed_by_skipping` is set as it is for an extra run.
 - A complete visit with no failure or livelock makes the verdict correct, even if the runs were cut
   short.
+- If all that it finds is too large to report, a correct verdict becomes cut short by `max_steps`.
 - Otherwise the earlier verdict stands.
 
 The report's `states` counts the distinct states that were visited, and its `visit` is one of these.
@@ -238,7 +239,8 @@ These are proved of the library, whatever an exercise does.
 - An exercise that gives no size gets no visit, and a report never counts more than `max_states`.
 - A report never counts more than `max_runs` runs or `max_extra_runs` extra runs, and the two counts
   add up to the runs that were made. It never has a schedule longer than `max_steps`. A search is
-  only called cut short by a limit that it or an extra run reached.
+  only called cut short by a limit that it or an extra run reached, or by a visit that found something
+  too large to report.
 - A replay's timeline has just the steps that it was given, and only stops early at a failed check.
   Given a size, a replay may also reset the exercise and take other steps, to look for a livelock.
 

@@ -152,7 +152,7 @@ export fn explore(options: Options) -> Report fails Problem {
     }
   }
 
-  // It keeps to its limits, and is only cut short by one that it reached.
+  // It keeps to its limits, and is only cut short by one that it reached or by a large livelock.
   claim if succeeds {
     result.runs <= options.max_runs
       and result.extra_runs <= options.max_extra_runs
@@ -161,7 +161,8 @@ export fn explore(options: Options) -> Report fails Problem {
         :correct(_) => true
         :failure(failure) => failure.timeline.schedule.size <= options.max_steps
         :cut_short(:max_runs) => result.runs == options.max_runs
-        :cut_short(:max_steps) => has_left_a_run_at(options.max_steps)
+        :cut_short(:max_steps) =>
+          has_left_a_run_at(options.max_steps) or result.visit is :livelock_too_large
       }
   }
 

@@ -133,8 +133,11 @@ fn judge(states: States, scope: Scope, earlier: Earlier, runs_forever: Bool) -> 
   claim if succeeds {
     match result.0 {
       :failure(it) => may_follow(it, earlier.verdict, earlier.was_search_correct, scope.max_steps)
-      else => earlier.verdict is not :failure(_)
-        and (result.0 == earlier.verdict or result.0 is :correct(:every_state))
+      else => earlier.verdict is not :failure(_) and match result.1 {
+        :complete => result.0 is :correct(:every_state)
+        :livelock_too_large if earlier.verdict is :correct(_) => result.0 is :cut_short(:max_steps)
+        else => result.0 == earlier.verdict
+      }
     }
   }
 
@@ -164,8 +167,15 @@ fn judge(states: States, scope: Scope, earlier: Earlier, runs_forever: Bool) -> 
   if extent is not :complete { return (earlier.verdict, extent) }
   if runs_forever or can_always_finish(states.nodes) { return (:correct(:every_state), extent) }
 
-  failure = simplest_livelock(states.nodes, scope, earlier.control)
-    else return (earlier.verdict, :livelock_too_large)
+  failure = simplest_livelock(states.nodes, scope, earlier.control) else {
+    verdict: Verdict = if earlier.verdict is :correct(_) {
+      :cut_short(:max_steps)
+    } else {
+      earlier.verdict
+    }
+
+    return (verdict, :livelock_too_large)
+  }
 
   (:failure(failure), extent)
 }

@@ -120,7 +120,7 @@ test "a livelock is reported, and the exercise is left in it"
   expect failure.timeline == replay([0])
 }
 
-test "a livelock of over 1,000 states leaves the verdict as it was" {
+test "a livelock of over 1,000 states leaves a search cut short" {
   options = Options { max_steps: 2000 }
   with Exercise = Walker(Maze.ring(1000)) {
     expect failure_of(explore(options)).timeline.schedule == []
@@ -129,6 +129,18 @@ test "a livelock of over 1,000 states leaves the verdict as it was" {
   with Exercise = Walker(Maze.ring(1001)) {
     report = explore(options)
     expect report.verdict == :cut_short(:max_steps) and report.visit == :livelock_too_large
+  }
+}
+
+test "one that the runs never met cuts it short too" {
+  // Only if thread 1 goes first does thread 0 go round and round.
+  start: List<List<Int>> = [[1, 3], [-1, 2], [-1, -1]]
+  maze = Maze.of(start + List<List<Int>>.filled_by(1001, at => [3 + (at + 1) % 1001, -1]))
+  with Exercise = Walker(Maze { ..maze, names_a_variable: false }) {
+    max_runs = each(1, 2)
+    report = explore(Options { max_runs, max_steps: 2000, max_extra_runs: 0 })
+    expect report.verdict == :cut_short(if max_runs == 1 { :max_runs } else { :max_steps })
+    expect report.visit == :livelock_too_large
   }
 }
 
