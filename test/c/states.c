@@ -316,6 +316,104 @@ static void test_a_large_livelock_that_the_runs_skip(void) {
   EXPECT(fails(reorder_Ending_livelock, 0) && has_schedule("10"));
 }
 
+// Threads 0 and 1 each take two locks, and release them in reverse. Thread 2 ticks for ever.
+typedef struct {
+  int lock[2], line[2];
+} Crossing;
+
+static bool is_crossed, starts_again;
+
+static void reset_crossing(void *state) { *(Crossing *)state = (Crossing){0}; }
+
+static int lock_of(int thread, int line) {
+  return (line == 1 || line == 2) != (is_crossed && thread == 1);
+}
+
+static NextStep describe_crossing(const void *state, int thread) {
+  if (thread == 2) return (NextStep){.label = "tick"};
+  const Crossing *it = state;
+  int line = it->line[thread], lock = lock_of(thread, line);
+  return (NextStep){.label = line < 2 ? "lock" : "unlock", .writes = lock ? "b" : "a",
+                    .is_blocked = line < 2 && it->lock[lock], .is_finished = line == 4};
+}
+
+static void step_crossing(void *state, int thread) {
+  if (thread == 2) return;
+  Crossing *it = state;
+  int line = it->line[thread]++;
+  it->lock[lock_of(thread, line)] = line < 2;
+  if (starts_again) it->line[thread] %= 4;
+}
+
+static Crossing crossing_state;
+static const Exercise crossing = {.thread_count = 3, .state = &crossing_state,
+                                  .state_size = sizeof crossing_state, .reset = reset_crossing,
+                                  .describe = describe_crossing, .step = step_crossing,
+                                  .runs_forever = true};
+
+static void test_crossed_locks_beside_a_ticker(void) {
+  is_crossed = true;
+  for (int again = 0; again < 2; again++) {
+    starts_again = again;
+    explore(&crossing, &defaults);
+    EXPECT(strstr(text, "Stuck: these threads are blocked for good: 0 1\n") == text);
+    EXPECT(has_schedule("01") && visited(again ? 10 : 19, reorder_Visit_complete));
+
+    reorder_EventList waiting = failure->timeline.waiting;
+    EXPECT(waiting.size == 3);
+    for (int at = 0; at < 3; at++) EXPECT(waiting.data[at].is_spinning == (at == 2));
+    EXPECT(ending_of(&crossing, "0") == reorder_Ending_unfinished);
+    EXPECT(ending_of(&crossing, "00") == reorder_Ending_unfinished);
+  }
+
+  starts_again = false;
+  Exercise unsized = crossing, undeclared = crossing;
+  unsized.state_size = 0;
+  explore(&unsized, &defaults);
+  EXPECT(is_cut_short());
+  undeclared.runs_forever = false;
+  explore(&undeclared, &defaults);
+  EXPECT(fails(reorder_Ending_livelock, 0));
+}
+
+static void test_ordered_locks_beside_a_ticker(void) {
+  is_crossed = false;
+  for (int again = 0; again < 2; again++) {
+    starts_again = again;
+    explore(&crossing, &defaults);
+    EXPECT(is_correct() && visited(again ? 7 : 16, reorder_Visit_complete));
+    EXPECT(strstr(text, "No livelocks were looked for"));
+  }
+}
+
+// Thread 0 waits for `ready`, which is the whole state. Thread 1 ticks, so it's never set.
+static NextStep describe_spinner(const void *state, int thread) {
+  (void)state;
+  return (NextStep){.reads = thread == 0 ? "ready" : NULL};
+}
+
+static NextStep describe_waiter(const void *state, int thread) {
+  NextStep next = describe_spinner(state, thread);
+  next.is_blocked = thread == 0 && !*(const int *)state;
+  return next;
+}
+
+static void step_in_place(void *state, int thread) { (void)state, (void)thread; }
+
+static void test_waiting_for_what_never_comes(void) {
+  int ready;
+  Exercise waiter = {.thread_count = 2, .state = &ready, .state_size = sizeof ready,
+                     .reset = reset_count, .describe = describe_waiter, .step = step_in_place,
+                     .runs_forever = true};
+  explore(&waiter, &defaults);
+  EXPECT(strstr(text, "Stuck: these threads are blocked for good: 0\n") == text);
+  EXPECT(has_schedule("") && visited(1, reorder_Visit_complete));
+
+  waiter.describe = describe_spinner;
+  explore(&waiter, &defaults);
+  EXPECT(is_correct() && visited(1, reorder_Visit_complete));
+}
+
 static NextStep describe_without_names(const void *state, int thread) {
   NextStep next = racy_wallet.describe(state, thread);
   next.reads = next.writes = NULL;
@@ -396,6 +494,9 @@ int main(int argc, char **argv) {
   test_seven_philosophers();
   test_the_largest_livelock();
   test_a_large_livelock_that_the_runs_skip();
+  test_crossed_locks_beside_a_ticker();
+  test_ordered_locks_beside_a_ticker();
+  test_waiting_for_what_never_comes();
   test_the_racy_wallet();
   test_the_library_never_writes_the_state();
   reorder_drop_Report(&report);
