@@ -46,6 +46,22 @@ pub fn Maze.generate(seed: u64) -> Maze {
   Maze { rooms }
 }
 
+// Makes a maze that's meant to run for ever. Its last thread can always move, and the others are
+// often blocked.
+pub fn Maze.generate_endless(seed: u64) -> Maze {
+  var maze = Maze { ..Maze.generate(seed), runs_forever: true }, rng = random.new(~seed)
+  for number, edit room in maze.rooms {
+    for edit door in room.doors {
+      odds = if door is :finished { 2 } else { 4 }
+      if rng.below(odds) == 0 { door = :blocked }
+    }
+
+    room.doors.push(:to(max(number - rng.below(2), 0)))
+  }
+
+  maze
+}
+
 // Makes a maze from the room that each thread leads to, in each room. -1 means that it has
 // finished.
 pub fn Maze.of(targets: [List<Int>]) -> Maze {
@@ -84,11 +100,23 @@ pub fn Maze.distances(self, start: Int) -> Map<Int, Int> {
   distances
 }
 
-pub fn Maze.is_livelock(self, room: Int) -> Bool {
-  not @runs_forever
-    and not @exits(room).is_empty()
-    and @distances(room).all((later, _) => @distances(later).has(room))
+// Returns whether some thread can move, and there's always a way back, whatever steps follow.
+pub fn Maze.is_endless(self, room: Int) -> Bool {
+  not @exits(room).is_empty() and @distances(room).all((later, _) => @distances(later).has(room))
 }
+
+pub fn Maze.is_livelock(self, room: Int) -> Bool { not @runs_forever and @is_endless(room) }
+
+// Returns the threads that make a room stuck. There are none if it isn't.
+pub fn Maze.stuck_threads(self, room: Int) -> List<Int> {
+  if not @runs_forever or not @is_endless(room) { return [] }
+
+  List.filled_by(@rooms[room].doors.size, thread => Int(thread)).filter(thread => {
+    @distances(room).all((later, _) => @rooms[later].doors[thread] is :blocked)
+  })
+}
+
+pub fn Maze.is_stuck(self, room: Int) -> Bool { not @stuck_threads(room).is_empty() }
 
 pub fn Maze.can_be_visited(self, max_states: Int, max_steps: Int) -> Bool {
   distances = @distances(0)
@@ -169,5 +197,17 @@ test "some mazes take an interruption to fail, and some to reach a livelock" {
 
     trips = maze.trips().filter(trip => goals[trip.room])
     not trips.is_empty() and trips.all(trip => trip.interruptions > 0)
+  })
+}
+
+test "some endless mazes get stuck, and some have a thread that's only blocked for a while" {
+  mazes = List.filled_by(200, seed => Maze.generate_endless(u64(seed)))
+  wants_stuck = each(false, true)
+  expect 5 <= mazes.count(maze => {
+    maze.distances(0).any((room, _) => {
+      maze.is_endless(room)
+        and maze.is_stuck(room) == wants_stuck
+        and maze.stuck_threads(room).size < maze.rooms[room].doors.count(door => door is :blocked)
+    })
   })
 }

@@ -168,7 +168,7 @@ fn costs_of(maze: Maze, is_goal: fn(Int) -> Bool) -> List<(Int, Int)> {
 fn expect_due_verdict(maze: Maze, max_steps: Int, earlier: Verdict, report: Report) {
   failures = costs_of(maze, room => maze.is_failure(room))
   costs = if failures.is_empty() {
-    costs_of(maze, room => maze.is_livelock(room))
+    costs_of(maze, room => maze.is_livelock(room) or maze.is_stuck(room))
   } else {
     failures
   }
@@ -180,7 +180,8 @@ fn expect_due_verdict(maze: Maze, max_steps: Int, earlier: Verdict, report: Repo
 
   (interruptions, steps) = costs.filter(it => it.1 <= max_steps).min() else panic("it's complete")
   Failure { timeline, has_fewest_interruptions, .. } = failure_of(report)
-  expect (timeline.ending is :livelock) == failures.is_empty()
+  expect (timeline.ending is :failed_check(_) | :deadlock) != failures.is_empty()
+  expect (timeline.ending is :livelock) == (failures.is_empty() and not maze.runs_forever)
   expect timeline.interruptions == interruptions
   expect has_fewest_interruptions == (interruptions == fewest)
   if earlier is :failure(it) and it.timeline.interruptions == interruptions {
@@ -202,7 +203,8 @@ fn expect_due_report(maze: Maze, options: Options) {
     room = Exercise.state()
     expect replay(failure.timeline.schedule) == failure.timeline and Exercise.state() == room
     expect failure.was_missed_by_skipping
-      == (search_alone.verdict is :correct(_) and failure.timeline.ending is not :livelock)
+      == (search_alone.verdict is :correct(_)
+        and failure.timeline.ending is :failed_check(_) | :deadlock)
   }
 
   if earlier.verdict is :correct(:every_order)
@@ -244,6 +246,17 @@ test "a maze gets the report that's due, under any limits" (
   options = Options { max_runs, max_steps, max_states, tries_every_order, max_extra_runs: 3 }
   with Exercise = Walker(maze) {
     expect_due_report(maze, options)
+    expect_due_report(maze, Options { max_runs: 1, max_steps, max_extra_runs: 0 })
+  }
+}
+
+test "so does a maze that's meant to run for ever, and may get stuck" (
+  seed: u64,
+  max_steps: Tight,
+) {
+  set_time_limit(120s)
+  maze = Maze.generate_endless(seed)
+  with Exercise = Walker(maze) {
     expect_due_report(maze, Options { max_runs: 1, max_steps, max_extra_runs: 0 })
   }
 }
