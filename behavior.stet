@@ -1,7 +1,7 @@
 // What an exercise would do under every schedule, including those that were never run. Claims use
 // this to say what a verdict means. It knows nothing of the search, and none of it is built.
 
-import ./run { Next, Run, are_swappable, can_move }
+import ./run { Ending, Next, Run, are_swappable, can_move }
 import ./timeline { Timeline }
 
 pub spec data State {
@@ -51,6 +51,11 @@ pub spec fn State.is_failure(self) -> Bool {
 
 pub spec fn State.can_go_on(self) -> Bool {
   not @fails_a_check and @threads.any(next => next is :ready(_))
+}
+
+// Says that a thread is blocked, while another can move.
+pub spec fn State.holds_up(self, thread: Int) -> Bool {
+  @can_go_on() and @threads.get(thread) is some(:blocked(_))
 }
 
 pub spec fn State.has_passed(self) -> Bool {
@@ -133,10 +138,27 @@ pub spec fn Behavior.never_ends_after(self, schedule: [Int]) -> Bool {
   }
 }
 
-// Says that a timeline's schedule fails, or for a livelock, that it can run and then never ends.
+// Says that a thread is blocked after this schedule, and whatever follows it, while others go on.
+pub spec fn Behavior.is_blocked_for_good(self, thread: Int, schedule: [Int]) -> Bool {
+  opaque
+
+  every longer: List<Int> {
+    if schedule.is_prefix_of(longer) and @can_run(longer) { @state_after(longer).holds_up(thread) }
+  }
+}
+
+// Says that nothing ends after this schedule, and that no thread which the trap lists moves again.
+pub spec fn Behavior.is_trapped_after(self, schedule: [Int], trap: Ending) -> Bool {
+  @never_ends_after(schedule)
+    and if trap is :stuck(threads) {
+      every thread in threads { @is_blocked_for_good(thread, schedule) }
+    }
+}
+
+// Says that a timeline's schedule fails, or else that it can run and then is in its trap.
 pub spec fn Behavior.goes_wrong_in(self, timeline: Timeline) -> Bool {
-  if timeline.ending is not :livelock { return @fails_on(timeline.schedule) }
-  @can_run(timeline.schedule) and @never_ends_after(timeline.schedule)
+  if not timeline.ending.is_trap() { return @fails_on(timeline.schedule) }
+  @can_run(timeline.schedule) and @is_trapped_after(timeline.schedule, timeline.ending)
 }
 
 // Says that a timeline has the kind of failure that its schedule leads to, if any. That's claimed

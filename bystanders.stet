@@ -6,9 +6,9 @@
 
 import ./behavior { Behavior, behaves_as, shows_its_state }
 import ./exercise { Problem }
-import ./livelock { ends_in_a_livelock }
+import ./livelock { trap_after }
 import ./report { Failure }
-import ./run { Run, gives_a_size }
+import ./run { Ending, Run, gives_a_size }
 import ./timeline { Event, Timeline }
 import ./visit { is_true_of, was_replayed }
 
@@ -70,7 +70,8 @@ pub fn without_bystanders(take found: Failure, first_state: [u8], control: Run?)
     }
   }
 
-  claim if succeeds and (old found).timeline.ending is :failed_check(_) | :deadlock | :livelock {
+  claim if succeeds
+      and (old found).timeline.ending is :failed_check(_) | :deadlock | :livelock | :stuck(_) {
     was_replayed(result.timeline) or (result == old found and Run.replay never called)
   }
 
@@ -141,8 +142,8 @@ fn replay_without(threads: [Int], found: Failure, first_state: [u8]) -> (Run, Ti
     lacks_just(threads, timeline, found.timeline)
       and timeline.is_marked_rightly()
       and timeline.schedule == run.schedule()
-      and if timeline.ending is :livelock {
-        any ends_in_a_livelock(tested) returned true { tested == run }
+      and if timeline.ending.is_trap() {
+        any trap_after(tested) returned trap { tested == run and trap == timeline.ending }
       } else {
         timeline.ending == run.ending
       }
@@ -170,12 +171,12 @@ fn replay_without(threads: [Int], found: Failure, first_state: [u8]) -> (Run, Ti
   // A thread that a bystander had blocked may now be interrupted instead.
   if found.has_fewest_interruptions and run.interruptions() > whole.interruptions { return none }
 
-  is_livelock = whole.ending is :livelock
-  shorter = Timeline.of(run, is_livelock)
+  trap: Ending? = if whole.ending.is_trap() { whole.ending } else { none }
+  shorter = Timeline.of(run, trap)
   is_same = shorter.ending == whole.ending
     and shorter.waiting == whole.waiting
     and are_alike(shorter.events, remaining)
-    and (not is_livelock or ends_in_a_livelock(run))
+    and (trap is none or trap_after(run) == trap)
   if is_same { (run, shorter) } else { none }
 }
 

@@ -91,9 +91,11 @@ fn advice(limit: Limit, visit: Visit) -> Text {
 fn bystanders_text(failure: Failure) -> Text {
   if failure.threads_left_out.is_empty() { return "" }
 
-  threads = failure.threads_left_out.map(thread => "{thread}").join(" ")
+  threads = listed(failure.threads_left_out)
   "Bystanders left out: {threads} ({failure.steps_left_out.with_noun("step")})\n"
 }
+
+fn listed(threads: [Int]) -> Text { threads.map(thread => "{thread}").join(" ") }
 
 pub fn timeline_text(timeline: Timeline) -> Text {
   headline = match timeline.ending {
@@ -103,9 +105,10 @@ pub fn timeline_text(timeline: Timeline) -> Text {
     :failed_check(message) => "Failed check: {message}"
     :deadlock => "Deadlock: every thread that hasn't finished is blocked."
     :livelock => "Livelock: some thread can still move, but the exercise can never finish."
+    :stuck(threads) => "Stuck: these threads are blocked for good: {listed(threads)}"
   }
 
-  steps = timeline.schedule.map(thread => "{thread}").join(" ")
+  steps = listed(timeline.schedule)
   schedule = if steps.is_empty() { "empty" } else { steps }
   interruptions = timeline.interruptions.with_noun("interruption")
   "{headline}\nSchedule: {schedule} ({interruptions})\n{steps_table(timeline)}"

@@ -1,7 +1,7 @@
 import ./exercise { BadChoice, Description, Exercise, Interference }
 import ./machine { Machine, crossed_locks, lost_update, spin_under_lock, two_flags }
 import ./maze { Maze, Walker }
-import ./reorder { explore }
+import ./reorder { explore, replay }
 import ./report { Basis, Limit, Options, Verdict, Visit }
 import ./run { Run }
 import ./step { Step }
@@ -63,7 +63,7 @@ test "a deadlock is shown with the blocked steps" with Exercise = Machine(crosse
 
 test "a livelock is shown with the spinning and blocked steps"
     with Exercise = Machine(spin_under_lock) {
-  expect timeline_text(Timeline.of(Run.replay([0]), is_livelock: true)) == """
+  expect timeline_text(Timeline.of(Run.replay([0]), trap: :livelock)) == """
     Livelock: some thread can still move, but the exercise can never finish.
     Schedule: 0 (0 interruptions)
 
@@ -71,6 +71,22 @@ test "a livelock is shown with the spinning and blocked steps"
        1  lock(y)                                writes y !
           spin(x) (spinning)                     reads x
                               lock(y) (blocked)  writes y !
+
+    ! Another thread touches this variable too, and at least one of the two writes it.
+
+    """
+}
+
+test "a stuck state lists the threads that are blocked for good"
+    with Exercise = Walker(Maze.ring(1).with_a_stuck_thread().with_a_stuck_thread()) {
+  expect timeline_text(replay([])) == """
+    Stuck: these threads are blocked for good: 1 2
+    Schedule: empty (0 interruptions)
+
+    step  thread 0         thread 1        thread 2        accesses
+          step (spinning)                                  writes room !
+                           step (blocked)                  writes room !
+                                           step (blocked)  writes room !
 
     ! Another thread touches this variable too, and at least one of the two writes it.
 

@@ -1,31 +1,33 @@
-// Finds the states from which an exercise can never finish.
+// Finds an exercise's traps. Those are its livelocks, or if it's meant to run for ever, its stuck
+// states.
 
 part proofs/livelock
 
 import graph
 import ./behavior { Behavior, behaves_as, shows_its_state }
 import ./exercise { Exercise, Problem }
-import ./run { Run }
+import ./run { Ending, Run }
 import ./states {
   Node, Scope, States, a_complete_visit_misses_nothing, are_complete, leads_to, mirrors,
 }
 
-// A livelock that can reach more states than this isn't given, so that a replay's work is bounded.
+// A trap that can reach more states than this isn't given, so that a replay's work is bounded.
 pub const max_livelock_states = 1000
 
-// Returns whether a run has ended in a livelock, by visiting what can follow it. It leaves the
+// Returns the trap that a run has ended in, if any, by visiting what can follow it. It leaves the
 // exercise at the end of the run.
-pub fn ends_in_a_livelock(run: Run) -> Bool fails Problem {
-  claim if succeeds and result { run.ending is :unfinished }
+pub fn trap_after(run: Run) -> Ending? fails Problem {
+  claim if succeeds and result is some(trap) { trap.is_trap() and run.ending is :unfinished }
   claim every behavior: Behavior {
-    if succeeds and result and behaves_as(behavior) and shows_its_state(behavior) {
-      behavior.never_ends_after(run.movers())
+    if succeeds and result is some(trap) and behaves_as(behavior) and shows_its_state(behavior) {
+      behavior.is_trapped_after(run.movers(), trap)
     }
   }
 
-  if run.ending is not :unfinished or run.first_state.is_empty() or Exercise.runs_forever() {
-    return false
-  }
+  if run.ending is not :unfinished or run.first_state.is_empty() { return none }
+
+  runs_forever = Exercise.runs_forever()
+  if runs_forever and not run.threads.any(next => next is :blocked(_)) { return none }
 
   states = States.visit(Scope {
     first_state: run.first_state,
@@ -36,9 +38,15 @@ pub fn ends_in_a_livelock(run: Run) -> Bool fails Problem {
 
   proof nothing_ends(states.nodes, run.movers())
   run.confirm()
-  states.is_complete()
+  is_endless = states.is_complete()
     and states.nodes.all(node => node.ending is :unfinished)
     and graph_of(states.nodes).strongly_connected_components().count == 1
+  if not is_endless { return none }
+  if not runs_forever { return :livelock }
+
+  threads = List.filled_by(run.threads.size, thread => Int(thread))
+  stuck = threads.filter(thread => states.nodes.all(node => node.blocked.has(thread)))
+  if stuck.is_empty() { none } else { :stuck(stuck) }
 }
 
 // Returns whether every state leads to one in which the exercise has passed.

@@ -3,14 +3,16 @@ import ./machine { Machine, Program, spin_under_lock }
 import ./maze { Maze, Walker }
 import ./reorder { replay }
 
-test "a replay ends in a livelock just where there is one, and stays there" (seed: u64) {
+test "a replay ends in a trap just where there is one, and stays there" (seed: u64) {
   set_time_limit(120s)
-  maze = Maze.generate(seed)
+  maze = each(Maze.generate(seed), Maze.generate_endless(seed))
   var rng = random.new(seed), schedule = List<Int>(), room = 0
   with Exercise = Walker(maze) {
     for _ in 0..10 {
       timeline = replay(schedule)
       expect (timeline.ending is :livelock) == maze.is_livelock(room)
+      expect (timeline.ending is :stuck(_)) == maze.is_stuck(room)
+      if timeline.ending is :stuck(threads) { expect threads == maze.stuck_threads(room) }
       expect Exercise.room == room
 
       exits = maze.exits(room)
@@ -28,7 +30,7 @@ test "a livelock lists each thread that hasn't finished"
   expect replay([0, 2]).waiting.map(it => (it.thread, it.is_spinning)) == [(0, true), (1, false)]
 }
 
-test "a replay looks no further without a size, or if it's meant to run for ever" {
+test "a replay looks no further without a size, or if it runs for ever and none is blocked" {
   ring = Maze.ring(1)
   maze = each(Maze { ..ring, gives_size: false }, Maze { ..ring, runs_forever: true })
   with Exercise = Walker(maze) {
@@ -40,6 +42,13 @@ test "a replay looks no further without a size, or if it's meant to run for ever
 test "a replay gives a livelock of up to 1,000 states" {
   with Exercise = Walker(Maze.ring(1000)) { expect replay([]).ending == :livelock }
   with Exercise = Walker(Maze.ring(1001)) { expect replay([]).ending == :unfinished }
+}
+
+test "and a stuck state of as many" {
+  size = each(1000, 1001)
+  with Exercise = Walker(Maze.ring(size).with_a_stuck_thread()) {
+    expect replay([]).ending == if size == 1000 { :stuck([1]) } else { :unfinished }
+  }
 }
 
 test "a replay that looks for a livelock checks its resets"

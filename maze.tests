@@ -75,6 +75,12 @@ pub fn Maze.of(targets: [List<Int>]) -> Maze {
 // Makes a maze in which one thread goes round and round.
 pub fn Maze.ring(size: Size) -> Maze { Maze.of(List.filled_by(size, room => [(room + 1) % size])) }
 
+// Returns the same maze, meant to run for ever, with one more thread that's always blocked.
+pub fn Maze.with_a_stuck_thread(self) -> Maze {
+  rooms = @rooms.map(room => Room { ..room, doors: room.doors + [:blocked] })
+  Maze { ..self, rooms, runs_forever: true }
+}
+
 // Returns each thread that can move, with the room that it leads to.
 pub fn Maze.exits(self, room: Int) -> List<(Int, Int)> {
   var exits = List<(Int, Int)>()

@@ -4,7 +4,7 @@ import ./behavior { Behavior, behaves_as, ends_rightly, shows_its_state }
 import ./bystanders { is_shortened_from, without_bystanders }
 import ./display
 import ./exercise { Exercise, Problem }
-import ./livelock { ends_in_a_livelock }
+import ./livelock { trap_after }
 import ./report { Failure, Options, Report, Verdict }
 import ./run { Run, gives_a_size }
 import ./search { Outcome, Plan, has_left_a_run_at, runs_made, search }
@@ -272,8 +272,8 @@ fn search_for_fewer(interruptions: Size, unskipped: Plan) -> Outcome fails Probl
 }
 
 // Resets the exercise, and steps the threads that the schedule names. It stops early if a check
-// fails. Given the state's size, it also says whether they end in a livelock. The exercise is left
-// as the last step left it.
+// fails. Given the state's size, it also says whether they end in a livelock or a stuck state. The
+// exercise is left as the last step left it.
 export fn replay(schedule: [Int]) -> Timeline fails Problem {
   claim if succeeds { result.is_marked_rightly() }
 
@@ -287,18 +287,16 @@ export fn replay(schedule: [Int]) -> Timeline fails Problem {
     if succeeds and behaves_as(behavior) { ends_rightly(result, behavior) }
   }
 
-  // After a livelock, some thread can always move, so nothing that follows can finish.
+  // After a livelock or a stuck state, some thread can always move, so nothing that follows can
+  // finish. No thread that's said to be stuck can ever move again.
   claim every behavior: Behavior {
-    if succeeds
-        and behaves_as(behavior)
-        and shows_its_state(behavior)
-        and result.ending is :livelock {
-      behavior.never_ends_after(result.schedule)
+    if succeeds and behaves_as(behavior) and shows_its_state(behavior) and result.ending.is_trap() {
+      behavior.is_trapped_after(result.schedule, result.ending)
     }
   }
 
   run = Run.replay(schedule)
-  Timeline.of(run, is_livelock: ends_in_a_livelock(run))
+  Timeline.of(run, trap_after(run))
 }
 
 // Returns the verdict in words, with a failure's timeline.

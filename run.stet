@@ -19,9 +19,21 @@ pub spec fn are_swappable(threads: [Next], first: Int, second: Int) -> Bool {
     and only_share_reads(a, b)
 }
 
-// How a run stands after its last step. In a deadlock, some thread is blocked and none can move. In
-// a livelock some thread can, but whatever steps follow, the exercise can return to the same state.
-pub type Ending = unfinished | passed | failed_check(Text) | deadlock | livelock
+// How a run stands after its last step.
+pub type Ending =
+  | unfinished
+  | passed
+  | failed_check(Text)
+  // Some thread is blocked, and none can move.
+  | deadlock
+  // Some thread can move, but whatever steps follow, the exercise can return to the same state.
+  | livelock
+  // The same, in an exercise that's meant to run for ever, with these threads blocked throughout.
+  // There's at least one, and they're in ascending order.
+  | stuck(List<Int>)
+
+// A trap is a failure in which some thread can always move.
+pub fn Ending.is_trap(self) -> Bool { self is :livelock | :stuck(_) }
 
 // A step that was taken. It's an interruption if another thread took the step before, and could
 // have gone on. A timeline adds one for each waiting thread, and only those can be spinning.
@@ -36,7 +48,7 @@ pub type Run {
   pub readonly threads: List<Next> = [],
   // The same, as it was before the last move.
   earlier_threads: List<Next> = [],
-  // It's never a livelock, since one run can't tell that from being unfinished.
+  // It's never a trap, since one run can't tell that from being unfinished.
   pub readonly ending: Ending = :unfinished,
   // A checksum of how the exercise describes its threads now.
   pub readonly checksum: u32 = 0,
@@ -60,7 +72,7 @@ pub spec fn Run.has_fitting_ending(self) -> Bool {
     :passed => @threads.all(next => next is :finished)
     :deadlock => not can_go_on and @threads.any(next => next is :blocked(_))
     :failed_check(_) => true
-    :livelock => false
+    :livelock | :stuck(_) => false
   }
 }
 

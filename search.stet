@@ -312,7 +312,7 @@ fn follow(branch: Branch, plan: Plan, first_state: [u8]) -> Walk fails Problem {
 fn end_of(run: Run, candidates: [Thread], plan: Plan) -> End? {
   match run.ending {
     :passed => :passed
-    :failed_check(_) | :deadlock | :livelock => :failed
+    :failed_check(_) | :deadlock | :livelock | :stuck(_) => :failed
     :unfinished if candidates.is_empty() => :redundant
     :unfinished if run.moves.size >= plan.max_steps => :too_long
     :unfinished => none

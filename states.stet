@@ -5,6 +5,7 @@
 
 part proofs/states
 
+import bitset { BitSet }
 import ./behavior { Behavior, State, behaves_as, shows_its_state }
 import ./exercise { Exercise, Problem }
 import ./run { Ending, Run, can_move }
@@ -16,6 +17,8 @@ pub data Node {
   checksum: u32,
   // The threads that can move.
   movers: List<Int>,
+  // The threads that are blocked, if any can move.
+  blocked: BitSet = BitSet(),
   // The state that each mover's step leads to, for those that have been tried.
   targets: List<Size> = [],
   bytes: ProofOnly<List<u8>> = proof_only([]),
@@ -28,7 +31,7 @@ fn Node.untried(self) -> Int? { @movers.get(@targets.size) }
 
 pub spec fn Node.state_in(self, behavior: Behavior) -> State { behavior.state_with(@bytes) }
 
-pub spec fn describes(ending: Ending, movers: [Int], state: State) -> Bool {
+pub spec fn describes(ending: Ending, movers: [Int], blocked: BitSet, state: State) -> Bool {
   opaque
 
   (ending is :failed_check(_) | :deadlock) == state.is_failure()
@@ -37,12 +40,13 @@ pub spec fn describes(ending: Ending, movers: [Int], state: State) -> Bool {
     and every thread: Int {
       movers.has(thread) == (state.can_go_on() and can_move(state.threads, thread))
     }
+    and every thread: Int { blocked.has(thread) == state.holds_up(thread) }
 }
 
 // Says that each node is like its state, and that each step that was tried leads where it should.
 pub spec fn mirrors(nodes: [Node], behavior: Behavior) -> Bool {
   every node in nodes {
-    describes(node.ending, node.movers, node.state_in(behavior))
+    describes(node.ending, node.movers, node.blocked, node.state_in(behavior))
       and node.targets.size <= node.movers.size
       and every rank, target in node.targets {
         target < nodes.size
@@ -201,6 +205,7 @@ fn States.recognize(edit self, run: Run, max_states: Int) -> Size? fails Problem
     ending: run.ending,
     checksum: run.checksum,
     movers: movers_of(run),
+    blocked: blocked_in(run),
     bytes: proof_only(bytes),
   })
 
@@ -219,6 +224,20 @@ fn movers_of(run: Run) -> List<Int> {
   }
 
   movers
+}
+
+fn blocked_in(run: Run) -> BitSet {
+  claim every thread: Int {
+    result.has(thread)
+      == (run.ending is :unfinished and run.threads.get(thread) is some(:blocked(_)))
+  }
+
+  var blocked = BitSet()
+  for thread, next in run.threads {
+    if run.ending is :unfinished and next is :blocked(_) { blocked.add(thread) }
+  }
+
+  blocked
 }
 
 // Replays a schedule that was pieced together from a visit's steps. It can only stop short if equal

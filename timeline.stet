@@ -25,7 +25,7 @@ pub data Timeline {
   interruptions: Size,
   // The steps that were taken, in order.
   events: List<Event>,
-  // In a deadlock or a livelock, the next step of each thread that hasn't finished.
+  // In a deadlock, a livelock or a stuck state, the next step of each thread that hasn't finished.
   waiting: List<Event>,
 }
 
@@ -50,18 +50,18 @@ spec fn has_right_marks(events: [Event]) -> Bool {
 // Says that an access is marked exactly when it conflicts with another thread's in the timeline.
 pub spec fn Timeline.is_marked_rightly(self) -> Bool { has_right_marks(@events + @waiting) }
 
-pub fn Timeline.of(run: Run, is_livelock: Bool = false) -> Timeline {
+pub fn Timeline.of(run: Run, trap: Ending? = none) -> Timeline {
   claim result.is_marked_rightly()
-  claim result.ending == if is_livelock { :livelock } else { run.ending }
+  claim result.ending == (trap else run.ending)
   claim result.schedule == run.schedule()
   claim result.interruptions == run.interruptions()
   claim shows(result.events, run.moves)
-  claim shows(result.waiting, waiting_moves(run, is_livelock))
+  claim shows(result.waiting, waiting_moves(run, trap is not none))
 
-  var events = mark_conflicts(run.moves + waiting_moves(run, is_livelock))
+  var events = mark_conflicts(run.moves + waiting_moves(run, trap is not none))
   waiting = events.split_off(run.moves.size)
   Timeline {
-    ending: if is_livelock { :livelock } else { run.ending },
+    ending: trap else run.ending,
     schedule: run.schedule(),
     interruptions: run.interruptions(),
     events,
@@ -69,23 +69,23 @@ pub fn Timeline.of(run: Run, is_livelock: Bool = false) -> Timeline {
   }
 }
 
-// Returns the next step of each unfinished thread, in a deadlock or a livelock.
-fn waiting_moves(run: Run, is_livelock: Bool) -> List<Move> {
-  spec is_stuck = is_livelock or run.ending is :deadlock
+// Returns the next step of each unfinished thread, in a deadlock or a trap.
+fn waiting_moves(run: Run, is_trapped: Bool) -> List<Move> {
+  spec are_waiting = is_trapped or run.ending is :deadlock
 
   claim every move in result {
     spec next = if move.is_spinning { Next.ready(move.step) } else { Next.blocked(move.step) }
-    is_stuck and run.threads.get(move.thread) == next
+    are_waiting and run.threads.get(move.thread) == next
   }
 
   claim every thread, next in run.threads {
-    if is_stuck and next is not :finished {
+    if are_waiting and next is not :finished {
       any move in result { move.thread == thread }
     }
   }
 
   var moves = List<Move>()
-  if is_livelock or run.ending is :deadlock {
+  if is_trapped or run.ending is :deadlock {
     for thread, next in run.threads {
       if next is :ready(step) | :blocked(step) {
         moves.push(Move { thread, step, is_interruption: false, is_spinning: next is :ready(_) })

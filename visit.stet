@@ -4,7 +4,7 @@ part proofs/visit
 
 import ./behavior { Behavior, behaves_as, ends_rightly, shows_its_state }
 import ./exercise { Exercise, Problem }
-import ./livelock { can_always_finish, ends_in_a_livelock, livelock_sizes, max_livelock_states }
+import ./livelock { can_always_finish, trap_after, livelock_sizes, max_livelock_states }
 import ./report { Failure, Options, Report, Verdict, Visit }
 import ./routes { Routes, maps, no_schedule_is_missed }
 import ./run { Run }
@@ -16,12 +16,12 @@ import ./timeline { Timeline }
 data Earlier { verdict: Verdict, was_search_correct: Bool, control: Run? }
 
 // Says that a timeline is a failure's, and that the latest replay was of its schedule, to the same
-// end. For a livelock, it also passed the test that `replay` makes.
+// end. A trap is the one that `replay` would give.
 pub spec fn was_replayed(timeline: Timeline) -> Bool {
   last Run.replay(schedule) returned again
     and schedule == timeline.schedule
-    and if timeline.ending is :livelock {
-      any ends_in_a_livelock(run) returned true { run == again }
+    and if timeline.ending.is_trap() {
+      any trap_after(run) returned trap { run == again and trap == timeline.ending }
     } else {
       timeline.ending is :failed_check(_) | :deadlock and again.ending == timeline.ending
     }
@@ -68,7 +68,7 @@ spec fn may_follow(
     or (timeline.is_marked_rightly()
       and timeline.schedule.size <= max_steps
       and if failure.was_missed_by_skipping {
-        was_search_correct and timeline.ending is not :livelock
+        was_search_correct and not timeline.ending.is_trap()
       })
 }
 
@@ -245,13 +245,13 @@ fn simplest_livelock(nodes: [Node], scope: Scope, control: Run?) -> Failure? fai
 
   routes = Routes.through(nodes)
   run = run_to(is_small, routes, scope)
-  if not ends_in_a_livelock(run) { fail :hidden_state }
+  trap = trap_after(run) else fail :hidden_state
   run.confirm_against(control)
 
   // A livelock that's too large to show is still a way to fail.
   fewest = routes.fewest_interruptions(sizes.map(it => it is not none))
   Failure {
-    timeline: Timeline.of(run, is_livelock: true),
+    timeline: Timeline.of(run, trap),
     has_fewest_interruptions: fewest == run.interruptions(),
   }
 }
