@@ -147,6 +147,21 @@ pub spec fn Behavior.is_blocked_for_good(self, thread: Int, schedule: [Int]) -> 
   }
 }
 
+pub spec fn Behavior.never_blocks_for_good(self) -> Bool {
+  opaque
+
+  every schedule: List<Int> {
+    every thread: Int {
+      not (@can_run(schedule) and @is_blocked_for_good(thread, schedule))
+    }
+  }
+}
+
+// Says that no schedule leads to a livelock, or if it's meant to run for ever, to a stuck state.
+pub spec fn Behavior.has_no_trap(self, runs_forever: Bool) -> Bool {
+  if runs_forever { @never_blocks_for_good() } else { @can_always_finish() }
+}
+
 // Says that nothing ends after this schedule, and that no thread which the trap lists moves again.
 pub spec fn Behavior.is_trapped_after(self, schedule: [Int], trap: Ending) -> Bool {
   @never_ends_after(schedule)

@@ -268,6 +268,13 @@ test "so does a maze whose steps name nothing" (seed: u64, max_runs: Tight, max_
   }
 }
 
+test "so does one that may get stuck" (seed: u64) {
+  set_time_limit(120s)
+  with Exercise = Walker(Maze { ..Maze.generate_endless(seed), names_a_variable: false }) {
+    _ = expect_due_report(Options { max_runs: 1, max_steps: 15, tries_every_order: true })
+  }
+}
+
 // Without this, a change to the generator could leave that test with nothing to leave out.
 test "the generated programs' bystanders meet every fate" {
   var fates = List<Fate>()

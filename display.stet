@@ -2,7 +2,7 @@
 
 import unicode
 import ./exercise { Problem }
-import ./livelock { max_livelock_states }
+import ./livelock { max_trap_states }
 import ./report { Failure, Limit, Report, Visit }
 import ./timeline { Event, Timeline }
 
@@ -18,13 +18,14 @@ pub fn report_text(report: Report) -> Text {
 
 fn visit_text(report: Report) -> Text {
   states = report.states.with_noun("state")
+  trap = if report.runs_forever { "stuck state" } else { "livelock" }
   match report.visit {
     :not_made => ""
     :complete => "The visit was complete, with {states}.\n"
     :stopped_by_max_states => "max_states stopped the visit, after {states}.\n"
     :stopped_by_max_steps => "max_steps stopped the visit, after {states}.\n"
-    :livelock_too_large => "The visit of {states} found a livelock that's too large to show, since "
-      + "it can reach over {max_livelock_states.with_commas()} of them.\n"
+    :livelock_too_large => "The visit of {states} found a {trap} that's too large to show, since "
+      + "it can reach over {max_trap_states.with_commas()} of them.\n"
   }
 }
 

@@ -295,6 +295,12 @@ test "a visit that settles nothing has its own advice, and a line to say why" {
     == "Cut short: 1 order passed, in 3 runs, but others weren't tried and may fail.\n{advice}\n{line}"
 }
 
+test "what's too large is called a stuck state if the exercise is meant to run for ever" {
+  report = Report { verdict: :cut_short(:max_steps), runs: 1, orders_passed: 0, runs_forever: true }
+  text = report_text(Report { ..report, visit: :livelock_too_large })
+  expect text.contains("found a stuck state that's too large") and not text.contains("livelock")
+}
+
 expect problem_text(:bad_limit(:visit)) == "max_states has to be at least 0.\n"
 
 test "an access that conflicts with nothing has no mark" with Exercise = Machine(two_flags) {

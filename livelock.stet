@@ -12,7 +12,7 @@ import ./states {
 }
 
 // A trap that can reach more states than this isn't given, so that a replay's work is bounded.
-pub const max_livelock_states = 1000
+pub const max_trap_states = 1000
 
 // Returns the trap that a run has ended in, if any, by visiting what can follow it. It leaves the
 // exercise at the end of the run.
@@ -32,7 +32,7 @@ pub fn trap_after(run: Run) -> Ending? fails Problem {
   states = States.visit(Scope {
     first_state: run.first_state,
     schedule: run.schedule(),
-    max_states: max_livelock_states,
+    max_states: max_trap_states,
     max_steps: Int.max_value(),
   })
 
@@ -68,6 +68,35 @@ pub fn can_always_finish(nodes: [Node]) -> Bool {
   all_states.all(state => finishing.has(state))
 }
 
+// Returns whether each thread that's blocked can always get to a state in which it isn't.
+pub fn can_always_unblock(nodes: [Node]) -> Bool {
+  claim every behavior: Behavior {
+    if result
+        and are_complete(nodes)
+        and mirrors(nodes, behavior)
+        and leads_to([], 0, nodes, behavior) {
+      behavior.never_blocks_for_good()
+    }
+  }
+
+  if nodes.all(node => node.blocked.is_empty()) { return true }
+
+  // A thread stays a suspect in a state for as long as it's one in all those that come next.
+  var suspects = nodes.map(node => node.blocked)
+  var changed = List.filled_by(nodes.size, state => Int(state))
+  sources = sources_of(nodes)
+  while changed.pop() is some(state) {
+    remaining = copy suspects[state]
+    for source in sources[state] {
+      if remaining.has_all(suspects[source]) { continue }
+      suspects[source].retain_all(remaining)
+      changed.push(source)
+    }
+  }
+
+  suspects.all(threads => threads.is_empty())
+}
+
 spec fn has_step(nodes: [Node], source: Int, target: Int) -> Bool {
   nodes.get(source) is some(node) and any it in node.targets { it == target }
 }
@@ -90,8 +119,8 @@ fn sources_of(nodes: [Node]) -> List<List<Int>> {
   sources
 }
 
-// For each state of a complete visit that's a livelock, returns how many states it can reach.
-pub fn livelock_sizes(nodes: [Node]) -> List<Size?> {
+// For each state of a complete visit that's a trap, returns how many states it can reach.
+pub fn trap_sizes(nodes: [Node], runs_forever: Bool) -> List<Size?> {
   var sizes = List<Size?>.filled(nodes.size, none)
   components = graph_of(nodes).strongly_connected_components()
   for label in 0..components.count {
@@ -101,12 +130,17 @@ pub fn livelock_sizes(nodes: [Node]) -> List<Size?> {
         and nodes[state].targets.all(target => components.labels[target] == label)
     })
 
-    if has_no_way_out {
+    if has_no_way_out and (not runs_forever or share_a_blocked_thread(members, nodes)) {
       for state in members { sizes[state] = members.size }
     }
   }
 
   sizes
+}
+
+fn share_a_blocked_thread(states: [u32], nodes: [Node]) -> Bool {
+  nodes[states[0]].blocked.list()
+    .any(thread => states.all(state => nodes[state].blocked.has(thread)))
 }
 
 fn graph_of(nodes: [Node]) -> graph.Graph {

@@ -82,14 +82,14 @@ export fn explore(options: Options) -> Report fails Problem {
     not options.tries_every_order and result.extra_runs == options.max_extra_runs
   }
 
-  // If it says that every state was visited, no schedule fails, and it can finish from every state
-  // unless it's meant to run for ever.
+  // If it says that every state was visited, no schedule fails, and it can finish from every
+  // state. If it's meant to run for ever, then instead no thread is ever blocked for good.
   claim every behavior: Behavior {
     if succeeds
         and behaves_as(behavior)
         and shows_its_state(behavior)
         and result.verdict is :correct(:every_state) {
-      behavior.never_fails() and (result.ignores_livelocks or behavior.can_always_finish())
+      behavior.never_fails() and behavior.has_no_trap(result.ignores_livelocks)
     }
   }
 

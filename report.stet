@@ -34,11 +34,12 @@ pub type Visit =
   | complete
   | stopped_by_max_states
   | stopped_by_max_steps
-  // It was complete, and all it found were livelocks that can reach over 1,000 states.
+  // It was complete, and all it found were livelocks or stuck states that can reach over 1,000
+  // states.
   | livelock_too_large
 
 pub data Failure {
-  // It ends in a failed check, a deadlock or a livelock.
+  // It ends in a failed check, a deadlock, a livelock or a stuck state.
   timeline: Timeline,
   // No failing schedule has fewer interruptions. It's false if a limit kept that from being shown.
   has_fewest_interruptions: Bool,
@@ -74,4 +75,6 @@ pub data Report {
   visit: Visit = :not_made,
   // It's correct, but no livelocks were looked for, since it's meant to run for ever.
   ignores_livelocks: Bool = false,
+  // It gives a size and is meant to run for ever, so it has stuck states in place of livelocks.
+  runs_forever: Bool = false,
 }

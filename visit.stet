@@ -4,7 +4,7 @@ part proofs/visit
 
 import ./behavior { Behavior, behaves_as, ends_rightly, shows_its_state }
 import ./exercise { Exercise, Problem }
-import ./livelock { can_always_finish, trap_after, livelock_sizes, max_livelock_states }
+import ./livelock { can_always_finish, can_always_unblock, max_trap_states, trap_after, trap_sizes }
 import ./report { Failure, Options, Report, Verdict, Visit }
 import ./routes { Routes, maps, no_schedule_is_missed }
 import ./run { Run }
@@ -47,8 +47,7 @@ pub spec fn is_true_of(failure: Failure, behavior: Behavior) -> Bool {
 spec fn holds_of(verdict: Verdict, behavior: Behavior, runs_forever: Bool) -> Bool {
   match verdict {
     :failure(failure) => is_true_of(failure, behavior)
-    :correct(:every_state) =>
-      behavior.never_fails() and (runs_forever or behavior.can_always_finish())
+    :correct(:every_state) => behavior.never_fails() and behavior.has_no_trap(runs_forever)
     else => true
   }
 }
@@ -118,7 +117,11 @@ pub fn conclude(on_runs: Report, outcome: Outcome, control: Run?, options: Optio
     report = Report { ..on_runs, verdict, visit, states: states.nodes.size }
   }
 
-  Report { ..report, ignores_livelocks: runs_forever and report.verdict is :correct(_) }
+  Report {
+    ..report,
+    runs_forever,
+    ignores_livelocks: runs_forever and report.verdict is :correct(_),
+  }
 }
 
 fn extent_of(states: States) -> Visit {
@@ -165,9 +168,16 @@ fn judge(states: States, scope: Scope, earlier: Earlier, runs_forever: Bool) -> 
   }
 
   if extent is not :complete { return (earlier.verdict, extent) }
-  if runs_forever or can_always_finish(states.nodes) { return (:correct(:every_state), extent) }
 
-  failure = simplest_livelock(states.nodes, scope, earlier.control) else {
+  has_no_trap = if runs_forever {
+    can_always_unblock(states.nodes)
+  } else {
+    can_always_finish(states.nodes)
+  }
+
+  if has_no_trap { return (:correct(:every_state), extent) }
+
+  failure = simplest_trap(states.nodes, scope, earlier.control, runs_forever) else {
     verdict: Verdict = if earlier.verdict is :correct(_) {
       :cut_short(:max_steps)
     } else {
@@ -219,8 +229,9 @@ fn simplest_failure(states: States, scope: Scope, earlier: Earlier) -> Failure f
   }
 }
 
-// Returns none if every livelock is too large.
-fn simplest_livelock(nodes: [Node], scope: Scope, control: Run?) -> Failure? fails Problem {
+// Returns none if every trap is too large.
+fn simplest_trap(nodes: [Node], scope: Scope, control: Run?, runs_forever: Bool) -> Failure?
+    fails Problem {
   claim if succeeds and result is some(it) { was_replayed(it.timeline) }
   claim if succeeds and result is some(it) {
     it.timeline.is_marked_rightly()
@@ -239,8 +250,8 @@ fn simplest_livelock(nodes: [Node], scope: Scope, control: Run?) -> Failure? fai
     }
   }
 
-  sizes = livelock_sizes(nodes)
-  is_small = sizes.map(it => it is some(size) and size <= max_livelock_states)
+  sizes = trap_sizes(nodes, runs_forever)
+  is_small = sizes.map(it => it is some(size) and size <= max_trap_states)
   if not is_small.has(true) { return none }
 
   routes = Routes.through(nodes)
@@ -248,7 +259,7 @@ fn simplest_livelock(nodes: [Node], scope: Scope, control: Run?) -> Failure? fai
   trap = trap_after(run) else fail :hidden_state
   run.confirm_against(control)
 
-  // A livelock that's too large to show is still a way to fail.
+  // A trap that's too large to show is still a way to fail.
   fewest = routes.fewest_interruptions(sizes.map(it => it is not none))
   Failure {
     timeline: Timeline.of(run, trap),

@@ -132,24 +132,35 @@ test "a livelock of over 1,000 states leaves a search cut short" {
   }
 }
 
-test "one that the runs never met cuts it short too" {
-  // Only if thread 1 goes first does thread 0 go round and round.
+test "a trap that large cuts it short even if the runs never met it" {
+  // Only if thread 1 goes first does thread 0 go round and round, while thread 1 is blocked.
   start: List<List<Int>> = [[1, 3], [-1, 2], [-1, -1]]
-  maze = Maze.of(start + List<List<Int>>.filled_by(1001, at => [3 + (at + 1) % 1001, -1]))
-  with Exercise = Walker(Maze { ..maze, names_a_variable: false }) {
+  var maze = Maze.of(start + List<List<Int>>.filled_by(1001, at => [3 + (at + 1) % 1001, -1]))
+  for edit room in maze.rooms[3..] { room.doors[1] = :blocked }
+  with Exercise =
+      Walker(Maze { ..maze, names_a_variable: false, runs_forever: each(false, true) }) {
     max_runs = each(1, 2)
     report = explore(Options { max_runs, max_steps: 2000, max_extra_runs: 0 })
     expect report.verdict == :cut_short(if max_runs == 1 { :max_runs } else { :max_steps })
-    expect report.visit == :livelock_too_large
+    expect report.visit == :livelock_too_large and not report.ignores_livelocks
   }
 }
 
-test "a small livelock is reported beside a large one, and is only simplest if it is" {
+test "a loop that large is correct if its blocked thread can move in just one state" {
+  var maze = Maze.ring(1001).with_a_stuck_thread()
+  maze.rooms[500].doors[1] = :to(500)
+  with Exercise = Walker(maze) {
+    report = explore(Options { max_runs: 1, max_steps: 2000, max_extra_runs: 0 })
+    expect report.verdict == :correct(:every_state) and report.states == 1001
+  }
+}
+
+test "a small trap is reported beside a large one, and is only simplest if it is" {
   is_large_simpler = each(false, true)
   fork: List<Int> = if is_large_simpler { [3, 2] } else { [2, 3] }
   start: List<List<Int>> = [[1, -1], fork, [2, -1]]
   maze = Maze.of(start + List<List<Int>>.filled_by(1001, at => [3 + (at + 1) % 1001, -1]))
-  with Exercise = Walker(maze) {
+  with Exercise = Walker(each(maze, maze.with_a_stuck_thread())) {
     failure = failure_of(explore(Options { max_steps: 2000, max_extra_runs: 0 }))
     expect failure.timeline.schedule == if is_large_simpler { [0, 1] } else { [0, 0] }
     expect failure.has_fewest_interruptions != is_large_simpler
@@ -197,6 +208,7 @@ fn expect_due_report(maze: Maze, options: Options) {
   report = explore_whole(options)
   expect report.runs == earlier.runs and report.extra_runs == earlier.extra_runs
   expect report.orders_passed == earlier.orders_passed
+  expect report.runs_forever == maze.runs_forever
   expect report.ignores_livelocks == (maze.runs_forever and report.verdict is :correct(_))
 
   if report.verdict is :failure(failure) {

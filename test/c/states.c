@@ -358,10 +358,16 @@ static void test_crossed_locks_beside_a_ticker(void) {
     explore(&crossing, &defaults);
     EXPECT(strstr(text, "Stuck: these threads are blocked for good: 0 1\n") == text);
     EXPECT(has_schedule("01") && visited(again ? 10 : 19, reorder_Visit_complete));
+    EXPECT(fails(reorder_Ending_stuck, 1));
+
+    reorder_IntList stuck = failure->timeline.ending.stuck;
+    EXPECT(stuck.size == 2 && stuck.data[0] == 0 && stuck.data[1] == 1);
 
     reorder_EventList waiting = failure->timeline.waiting;
     EXPECT(waiting.size == 3);
     for (int at = 0; at < 3; at++) EXPECT(waiting.data[at].is_spinning == (at == 2));
+    EXPECT(ending_of(&crossing, "01") == reorder_Ending_stuck);
+    EXPECT(ending_of(&crossing, "012") == reorder_Ending_stuck);
     EXPECT(ending_of(&crossing, "0") == reorder_Ending_unfinished);
     EXPECT(ending_of(&crossing, "00") == reorder_Ending_unfinished);
   }
