@@ -147,12 +147,23 @@ pub spec fn Behavior.is_blocked_for_good(self, thread: Int, schedule: [Int]) -> 
   }
 }
 
+pub spec data Wait { thread: Size, states: List<State> }
+
+// Says that the thread is blocked in each of the states, and that no step leads out of them.
+pub spec fn Behavior.is_endless(self, wait: Wait) -> Bool {
+  every state in wait.states {
+    state.holds_up(wait.thread) and every mover: Int {
+      if can_move(state.threads, mover) { wait.states.has(@step(state, mover)) }
+    }
+  }
+}
+
 pub spec fn Behavior.never_blocks_for_good(self) -> Bool {
   opaque
 
   every schedule: List<Int> {
-    every thread: Int {
-      not (@can_run(schedule) and @is_blocked_for_good(thread, schedule))
+    every wait: Wait {
+      if @can_run(schedule) and @is_endless(wait) { not wait.states.has(@state_after(schedule)) }
     }
   }
 }

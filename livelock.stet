@@ -3,8 +3,9 @@
 
 part proofs/livelock
 
+import bitset { BitSet }
 import graph
-import ./behavior { Behavior, behaves_as, shows_its_state }
+import ./behavior { Behavior, Wait, behaves_as, shows_its_state }
 import ./exercise { Exercise, Problem }
 import ./run { Ending, Run }
 import ./states {
@@ -46,6 +47,7 @@ pub fn trap_after(run: Run) -> Ending? fails Problem {
 
   threads = List.filled_by(run.threads.size, thread => Int(thread))
   stuck = threads.filter(thread => states.nodes.all(node => node.blocked.has(thread)))
+  proof they_stay_blocked(states.nodes, run.movers(), stuck)
   if stuck.is_empty() { none } else { :stuck(stuck) }
 }
 
@@ -79,21 +81,29 @@ pub fn can_always_unblock(nodes: [Node]) -> Bool {
     }
   }
 
-  if nodes.all(node => node.blocked.is_empty()) { return true }
-
   // A thread stays a suspect in a state for as long as it's one in all those that come next.
   var suspects = nodes.map(node => node.blocked)
+  proof a_waiter_is_blocked(nodes)
+  proof no_suspect_is_missed(suspects, nodes)
+  if suspects.all(threads => threads.is_empty()) { return true }
+
   var changed = List.filled_by(nodes.size, state => Int(state))
   sources = sources_of(nodes)
   while changed.pop() is some(state) {
+    invariant cover_every_wait(suspects, nodes)
+
     remaining = copy suspects[state]
     for source in sources[state] {
+      invariant cover_every_wait(suspects, nodes)
+
       if remaining.has_all(suspects[source]) { continue }
+      proof a_wait_goes_on(nodes, source, state)
       suspects[source].retain_all(remaining)
       changed.push(source)
     }
   }
 
+  proof no_suspect_is_missed(suspects, nodes)
   suspects.all(threads => threads.is_empty())
 }
 

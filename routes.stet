@@ -69,7 +69,7 @@ pub spec fn Routes.has(self, state: Int, max_interruptions: Int) -> Bool {
 }
 
 pub fn Routes.through(nodes: [Node]) -> Routes {
-  claim result.nodes == nodes
+  claim identical(result.nodes, nodes)
 
   var all: List<Route> = [Route {}], fewest = Map<(Size, Int), Size>(), done = 0
   while done < all.size {

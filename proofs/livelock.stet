@@ -1,4 +1,4 @@
-// Why a visit's states say whether the exercise can finish.
+// Why a visit's states say whether the exercise can finish, and which threads are stuck.
 
 part of livelock
 
@@ -62,6 +62,87 @@ proof fn all_can_finish(nodes: [Node], order: [Int]) {
     prove every schedule: List<Int> {
       if behavior.can_run(schedule) {
         behavior.can_finish(behavior.state_after(schedule), order.size)
+      }
+    } by {
+      a_complete_visit_misses_nothing(nodes, behavior, [], schedule)
+    }
+  }
+}
+
+proof fn they_stay_blocked(nodes: [Node], start: [Int], threads: [Int]) {
+  require every thread in threads {
+    every node in nodes { node.blocked.has(thread) }
+  }
+
+  claim every behavior: Behavior {
+    if are_complete(nodes) and mirrors(nodes, behavior) and leads_to(start, 0, nodes, behavior) {
+      every thread in threads { behavior.is_blocked_for_good(thread, start) }
+    }
+  } by {
+    prove every longer: List<Int> {
+      if start.is_prefix_of(longer) and behavior.can_run(longer) {
+        every thread in threads { behavior.state_after(longer).holds_up(thread) }
+      }
+    } by {
+      a_complete_visit_misses_nothing(nodes, behavior, start, longer)
+    }
+  }
+}
+
+// Says that the state with this number is part of a wait that never ends.
+spec fn is_part_of(wait: Wait, number: Int, nodes: [Node], behavior: Behavior) -> Bool {
+  are_complete(nodes)
+    and mirrors(nodes, behavior)
+    and behavior.is_endless(wait)
+    and nodes.get(number) is some(node)
+    and wait.states.has(node.state_in(behavior))
+}
+
+// Says that a thread which is blocked for good in a state is one of that state's suspects.
+spec fn cover_every_wait(suspects: [BitSet], nodes: [Node]) -> Bool {
+  suspects.size == nodes.size and every behavior: Behavior {
+    every wait: Wait {
+      every number, threads in suspects {
+        if is_part_of(wait, number, nodes, behavior) { threads.has(wait.thread) }
+      }
+    }
+  }
+}
+
+proof fn a_waiter_is_blocked(nodes: [Node]) {
+  claim every behavior: Behavior {
+    every wait: Wait {
+      every number, node in nodes {
+        if is_part_of(wait, number, nodes, behavior) { node.blocked.has(wait.thread) }
+      }
+    }
+  }
+}
+
+proof fn a_wait_goes_on(nodes: [Node], source: Int, target: Int) {
+  require has_step(nodes, source, target)
+  claim every behavior: Behavior {
+    every wait: Wait {
+      if is_part_of(wait, source, nodes, behavior) { is_part_of(wait, target, nodes, behavior) }
+    }
+  }
+}
+
+proof fn no_suspect_is_missed(suspects: [BitSet], nodes: [Node]) {
+  require cover_every_wait(suspects, nodes)
+  claim every behavior: Behavior {
+    if suspects.all(threads => threads.is_empty())
+        and are_complete(nodes)
+        and mirrors(nodes, behavior)
+        and leads_to([], 0, nodes, behavior) {
+      behavior.never_blocks_for_good()
+    }
+  } by {
+    prove every schedule: List<Int> {
+      if behavior.can_run(schedule) {
+        every wait: Wait {
+          if behavior.is_endless(wait) { not wait.states.has(behavior.state_after(schedule)) }
+        }
       }
     } by {
       a_complete_visit_misses_nothing(nodes, behavior, [], schedule)
