@@ -12,7 +12,7 @@ None.
 5. Skipping equivalent orders never hides a failure that some order has, if the steps name every
    shared variable that they touch.
 6. If a report says that its schedule has the fewest interruptions, no failing schedule has fewer.
-   Schedules that lead to a livelock count only if the report is of one.
+   Schedules that lead to a livelock or a stuck state count only if the report is of one.
 7. An access is marked exactly when it conflicts with another thread's access in the timeline.
 8. If a report says that every order was tried, no schedule fails, whatever the steps say that they
    touch.
@@ -22,13 +22,15 @@ None.
 11. If a report says correct because every state was visited, no schedule of any length fails, and
     the exercise can finish from every reachable state, unless it's meant to run for ever.
 12. A reported livelock replays to a livelock, and nothing that follows it can finish.
-13. An exercise that gives no size gets no visit and no livelock, and its text mentions neither.
+13. An exercise that gives no size gets no visit, livelock or stuck state, and its text mentions none.
 14. The library never writes an exercise's state.
 15. When bystanders are left out, a thread with a marked access keeps all of its steps, and the steps
     that remain keep their order and their marks.
 16. Leaving bystanders out changes nothing in a report that has none.
-17. After a complete visit, an exercise that can reach a livelock, of any size, is never called
-    correct.
+17. After a complete visit, an exercise that can reach a stuck state or a livelock, of any size, is
+    never called correct.
+18. A schedule that's reported as stuck replays as stuck, and no thread that it lists can ever move
+    again.
 
 ## Other rules
 - An interruption is a switch away from a thread that could have taken another step. A switch after
@@ -70,6 +72,9 @@ None.
   the one with the fewest that fits. Of those with equally few, it reports a shortest.
 - A failure from a visit that isn't complete is only said to have the fewest if it has none.
 - A report of a livelock doesn't say "fewest" if one that's too large takes fewer interruptions.
+- Each of these rules about livelocks holds of stuck states too. One that's too large has the same
+  `visit`, `livelock_too_large`. The report's `runs_forever` tells the two apart, and so does its text.
+- A replay only looks for a stuck state if some thread is blocked at its end.
 - A livelock is never said to have been missed by skipping.
 - If a visit reaches both its limits, its report names `max_states`.
 - A replay has no options, so it looks for a livelock whatever `max_states` and `max_steps` were.

@@ -4,7 +4,7 @@ A library for C that makes a race condition happen on demand. You write an exerc
 simulated threads that each take one step at a time. The library tries the orders in which those
 steps could run, skips the ones that are equivalent, and shows a failing order with as few
 interruptions as it can find. Given the size of an exercise's state, it also judges threads that
-spin, and finds livelocks.
+spin, and finds livelocks and threads that are blocked for good.
 
 ## Try it
 
@@ -109,8 +109,8 @@ would have been, and a replay shows every step that it takes.
 
 A reported schedule has to replay to the same failure, so the library tries the shorter one first.
 A bystander stays in these cases, and the line doesn't name it.
-- The failure is a deadlock, a livelock or a failed `check_end`, which only comes once the bystander
-  has finished. To have a race shown without its bystanders, catch it in `check_step`.
+- The failure is a deadlock, a livelock, a stuck state or a failed `check_end`, which only comes once
+  the bystander has finished. To have a race shown without its bystanders, catch it in `check_step`.
 - `check_step`, its message or another thread's steps depend on what the bystander did.
 - The report says that its interruptions are the fewest, and there would be more without it.
 
@@ -143,8 +143,8 @@ if a failure is already known to have the fewest interruptions.
 - A failed check or a deadlock that it finds is reported, unless the earlier failure has no more
   interruptions. After a complete visit the failure has the fewest, unless that would take more than
   `max_steps` steps. `was_missed_by_skipping` is set as it is for an extra run.
-- A complete visit with no failure or livelock makes the verdict correct, even if the runs were cut
-  short.
+- A complete visit with no failure, livelock or stuck state makes the verdict correct, even if the runs
+  were cut short.
 - If all that it finds is too large to report, a correct verdict becomes cut short by `max_steps`.
 - Otherwise the earlier verdict stands.
 
@@ -156,7 +156,7 @@ The report's `states` counts the distinct states that were visited, and its `vis
 | `complete` | Every state was visited |
 | `stopped_by_max_states` | There are more states than that |
 | `stopped_by_max_steps` | A state that can go on takes at least that many steps to reach |
-| `livelock_too_large` | It was complete, but each livelock that it found is too large to report |
+| `livelock_too_large` | It was complete, but each livelock or stuck state that it found is too large to report |
 
 The promise has limits, and the library can only partly check it.
 - **Padding counts.** The library compares bytes, and C needn't set those between or after a struct's
@@ -168,7 +168,7 @@ The promise has limits, and the library can only partly check it.
   If a visit sees equal bytes with different descriptions or check results, or sees them lead to
   different states, the exercise is refused with `reorder_Problem_hidden_state`. Descriptions are
   compared by a checksum. If it sees no such sign, two states pass for one, so it may miss a failure
-  or report a false livelock.
+  or report a false livelock or stuck state.
 
 ## Livelocks
 
@@ -182,6 +182,19 @@ set. A replay that ends in a livelock says so too. Neither gives one that can re
 
 Set `.runs_forever = true`, beside the size, if the exercise is meant never to finish. It then has no
 livelocks, and a correct report says that none were looked for, and sets `ignores_livelocks`.
+
+## Stuck threads
+
+In an exercise that's meant to run for ever, a state is stuck if it would otherwise be a livelock, and
+some one thread is blocked there and in every state that can follow. That's a failure, which begins:
+
+    Stuck: these threads are blocked for good: 0 1
+
+It's found, chosen, shown and replayed as a livelock is, with the same limit of 1,000 states. Its
+timeline has `reorder_Ending_stuck`, and `ending.stuck` lists the threads in ascending order.
+
+The library can't tell whether such a wait was intended, so it always counts. A thread that spins for
+good doesn't count, so describe a thread that's waiting as blocked.
 
 ## Limits
 
@@ -232,7 +245,7 @@ These are proved of the library, whatever an exercise does.
 - "Correct" only rests on the reads and writes if `tries_every_order` is off and the extra runs were
   used up.
 - A failure is only reported after its schedule has been replayed to the same ending, and a livelock
-  after it has passed the test that a replay makes. That's checked on every call.
+  or a stuck state after it has passed the test that a replay makes. That's checked on every call.
 - Only bystanders are left out of a failure, and the fields say which and how many steps. The other
   steps keep their order and their marks, and the ending is the same, which is checked on every call.
   Nothing else in a report changes but the interruptions, and nothing at all if there's no bystander.
@@ -242,15 +255,16 @@ These are proved of the library, whatever an exercise does.
   only called cut short by a limit that it or an extra run reached, or by a visit that found something
   too large to report.
 - A replay's timeline has just the steps that it was given, and only stops early at a failed check.
-  Given a size, a replay may also reset the exercise and take other steps, to look for a livelock.
+  Given a size, a replay may also reset the exercise and take other steps, to look for a livelock or
+  a stuck state.
 
 These are proved for any exercise whose runs repeat, so that the same steps after a reset always get
 the same answers. behavior.stet defines that, and what it means for a schedule to fail. If it gives a
 size, they also suppose that equal bytes are the same state.
 - A reported schedule has as many interruptions as the report says. If it's said to fail a check or
   to deadlock, it does, and so does any replay of it that isn't refused.
-- After a livelock that's reported or replayed, some thread can always move and no check fails, so
-  nothing that follows can finish.
+- After a livelock or a stuck state that's reported or replayed, some thread can always move and no
+  check fails, so nothing that follows can finish. Each thread that's listed as stuck stays blocked.
 - If a report says that no failing schedule has fewer interruptions, then none that fails a check or
   deadlocks has, of any length.
 - If the verdict is "correct", no schedule fails a check or deadlocks, including those that were
@@ -258,14 +272,14 @@ size, they also suppose that equal bytes are the same state.
   shared variable, so that steps which are described as independent lead to the same state in either
   order.
 - An exercise that does name them all is never told that skipping missed its failure.
-- If it's correct because every state was visited, the exercise can finish from every state that it
-  can reach, unless it's meant to run for ever.
+- If it's correct after a complete visit, the exercise can finish from every state that it can reach.
+  If it's meant to run for ever, then instead no thread is ever blocked for good.
 
 The library can't be sure that an exercise repeats, names its variables or keeps all its state in
 those bytes. It looks for signs of each mistake as it runs, and may miss one.
 
-"Correct" says less if a thread runs for ever. `check_end` then never runs, and threads that block
-each other for good aren't a deadlock while that one can move.
+"Correct" says less if a thread runs for ever. `check_end` then never runs, and a thread that spins
+for good isn't a failure.
 
 The rest is only tested.
 - That a search ends, and that neither it nor a replay is refused needlessly. The proofs say that a
@@ -278,8 +292,9 @@ The rest is only tested.
   only go together both stay if a third has to.
 - When a visit is made, that it's complete within its limits, its count of states, and the limit
   that it names.
-- That the exercise can always return to a livelock that's given, that every livelock of up to 1,000
-  states is recognized, and that the reported one has the fewest interruptions and steps.
+- That the exercise can always return to a livelock or a stuck state that's given, that every one of
+  up to 1,000 states is recognized, that the reported one has the fewest interruptions and steps, and
+  that no stuck thread is left off the list.
 - Noticing an exercise that doesn't repeat, leaves a variable out, resets to different bytes or keeps
   state elsewhere.
 - A check's message, and all printed text, including the `!` that shows a mark.

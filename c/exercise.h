@@ -41,7 +41,8 @@ typedef struct {
   // Optional. It promises that this many bytes at `state` hold everything that affects a run, so
   // that equal bytes are the same state. The library reads them, padding too, and never writes them.
   size_t state_size;
-  // The exercise is meant never to finish, so it has no livelocks. This only matters with a size.
+  // The exercise is meant never to finish, so it has no livelocks. It still fails if a thread is
+  // blocked for good. This only matters with a size.
   bool runs_forever;
 } Exercise;
 
@@ -55,7 +56,8 @@ reorder_ReportOrProblem exercise_explore(const Exercise *exercise, const reorder
 bool exercise_print_report(const Exercise *exercise, const reorder_Options *options, FILE *out);
 
 // Resets the exercise, and steps the threads that the schedule names. It stops early if a check
-// fails. Given `state_size`, it also tries what can follow, to say whether they end in a livelock.
+// fails. Given `state_size`, it also tries what can follow, to say whether they end in a livelock or
+// a stuck state.
 // Free the result's `ok` with reorder_drop_Timeline, or its `failed` with reorder_drop_Problem.
 reorder_TimelineOrProblem exercise_replay(const Exercise *exercise, const int64_t *schedule,
                                           size_t size);
