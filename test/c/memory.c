@@ -1,0 +1,105 @@
+// Tests that a visit's memory goes by its states, however long its failure is.
+#include <stdlib.h>
+#include <string.h>
+#include <sys/resource.h>
+#include <sys/wait.h>
+#include <time.h>
+#include <unistd.h>
+
+#include "exercise.h"
+
+#define EXPECT(condition) \
+  if (!(condition)) fprintf(stderr, "%s:%d: failed: %s\n", __FILE__, __LINE__, #condition), exit(1)
+
+typedef struct {
+  int ending, steps, interruptions, states;
+  bool could_have_fewer;
+} Due;
+
+// Explores in a process of its own, so that the peak is this exercise's. README.md gives 500 bytes
+// for a state, and this allows twice that.
+static void expect(const char *title, Exercise exercise, int max_steps, Due due) {
+  pid_t child = fork();
+  if (child != 0) {
+    int status;
+    EXPECT(child > 0 && waitpid(child, &status, 0) == child && status == 0);
+    return;
+  }
+
+  reorder_Options options = {.max_runs = 1, .max_steps = max_steps, .max_states = 100000};
+  reorder_ReportOrProblem result = exercise_explore(&exercise, &options);
+  EXPECT(result.kind == reorder_ReportOrProblem_ok);
+  EXPECT(result.ok.verdict.kind == reorder_Verdict_failure);
+  EXPECT(result.ok.visit == reorder_Visit_complete && result.ok.states == due.states);
+
+  reorder_Failure failure = result.ok.verdict.failure;
+  EXPECT(failure.timeline.ending.kind == due.ending);
+  EXPECT((int)failure.timeline.schedule.size == due.steps);
+  EXPECT(failure.timeline.interruptions == due.interruptions);
+  EXPECT(failure.has_fewest_interruptions != due.could_have_fewer);
+
+  struct rusage usage;
+  EXPECT(!getrusage(RUSAGE_SELF, &usage));
+  long kilobytes = usage.ru_maxrss;
+#ifdef __APPLE__
+  kilobytes /= 1024;
+#endif
+  printf("%s: %d states, %d steps, %ld KB, %.2f s\n", title, due.states, due.steps, kilobytes,
+         (double)clock() / CLOCKS_PER_SEC);
+  EXPECT(kilobytes < 8000 + due.states);
+  exit(0);
+}
+
+// A bounded buffer, whose consumer wants one item too many.
+typedef struct {
+  int count, taken, put;
+} Buffer;
+
+static struct Plan {
+  int items, slots, consumer, ending;
+} plan;
+
+static void reset_buffer(void *state) { *(Buffer *)state = (Buffer){0}; }
+
+static NextStep describe_buffer(const void *state, int thread) {
+  const Buffer *it = state;
+  NextStep next = {.reads = "count", .writes = "count"};
+  if (thread != plan.consumer) next.is_finished = it->put == plan.items;
+  else next.is_blocked = plan.ending == reorder_Ending_deadlock && it->taken == plan.items;
+  return next;
+}
+
+static void step_buffer(void *state, int thread) {
+  Buffer *it = state;
+  if (thread == plan.consumer && it->count > 0) it->count--, it->taken++;
+  if (thread != plan.consumer && it->count < plan.slots) it->count++, it->put++;
+}
+
+static const char *check_buffer(const void *state) {
+  bool is_over = ((const Buffer *)state)->taken == plan.items;
+  return plan.ending == reorder_Ending_failed_check && is_over ? "all were taken" : NULL;
+}
+
+// The simplest failure fills the buffer and empties it, again and again.
+static void test_a_buffer(int items, int slots, int consumer, int ending) {
+  plan = (struct Plan){items, slots, consumer, ending};
+  Buffer state;
+  expect("buffer",
+         (Exercise){.thread_count = 2, .state = &state, .state_size = sizeof state,
+                    .reset = reset_buffer, .describe = describe_buffer, .step = step_buffer,
+                    .check_step = check_buffer},
+         3 * items,
+         (Due){.ending = ending, .steps = 2 * items, .interruptions = (items - 1) / slots * 2,
+               .states = (items + 1) * (slots + 1) - slots * (slots + 1) / 2});
+}
+
+// The largest take most of a minute, so they only run if it's given --full.
+int main(int argc, char **argv) {
+  test_a_buffer(1000, 16, 0, reorder_Ending_deadlock);
+  test_a_buffer(1000, 16, 0, reorder_Ending_failed_check);
+  if (argc > 1 && strcmp(argv[1], "--full") == 0) {
+    test_a_buffer(400, 400, 0, reorder_Ending_livelock);
+    test_a_buffer(400, 400, 1, reorder_Ending_livelock);
+    test_a_buffer(3000, 16, 0, reorder_Ending_livelock);
+  }
+}
