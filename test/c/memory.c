@@ -93,13 +93,75 @@ static void test_a_buffer(int items, int slots, int consumer, int ending) {
                .states = (items + 1) * (slots + 1) - slots * (slots + 1) / 2});
 }
 
+static void test_buffers_of_any_shape(void) {
+  const int endings[] = {reorder_Ending_failed_check, reorder_Ending_deadlock, reorder_Ending_livelock};
+  srand(1);
+  for (int round = 0; round < 6; round++) {
+    int items = 200 + rand() % 400, slots = 2 + rand() % 40;
+    test_a_buffer(items, slots, round % 2, endings[round % 3]);
+  }
+}
+
+// In the next two, the state is one number, which both threads raise until it reaches `top`.
+static int top;
+
+static void reset_number(void *state) { *(int *)state = 0; }
+
+static NextStep describe_number(const void *state, int thread) {
+  (void)state, (void)thread;
+  return (NextStep){.writes = "n"};
+}
+
+static Exercise raised_by(void (*step)(void *, int)) {
+  static int n;
+  return (Exercise){.thread_count = 2, .state = &n, .state_size = sizeof n, .reset = reset_number,
+                    .describe = describe_number, .step = step};
+}
+
+// Each rung takes two steps, but the threads take turns at being able to climb one in a single step.
+static void step_ladder(void *state, int thread) {
+  int *n = state;
+  if (*n < top) *n += *n % 4 == 2 * thread ? 2 : 1;
+}
+
+// Two interruptions save a step, so each state has many schedules that max_steps might call for.
+static void test_a_ladder(int pairs, int steps_saved) {
+  top = 4 * pairs + 2;
+  int steps = 3 * pairs + 1 - steps_saved;
+  expect("ladder", raised_by(step_ladder), steps,
+         (Due){.ending = reorder_Ending_livelock, .steps = steps, .interruptions = 2 * steps_saved,
+               .states = top + 1, .could_have_fewer = steps_saved > 0});
+}
+
+static int trunk;
+
+static void step_tree(void *state, int thread) {
+  int *n = state;
+  if (*n < top) *n += *n < trunk ? 1 : *n - trunk + 1 + thread;
+}
+
+// A long row of states, and then a binary tree, so that many distant ones wait to be visited at once.
+static void test_a_tree(int height, int forks) {
+  trunk = height;
+  top = trunk + (1 << forks) - 1;
+  expect("tree", raised_by(step_tree), 2 * trunk,
+         (Due){.ending = reorder_Ending_livelock, .steps = trunk + forks,
+               .states = top + (1 << forks)});
+}
+
 // The largest take most of a minute, so they only run if it's given --full.
 int main(int argc, char **argv) {
   test_a_buffer(1000, 16, 0, reorder_Ending_deadlock);
   test_a_buffer(1000, 16, 0, reorder_Ending_failed_check);
+  test_buffers_of_any_shape();
+  test_a_ladder(1000, 0);
+  test_a_ladder(1000, 500);
+  test_a_tree(1000, 12);
   if (argc > 1 && strcmp(argv[1], "--full") == 0) {
     test_a_buffer(400, 400, 0, reorder_Ending_livelock);
     test_a_buffer(400, 400, 1, reorder_Ending_livelock);
     test_a_buffer(3000, 16, 0, reorder_Ending_livelock);
+    test_a_ladder(3000, 2999);
+    test_a_tree(1000, 15);
   }
 }
