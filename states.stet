@@ -114,22 +114,44 @@ pub fn States.visit(scope: Scope) -> States fails Problem {
   states.walk_from(0, [], scope)
 
   // Going breadth first gives each state a shortest path, which is what `max_steps` limits.
-  var queue = Deque<(Size, List<Int>)>(), queued = Set<Size>()
-  queue.push_back((0, []))
-  queued.add(0)
-  while queue.pop_front() is some((state, path)) and path.size < scope.max_steps {
+  var queue: List<Arrival> = [Arrival {}], queued = BitSet.of([0]), done = 0
+  while done < queue.size and queue[done].steps < scope.max_steps {
+    Arrival { state, steps, .. } = queue[done]
     while states.nodes[state].untried() is not none {
       if states.has_overflowed { return states }
-      states.walk_from(state, path, scope)
+      states.walk_from(state, path_to(done, queue), scope)
     }
 
     node = states.nodes[state]
     for rank, target in node.targets {
-      if queued.add(target) { queue.push_back((target, path + [node.movers[rank]])) }
+      if queued.add(target) {
+        queue.push(Arrival {
+          state: target,
+          steps: steps + 1,
+          previous: done,
+          thread: node.movers[rank],
+        })
+      }
     }
+
+    done += 1
   }
 
   states
+}
+
+// The end of a shortest path to a state. Unless it has no steps, it's an earlier arrival's path and
+// then this thread's step. Whole paths would take memory for their length times their number.
+data Arrival { state: Size = 0, steps: Size = 0, previous: Size = 0, thread: Int = 0 }
+
+fn path_to(last: Size, arrivals: [Arrival]) -> List<Int> {
+  var arrival = arrivals[last], path = List.filled(arrival.steps, 0)
+  while arrival.steps > 0 {
+    path[arrival.steps - 1] = arrival.thread
+    arrival = arrivals[arrival.previous]
+  }
+
+  path
 }
 
 // Replays the path to a state, and takes a step that hasn't been tried. To make the replay worth
