@@ -31,6 +31,8 @@ None.
     never called correct.
 18. A schedule that's reported as stuck replays as stuck, and no thread that it lists can ever move
     again.
+19. A visit's memory grows with its states and their steps, and not with those times a failure's
+    length or interruptions.
 
 ## Other rules
 - An interruption is a switch away from a thread that could have taken another step. A switch after

@@ -1,53 +1,119 @@
 // Finds the schedules that reach a visit's states with the fewest interruptions.
+//
+// The one with the fewest may be too long to report, so shorter ones matter too, and a state can
+// have one for each number of interruptions. That's too many to keep. So a sweep only holds the
+// ends of those of one length, and the steps of the best are worked out afterwards.
 
 part proofs/routes
 
 import ./behavior { Behavior }
 import ./states { Node, are_complete, leads_to, mirrors }
 
-// A schedule that leads to a state. It's an earlier route and one more step, unless it's empty.
+// A step that a visit took: the state that it left, and its place among that state's movers.
+data Edge { source: Size, rank: Size }
+
+// The end of a schedule.
 data Route {
-  state: Size = 0,
-  // The thread that takes its last step.
-  thread: Int? = none,
-  previous: Size = 0,
+  // It's none if the schedule is empty.
+  last: Edge? = none,
   steps: Size = 0,
   interruptions: Size = 0,
+  // A number that it passes on to the routes that extend it.
+  mark: Size = 0,
 }
 
-// For each state and last thread, this has a shortest route, and any longer one that has fewer
-// interruptions. Both kinds matter, since the one with the fewest may be too long to report.
-pub type Routes { all: List<Route>, pub readonly nodes: ProofOnly<List<Node>> }
-  claim @all.first() == Route {}
-  claim every route in @all { is_linked(route, @all, @nodes) }
-  claim every route in @all { is_extended(route, @all, @nodes) }
-
-// Says that a route is empty, or that a visit took its last step from where the earlier one ends.
-spec fn is_linked(route: Route, all: [Route], nodes: [Node]) -> Bool {
-  thread = route.thread else return route == Route {}
-  previous = all.get(route.previous) else return false
-  node = nodes.get(previous.state) else return false
-  route.steps == previous.steps + 1
-    and any rank, state in node.targets { state == route.state and node.movers.get(rank) == thread }
+fn state_after(last: Edge?, nodes: [Node]) -> Size {
+  edge = last else return 0
+  nodes[edge.source].targets[edge.rank]
 }
 
-// Says that each step from the end of a route is matched by some route that's as good.
-spec fn is_extended(route: Route, all: [Route], nodes: [Node]) -> Bool {
-  node = nodes.get(route.state) else return false
-  every rank in 0..node.targets.size { is_matched(route, node, rank, all) }
+fn thread_of(last: Edge?, nodes: [Node]) -> Int? {
+  edge = try last
+  nodes[edge.source].movers[edge.rank]
 }
 
-spec fn is_matched(route: Route, node: Node, rank: Int, all: [Route]) -> Bool {
-  state = node.targets.get(rank) else return false
-  thread = node.movers.get(rank) else return false
-  interrupts = route.thread is some(last) and last != thread and node.movers.has(last)
-  has_route(all, state, thread, route.interruptions + if interrupts { 1 } else { 0 })
+// Extends routes a step at a time. It drops one if another that's no longer has ended in the same
+// edge with no more interruptions. So it holds at most one number and one route for each edge.
+type Sweep {
+  // For each edge, the fewest interruptions of a route that has ended in it. A state's row is empty
+  // until some route leaves it.
+  fewest: List<List<Size>>,
+  // The states whose rows aren't empty, so that a short sweep is cheap to undo.
+  sources: List<Size> = [],
+  latest: List<Route> = [Route {}],
 }
 
-spec fn has_route(all: [Route], state: Int, thread: Int, max_interruptions: Int) -> Bool {
-  any it in all {
-    it.state == state and it.thread == thread and it.interruptions <= max_interruptions
+fn Sweep.new(nodes: [Node]) -> Sweep { Sweep { fewest: List.filled(nodes.size, []) } }
+
+fn Sweep.restart_at(edit self, start: Route) {
+  while @sources.pop() is some(source) { @fewest[source].clear() }
+  @latest = [start]
+}
+
+fn Sweep.advance(edit self, nodes: [Node]) {
+  earlier = replace(edit @latest, [])
+  for route in earlier { @extend(route, nodes) }
+  @latest.retain(route => {
+    route.last is some(edge) and route.interruptions == @fewest[edge.source][edge.rank]
+  })
+}
+
+fn Sweep.extend(edit self, route: Route, nodes: [Node]) {
+  source = state_after(route.last, nodes)
+  node = nodes[source]
+  running = thread_of(route.last, nodes)
+  could_go_on = running is some(thread) and node.movers.has(thread)
+  for rank in 0..node.targets.size {
+    is_interruption = could_go_on and running != node.movers[rank]
+    interruptions = route.interruptions + if is_interruption { 1 } else { 0 }
+    edge = Edge { source, rank }
+    if @lower(edge, interruptions) {
+      @latest.push(Route { ..route, last: edge, steps: route.steps + 1, interruptions })
+    }
   }
+}
+
+// Returns false if the edge already has as few. A state's edges first come in order of rank.
+fn Sweep.lower(edit self, edge: Edge, interruptions: Size) -> Bool {
+  edit row = @fewest[edge.source]
+  if edge.rank < row.size {
+    if row[edge.rank] <= interruptions { return false }
+    row[edge.rank] = interruptions
+  } else {
+    if row.is_empty() { @sources.push(edge.source) }
+    row.push(interruptions)
+  }
+
+  true
+}
+
+// Returns a route that extends `start`, and has taken half of the steps from there to `end`.
+fn Sweep.halfway(edit self, start: Route, end: Route, nodes: [Node]) -> Route {
+  @restart_at(start)
+  @advance_to((start.steps + end.steps) / 2, end.interruptions, nodes)
+  for at, edit route in @latest { route.mark = at }
+  middles = copy @latest
+  @advance_to(end.steps, end.interruptions, nodes)
+  arrival = @latest.first_where(route => route.last == end.last)
+    else panic("the end extends the start, and no route beats it")
+
+  middles[arrival.mark]
+}
+
+fn Sweep.advance_to(edit self, steps: Size, max_interruptions: Size, nodes: [Node]) {
+  while @latest[0].steps < steps {
+    @advance(nodes)
+    @latest.retain(route => route.interruptions <= max_interruptions)
+  }
+}
+
+pub type Routes {
+  // For each edge, the fewest interruptions of any schedule that ends in it.
+  fewest: List<List<Size>>,
+  // Of the schedules that reach a goal within `max_steps`, this has the fewest interruptions, and
+  // then the fewest steps.
+  pub readonly simplest: List<Int>?,
+  pub readonly nodes: [Node],
 }
 
 // Says that the nodes are from a visit that began at a reset.
@@ -63,46 +129,35 @@ pub spec fn reaches(schedule: [Int], is_goal: [Bool], nodes: [Node], behavior: B
 
 // Says that some route to this state has no more interruptions than this.
 pub spec fn Routes.has(self, state: Int, max_interruptions: Int) -> Bool {
-  any route in @all {
-    route.state == state and route.interruptions <= max_interruptions
+  any last: Edge? {
+    ends_in(last, state, @nodes) and is_within(last, max_interruptions, @fewest)
   }
 }
 
-pub fn Routes.through(nodes: [Node]) -> Routes {
+pub fn Routes.to(is_goal: [Bool], nodes: [Node], max_steps: Int) -> Routes {
   claim identical(result.nodes, nodes)
+  claim if result.simplest is some(schedule) { schedule.size <= max_steps }
+  claim every behavior: Behavior {
+    if result.simplest is some(schedule) and maps(nodes, behavior) {
+      reaches(schedule, is_goal, nodes, behavior)
+    }
+  }
 
-  var all: List<Route> = [Route {}], fewest = Map<(Size, Int), Size>(), done = 0
-  while done < all.size {
-    invariant 0 <= done <= all.size and all.first() == Route {}
-    invariant every it in all { is_linked(it, all, nodes) }
-    invariant every it in all[..done] { is_extended(it, all, nodes) }
-    invariant every key, known in fewest { has_route(all, key.0, key.1, known) }
-
-    route = all[done]
-    node = nodes[route.state]
-    for rank, state in node.targets {
-      invariant all.get(done) == route and all.first() == Route {}
-      invariant every it in all { is_linked(it, all, nodes) }
-      invariant every it in all[..done] { is_extended(it, all, nodes) }
-      invariant every key, known in fewest { has_route(all, key.0, key.1, known) }
-      invariant every earlier in 0..rank { is_matched(route, node, earlier, all) }
-
-      thread = node.movers[rank]
-      is_interruption = route.thread is some(last) and last != thread and node.movers.has(last)
-      interruptions = route.interruptions + if is_interruption { 1 } else { 0 }
-      if fewest.get((state, thread)) is some(known) and known <= interruptions { continue }
-
-      fewest[(state, thread)] = interruptions
-      all.push(Route { state, thread, previous: done, steps: route.steps + 1, interruptions })
+  var sweep = Sweep(nodes), best: Route? = none
+  while not sweep.latest.is_empty() {
+    for route in sweep.latest {
+      if route.steps > max_steps or not is_goal[state_after(route.last, nodes)] { continue }
+      if best is some(it) and it.interruptions <= route.interruptions { continue }
+      best = route
     }
 
-    done += 1
+    sweep.advance(nodes)
   }
 
-  Routes { all, nodes: proof_only(nodes) }
+  Routes { fewest: sweep.fewest, simplest: best.map(end => schedule_of(end, nodes)), nodes }
 }
 
-// Returns the fewest interruptions that reach any of the goals, in however many steps.
+// Returns the fewest interruptions that reach any of these states, in however many steps.
 pub fn Routes.fewest_interruptions(self, is_goal: [Bool]) -> Size? {
   claim every state, it in is_goal {
     every most: Int {
@@ -110,37 +165,36 @@ pub fn Routes.fewest_interruptions(self, is_goal: [Bool]) -> Size? {
     }
   }
 
-  @all.filter(route => is_goal[route.state]).min_by(route => route.interruptions)?.interruptions
-}
+  if is_goal[0] { return 0 }
 
-// Of the schedules that reach a goal within `max_steps`, returns one with the fewest interruptions,
-// and then the fewest steps.
-pub fn Routes.simplest(self, is_goal: [Bool], max_steps: Int) -> List<Int>? {
-  claim if result is some(schedule) { schedule.size <= max_steps }
-  claim every behavior: Behavior {
-    if result is some(schedule) and maps(@nodes, behavior) {
-      reaches(schedule, is_goal, @nodes, behavior)
+  var fewest: Size? = none
+  for source, row in @fewest {
+    for rank, interruptions in row {
+      if is_goal[@nodes[source].targets[rank]] {
+        fewest = min(fewest else interruptions, interruptions)
+      }
     }
   }
 
-  fitting = @all.filter(route => is_goal[route.state] and route.steps <= max_steps)
-  best = try fitting.min_by(route => (route.interruptions, route.steps))
-  proof a_route_can_run(self, best)
-  @schedule_of(best)
+  fewest
 }
 
-fn Routes.schedule_of(self, last: Route) -> List<Int> {
-  proved require is_linked(last, @all, @nodes)
-  claim result == @steps_of(last)
+// Works out a route's steps, by halving the way to its end until the next one is known.
+fn schedule_of(end: Route, nodes: [Node]) -> List<Int> {
+  var sweep = Sweep(nodes), schedule = List<Int>(), here = Route {}, ahead = List<Route>()
+  while here != end {
+    next = ahead.last() else end
+    if next.steps != here.steps + 1 {
+      ahead.push(sweep.halfway(here, next, nodes))
+      continue
+    }
 
-  var backward = List<Int>(), route = last
-  while route.thread is some(thread) {
-    invariant is_linked(route, @all, @nodes)
-    invariant @steps_of(last) == @steps_of(route) + backward.reversed()
-
-    backward.push(thread)
-    route = @all[route.previous]
+    edge = next.last else panic("only the empty route has no last step")
+    if edge.source != state_after(here.last, nodes) { panic("each route ahead extends this one") }
+    schedule.push(nodes[edge.source].movers[edge.rank])
+    here = next
+    _ = ahead.pop()
   }
 
-  backward.reversed()
+  schedule
 }

@@ -12,12 +12,12 @@ fn nodes_of(maze: Maze) -> List<Node> {
 }
 
 test "a shorter schedule with more interruptions stands in for one that's too long" {
-  routes = Routes.through(nodes_of(Maze.of([[1, -1], [2, 3], [3, -1], [-1, -1]])))
+  nodes = nodes_of(Maze.of([[1, -1], [2, 3], [3, -1], [-1, -1]]))
   is_goal = [false, false, false, true]
-  expect routes.fewest_interruptions(is_goal) == 0
-  expect routes.simplest(is_goal, 3) == [0, 0, 0]
-  expect routes.simplest(is_goal, 2) == [0, 1]
-  expect routes.simplest(is_goal, 1) is none
+  expect Routes.to(is_goal, nodes, 1).fewest_interruptions(is_goal) == 0
+  expect Routes.to(is_goal, nodes, 3).simplest == [0, 0, 0]
+  expect Routes.to(is_goal, nodes, 2).simplest == [0, 1]
+  expect Routes.to(is_goal, nodes, 1).simplest is none
 }
 
 type Tight = Int where 1 <= it <= 8
@@ -28,15 +28,16 @@ test "the simplest route to each room is the best of all its schedules" (
 ) {
   set_time_limit(120s)
   maze = Maze.generate(seed)
-  routes = Routes.through(nodes_of(maze))
+  nodes = nodes_of(maze)
   all_trips = maze.trips()
   for room in 0..maze.rooms.size {
     is_goal = List.filled_by(maze.rooms.size, it => it == room)
+    routes = Routes.to(is_goal, nodes, max_steps)
     trips = all_trips.filter(it => it.room == room).map(it => (it.interruptions, it.steps))
     expect routes.fewest_interruptions(is_goal) == trips.map(it => it.0).min()
 
     best = trips.filter(it => it.1 <= max_steps).min()
-    schedule = routes.simplest(is_goal, max_steps) else {
+    schedule = routes.simplest else {
       expect best is none
       continue
     }

@@ -207,9 +207,9 @@ fn simplest_failure(states: States, scope: Scope, earlier: Earlier) -> Failure f
     }
   }
 
-  routes = Routes.through(states.nodes)
   is_failure = states.nodes.map(node => node.is_failure())
-  run = run_to(is_failure, routes, scope)
+  routes = Routes.to(is_failure, states.nodes, scope.max_steps)
+  run = run_simplest(routes, scope)
   if run.ending is not :failed_check(_) | :deadlock { fail :hidden_state }
 
   // A state that wasn't visited might fail with no interruption at all.
@@ -254,8 +254,8 @@ fn simplest_trap(nodes: [Node], scope: Scope, control: Run?, runs_forever: Bool)
   is_small = sizes.map(it => it is some(size) and size <= max_trap_states)
   if not is_small.has(true) { return none }
 
-  routes = Routes.through(nodes)
-  run = run_to(is_small, routes, scope)
+  routes = Routes.to(is_small, nodes, scope.max_steps)
+  run = run_simplest(routes, scope)
   trap = trap_after(run) else fail :hidden_state
   run.confirm_against(control)
 
@@ -267,9 +267,9 @@ fn simplest_trap(nodes: [Node], scope: Scope, control: Run?, runs_forever: Bool)
   }
 }
 
-fn run_to(is_goal: [Bool], routes: Routes, scope: Scope) -> Run fails Problem {
-  schedule = routes.simplest(is_goal, scope.max_steps)
-    else panic("some state is a goal, and each was reached within max_steps")
+fn run_simplest(routes: Routes, scope: Scope) -> Run fails Problem {
+  schedule =
+    routes.simplest else panic("some state is a goal, and each was reached within max_steps")
 
   retrace(schedule, scope.first_state)
 }
