@@ -51,19 +51,39 @@ fn Sweep.restart_at(edit self, start: Route) {
 }
 
 fn Sweep.advance(edit self, nodes: [Node]) {
+  spec was_thorough = misses_nothing(old @fewest, old @latest, nodes)
+
+  claim if was_thorough { misses_nothing(@fewest, @latest, nodes) }
+
   earlier = replace(edit @latest, [])
-  for route in earlier { @extend(route, nodes) }
+  for at, route in earlier {
+    invariant if was_thorough { misses_nothing(@fewest, earlier[at..] + @latest, nodes) }
+
+    @extend(route, nodes)
+  }
+
   @latest.retain(route => {
     route.last is some(edge) and route.interruptions == @fewest[edge.source][edge.rank]
   })
 }
 
 fn Sweep.extend(edit self, route: Route, nodes: [Node]) {
+  claim is_extended(route.last, route.interruptions, @fewest, nodes)
+  claim @improves_on(old self)
+
   source = state_after(route.last, nodes)
   node = nodes[source]
   running = thread_of(route.last, nodes)
   could_go_on = running is some(thread) and node.movers.has(thread)
   for rank in 0..node.targets.size {
+    invariant @improves_on(old self)
+    invariant if @fewest.get(source) is some(row) { rank <= row.size }
+    invariant every it: Edge {
+      if it.source == source and it.rank < rank {
+        is_within(it, route.interruptions + cost_of(it, route.last, nodes), @fewest)
+      }
+    }
+
     is_interruption = could_go_on and running != node.movers[rank]
     interruptions = route.interruptions + if is_interruption { 1 } else { 0 }
     edge = Edge { source, rank }
@@ -75,6 +95,16 @@ fn Sweep.extend(edit self, route: Route, nodes: [Node]) {
 
 // Returns false if the edge already has as few. A state's edges first come in order of rank.
 fn Sweep.lower(edit self, edge: Edge, interruptions: Size) -> Bool {
+  proved require if @fewest.get(edge.source) is some(row) { edge.rank <= row.size }
+  claim result != is_within(edge, interruptions, old @fewest)
+  claim every last: Edge? {
+    if result and last == edge {
+      known_for(last, @fewest) == interruptions
+    } else {
+      known_for(last, @fewest) == known_for(last, old @fewest)
+    }
+  }
+
   edit row = @fewest[edge.source]
   if edge.rank < row.size {
     if row[edge.rank] <= interruptions { return false }
@@ -115,6 +145,7 @@ pub type Routes {
   pub readonly simplest: List<Int>?,
   pub readonly nodes: [Node],
 }
+  claim misses_nothing(@fewest, [], @nodes)
 
 // Says that the nodes are from a visit that began at a reset.
 pub spec fn maps(nodes: [Node], behavior: Behavior) -> Bool {
@@ -145,7 +176,12 @@ pub fn Routes.to(is_goal: [Bool], nodes: [Node], max_steps: Int) -> Routes {
 
   var sweep = Sweep(nodes), best: Route? = none
   while not sweep.latest.is_empty() {
+    invariant misses_nothing(sweep.fewest, sweep.latest, nodes)
+    invariant if best is some(it) { fits(it, is_goal, nodes, max_steps) }
+
     for route in sweep.latest {
+      invariant if best is some(it) { fits(it, is_goal, nodes, max_steps) }
+
       if route.steps > max_steps or not is_goal[state_after(route.last, nodes)] { continue }
       if best is some(it) and it.interruptions <= route.interruptions { continue }
       best = route
@@ -169,7 +205,17 @@ pub fn Routes.fewest_interruptions(self, is_goal: [Bool]) -> Size? {
 
   var fewest: Size? = none
   for source, row in @fewest {
+    invariant every edge: Edge {
+      if edge.source < source { @is_counted(edge, is_goal, fewest) }
+    }
+
     for rank, interruptions in row {
+      invariant every edge: Edge {
+        if edge.source < source or (edge.source == source and edge.rank < rank) {
+          @is_counted(edge, is_goal, fewest)
+        }
+      }
+
       if is_goal[@nodes[source].targets[rank]] {
         fewest = min(fewest else interruptions, interruptions)
       }
@@ -181,8 +227,12 @@ pub fn Routes.fewest_interruptions(self, is_goal: [Bool]) -> Size? {
 
 // Works out a route's steps, by halving the way to its end until the next one is known.
 fn schedule_of(end: Route, nodes: [Node]) -> List<Int> {
+  claim ends_as(result, end, nodes)
+
   var sweep = Sweep(nodes), schedule = List<Int>(), here = Route {}, ahead = List<Route>()
   while here != end {
+    invariant ends_as(schedule, here, nodes)
+
     next = ahead.last() else end
     if next.steps != here.steps + 1 {
       ahead.push(sweep.halfway(here, next, nodes))
