@@ -214,7 +214,9 @@ threads that reach both limits take about 15 seconds. Lowering `max_runs` doesn'
 extra runs, so lower both for a quick answer.
 
 A visit adds to the time of the runs. 100,000 states of five threads take about 3 seconds and 50 MB,
-plus a copy of each state's bytes. With 200 threads they take about 20 seconds and 300 MB.
+plus a copy of each state's bytes. With 200 threads they take about 20 seconds and 300 MB. It's about
+the same if the visit finds a failure, however many interruptions that has. Running and showing a
+schedule adds about 1 KB for each of its steps.
 
 Leaving bystanders out takes up to six more replays. If some have to stay for `check_step`, each is
 also tried by itself, and again if others then go. That takes about 2 seconds for 200 threads of one
@@ -286,7 +288,8 @@ The rest is only tested.
   verdict is true, and not that there will be one.
 - That a report says "fewest" when no limit is in the way, that just one of each set of equivalent
   orders runs to its end, and the counts of runs and orders.
-- That the extra runs find just what `tries_every_order` does, and change nothing else in a report.
+- That the extra runs find just what `tries_every_order` does, say so just when they tried every
+  order, and change nothing else in a report.
 - That a run which fails or is too long isn't forgotten when `max_runs` or `max_extra_runs` is used up.
 - That bystanders are left out in the cases given above, and that each is named once. Two that could
   only go together both stay if a third has to.
@@ -298,6 +301,7 @@ The rest is only tested.
 - Noticing an exercise that doesn't repeat, leaves a variable out, resets to different bytes or keeps
   state elsewhere.
 - A check's message, and all printed text, including the `!` that shows a mark.
+- Memory. test/memory.sh measures long failures of several shapes, and slow/memory.sh larger ones.
 - c/exercise.c, and that the state is never written. The scripts in test/ run the demo, the example
   above and the C tests. slow/states.sh repeats those that give a size, at the default limits.
 
@@ -305,5 +309,5 @@ The tests compare the search with a plain walk of every schedule, on generated p
 threads and 16 steps. A step may read and write a variable, touch two or touch none, and a thread
 may block, retry or spin forever. Those programs are also tested to meet what the proofs suppose, and
 are tried with a variable left out of their descriptions. Visits are also compared with a plain model,
-on generated tables of up to 14 states that loop in any way. So is what becomes of the bystanders, on
-those tables and on programs whose threads mostly keep to themselves.
+on generated tables of up to 14 states that loop in any way, or get stuck. So is what becomes of the
+bystanders, on those tables and on programs whose threads mostly keep to themselves.

@@ -1,3 +1,3 @@
 #!/bin/sh
-# Runs test/memory.sh with its largest exercises too, which takes a few minutes.
+# Runs test/memory.sh with its largest exercises too, which takes most of a minute.
 exec test/memory.sh --full
