@@ -57,6 +57,7 @@ fn Sweep.advance(edit self, nodes: [Node]) {
 
   earlier = replace(edit @latest, [])
   for at, route in earlier {
+    // A route that has yet to be extended is either still to come, or among the new ones.
     invariant if was_thorough { misses_nothing(@fewest, earlier[at..] + @latest, nodes) }
 
     @extend(route, nodes)
@@ -76,8 +77,6 @@ fn Sweep.extend(edit self, route: Route, nodes: [Node]) {
   running = thread_of(route.last, nodes)
   could_go_on = running is some(thread) and node.movers.has(thread)
   for rank in 0..node.targets.size {
-    invariant @improves_on(old self)
-    invariant if @fewest.get(source) is some(row) { rank <= row.size }
     invariant every it: Edge {
       if it.source == source and it.rank < rank {
         is_within(it, route.interruptions + cost_of(it, route.last, nodes), @fewest)
