@@ -1,17 +1,7 @@
 // Tests what only a caller in C can see: strings, NULLs, the results' layout and freeing them.
 #include <pthread.h>
-#include <stdio.h>
-#include <stdlib.h>
-#include <string.h>
 
-#include "exercise.h"
-
-#define EXPECT(condition) \
-  if (!(condition)) fprintf(stderr, "%s:%d: failed: %s\n", __FILE__, __LINE__, #condition), exit(1)
-
-static bool is_text(reorder_Text text, const char *wanted) {
-  return text.size == strlen(wanted) && memcmp(text.data, wanted, text.size) == 0;
-}
+#include "support.h"
 
 // Two threads each read a count, and then write it back plus one.
 typedef struct {
@@ -104,11 +94,11 @@ static void test_a_reported_schedule_replays(void) {
 
 static bool prints(const Exercise *exercise, const reorder_Options *options, bool is_correct,
                    const char *start) {
-  char text[2000] = "";
-  FILE *out = fmemopen(text, sizeof text, "w");
+  char printed[2000] = "";
+  FILE *out = fmemopen(printed, sizeof printed, "w");
   bool answer = exercise_print_report(exercise, options, out);
   fclose(out);
-  return answer == is_correct && strncmp(text, start, strlen(start)) == 0;
+  return answer == is_correct && starts_with(printed, start);
 }
 
 static void forgetful_reset(void *state) {
@@ -165,8 +155,8 @@ static void free_what_was_lent(void) {
   for (int i = 0; i < 3; i++) free(lent[i]), lent[i] = NULL;
 }
 
-static const char *lend(int slot, const char *text) {
-  return lent[slot] = text ? strdup(text) : NULL;
+static const char *lend(int slot, const char *string) {
+  return lent[slot] = string ? strdup(string) : NULL;
 }
 
 static void strict_reset(void *state) {
@@ -208,15 +198,15 @@ static const char *strict_check_end(const void *state) {
 static void test_only_what_the_header_asks_for_is_used(void) {
   Counter counter;
   Exercise plain = counting(&counter);
-  char report[2000] = "";
-  FILE *out = fmemopen(report, sizeof report, "w");
+  char wanted[2000] = "";
+  FILE *out = fmemopen(wanted, sizeof wanted, "w");
   exercise_print_report(&plain, NULL, out);
   fclose(out);
 
   Exercise strict = {.thread_count = 2, .state = &counter, .reset = strict_reset,
                      .describe = strict_describe, .step = strict_step,
                      .check_step = strict_check_step, .check_end = strict_check_end};
-  for (junk = 0; junk < 256; junk++) EXPECT(prints(&strict, NULL, false, report));
+  for (junk = 0; junk < 256; junk++) EXPECT(prints(&strict, NULL, false, wanted));
   free_what_was_lent();
 }
 

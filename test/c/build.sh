@@ -16,7 +16,7 @@ compile() {
 
 # run_test FLAGS NAME [ARGUMENT...] compiles test/c/NAME.c, and runs it.
 run_test() {
-  compile "$1" "$2" "test/c/$2.c" demo/wallet.c demo/peterson.c demo/flags.c
+  compile "$1" "$2" "test/c/$2.c" test/c/support.c demo/wallet.c demo/peterson.c demo/flags.c
   name=$2
   shift 2
   "$dist/$name" "$@"

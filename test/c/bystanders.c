@@ -1,11 +1,5 @@
 // Tests what a caller reads of a failure's bystanders, in a report's fields and in its text.
-#include <stdlib.h>
-#include <string.h>
-
-#include "exercise.h"
-
-#define EXPECT(condition) \
-  if (!(condition)) fprintf(stderr, "%s:%d: failed: %s\n", __FILE__, __LINE__, #condition), exit(1)
+#include "support.h"
 
 enum { MAX_THREADS = 4 };
 
@@ -62,35 +56,10 @@ static void set_up(const char *const code[MAX_THREADS]) {
 
 #define SET_UP(...) set_up((const char *const[MAX_THREADS]){__VA_ARGS__})
 
-// The latest report, and its text.
-static reorder_Report report;
-static const reorder_Failure *const failure = &report.verdict.failure;
-static char text[10000];
-
-static void keep_text(reorder_Text shown) {
-  snprintf(text, sizeof text, "%.*s", (int)shown.size, shown.data);
-  reorder_drop_Text(&shown);
-}
-
-static bool is_list(reorder_IntList list, const char *digits) {
-  if (list.size != strlen(digits)) return false;
-  for (size_t at = 0; at < list.size; at++) {
-    if (list.data[at] != digits[at] - '0') return false;
-  }
-
-  return true;
-}
-
 // Explores the exercise, and says whether it fails by this schedule, with these left out.
 static bool fails_by(const char *schedule, const char *left_out, int64_t steps) {
-  reorder_drop_Report(&report);
-  reorder_ReportOrProblem result = exercise_explore(&exercise, &options);
-  EXPECT(result.kind == reorder_ReportOrProblem_ok);
-  report = result.ok;
-  keep_text(reorder_report_text(&report));
-  return report.verdict.kind == reorder_Verdict_failure &&
-         is_list(failure->timeline.schedule, schedule) &&
-         failure->timeline.events.size == strlen(schedule) &&
+  explore(&exercise, &options);
+  return has_schedule(schedule) && failure->timeline.events.size == strlen(schedule) &&
          is_list(failure->threads_left_out, left_out) && failure->steps_left_out == steps &&
          (strstr(text, "Bystanders") != NULL) == (steps > 0);
 }
@@ -169,12 +138,9 @@ static void test_a_failure_from_an_extra_run(void) {
 
 static void test_a_replay_shows_every_step(void) {
   SET_UP(SWEEPER, CLERK, CLERK);
-  reorder_TimelineOrProblem result = exercise_replay(&exercise, (int64_t[]){0, 0, 0, 1, 2, 2, 1}, 7);
-  EXPECT(result.kind == reorder_TimelineOrProblem_ok);
-  EXPECT(is_list(result.ok.schedule, "0001221") && result.ok.events.size == 7);
-  keep_text(reorder_timeline_text(&result.ok));
+  EXPECT(replay(&exercise, "0001221") == reorder_Ending_failed_check);
+  EXPECT(is_list(replayed.schedule, "0001221") && replayed.events.size == 7);
   EXPECT(strstr(text, "\n   3  swept++") && !strstr(text, "Bystanders"));
-  reorder_drop_Timeline(&result.ok);
 }
 
 static void test_a_sweeper_stays_for_the_end_check(void) {
@@ -194,5 +160,4 @@ int main(void) {
   test_a_failure_from_an_extra_run();
   test_a_replay_shows_every_step();
   test_a_sweeper_stays_for_the_end_check();
-  reorder_drop_Report(&report);
 }

@@ -1,8 +1,18 @@
 // Runs exercises that reach the default limits, and long or wide ones with the limits raised.
-#include <stdlib.h>
 #include <time.h>
 
-#include "exercise.h"
+#include "support.h"
+
+// The title comes first, so that a failure is printed under it.
+static void explore_timed(const char *title, const Exercise *exercise,
+                          const reorder_Options *options) {
+  fprintf(stderr, "%s: ", title);
+  clock_t start = clock();
+  explore(exercise, options);
+  fprintf(stderr, "%lld runs, %lld passed, %lld extra, %.2f s\n", (long long)report.runs,
+          (long long)report.orders_passed, (long long)report.extra_runs,
+          (double)(clock() - start) / CLOCKS_PER_SEC);
+}
 
 enum { MAX_THREADS = 200 };
 
@@ -33,28 +43,20 @@ static const char *check_end(const void *state) {
   return ((const Load *)state)->fails_at_end ? "it ended" : NULL;
 }
 
-// Explores a load, and exits unless the verdict and the counts are as given.
+static Exercise exercise_of(Load *load) {
+  for (int thread = 0; thread < load->threads; thread++) sprintf(load->names[thread], "v%d", thread);
+  return (Exercise){.thread_count = load->threads, .state = load, .reset = reset,
+                    .describe = describe, .step = step};
+}
+
 static void expect(const char *title, Load load, const reorder_Options *options, int verdict,
                    int64_t runs, int64_t orders_passed, int64_t extra_runs) {
-  for (int thread = 0; thread < load.threads; thread++) sprintf(load.names[thread], "v%d", thread);
-  Exercise exercise = {.thread_count = load.threads, .state = &load, .reset = reset,
-                       .describe = describe, .step = step, .check_end = check_end};
-
-  clock_t start = clock();
-  reorder_ReportOrProblem result = exercise_explore(&exercise, options);
-  if (result.kind != reorder_ReportOrProblem_ok) printf("%s: refused\n", title), exit(1);
-
-  reorder_Text text = reorder_report_text(&result.ok);
-  printf("%s: %lld runs, %lld passed, %lld extra, %.2f s\n", title, (long long)result.ok.runs,
-         (long long)result.ok.orders_passed, (long long)result.ok.extra_runs,
-         (double)(clock() - start) / CLOCKS_PER_SEC);
-  if (result.ok.verdict.kind != verdict || result.ok.runs != runs) exit(1);
-  if (result.ok.orders_passed != orders_passed || result.ok.extra_runs != extra_runs) exit(1);
-  if (verdict == reorder_Verdict_correct &&
-      result.ok.verdict.correct != reorder_Basis_reads_and_writes) exit(1);
-
-  reorder_drop_Text(&text);
-  reorder_drop_Report(&result.ok);
+  Exercise exercise = exercise_of(&load);
+  exercise.check_end = check_end;
+  explore_timed(title, &exercise, options);
+  EXPECT(report.verdict.kind == verdict);
+  EXPECT(counts(orders_passed, runs, extra_runs));
+  if (verdict == reorder_Verdict_correct) EXPECT(is_correct(reorder_Basis_reads_and_writes));
 }
 
 // It fails once the last `needed` threads have all finished.
@@ -67,25 +69,18 @@ static const char *check_crowd(const void *state) {
   return "they finished";
 }
 
-// Each thread keeps to its own variable. It exits unless just those that aren't needed are left out.
+// Each thread keeps to its own variable, so just those that aren't needed have to be left out.
 static void expect_bystanders(const char *title, Load load) {
-  for (int thread = 0; thread < load.threads; thread++) sprintf(load.names[thread], "v%d", thread);
-  Exercise exercise = {.thread_count = load.threads, .state = &load, .reset = reset,
-                       .describe = describe, .step = step, .check_step = check_crowd};
+  Exercise exercise = exercise_of(&load);
+  exercise.check_step = check_crowd;
   reorder_Options options = {.max_runs = 1, .max_steps = load.threads * load.steps};
+  explore_timed(title, &exercise, &options);
 
-  clock_t start = clock();
-  reorder_ReportOrProblem result = exercise_explore(&exercise, &options);
-  printf("%s: %.2f s\n", title, (double)(clock() - start) / CLOCKS_PER_SEC);
-  if (result.kind != reorder_ReportOrProblem_ok) exit(1);
-  if (result.ok.verdict.kind != reorder_Verdict_failure) exit(1);
-
-  reorder_Failure failure = result.ok.verdict.failure;
   int needless = load.threads - load.needed;
-  if ((int)failure.threads_left_out.size != needless) exit(1);
-  if (failure.steps_left_out != needless * load.steps) exit(1);
-  if ((int)failure.timeline.schedule.size != load.needed * load.steps) exit(1);
-  reorder_drop_Report(&result.ok);
+  EXPECT(report.verdict.kind == reorder_Verdict_failure);
+  EXPECT((int)failure->threads_left_out.size == needless);
+  EXPECT(failure->steps_left_out == needless * load.steps);
+  EXPECT((int)failure->timeline.schedule.size == load.needed * load.steps);
 }
 
 // Each thread takes nine steps that touch nothing, and then copies the next thread's value.
@@ -116,22 +111,11 @@ static void expect_the_relay_to_fail(void) {
   Relay relay;
   Exercise exercise = {.thread_count = 6, .state = &relay, .reset = reset_relay,
                        .describe = describe_relay, .step = step_relay, .check_step = check_relay};
-  reorder_ReportOrProblem result = exercise_explore(&exercise, NULL);
-  if (result.kind != reorder_ReportOrProblem_ok) puts("relay: refused"), exit(1);
-
-  printf("relay: %lld runs, %lld extra\n", (long long)result.ok.runs,
-         (long long)result.ok.extra_runs);
-  if (result.ok.runs != 100000 || result.ok.extra_runs != 720) exit(1);
-  if (result.ok.verdict.kind != reorder_Verdict_failure) exit(1);
-
-  reorder_Failure failure = result.ok.verdict.failure;
-  if (!failure.has_fewest_interruptions || failure.was_missed_by_skipping) exit(1);
-  if (failure.timeline.interruptions != 0 || failure.timeline.schedule.size != 60) exit(1);
-  for (int at = 0; at < 60; at++) {
-    if (failure.timeline.schedule.data[at] != 5 - at / 10) exit(1);
-  }
-
-  reorder_drop_Report(&result.ok);
+  explore_timed("relay", &exercise, NULL);
+  EXPECT(report.runs == 100000 && report.extra_runs == 720);
+  EXPECT(fails(reorder_Ending_failed_check, 0) && !failure->was_missed_by_skipping);
+  EXPECT(failure->timeline.schedule.size == 60);
+  for (int at = 0; at < 60; at++) EXPECT(failure->timeline.schedule.data[at] == 5 - at / 10);
 }
 
 int main(void) {

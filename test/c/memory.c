@@ -1,15 +1,10 @@
 // Tests that a visit's memory goes by its states, however long its failure is.
-#include <stdlib.h>
-#include <string.h>
 #include <sys/resource.h>
 #include <sys/wait.h>
 #include <time.h>
 #include <unistd.h>
 
-#include "exercise.h"
-
-#define EXPECT(condition) \
-  if (!(condition)) fprintf(stderr, "%s:%d: failed: %s\n", __FILE__, __LINE__, #condition), exit(1)
+#include "support.h"
 
 typedef struct {
   int ending, steps, interruptions, states;
@@ -27,16 +22,13 @@ static void expect(const char *title, Exercise exercise, int max_steps, Due due)
   }
 
   reorder_Options options = {.max_runs = 1, .max_steps = max_steps, .max_states = 100000};
-  reorder_ReportOrProblem result = exercise_explore(&exercise, &options);
-  EXPECT(result.kind == reorder_ReportOrProblem_ok);
-  EXPECT(result.ok.verdict.kind == reorder_Verdict_failure);
-  EXPECT(result.ok.visit == reorder_Visit_complete && result.ok.states == due.states);
-
-  reorder_Failure failure = result.ok.verdict.failure;
-  EXPECT(failure.timeline.ending.kind == due.ending);
-  EXPECT((int)failure.timeline.schedule.size == due.steps);
-  EXPECT(failure.timeline.interruptions == due.interruptions);
-  EXPECT(failure.has_fewest_interruptions != due.could_have_fewer);
+  explore_without_text(&exercise, &options);
+  EXPECT(report.verdict.kind == reorder_Verdict_failure);
+  EXPECT(visited(due.states, reorder_Visit_complete));
+  EXPECT(failure->timeline.ending.kind == due.ending);
+  EXPECT((int)failure->timeline.schedule.size == due.steps);
+  EXPECT(failure->timeline.interruptions == due.interruptions);
+  EXPECT(failure->has_fewest_interruptions != due.could_have_fewer);
 
   struct rusage usage;
   EXPECT(!getrusage(RUSAGE_SELF, &usage));
@@ -157,7 +149,7 @@ int main(int argc, char **argv) {
   test_a_ladder(1000, 0);
   test_a_ladder(1000, 500);
   test_a_tree(1000, 12);
-  if (argc > 1 && strcmp(argv[1], "--full") == 0) {
+  if (is_full(argc, argv)) {
     test_a_buffer(400, 400, 0, reorder_Ending_livelock);
     test_a_buffer(400, 400, 1, reorder_Ending_livelock);
     test_a_buffer(3000, 16, 0, reorder_Ending_livelock);

@@ -1,78 +1,9 @@
 // Tests exercises that give their state's size, by a report's fields and by its text.
-#include <stdlib.h>
-#include <string.h>
 #include <sys/mman.h>
 
-#include "../../demo/exercises.h"
-
-#define EXPECT(condition) \
-  if (!(condition)) fprintf(stderr, "%s:%d: failed: %s\n", __FILE__, __LINE__, #condition), exit(1)
+#include "support.h"
 
 static reorder_Options defaults;
-
-// The latest report, and its text.
-static reorder_Report report;
-static const reorder_Failure *const failure = &report.verdict.failure;
-static char text[10000];
-
-static void explore(const Exercise *exercise, const reorder_Options *options) {
-  reorder_drop_Report(&report);
-  reorder_ReportOrProblem result = exercise_explore(exercise, options);
-  EXPECT(result.kind == reorder_ReportOrProblem_ok);
-  report = result.ok;
-
-  reorder_Text shown = reorder_report_text(&report);
-  snprintf(text, sizeof text, "%.*s", (int)shown.size, shown.data);
-  reorder_drop_Text(&shown);
-}
-
-static reorder_Problem refusal(const Exercise *exercise, const reorder_Options *options) {
-  reorder_ReportOrProblem result = exercise_explore(exercise, options);
-  EXPECT(result.kind == reorder_ReportOrProblem_failed);
-  return result.failed;
-}
-
-static bool visited(int64_t states, reorder_Visit visit) {
-  return report.states == states && report.visit == visit;
-}
-
-static bool is_correct(void) {
-  return report.verdict.kind == reorder_Verdict_correct &&
-         report.verdict.correct == reorder_Basis_every_state;
-}
-
-static bool is_cut_short(void) {
-  return report.verdict.kind == reorder_Verdict_cut_short &&
-         report.verdict.cut_short == reorder_Limit_max_steps;
-}
-
-// Says whether it failed in this way, with this many interruptions, which are the fewest.
-static bool fails(int ending, int64_t interruptions) {
-  return report.verdict.kind == reorder_Verdict_failure && failure->has_fewest_interruptions &&
-         failure->timeline.ending.kind == ending &&
-         failure->timeline.interruptions == interruptions;
-}
-
-// In these two, a schedule has a digit for each step.
-static bool has_schedule(const char *digits) {
-  reorder_IntList schedule = failure->timeline.schedule;
-  if (schedule.size != strlen(digits)) return false;
-  for (size_t at = 0; at < schedule.size; at++) {
-    if (schedule.data[at] != digits[at] - '0') return false;
-  }
-
-  return true;
-}
-
-static int ending_of(const Exercise *exercise, const char *digits) {
-  int64_t schedule[10];
-  for (size_t at = 0; digits[at]; at++) schedule[at] = digits[at] - '0';
-  reorder_TimelineOrProblem result = exercise_replay(exercise, schedule, strlen(digits));
-  EXPECT(result.kind == reorder_TimelineOrProblem_ok);
-  int ending = result.ok.ending.kind;
-  reorder_drop_Timeline(&result.ok);
-  return ending;
-}
 
 // The variants of Peterson's lock wrap the demo's, whose state this is.
 typedef struct {
@@ -82,23 +13,24 @@ typedef struct {
 static void test_petersons_lock(void) {
   EXPECT(peterson.state_size == sizeof(Lock));
   explore(&peterson, &defaults);
-  EXPECT(is_correct() && visited(58, reorder_Visit_complete) && !report.ignores_livelocks);
+  EXPECT(is_correct(reorder_Basis_every_state) && visited(58, reorder_Visit_complete));
+  EXPECT(!report.ignores_livelocks);
 
   reorder_Options options = defaults;
   EXPECT(options.max_states == 100000);
   options.max_states = 58;
   explore(&peterson, &options);
-  EXPECT(is_correct() && visited(58, reorder_Visit_complete));
+  EXPECT(is_correct(reorder_Basis_every_state) && visited(58, reorder_Visit_complete));
 
   Exercise resized = peterson;
   resized.state_size = 0;
   explore(&resized, &defaults);
-  EXPECT(is_cut_short() && visited(0, reorder_Visit_not_made));
+  EXPECT(is_cut_short(reorder_Limit_max_steps) && visited(0, reorder_Visit_not_made));
   char *unvisited = strdup(text);
 
   options.max_states = 57;
   explore(&peterson, &options);
-  EXPECT(is_cut_short() && visited(57, reorder_Visit_stopped_by_max_states));
+  EXPECT(is_cut_short(reorder_Limit_max_steps) && visited(57, reorder_Visit_stopped_by_max_states));
   size_t advice_at = strstr(unvisited, "Raise") - unvisited;
   EXPECT(!strncmp(text, unvisited, advice_at) && strstr(text, "max_states stopped the visit"));
   EXPECT(strstr(text, "Raise max_states") == text + advice_at);
@@ -144,8 +76,8 @@ static void test_petersons_lock_in_a_loop(void) {
 
   looping.runs_forever = true;
   explore(&looping, &defaults);
-  EXPECT(is_correct() && visited(48, reorder_Visit_complete) && report.ignores_livelocks);
-  EXPECT(strstr(text, "No livelocks were looked for"));
+  EXPECT(is_correct(reorder_Basis_every_state) && visited(48, reorder_Visit_complete));
+  EXPECT(report.ignores_livelocks && strstr(text, "No livelocks were looked for"));
 }
 
 static void test_the_flags(void) {
@@ -159,12 +91,12 @@ static void test_the_flags(void) {
   }
 
   Exercise flags = spinning_flags;
-  EXPECT(ending_of(&flags, "01") == reorder_Ending_livelock);
-  EXPECT(ending_of(&flags, "010") == reorder_Ending_livelock);
-  EXPECT(ending_of(&flags, "0") == reorder_Ending_unfinished);
-  EXPECT(ending_of(&flags, "001") == reorder_Ending_unfinished);
+  EXPECT(replay(&flags, "01") == reorder_Ending_livelock);
+  EXPECT(replay(&flags, "010") == reorder_Ending_livelock);
+  EXPECT(replay(&flags, "0") == reorder_Ending_unfinished);
+  EXPECT(replay(&flags, "001") == reorder_Ending_unfinished);
   flags.state_size = 0;
-  EXPECT(ending_of(&flags, "01") == reorder_Ending_unfinished);
+  EXPECT(replay(&flags, "01") == reorder_Ending_unfinished);
 }
 
 // Both threads take a lock. Thread 0 then spins until `ready` is set, and thread 1 sets it.
@@ -261,15 +193,15 @@ static void test_the_largest_livelock(void) {
   EXPECT(fails(reorder_Ending_livelock, 0) && has_schedule(""));
   EXPECT(visited(1000, reorder_Visit_complete));
   explore(&count, &defaults);
-  EXPECT(is_cut_short() && visited(101, reorder_Visit_stopped_by_max_steps));
+  EXPECT(is_cut_short(reorder_Limit_max_steps) && visited(101, reorder_Visit_stopped_by_max_steps));
   EXPECT(strstr(text, "max_steps stopped the visit"));
 
   modulus = 1001;
   explore(&count, &options);
-  EXPECT(is_cut_short() && visited(1001, reorder_Visit_livelock_too_large));
+  EXPECT(is_cut_short(reorder_Limit_max_steps) && visited(1001, reorder_Visit_livelock_too_large));
   EXPECT(strstr(text, "too large"));
   EXPECT(strstr(text, "Make the exercise smaller") && !strstr(text, "max_"));
-  EXPECT(ending_of(&count, "") == reorder_Ending_unfinished);
+  EXPECT(replay(&count, "") == reorder_Ending_unfinished);
 }
 
 // Thread 1 sets x. Thread 0 finishes if it looks before that, and otherwise counts for ever.
@@ -302,7 +234,8 @@ static void test_a_large_livelock_that_the_runs_skip(void) {
   for (int has_extra_runs = 1; has_extra_runs >= 0; has_extra_runs--) {
     if (!has_extra_runs) options.max_extra_runs = 0;
     explore(&late, &options);
-    EXPECT(is_cut_short() && report.runs == 2 && visited(1005, reorder_Visit_livelock_too_large));
+    EXPECT(is_cut_short(reorder_Limit_max_steps) && report.runs == 2);
+    EXPECT(visited(1005, reorder_Visit_livelock_too_large));
     EXPECT(strstr(text, "a livelock that's too large"));
     EXPECT(strstr(text, "Make the exercise smaller") && !strstr(text, "max_"));
 
@@ -356,7 +289,7 @@ static void test_crossed_locks_beside_a_ticker(void) {
   for (int again = 0; again < 2; again++) {
     starts_again = again;
     explore(&crossing, &defaults);
-    EXPECT(strstr(text, "Stuck: these threads are blocked for good: 0 1\n") == text);
+    EXPECT(starts_with(text, "Stuck: these threads are blocked for good: 0 1\n"));
     EXPECT(has_schedule("01") && visited(again ? 10 : 19, reorder_Visit_complete));
     EXPECT(fails(reorder_Ending_stuck, 1));
 
@@ -366,17 +299,17 @@ static void test_crossed_locks_beside_a_ticker(void) {
     reorder_EventList waiting = failure->timeline.waiting;
     EXPECT(waiting.size == 3);
     for (int at = 0; at < 3; at++) EXPECT(waiting.data[at].is_spinning == (at == 2));
-    EXPECT(ending_of(&crossing, "01") == reorder_Ending_stuck);
-    EXPECT(ending_of(&crossing, "012") == reorder_Ending_stuck);
-    EXPECT(ending_of(&crossing, "0") == reorder_Ending_unfinished);
-    EXPECT(ending_of(&crossing, "00") == reorder_Ending_unfinished);
+    EXPECT(replay(&crossing, "01") == reorder_Ending_stuck);
+    EXPECT(replay(&crossing, "012") == reorder_Ending_stuck);
+    EXPECT(replay(&crossing, "0") == reorder_Ending_unfinished);
+    EXPECT(replay(&crossing, "00") == reorder_Ending_unfinished);
   }
 
   starts_again = false;
   Exercise unsized = crossing, undeclared = crossing;
   unsized.state_size = 0;
   explore(&unsized, &defaults);
-  EXPECT(is_cut_short());
+  EXPECT(is_cut_short(reorder_Limit_max_steps));
   undeclared.runs_forever = false;
   explore(&undeclared, &defaults);
   EXPECT(fails(reorder_Ending_livelock, 0));
@@ -387,7 +320,7 @@ static void test_ordered_locks_beside_a_ticker(void) {
   for (int again = 0; again < 2; again++) {
     starts_again = again;
     explore(&crossing, &defaults);
-    EXPECT(is_correct() && visited(again ? 7 : 16, reorder_Visit_complete));
+    EXPECT(is_correct(reorder_Basis_every_state) && visited(again ? 7 : 16, reorder_Visit_complete));
     EXPECT(strstr(text, "No livelocks were looked for"));
   }
 }
@@ -412,18 +345,12 @@ static void test_waiting_for_what_never_comes(void) {
                      .reset = reset_count, .describe = describe_waiter, .step = step_in_place,
                      .runs_forever = true};
   explore(&waiter, &defaults);
-  EXPECT(strstr(text, "Stuck: these threads are blocked for good: 0\n") == text);
+  EXPECT(starts_with(text, "Stuck: these threads are blocked for good: 0\n"));
   EXPECT(has_schedule("") && visited(1, reorder_Visit_complete));
 
   waiter.describe = describe_spinner;
   explore(&waiter, &defaults);
-  EXPECT(is_correct() && visited(1, reorder_Visit_complete));
-}
-
-static NextStep describe_without_names(const void *state, int thread) {
-  NextStep next = racy_wallet.describe(state, thread);
-  next.reads = next.writes = NULL;
-  return next;
+  EXPECT(is_correct(reorder_Basis_every_state) && visited(1, reorder_Visit_complete));
 }
 
 // This has the size of the demo's.
@@ -488,7 +415,7 @@ static void test_the_library_never_writes_the_state(void) {
 // The runs before each visit take most of the time, so there are fewer unless it's given --full.
 int main(int argc, char **argv) {
   defaults = reorder_default_options();
-  if (argc < 2 || strcmp(argv[1], "--full") != 0) {
+  if (!is_full(argc, argv)) {
     defaults.max_runs = defaults.max_extra_runs = 2000;
   }
 
@@ -505,5 +432,4 @@ int main(int argc, char **argv) {
   test_waiting_for_what_never_comes();
   test_the_racy_wallet();
   test_the_library_never_writes_the_state();
-  reorder_drop_Report(&report);
 }
