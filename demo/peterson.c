@@ -1,13 +1,7 @@
 // Peterson's lock. A thread spins while the other wants to go in and has the turn.
+#include "peterson.h"
+
 #include "exercises.h"
-
-enum { RAISE, GIVE_WAY, TEST_FLAG, TEST_TURN, ENTER, LEAVE, LOWER, DONE };
-
-// Every field is an int, so there's no padding.
-typedef struct {
-  int flag[2], turn, inside;
-  int line[2];
-} Lock;
 
 static void reset(void *state) { *(Lock *)state = (Lock){0}; }
 

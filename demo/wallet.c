@@ -1,17 +1,11 @@
 // Two deposits reach one mobile money wallet at the same time. Without a lock, one can be lost.
+#include "wallet.h"
+
 #include "exercises.h"
 
 enum { LOCK, READ, WRITE, UNLOCK, DONE };
 
 static const int deposits[2] = {100, 200};
-
-typedef struct {
-  int balance;
-  bool is_locked;
-  int line[2];  // What each thread does next.
-  int seen[2];  // Each thread's local variable.
-  bool uses_lock;
-} Wallet;
 
 static void reset_racy(void *state) { *(Wallet *)state = (Wallet){.line = {READ, READ}}; }
 

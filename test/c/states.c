@@ -1,14 +1,11 @@
 // Tests exercises that give their state's size, by a report's fields and by its text.
 #include <sys/mman.h>
 
+#include "peterson.h"
 #include "support.h"
+#include "wallet.h"
 
 static reorder_Options defaults;
-
-// The variants of Peterson's lock wrap the demo's, whose state this is.
-typedef struct {
-  int flag[2], turn, inside, line[2];
-} Lock;
 
 static void test_petersons_lock(void) {
   EXPECT(peterson.state_size == sizeof(Lock));
@@ -46,12 +43,13 @@ static void test_petersons_lock(void) {
   EXPECT(refusal(&resized, &defaults).kind == reorder_Problem_hidden_state);
 }
 
-static void reset_swapped(void *state) { *(Lock *)state = (Lock){.line = {1, 1}}; }
+static void reset_swapped(void *state) { *(Lock *)state = (Lock){.line = {GIVE_WAY, GIVE_WAY}}; }
 
 static void step_swapped(void *state, int thread) {
   int *line = &((Lock *)state)->line[thread], taken = *line;
   peterson.step(state, thread);
-  if (taken < 2) *line = taken == 1 ? 0 : 2;
+  if (taken == GIVE_WAY) *line = RAISE;
+  if (taken == RAISE) *line = TEST_FLAG;
 }
 
 static void test_petersons_lock_with_two_steps_swapped(void) {
@@ -65,7 +63,7 @@ static void test_petersons_lock_with_two_steps_swapped(void) {
 
 static void step_for_ever(void *state, int thread) {
   peterson.step(state, thread);
-  ((Lock *)state)->line[thread] %= 7;
+  ((Lock *)state)->line[thread] %= DONE;
 }
 
 static void test_petersons_lock_in_a_loop(void) {
@@ -352,11 +350,6 @@ static void test_waiting_for_what_never_comes(void) {
   explore(&waiter, &defaults);
   EXPECT(is_correct(reorder_Basis_every_state) && visited(1, reorder_Visit_complete));
 }
-
-// This has the size of the demo's.
-typedef struct {
-  int fields[7];
-} Wallet;
 
 static void step_and_leave_a_mark(void *state, int thread) {
   racy_wallet.step(state, thread);
