@@ -7,6 +7,7 @@ dist=dist/hosts
 . test/c/build.sh
 
 run_test "$sanitized" api
+run_test "$sanitized" text
 run_test "$sanitized" extra_runs
 run_test "$sanitized" bystanders
 

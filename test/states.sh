@@ -6,4 +6,6 @@ set -eu
 dist=dist/states
 . test/c/build.sh
 
-run_test "$optimized" states "$@"
+run_test "$optimized" visits "$@"
+run_test "$optimized" livelocks "$@"
+run_test "$optimized" stuck "$@"

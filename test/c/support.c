@@ -98,6 +98,12 @@ bool starts_with(const char *whole, const char *start) {
 
 bool is_full(int argc, char **argv) { return argc > 1 && strcmp(argv[1], "--full") == 0; }
 
+reorder_Options options_for(int argc, char **argv) {
+  reorder_Options options = reorder_default_options();
+  if (!is_full(argc, argv)) options.max_runs = options.max_extra_runs = 2000;
+  return options;
+}
+
 NextStep describe_without_names(const void *state, int thread) {
   NextStep next = racy_wallet.describe(state, thread);
   next.reads = next.writes = NULL;

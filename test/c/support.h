@@ -40,6 +40,10 @@ bool starts_with(const char *whole, const char *start);
 // Says whether the test was given --full, as it is by the scripts in slow/.
 bool is_full(int argc, char **argv);
 
+// Returns the default options. The runs before a visit take most of a test's time, so there are fewer
+// unless it was given --full.
+reorder_Options options_for(int argc, char **argv);
+
 // Describes the demo's racy wallet, but leaves out every variable.
 NextStep describe_without_names(const void *state, int thread);
 
