@@ -147,6 +147,34 @@ static void test_the_library_never_writes_the_state(void) {
   munmap(flags.state, flags.state_size);
 }
 
+// The state is two bytes. The only step sets both, and the reset forgets the second.
+static void reset_pair(void *state) { *(char *)state = 0; }
+
+static NextStep describe_pair(const void *state, int thread) {
+  (void)thread;
+  return (NextStep){.writes = "first second", .is_finished = *(const char *)state};
+}
+
+static void step_pair(void *state, int thread) {
+  (void)thread;
+  memset(state, 1, 2);
+}
+
+static void test_resets_are_compared_even_with_no_visit(void) {
+  char state[2] = {0};
+  Exercise pair = {.thread_count = 1, .state = state, .state_size = sizeof state,
+                   .reset = reset_pair, .describe = describe_pair, .step = step_pair};
+  reorder_Options options = defaults;
+  options.max_states = 0;
+  reorder_Problem problem = refusal(&pair, &options);
+  EXPECT(problem.kind == reorder_Problem_reset_differs && problem.reset_differs == 1);
+
+  memset(state, 0, sizeof state);
+  pair.state_size = 0;
+  explore(&pair, &options);
+  EXPECT(is_correct(reorder_Basis_every_order));
+}
+
 int main(int argc, char **argv) {
   defaults = options_for(argc, argv);
   test_petersons_lock();
@@ -154,4 +182,5 @@ int main(int argc, char **argv) {
   test_seven_philosophers();
   test_the_racy_wallet();
   test_the_library_never_writes_the_state();
+  test_resets_are_compared_even_with_no_visit();
 }
