@@ -8,7 +8,7 @@ import ./behavior { Behavior, behaves_as, shows_its_state }
 import ./exercise { Problem }
 import ./livelock { trap_after }
 import ./report { Failure }
-import ./run { Ending, Run, gives_a_size }
+import ./run { Ending, FirstState, Run, gives_a_size }
 import ./timeline { Event, Timeline }
 import ./visit { is_true_of, was_replayed }
 
@@ -54,7 +54,7 @@ pub spec fn is_shortened_from(failure: Failure, found: Failure) -> Bool {
 
 // Returns the failure without the bystanders that it can do without, and leaves the exercise at its
 // end. `control` is an early run to confirm it against.
-pub fn without_bystanders(take found: Failure, first_state: [u8], control: Run?) -> Failure
+pub fn without_bystanders(take found: Failure, first_state: FirstState, control: Run?) -> Failure
     fails Problem {
   claim if succeeds { is_shortened_from(result, old found) }
   claim if succeeds and (old found).timeline.is_marked_rightly() {
@@ -108,7 +108,7 @@ fn bystanders_in(timeline: Timeline) -> List<Int> {
 }
 
 // Returns the bystanders that the failure can do without.
-fn needless(bystanders: [Int], found: Failure, first_state: [u8]) -> List<Int> fails Problem {
+fn needless(bystanders: [Int], found: Failure, first_state: FirstState) -> List<Int> fails Problem {
   claim if succeeds { result.all(thread => bystanders.has(thread)) }
   claim gives_a_size() or Run.state never called
 
@@ -136,7 +136,7 @@ fn needless(bystanders: [Int], found: Failure, first_state: [u8]) -> List<Int> f
 
 // Replays a failure without some threads. Returns none unless it takes all of the other steps, with
 // the same marks, to the same end.
-fn replay_without(threads: [Int], found: Failure, first_state: [u8]) -> (Run, Timeline)?
+fn replay_without(threads: [Int], found: Failure, first_state: FirstState) -> (Run, Timeline)?
     fails Problem {
   claim if succeeds and result is some((run, timeline)) {
     lacks_just(threads, timeline, found.timeline)

@@ -25,7 +25,7 @@ pub fn trap_after(run: Run) -> Ending? fails Problem {
     }
   }
 
-  if run.ending is not :unfinished or run.first_state.is_empty() { return none }
+  if run.ending is not :unfinished or run.first_state is not :bytes(_) { return none }
 
   runs_forever = Exercise.runs_forever()
   if runs_forever and not run.threads.any(next => next is :blocked(_)) { return none }

@@ -6,7 +6,7 @@ import ./display
 import ./exercise { Exercise, Problem }
 import ./livelock { trap_after }
 import ./report { Failure, Options, Report, Verdict }
-import ./run { Run, gives_a_size }
+import ./run { FirstState, Run, gives_a_size }
 import ./search { Outcome, Plan, has_left_a_run_at, runs_made, search }
 import ./states { States }
 import ./timeline { Timeline }
@@ -175,7 +175,7 @@ export fn explore(options: Options) -> Report fails Problem {
 }
 
 // A report, with what it takes to replay its failure and to confirm it.
-data Finding { report: Report, first_state: List<u8>, control: Run? }
+data Finding { report: Report, first_state: FirstState, control: Run? }
 
 // Makes all of the runs, and any visit.
 fn investigate(options: Options) -> Finding fails Problem {

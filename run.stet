@@ -39,10 +39,18 @@ pub fn Ending.is_trap(self) -> Bool { self is :livelock | :stuck(_) }
 // have gone on. A timeline adds one for each waiting thread, and only those can be spinning.
 pub data Move { thread: Thread, step: Step, is_interruption: Bool, is_spinning: Bool = false }
 
+// What a call's first reset left, which each later one has to leave too.
+pub type FirstState =
+  // The call has yet to reset the exercise.
+  | unseen
+  // The exercise gives no size, so there's nothing to compare.
+  | no_size
+  | bytes(List<u8>)
+
 pub type Run {
   thread_count: Size,
-  // The bytes that the reset left. It's empty if the exercise gives no size.
-  pub readonly first_state: List<u8>,
+  // What this run's reset left, so it's never `unseen`.
+  pub readonly first_state: FirstState,
   pub readonly moves: List<Move> = [],
   // Each thread's next step. It's empty if `check_step` has failed.
   pub readonly threads: List<Next> = [],
@@ -80,8 +88,7 @@ pub spec fn gives_a_size() -> Bool {
   any Exercise.state() returned bytes { not bytes.is_empty() }
 }
 
-// `expected` is what an earlier reset in this call left, if there was one.
-pub fn Run.start(expected: [u8] = []) -> Run fails Problem {
+pub fn Run.start(expected: FirstState = :unseen) -> Run fails Problem {
   // It resets the exercise, and then returns what an inspection of all its threads found.
   claim before Run.inspect(_) { Exercise.reset called }
   claim if succeeds {
@@ -96,11 +103,14 @@ pub fn Run.start(expected: [u8] = []) -> Run fails Problem {
   if thread_count == 0 { fail :no_threads }
 
   Exercise.reset()
-  first_state = Exercise.state()
-  for offset, byte in expected {
-    if first_state.get(offset) != byte { fail :reset_differs(offset) }
+  bytes = Exercise.state()
+  if expected is :bytes(earlier) {
+    for offset, byte in earlier {
+      if bytes.get(offset) != byte { fail :reset_differs(offset) }
+    }
   }
 
+  first_state: FirstState = if bytes.is_empty() { :no_size } else { :bytes(bytes) }
   var run = Run { thread_count, first_state }
   run.inspect()
   run
@@ -117,7 +127,7 @@ spec fn Run.was_inspected(self) -> Bool {
 }
 
 // Runs a schedule from the start, until it's used up or a check fails.
-pub fn Run.replay(schedule: [Int], first_state: [u8] = []) -> Run fails Problem {
+pub fn Run.replay(schedule: [Int], first_state: FirstState = :unseen) -> Run fails Problem {
   claim before Exercise.reset() { Exercise.step never called }
   claim before Run.inspect(inspected) { inspected.is_up_to_date() }
   claim if succeeds { result.follows(schedule) and result.was_inspected() }

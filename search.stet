@@ -12,7 +12,7 @@ import ./agenda { Agenda, Branch, Choice }
 import ./behavior { Behavior, behaves_as }
 import ./exercise { Exercise, Problem, Thread }
 import ./report { Limit }
-import ./run { Next, Run, can_move, gives_a_size }
+import ./run { FirstState, Next, Run, can_move, gives_a_size }
 import ./step { are_independent, only_share_reads }
 import ./tree {
   Point, Tree, no_failure_is_missed, no_simpler_failure_is_missed, ranked, sleepers_after,
@@ -24,8 +24,8 @@ pub data Plan {
   skips_equivalent: Bool,
   // Orders with more interruptions than this are of no interest.
   max_interruptions: Size? = none,
-  // The bytes that each reset has to leave, if an earlier search has seen them.
-  first_state: List<u8> = [],
+  // What each reset has to leave, if an earlier search has seen it.
+  first_state: FirstState = :unseen,
 }
 
 pub spec fn Plan.is_complete_for(self, behavior: Behavior) -> Bool {
@@ -43,8 +43,7 @@ pub data Outcome {
   min_interruptions: Size = 0,
   // An early run that didn't fail: the first that passed, if any did, or else the first.
   control: Run? = none,
-  // The bytes that each reset left. It's empty if the exercise gives no size.
-  first_state: List<u8> = [],
+  first_state: FirstState = :unseen,
 }
 
 // A run is redundant if every thread that could move is asleep.
@@ -125,8 +124,8 @@ pub fn search(plan: Plan) -> Outcome fails Problem {
 
   claim if succeeds { result.keeps_to(plan) and result.runs == runs_made() }
 
-  claim if succeeds and not result.first_state.is_empty() {
-    gives_a_size() or not plan.first_state.is_empty()
+  claim if succeeds and result.first_state is :bytes(_) {
+    gives_a_size() or plan.first_state is :bytes(_)
   }
 
   var outcome = Outcome { first_state: plan.first_state }, agenda = Agenda(plan.max_runs)
@@ -139,7 +138,9 @@ pub fn search(plan: Plan) -> Outcome fails Problem {
       if agenda.owes(branch) { plan.allows(branch.interruptions) }
     }
 
-    invariant outcome.first_state.is_empty() or gives_a_size() or not plan.first_state.is_empty()
+    invariant if outcome.first_state is :bytes(_) {
+      gives_a_size() or plan.first_state is :bytes(_)
+    }
 
     // The prover can do without these two, but takes much longer.
     invariant follow(Branch {}) called or agenda.owes(Branch {})
@@ -235,14 +236,14 @@ spec fn is_followed(plan: Plan, behavior: Behavior, branch: Branch, walk: Walk) 
   }
 }
 
-fn follow(branch: Branch, plan: Plan, first_state: [u8]) -> Walk fails Problem {
+fn follow(branch: Branch, plan: Plan, first_state: FirstState) -> Walk fails Problem {
   // The run's record always matches what the exercise has done since its reset.
   claim before Exercise.reset() { Exercise.step never called }
   claim before Run.inspect(inspected) { inspected.is_up_to_date() }
 
   claim if succeeds { (result.end is :passed) == (result.run.ending is :passed) }
   claim if succeeds { result.run.has_fitting_ending() }
-  claim if succeeds and not result.run.first_state.is_empty() { gives_a_size() }
+  claim if succeeds and result.run.first_state is :bytes(_) { gives_a_size() }
   claim if succeeds { result.run.moves.size <= max(plan.max_steps, 0) }
   claim if succeeds and result.end is :too_long { result.run.moves.size >= plan.max_steps }
   claim if succeeds {

@@ -8,7 +8,7 @@ part proofs/states
 import bitset { BitSet }
 import ./behavior { Behavior, State, behaves_as, shows_its_state }
 import ./exercise { Exercise, Problem }
-import ./run { Ending, Run, can_move }
+import ./run { Ending, FirstState, Run, can_move }
 
 // A state. It's numbered by its place in a list, in which the first is where the visit began.
 pub data Node {
@@ -62,8 +62,7 @@ pub spec fn leads_to(schedule: [Int], number: Int, nodes: [Node], behavior: Beha
 }
 
 pub data Scope {
-  // The bytes that each reset has to leave.
-  first_state: List<u8>,
+  first_state: FirstState,
   // The steps that lead to where the visit begins.
   schedule: List<Int> = [],
   max_states: Int,
@@ -264,7 +263,7 @@ fn blocked_in(run: Run) -> BitSet {
 
 // Replays a schedule that was pieced together from a visit's steps. It can only stop short if equal
 // bytes weren't the same state.
-pub fn retrace(schedule: [Int], first_state: [u8]) -> Run fails Problem {
+pub fn retrace(schedule: [Int], first_state: FirstState) -> Run fails Problem {
   claim if succeeds { result.movers() == schedule and result.has_fitting_ending() }
   claim every behavior: Behavior {
     if succeeds and behaves_as(behavior) {

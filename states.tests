@@ -1,7 +1,7 @@
 import ./exercise { Description, Exercise }
 import ./maze { Maze, Walker }
 
-const roomy = Scope { first_state: [], max_states: 1000, max_steps: 1000 }
+const roomy = Scope { first_state: :unseen, max_states: 1000, max_steps: 1000 }
 
 type Tight = Int where 1 <= it <= 15
 

@@ -99,7 +99,7 @@ pub fn conclude(on_runs: Report, outcome: Outcome, control: Run?, options: Optio
     }
   }
 
-  if outcome.first_state.is_empty() { return on_runs }
+  if outcome.first_state is not :bytes(_) { return on_runs }
 
   runs_forever = Exercise.runs_forever()
   var report = on_runs
