@@ -4,11 +4,12 @@
 // the other threads to have finished. So steps are only left out if the rest still fail when
 // they're replayed.
 
+import ./baseline { Baseline }
 import ./behavior { Behavior, behaves_as, shows_its_state }
 import ./exercise { Problem }
 import ./livelock { trap_after }
 import ./report { Failure }
-import ./run { Ending, FirstState, Run, gives_a_size }
+import ./run { Ending, Run, gives_a_size }
 import ./timeline { Event, Timeline }
 import ./visit { is_true_of, was_replayed }
 
@@ -53,9 +54,8 @@ pub spec fn is_shortened_from(failure: Failure, found: Failure) -> Bool {
 }
 
 // Returns the failure without the bystanders that it can do without, and leaves the exercise at its
-// end. `control` is an early run to confirm it against.
-pub fn without_bystanders(take found: Failure, first_state: FirstState, control: Run?) -> Failure
-    fails Problem {
+// end.
+pub fn without_bystanders(take found: Failure, baseline: Baseline) -> Failure fails Problem {
   claim if succeeds { is_shortened_from(result, old found) }
   claim if succeeds and (old found).timeline.is_marked_rightly() {
     result.timeline.is_marked_rightly()
@@ -80,9 +80,9 @@ pub fn without_bystanders(take found: Failure, first_state: FirstState, control:
   bystanders = bystanders_in(found.timeline)
   if bystanders.is_empty() { return found }
 
-  left_out = needless(bystanders, found, first_state).sorted()
-  (run, timeline) = replay_without(left_out, found, first_state) else fail :not_repeatable
-  run.confirm_against(control)
+  left_out = needless(bystanders, found, baseline).sorted()
+  (run, timeline) = replay_without(left_out, found, baseline) else fail :not_repeatable
+  baseline.confirm(run)
   steps_left_out = found.timeline.schedule.size - timeline.schedule.size
   Failure { ..found, timeline, threads_left_out: left_out, steps_left_out }
 }
@@ -108,16 +108,16 @@ fn bystanders_in(timeline: Timeline) -> List<Int> {
 }
 
 // Returns the bystanders that the failure can do without.
-fn needless(bystanders: [Int], found: Failure, first_state: FirstState) -> List<Int> fails Problem {
+fn needless(bystanders: [Int], found: Failure, baseline: Baseline) -> List<Int> fails Problem {
   claim if succeeds { result.all(thread => bystanders.has(thread)) }
   claim gives_a_size() or Run.state never called
 
-  if replay_without(bystanders, found, first_state) is not none { return bystanders }
+  if replay_without(bystanders, found, baseline) is not none { return bystanders }
   if bystanders.size == 1 { return [] }
 
   // Only the step check can fail while a bystander has yet to run, so a replay for each one would
   // be wasted on any other failure.
-  (whole, _) = replay_without([], found, first_state) else fail :not_repeatable
+  (whole, _) = replay_without([], found, baseline) else fail :not_repeatable
   if not whole.has_failed_the_step_check() { return [] }
 
   // One that was needed may no longer be, once another has gone.
@@ -127,7 +127,7 @@ fn needless(bystanders: [Int], found: Failure, first_state: FirstState) -> List<
     for thread in bystanders {
       if left_out.has(thread) { continue }
       left_out.push(thread)
-      if replay_without(left_out, found, first_state) is none { _ = left_out.pop() }
+      if replay_without(left_out, found, baseline) is none { _ = left_out.pop() }
     }
 
     if left_out.size == earlier_count { return left_out }
@@ -136,7 +136,7 @@ fn needless(bystanders: [Int], found: Failure, first_state: FirstState) -> List<
 
 // Replays a failure without some threads. Returns none unless it takes all of the other steps, with
 // the same marks, to the same end.
-fn replay_without(threads: [Int], found: Failure, first_state: FirstState) -> (Run, Timeline)?
+fn replay_without(threads: [Int], found: Failure, baseline: Baseline) -> (Run, Timeline)?
     fails Problem {
   claim if succeeds and result is some((run, timeline)) {
     lacks_just(threads, timeline, found.timeline)
@@ -164,9 +164,8 @@ fn replay_without(threads: [Int], found: Failure, first_state: FirstState) -> (R
   whole = found.timeline
   left_out = Set.of(threads)
   remaining = whole.events.filter(event => not left_out.has(event.thread))
-  run = Run.replay(remaining.map(event => Int(event.thread)), first_state) catch :cannot_step(_) {
-    return none
-  }
+  schedule = remaining.map(event => Int(event.thread))
+  run = Run.replay(schedule, baseline.first_state) catch :cannot_step(_) { return none }
 
   // A thread that a bystander had blocked may now be interrupted instead.
   if found.has_fewest_interruptions and run.interruptions() > whole.interruptions { return none }

@@ -96,11 +96,7 @@ test "a bystander stays if the fewest interruptions take its help" {
 
 // Returns what becomes of the failure that a schedule leads to.
 fn shortened(schedule: [Int], has_fewest_interruptions: Bool = false) -> Failure {
-  without_bystanders(
-    Failure { timeline: replay(schedule), has_fewest_interruptions },
-    :unseen,
-    none,
-  )
+  without_bystanders(Failure { timeline: replay(schedule), has_fewest_interruptions }, Baseline {})
 }
 
 test "it goes if the report doesn't say that they're the fewest"
@@ -121,7 +117,7 @@ test "a bystander stays if the message depends on it"
   found = Failure { timeline: replay([0, 1, 2, 2, 1]), has_fewest_interruptions: false }
   for _ in 0..4 { Exercise.check_step.answer_next(none) }
   Exercise.check_step.answer_next(copy "nothing was swept".bytes)
-  expect without_bystanders(found, :unseen, none) == found
+  expect without_bystanders(found, Baseline {}) == found
 }
 
 test "the bystanders that a failure can do without go, though another has to stay" {

@@ -4,10 +4,11 @@ import ./behavior { Behavior, behaves_as, ends_rightly, shows_its_state }
 import ./bystanders { is_shortened_from, without_bystanders }
 import ./display
 import ./exercise { Exercise, Problem }
+import ./finding { Finding, make_runs }
 import ./livelock { trap_after }
-import ./report { Failure, Options, Report, Verdict }
-import ./run { FirstState, Run, gives_a_size }
-import ./search { Outcome, Plan, has_left_a_run_at, runs_made, search }
+import ./report { Options, Report }
+import ./run { Run, gives_a_size }
+import ./search { has_left_a_run_at, runs_made, search }
 import ./states { States }
 import ./timeline { Timeline }
 import ./visit { conclude, was_replayed }
@@ -169,106 +170,18 @@ export fn explore(options: Options) -> Report fails Problem {
   // The two counts add up to the runs that were really made.
   claim if succeeds { runs_made() == result.runs + result.extra_runs }
 
-  Finding { report, first_state, control } = investigate(options)
+  Finding { report, baseline, .. } = investigate(options)
   :failure(found) = report.verdict else return report
-  Report { ..report, verdict: :failure(without_bystanders(found, first_state, control)) }
+  Report { ..report, verdict: :failure(without_bystanders(found, baseline)) }
 }
 
-// A report, with what it takes to replay its failure and to confirm it.
-data Finding { report: Report, first_state: FirstState, control: Run? }
-
-// Makes all of the runs, and any visit.
+// Returns what the runs and any visit find, with a failure's bystanders still in.
 fn investigate(options: Options) -> Finding fails Problem {
-  if options.max_runs < 1 or options.max_steps < 1 or options.max_extra_runs < 0 {
-    fail :bad_limit(:runs)
-  }
+  if options.bad_limit() is some(limit) { fail :bad_limit(limit) }
 
-  if options.max_states < 0 { fail :bad_limit(:visit) }
-
-  plan = Plan {
-    max_runs: options.max_runs,
-    max_steps: options.max_steps,
-    skips_equivalent: not options.tries_every_order,
-  }
-
-  outcome = search(plan)
-  unskipped = Plan { ..plan, skips_equivalent: false, first_state: outcome.first_state }
-  run = outcome.failure else {
-    extra = if plan.skips_equivalent {
-      search(Plan { ..unskipped, max_runs: options.max_extra_runs })
-    } else {
-      Outcome {}
-    }
-
-    // The control is the first run that passed, which may have been an extra one.
-    control = if outcome.passed == 0 and extra.passed > 0 { extra.control } else { outcome.control }
-    report = Report {
-      verdict: verdict_after(outcome, extra, control),
-      runs: outcome.runs,
-      orders_passed: outcome.passed,
-      extra_runs: extra.runs,
-      extra_runs_tried_every_order: extra.runs > 0
-        and extra.failure is none
-        and extra.limit is none,
-    }
-
-    return Finding {
-      report: conclude(report, outcome, control, options),
-      first_state: outcome.first_state,
-      control,
-    }
-  }
-
-  // A search that skipped nothing has already tried the orders with fewer interruptions.
-  simpler = if plan.skips_equivalent {
-    search_for_fewer(run.interruptions(), Plan {
-      ..unskipped,
-      max_runs: plan.max_runs - outcome.runs,
-    })
-  } else {
-    Outcome { limit: outcome.limit, min_interruptions: outcome.min_interruptions }
-  }
-
-  report = Report {
-    verdict: :failure(confirm_failure(simpler.failure else run, outcome.control, simpler)),
-    runs: outcome.runs + simpler.runs,
-    orders_passed: outcome.passed,
-  }
-
-  Finding {
-    report: conclude(report, outcome, outcome.control, options),
-    first_state: outcome.first_state,
-    control: outcome.control,
-  }
-}
-
-// Returns the verdict on a search that found no failure, given what the extra runs then found.
-fn verdict_after(outcome: Outcome, extra: Outcome, control: Run?) -> Verdict fails Problem {
-  if extra.failure is some(run) {
-    failure = confirm_failure(run, control, extra)
-    return :failure(Failure { ..failure, was_missed_by_skipping: outcome.limit is none })
-  }
-
-  if extra.limit is some(:max_steps) { return :cut_short(:max_steps) }
-  if outcome.limit is some(limit) { return :cut_short(limit) }
-  :correct(if extra.limit is none { :every_order } else { :reads_and_writes })
-}
-
-// Replays a run that failed, and returns it as it's reported. `unskipped` is the outcome of a
-// search that skipped nothing, which may have shown that no failure has fewer interruptions.
-fn confirm_failure(run: Run, control: Run?, unskipped: Outcome) -> Failure fails Problem {
-  run.confirm_against(control)
-  has_fewest_interruptions =
-    unskipped.limit is none or run.interruptions() == unskipped.min_interruptions
-  Failure { timeline: Timeline.of(run), has_fewest_interruptions }
-}
-
-// Looks for a failure with fewer interruptions than one that was found. This can't skip anything,
-// because the order that sleep sets keep may have more interruptions than those that it stands for.
-fn search_for_fewer(interruptions: Size, unskipped: Plan) -> Outcome fails Problem {
-  if interruptions == 0 { return Outcome {} }
-
-  search(Plan { ..unskipped, max_interruptions: interruptions - 1 })
+  earlier = make_runs(options)
+  report = conclude(earlier, options)
+  Finding { ..earlier, report }
 }
 
 // Resets the exercise, and steps the threads that the schedule names. It stops early if a check

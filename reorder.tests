@@ -1,5 +1,7 @@
 import ./machine { Instruction, Machine, Program, Variable, crossed_locks, lost_update }
 import ./model { Shape, Sketch, Truth, survey }
+import ./report { Failure, Verdict }
+import ./search { Plan }
 
 fn failure_of(report: Report) -> Failure {
   :failure(failure) = report.verdict else panic("expected a failure, and not {report.verdict}")

@@ -1,5 +1,6 @@
 // What a search is asked to do, and what it says.
 
+import ./exercise { BadLimit }
 import ./timeline { Timeline }
 
 pub data Options {
@@ -15,6 +16,12 @@ pub data Options {
   // The most states to visit, if the exercise gives their size. 0 turns the visit off, and it can't
   // be negative.
   max_states: Int = 100_000,
+}
+
+// Returns which kind of limit is out of range, if any is.
+pub fn Options.bad_limit(self) -> BadLimit? {
+  if @max_runs < 1 or @max_steps < 1 or @max_extra_runs < 0 { return :runs }
+  if @max_states < 0 { :visit } else { none }
 }
 
 pub type Limit = max_runs | max_steps

@@ -165,18 +165,6 @@ pub fn Run.confirm(self) fails Problem {
   if again != self { fail :not_repeatable }
 }
 
-// Replays a run that's about to be reported, and leaves the exercise at its end.
-pub fn Run.confirm_against(self, control: Run?) fails Problem {
-  @confirm()
-
-  // State that a reset forgets, such as an alarm, can make a harmless order fail every time. So an
-  // early run has to go as it did.
-  if control is some(early) {
-    early.confirm()
-    @confirm()
-  }
-}
-
 // Takes a thread's next step. Returns false, and does nothing, if the thread can't take one.
 pub fn Run.advance(edit self, thread: Int) -> Bool {
   // The moves are a true record of the steps that the exercise was told to take.

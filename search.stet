@@ -9,6 +9,7 @@
 part proofs/follow, proofs/search
 
 import ./agenda { Agenda, Branch, Choice }
+import ./baseline { Baseline }
 import ./behavior { Behavior, behaves_as }
 import ./exercise { Exercise, Problem, Thread }
 import ./report { Limit }
@@ -41,10 +42,11 @@ pub data Outcome {
   passed: Size = 0,
   // No schedule fails with fewer interruptions than this. It stays 0 if orders are skipped.
   min_interruptions: Size = 0,
-  // An early run that didn't fail: the first that passed, if any did, or else the first.
-  control: Run? = none,
-  first_state: FirstState = :unseen,
+  baseline: Baseline = Baseline {},
 }
+
+// Returns whether it tried all that it had to, and nothing failed.
+pub fn Outcome.is_correct(self) -> Bool { @failure is none and @limit is none }
 
 // A run is redundant if every thread that could move is asleep.
 type End = passed | failed | redundant | too_long
@@ -124,11 +126,12 @@ pub fn search(plan: Plan) -> Outcome fails Problem {
 
   claim if succeeds { result.keeps_to(plan) and result.runs == runs_made() }
 
-  claim if succeeds and result.first_state is :bytes(_) {
+  claim if succeeds and result.baseline.first_state is :bytes(_) {
     gives_a_size() or plan.first_state is :bytes(_)
   }
 
-  var outcome = Outcome { first_state: plan.first_state }, agenda = Agenda(plan.max_runs)
+  var outcome = Outcome { baseline: Baseline { first_state: plan.first_state } }
+  var agenda = Agenda(plan.max_runs)
   agenda.add(Branch {})
   proof the_first_branch_holds_all(plan, agenda)
 
@@ -138,7 +141,7 @@ pub fn search(plan: Plan) -> Outcome fails Problem {
       if agenda.owes(branch) { plan.allows(branch.interruptions) }
     }
 
-    invariant if outcome.first_state is :bytes(_) {
+    invariant if outcome.baseline.first_state is :bytes(_) {
       gives_a_size() or plan.first_state is :bytes(_)
     }
 
@@ -167,7 +170,7 @@ pub fn search(plan: Plan) -> Outcome fails Problem {
 
     spec before = agenda
     next = agenda.next()
-    walk = follow(next, plan, outcome.first_state)
+    walk = follow(next, plan, outcome.baseline.first_state)
     spec walked = walk
     Walk { run, end, branches } = take walk
     outcome.runs += 1
@@ -175,7 +178,7 @@ pub fn search(plan: Plan) -> Outcome fails Problem {
     // A reset that forgets a variable would otherwise look like a race in the second run.
     if outcome.runs == 1 {
       run.confirm()
-      outcome.first_state = run.first_state
+      outcome.baseline.first_state = run.first_state
     }
 
     proof nothing_cheaper_is_left(plan, before, next, walked)
@@ -190,7 +193,10 @@ pub fn search(plan: Plan) -> Outcome fails Problem {
       :too_long => outcome.limit = :max_steps
     }
 
-    if outcome.runs == 1 or (end is :passed and outcome.passed == 1) { outcome.control = run }
+    if outcome.runs == 1 or (end is :passed and outcome.passed == 1) {
+      outcome.baseline.control = run
+    }
+
     agenda.add_all(branches)
     proof branches_replace_their_parent(plan, before, next, walked, agenda)
   }

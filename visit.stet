@@ -2,18 +2,16 @@
 
 part proofs/visit
 
+import ./baseline { Baseline }
 import ./behavior { Behavior, behaves_as, ends_rightly, shows_its_state }
 import ./exercise { Exercise, Problem }
+import ./finding { Finding }
 import ./livelock { can_always_finish, can_always_unblock, max_trap_states, trap_after, trap_sizes }
 import ./report { Failure, Options, Report, Verdict, Visit }
 import ./routes { Routes, maps, no_schedule_is_missed }
 import ./run { Run }
-import ./search { Outcome }
 import ./states { Node, Scope, States, a_complete_visit_misses_nothing, are_complete, retrace }
 import ./timeline { Timeline }
-
-// What the runs found. The search may have ended as correct though the extra runs then didn't.
-data Earlier { verdict: Verdict, was_search_correct: Bool, control: Run? }
 
 // Says that a timeline is a failure's, and that the latest replay was of its schedule, to the same
 // end. A trap is the one that `replay` would give.
@@ -53,21 +51,16 @@ spec fn holds_of(verdict: Verdict, behavior: Behavior, runs_forever: Bool) -> Bo
 }
 
 // Says that a failure is the earlier one, or else one that a visit may report.
-spec fn may_follow(
-  failure: Failure,
-  earlier: Verdict,
-  was_search_correct: Bool,
-  max_steps: Int,
-) -> Bool {
+spec fn may_follow(failure: Failure, earlier: Finding, max_steps: Int) -> Bool {
   timeline = failure.timeline
-  is_earlier = earlier is :failure(it)
+  is_earlier = earlier.report.verdict is :failure(it)
     and it.timeline == timeline
     and it.was_missed_by_skipping == failure.was_missed_by_skipping
   is_earlier
     or (timeline.is_marked_rightly()
       and timeline.schedule.size <= max_steps
       and if failure.was_missed_by_skipping {
-        was_search_correct and not timeline.ending.is_trap()
+        earlier.was_search_correct and not timeline.ending.is_trap()
       })
 }
 
@@ -76,45 +69,32 @@ fn is_settled(verdict: Verdict) -> Bool {
   verdict is :correct(:every_order) or (verdict is :failure(it) and it.has_fewest_interruptions)
 }
 
-// Returns the final report, given the one on the runs, the outcome of the first search, and an
-// early run to confirm a failure against.
-pub fn conclude(on_runs: Report, outcome: Outcome, control: Run?, options: Options) -> Report
-    fails Problem {
-  proved require is_from_runs(on_runs.verdict)
+// Returns the final report, given what the runs found.
+pub fn conclude(earlier: Finding, options: Options) -> Report fails Problem {
+  proved require is_from_runs(earlier.report.verdict)
   claim if succeeds and result.verdict is :failure(it) {
-    may_follow(
-      it,
-      on_runs.verdict,
-      outcome.failure is none and outcome.limit is none,
-      options.max_steps,
-    )
+    may_follow(it, earlier, options.max_steps)
   }
 
   claim every behavior: Behavior {
     if succeeds
         and behaves_as(behavior)
         and shows_its_state(behavior)
-        and holds_of(on_runs.verdict, behavior, false) {
+        and holds_of(earlier.report.verdict, behavior, false) {
       holds_of(result.verdict, behavior, result.ignores_livelocks)
     }
   }
 
-  if outcome.first_state is not :bytes(_) { return on_runs }
+  first_state = earlier.baseline.first_state
+  if first_state is not :bytes(_) { return earlier.report }
 
   runs_forever = Exercise.runs_forever()
-  var report = on_runs
-  if options.max_states > 0 and not is_settled(on_runs.verdict) {
-    was_search_correct = outcome.failure is none and outcome.limit is none
-    earlier = Earlier { verdict: on_runs.verdict, was_search_correct, control }
-    scope = Scope {
-      first_state: outcome.first_state,
-      max_states: options.max_states,
-      max_steps: options.max_steps,
-    }
-
-    states = States.visit(scope)
-    (verdict, visit) = judge(states, scope, earlier, runs_forever)
-    report = Report { ..on_runs, verdict, visit, states: states.nodes.size }
+  var report = earlier.report
+  if options.max_states > 0 and not is_settled(report.verdict) {
+    Options { max_states, max_steps, .. } = options
+    states = States.visit(Scope { first_state, max_states, max_steps })
+    (verdict, visit) = judge(states, earlier, max_steps, runs_forever)
+    report = Report { ..report, verdict, visit, states: states.nodes.size }
   }
 
   Report {
@@ -130,16 +110,17 @@ fn extent_of(states: States) -> Visit {
 }
 
 // Returns the verdict after a visit, and how that visit went.
-fn judge(states: States, scope: Scope, earlier: Earlier, runs_forever: Bool) -> (Verdict, Visit)
+fn judge(states: States, earlier: Finding, max_steps: Int, runs_forever: Bool) -> (Verdict, Visit)
     fails Problem {
-  proved require is_from_runs(earlier.verdict)
+  proved require is_from_runs(earlier.report.verdict)
   claim if succeeds {
     match result.0 {
-      :failure(it) => may_follow(it, earlier.verdict, earlier.was_search_correct, scope.max_steps)
-      else => earlier.verdict is not :failure(_) and match result.1 {
+      :failure(it) => may_follow(it, earlier, max_steps)
+      else => earlier.report.verdict is not :failure(_) and match result.1 {
         :complete => result.0 is :correct(:every_state)
-        :livelock_too_large if earlier.verdict is :correct(_) => result.0 is :cut_short(:max_steps)
-        else => result.0 == earlier.verdict
+        :livelock_too_large if earlier.report.verdict is :correct(_) =>
+          result.0 is :cut_short(:max_steps)
+        else => result.0 == earlier.report.verdict
       }
     }
   }
@@ -150,7 +131,7 @@ fn judge(states: States, scope: Scope, earlier: Earlier, runs_forever: Bool) -> 
         and behaves_as(behavior)
         and shows_its_state(behavior)
         and maps(states.nodes, behavior)
-        and holds_of(earlier.verdict, behavior, runs_forever) {
+        and holds_of(earlier.report.verdict, behavior, runs_forever) {
       holds_of(result.0, behavior, runs_forever)
     }
   }
@@ -158,16 +139,16 @@ fn judge(states: States, scope: Scope, earlier: Earlier, runs_forever: Bool) -> 
   proof no_failure_is_missed(states.nodes)
   extent = extent_of(states)
   if states.nodes.any(node => node.is_failure()) {
-    return (:failure(simplest_failure(states, scope, earlier)), extent)
+    return (:failure(simplest_failure(states, earlier, max_steps)), extent)
   }
 
   // An earlier failure really happened, even if state that's kept elsewhere hid it from the visit.
-  if earlier.verdict is :failure(failure) {
-    return_to(failure.timeline, scope)
-    return (earlier.verdict, extent)
+  if earlier.report.verdict is :failure(failure) {
+    return_to(failure.timeline, earlier.baseline)
+    return (earlier.report.verdict, extent)
   }
 
-  if extent is not :complete { return (earlier.verdict, extent) }
+  if extent is not :complete { return (earlier.report.verdict, extent) }
 
   has_no_trap = if runs_forever {
     can_always_unblock(states.nodes)
@@ -177,11 +158,11 @@ fn judge(states: States, scope: Scope, earlier: Earlier, runs_forever: Bool) -> 
 
   if has_no_trap { return (:correct(:every_state), extent) }
 
-  failure = simplest_trap(states.nodes, scope, earlier.control, runs_forever) else {
-    verdict: Verdict = if earlier.verdict is :correct(_) {
+  failure = simplest_trap(states.nodes, earlier.baseline, max_steps, runs_forever) else {
+    verdict: Verdict = if earlier.report.verdict is :correct(_) {
       :cut_short(:max_steps)
     } else {
-      earlier.verdict
+      earlier.report.verdict
     }
 
     return (verdict, :livelock_too_large)
@@ -191,37 +172,35 @@ fn judge(states: States, scope: Scope, earlier: Earlier, runs_forever: Bool) -> 
 }
 
 // Returns the visit's simplest failed check or deadlock, unless the earlier one is as simple.
-fn simplest_failure(states: States, scope: Scope, earlier: Earlier) -> Failure fails Problem {
-  proved require is_from_runs(earlier.verdict)
+fn simplest_failure(states: States, earlier: Finding, max_steps: Int) -> Failure fails Problem {
+  proved require is_from_runs(earlier.report.verdict)
   claim if succeeds { was_replayed(result.timeline) }
-  claim if succeeds {
-    may_follow(result, earlier.verdict, earlier.was_search_correct, scope.max_steps)
-  }
+  claim if succeeds { may_follow(result, earlier, max_steps) }
 
   claim every behavior: Behavior {
     if succeeds
         and behaves_as(behavior)
         and maps(states.nodes, behavior)
-        and (if earlier.verdict is :failure(it) { is_true_of(it, behavior) }) {
+        and (if earlier.report.verdict is :failure(it) { is_true_of(it, behavior) }) {
       is_true_of(result, behavior)
     }
   }
 
   is_failure = states.nodes.map(node => node.is_failure())
-  routes = Routes.to(is_failure, states.nodes, scope.max_steps)
-  run = run_simplest(routes, scope)
+  routes = Routes.to(is_failure, states.nodes, max_steps)
+  run = run_simplest(routes, earlier.baseline)
   if run.ending is not :failed_check(_) | :deadlock { fail :hidden_state }
 
   // A state that wasn't visited might fail with no interruption at all.
   fewest = if states.is_complete() { routes.fewest_interruptions(is_failure) } else { 0 }
   proof none_has_fewer(routes, fewest else 0)
-  if earlier.verdict is :failure(failure)
+  if earlier.report.verdict is :failure(failure)
       and failure.timeline.interruptions <= run.interruptions() {
-    return_to(failure.timeline, scope)
+    return_to(failure.timeline, earlier.baseline)
     return Failure { ..failure, has_fewest_interruptions: fewest == failure.timeline.interruptions }
   }
 
-  run.confirm_against(earlier.control)
+  earlier.baseline.confirm(run)
   Failure {
     timeline: Timeline.of(run),
     has_fewest_interruptions: fewest == run.interruptions(),
@@ -230,12 +209,12 @@ fn simplest_failure(states: States, scope: Scope, earlier: Earlier) -> Failure f
 }
 
 // Returns none if every trap is too large.
-fn simplest_trap(nodes: [Node], scope: Scope, control: Run?, runs_forever: Bool) -> Failure?
+fn simplest_trap(nodes: [Node], baseline: Baseline, max_steps: Int, runs_forever: Bool) -> Failure?
     fails Problem {
   claim if succeeds and result is some(it) { was_replayed(it.timeline) }
   claim if succeeds and result is some(it) {
     it.timeline.is_marked_rightly()
-      and it.timeline.schedule.size <= scope.max_steps
+      and it.timeline.schedule.size <= max_steps
       and not it.was_missed_by_skipping
   }
 
@@ -254,10 +233,10 @@ fn simplest_trap(nodes: [Node], scope: Scope, control: Run?, runs_forever: Bool)
   is_small = sizes.map(it => it is some(size) and size <= max_trap_states)
   if not is_small.has(true) { return none }
 
-  routes = Routes.to(is_small, nodes, scope.max_steps)
-  run = run_simplest(routes, scope)
+  routes = Routes.to(is_small, nodes, max_steps)
+  run = run_simplest(routes, baseline)
   trap = trap_after(run) else fail :hidden_state
-  run.confirm_against(control)
+  baseline.confirm(run)
 
   // A trap that's too large to show is still a way to fail.
   fewest = routes.fewest_interruptions(sizes.map(it => it is not none))
@@ -267,16 +246,16 @@ fn simplest_trap(nodes: [Node], scope: Scope, control: Run?, runs_forever: Bool)
   }
 }
 
-fn run_simplest(routes: Routes, scope: Scope) -> Run fails Problem {
+fn run_simplest(routes: Routes, baseline: Baseline) -> Run fails Problem {
   schedule =
     routes.simplest else panic("some state is a goal, and each was reached within max_steps")
 
-  retrace(schedule, scope.first_state)
+  retrace(schedule, baseline.first_state)
 }
 
 // Leaves the exercise at the end of an earlier failure, as it was before the visit.
-fn return_to(timeline: Timeline, scope: Scope) fails Problem {
-  run = Run.replay(timeline.schedule, scope.first_state) catch :cannot_step(_) {
+fn return_to(timeline: Timeline, baseline: Baseline) fails Problem {
+  run = Run.replay(timeline.schedule, baseline.first_state) catch :cannot_step(_) {
     fail :not_repeatable
   }
 
