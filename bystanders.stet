@@ -7,10 +7,10 @@
 import ./baseline { Baseline }
 import ./behavior { Behavior, behaves_as, shows_its_state }
 import ./exercise { Problem }
-import ./livelock { trap_after }
 import ./report { Failure }
 import ./run { Ending, Run, gives_a_size }
 import ./timeline { Event, Timeline }
+import ./traps { trap_after }
 import ./visit { is_true_of, was_replayed }
 
 // Says that a thread takes a step but not the last, has no marked access and isn't shown waiting.

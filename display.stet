@@ -2,9 +2,9 @@
 
 import unicode
 import ./exercise { Problem }
-import ./livelock { max_trap_states }
 import ./report { Failure, Limit, Report, Visit }
 import ./timeline { Event, Timeline }
+import ./traps { max_trap_states }
 
 pub fn report_text(report: Report) -> Text {
   forever = if report.ignores_livelocks {

@@ -5,12 +5,12 @@ import ./bystanders { is_shortened_from, without_bystanders }
 import ./display
 import ./exercise { Exercise, Problem }
 import ./finding { Finding, make_runs }
-import ./livelock { trap_after }
 import ./report { Options, Report }
 import ./run { Run, gives_a_size }
 import ./search { has_left_a_run_at, runs_made, search }
 import ./states { States }
 import ./timeline { Timeline }
+import ./traps { trap_after }
 import ./visit { conclude, was_replayed }
 
 // No export has another way to step or reset the exercise.

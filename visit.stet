@@ -6,12 +6,13 @@ import ./baseline { Baseline }
 import ./behavior { Behavior, behaves_as, ends_rightly, shows_its_state }
 import ./exercise { Exercise, Problem }
 import ./finding { Finding }
-import ./livelock { can_always_finish, can_always_unblock, max_trap_states, trap_after, trap_sizes }
+import ./progress { can_always_finish, can_always_unblock }
 import ./report { Failure, Options, Report, Verdict, Visit }
 import ./routes { Routes, maps, no_schedule_is_missed }
 import ./run { Run }
 import ./states { Node, Scope, States, a_complete_visit_misses_nothing, are_complete, retrace }
 import ./timeline { Timeline }
+import ./traps { max_trap_states, trap_after, trap_sizes }
 
 // Says that a timeline is a failure's, and that the latest replay was of its schedule, to the same
 // end. A trap is the one that `replay` would give.

@@ -1,25 +1,6 @@
-// Why a visit's states say whether the exercise can finish, and which threads are stuck.
+// Why a visit's states show that the exercise can always finish, or that no wait is endless.
 
-part of livelock
-
-proof fn nothing_ends(nodes: [Node], start: [Int]) {
-  claim every behavior: Behavior {
-    if are_complete(nodes)
-        and nodes.all(node => node.ending is :unfinished)
-        and mirrors(nodes, behavior)
-        and leads_to(start, 0, nodes, behavior) {
-      behavior.never_ends_after(start)
-    }
-  } by {
-    prove every longer: List<Int> {
-      if start.is_prefix_of(longer) and behavior.can_run(longer) {
-        behavior.state_after(longer).can_go_on()
-      }
-    } by {
-      a_complete_visit_misses_nothing(nodes, behavior, start, longer)
-    }
-  }
-}
+part of progress
 
 // Says that each state in the list has passed, or has a step to one that's earlier in the list.
 spec fn leads_back(nodes: [Node], order: [Int]) -> Bool {
@@ -65,26 +46,6 @@ proof fn all_can_finish(nodes: [Node], order: [Int]) {
       }
     } by {
       a_complete_visit_misses_nothing(nodes, behavior, [], schedule)
-    }
-  }
-}
-
-proof fn they_stay_blocked(nodes: [Node], start: [Int], threads: [Int]) {
-  require every thread in threads {
-    every node in nodes { node.blocked.has(thread) }
-  }
-
-  claim every behavior: Behavior {
-    if are_complete(nodes) and mirrors(nodes, behavior) and leads_to(start, 0, nodes, behavior) {
-      every thread in threads { behavior.is_blocked_for_good(thread, start) }
-    }
-  } by {
-    prove every longer: List<Int> {
-      if start.is_prefix_of(longer) and behavior.can_run(longer) {
-        every thread in threads { behavior.state_after(longer).holds_up(thread) }
-      }
-    } by {
-      a_complete_visit_misses_nothing(nodes, behavior, start, longer)
     }
   }
 }
