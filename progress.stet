@@ -11,8 +11,12 @@ import graph
 import ./behavior { Behavior, Wait }
 import ./states { Node, a_complete_visit_misses_nothing, are_complete, leads_to, mirrors }
 
+pub fn can_always_progress(nodes: [Node], runs_forever: Bool) -> Bool {
+  if runs_forever { can_always_unblock(nodes) } else { can_always_finish(nodes) }
+}
+
 // Returns whether every state leads to one in which the exercise has passed.
-pub fn can_always_finish(nodes: [Node]) -> Bool {
+fn can_always_finish(nodes: [Node]) -> Bool {
   claim every behavior: Behavior {
     if result
         and are_complete(nodes)
@@ -31,7 +35,7 @@ pub fn can_always_finish(nodes: [Node]) -> Bool {
 }
 
 // Returns whether each thread that's blocked can always get to a state in which it isn't.
-pub fn can_always_unblock(nodes: [Node]) -> Bool {
+fn can_always_unblock(nodes: [Node]) -> Bool {
   claim every behavior: Behavior {
     if result
         and are_complete(nodes)

@@ -23,6 +23,26 @@ test "a replay ends in a trap just where there is one, and stays there" (seed: u
   }
 }
 
+test "a visit can always make progress just if it has no trap, and each trap has its true size" (
+  seed: u64,
+) {
+  set_time_limit(120s)
+  var maze = each(Maze.generate(seed), Maze.generate_endless(seed))
+  for edit room in maze.rooms { room.is_bad = false }
+  rooms = maze.distances(0).keys()
+  trapped = rooms.filter(room => maze.is_livelock(room) or maze.is_stuck(room))
+  with Exercise = Walker(maze) {
+    nodes = States.visit(Scope { first_state: :unseen, max_states: 100, max_steps: 100 }).nodes
+    expect trap_sizes(nodes, maze.runs_forever).filter_map(size => size).sorted()
+      == trapped.map(room => Size(maze.distances(room).size)).sorted()
+
+    // Traps aren't looked for once a deadlock has been found.
+    if not rooms.any(room => maze.is_failure(room)) {
+      expect can_always_progress(nodes, maze.runs_forever) == trapped.is_empty()
+    }
+  }
+}
+
 test "a livelock lists each thread that hasn't finished"
     with Exercise =
       Machine(Program { ..spin_under_lock, threads: spin_under_lock.threads + [[:think]] }) {

@@ -6,13 +6,12 @@ import ./baseline { Baseline }
 import ./behavior { Behavior, behaves_as, ends_rightly, shows_its_state }
 import ./exercise { Exercise, Problem }
 import ./finding { Finding }
-import ./progress { can_always_finish, can_always_unblock }
 import ./report { Failure, Options, Report, Verdict, Visit }
 import ./routes { Routes, maps, no_schedule_is_missed }
 import ./run { Run }
 import ./states { Node, Scope, States, a_complete_visit_misses_nothing, are_complete, retrace }
 import ./timeline { Timeline }
-import ./traps { max_trap_states, trap_after, trap_sizes }
+import ./traps { is_small_trap, trap_after, traps_in }
 
 // Says that a timeline is a failure's, and that the latest replay was of its schedule, to the same
 // end. A trap is the one that `replay` would give.
@@ -151,25 +150,17 @@ fn judge(states: States, earlier: Finding, max_steps: Int, runs_forever: Bool) -
 
   if extent is not :complete { return (earlier.report.verdict, extent) }
 
-  has_no_trap = if runs_forever {
-    can_always_unblock(states.nodes)
-  } else {
-    can_always_finish(states.nodes)
+  match traps_in(states.nodes, runs_forever) {
+    :absent => (:correct(:every_state), :complete)
+    :all_too_large => (short_of_correct(earlier.report.verdict), :livelock_too_large)
+    :found(sizes) =>
+      (:failure(simplest_trap(sizes, states.nodes, earlier.baseline, max_steps)), :complete)
   }
+}
 
-  if has_no_trap { return (:correct(:every_state), extent) }
-
-  failure = simplest_trap(states.nodes, earlier.baseline, max_steps, runs_forever) else {
-    verdict: Verdict = if earlier.report.verdict is :correct(_) {
-      :cut_short(:max_steps)
-    } else {
-      earlier.report.verdict
-    }
-
-    return (verdict, :livelock_too_large)
-  }
-
-  (:failure(failure), extent)
+// A trap that's too large to show still keeps an exercise from being correct.
+fn short_of_correct(verdict: Verdict) -> Verdict {
+  if verdict is :correct(_) { :cut_short(:max_steps) } else { verdict }
 }
 
 // Returns the visit's simplest failed check or deadlock, unless the earlier one is as simple.
@@ -209,32 +200,27 @@ fn simplest_failure(states: States, earlier: Finding, max_steps: Int) -> Failure
   }
 }
 
-// Returns none if every trap is too large.
-fn simplest_trap(nodes: [Node], baseline: Baseline, max_steps: Int, runs_forever: Bool) -> Failure?
+// Returns the simplest of the traps that are small enough to give.
+fn simplest_trap(sizes: [Size?], nodes: [Node], baseline: Baseline, max_steps: Int) -> Failure
     fails Problem {
-  claim if succeeds and result is some(it) { was_replayed(it.timeline) }
-  claim if succeeds and result is some(it) {
-    it.timeline.is_marked_rightly()
-      and it.timeline.schedule.size <= max_steps
-      and not it.was_missed_by_skipping
+  claim if succeeds { was_replayed(result.timeline) }
+  claim if succeeds {
+    result.timeline.is_marked_rightly()
+      and result.timeline.schedule.size <= max_steps
+      and not result.was_missed_by_skipping
   }
 
   claim every behavior: Behavior {
     if succeeds
-        and result is some(it)
         and behaves_as(behavior)
         and shows_its_state(behavior)
         and maps(nodes, behavior)
         and behavior.never_fails() {
-      is_true_of(it, behavior)
+      is_true_of(result, behavior)
     }
   }
 
-  sizes = trap_sizes(nodes, runs_forever)
-  is_small = sizes.map(it => it is some(size) and size <= max_trap_states)
-  if not is_small.has(true) { return none }
-
-  routes = Routes.to(is_small, nodes, max_steps)
+  routes = Routes.to(sizes.map(is_small_trap), nodes, max_steps)
   run = run_simplest(routes, baseline)
   trap = trap_after(run) else fail :hidden_state
   baseline.confirm(run)
