@@ -9,7 +9,7 @@ part proofs/progress
 import bitset { BitSet }
 import graph
 import ./behavior { Behavior, Wait }
-import ./states { Node, a_complete_visit_misses_nothing, are_complete, leads_to, mirrors }
+import ./states { Node, a_complete_visit_misses_nothing, are_complete, maps, mirrors }
 
 pub fn can_always_progress(nodes: [Node], runs_forever: Bool) -> Bool {
   if runs_forever { can_always_unblock(nodes) } else { can_always_finish(nodes) }
@@ -18,12 +18,7 @@ pub fn can_always_progress(nodes: [Node], runs_forever: Bool) -> Bool {
 // Returns whether every state leads to one in which the exercise has passed.
 fn can_always_finish(nodes: [Node]) -> Bool {
   claim every behavior: Behavior {
-    if result
-        and are_complete(nodes)
-        and mirrors(nodes, behavior)
-        and leads_to([], 0, nodes, behavior) {
-      behavior.can_always_finish()
-    }
+    if result and are_complete(nodes) and maps(nodes, behavior) { behavior.can_always_finish() }
   }
 
   all_states = List.filled_by(nodes.size, state => Int(state))
@@ -37,12 +32,7 @@ fn can_always_finish(nodes: [Node]) -> Bool {
 // Returns whether each thread that's blocked can always get to a state in which it isn't.
 fn can_always_unblock(nodes: [Node]) -> Bool {
   claim every behavior: Behavior {
-    if result
-        and are_complete(nodes)
-        and mirrors(nodes, behavior)
-        and leads_to([], 0, nodes, behavior) {
-      behavior.never_blocks_for_good()
-    }
+    if result and are_complete(nodes) and maps(nodes, behavior) { behavior.never_blocks_for_good() }
   }
 
   // A thread stays a suspect in a state for as long as it's one in all those that come next.

@@ -2,12 +2,13 @@
 //
 // The one with the fewest may be too long to report, so shorter ones matter too, and a state can
 // have one for each number of interruptions. That's too many to keep. So a sweep only holds the
-// ends of those of one length, and the steps of the best are worked out afterwards.
+// ends of those of one length, and the steps of the best are worked out afterwards. That's done
+// by sweeping again to find where the best one is halfway, and then doing the same for each half.
 
 part proofs/routes
 
 import ./behavior { Behavior }
-import ./states { Node, are_complete, leads_to, mirrors }
+import ./states { Node, are_complete, leads_to, maps }
 
 // A step that a visit took: the state that it left, and its place among that state's movers.
 data Edge { source: Size, rank: Size }
@@ -18,8 +19,8 @@ data Route {
   last: Edge? = none,
   steps: Size = 0,
   interruptions: Size = 0,
-  // A number that it passes on to the routes that extend it.
-  mark: Size = 0,
+  // Which of the routes at the middle of `Sweep.halfway` this one extends. Nothing else uses it.
+  middle: Size = 0,
 }
 
 fn state_after(last: Edge?, nodes: [Node]) -> Size {
@@ -37,39 +38,41 @@ fn thread_of(last: Edge?, nodes: [Node]) -> Int? {
 type Sweep {
   // For each edge, the fewest interruptions of a route that has ended in it. A state's row is empty
   // until some route leaves it.
-  fewest: List<List<Size>>,
+  fewest_by_edge: List<List<Size>>,
   // The states whose rows aren't empty, so that a short sweep is cheap to undo.
   sources: List<Size> = [],
   latest: List<Route> = [Route {}],
 }
 
-fn Sweep.new(nodes: [Node]) -> Sweep { Sweep { fewest: List.filled(nodes.size, []) } }
+fn Sweep.new(nodes: [Node]) -> Sweep { Sweep { fewest_by_edge: List.filled(nodes.size, []) } }
 
 fn Sweep.restart_at(edit self, start: Route) {
-  while @sources.pop() is some(source) { @fewest[source].clear() }
+  while @sources.pop() is some(source) { @fewest_by_edge[source].clear() }
   @latest = [start]
 }
 
 fn Sweep.advance(edit self, nodes: [Node]) {
-  spec was_thorough = misses_nothing(old @fewest, old @latest, nodes)
+  spec was_thorough = misses_nothing(old @fewest_by_edge, old @latest, nodes)
 
-  claim if was_thorough { misses_nothing(@fewest, @latest, nodes) }
+  claim if was_thorough { misses_nothing(@fewest_by_edge, @latest, nodes) }
 
   earlier = replace(edit @latest, [])
   for at, route in earlier {
     // A route that has yet to be extended is either still to come, or among the new ones.
-    invariant if was_thorough { misses_nothing(@fewest, earlier[at..] + @latest, nodes) }
+    invariant if was_thorough {
+      misses_nothing(@fewest_by_edge, earlier[at..] + @latest, nodes)
+    }
 
     @extend(route, nodes)
   }
 
   @latest.retain(route => {
-    route.last is some(edge) and route.interruptions == @fewest[edge.source][edge.rank]
+    route.last is some(edge) and route.interruptions == @fewest_by_edge[edge.source][edge.rank]
   })
 }
 
 fn Sweep.extend(edit self, route: Route, nodes: [Node]) {
-  claim is_extended(route.last, route.interruptions, @fewest, nodes)
+  claim is_extended(route.last, route.interruptions, @fewest_by_edge, nodes)
   claim @improves_on(old self)
 
   source = state_after(route.last, nodes)
@@ -79,7 +82,7 @@ fn Sweep.extend(edit self, route: Route, nodes: [Node]) {
   for rank in 0..node.targets.size {
     invariant every it: Edge {
       if it.source == source and it.rank < rank {
-        is_within(it, route.interruptions + cost_of(it, route.last, nodes), @fewest)
+        is_within(it, route.interruptions + cost_of(it, route.last, nodes), @fewest_by_edge)
       }
     }
 
@@ -94,17 +97,17 @@ fn Sweep.extend(edit self, route: Route, nodes: [Node]) {
 
 // Returns false if the edge already has as few. A state's edges first come in order of rank.
 fn Sweep.lower(edit self, edge: Edge, interruptions: Size) -> Bool {
-  proved require if @fewest.get(edge.source) is some(row) { edge.rank <= row.size }
-  claim result != is_within(edge, interruptions, old @fewest)
+  proved require if @fewest_by_edge.get(edge.source) is some(row) { edge.rank <= row.size }
+  claim result != is_within(edge, interruptions, old @fewest_by_edge)
   claim every last: Edge? {
     if result and last == edge {
-      known_for(last, @fewest) == interruptions
+      known_for(last, @fewest_by_edge) == interruptions
     } else {
-      known_for(last, @fewest) == known_for(last, old @fewest)
+      known_for(last, @fewest_by_edge) == known_for(last, old @fewest_by_edge)
     }
   }
 
-  edit row = @fewest[edge.source]
+  edit row = @fewest_by_edge[edge.source]
   if edge.rank < row.size {
     if row[edge.rank] <= interruptions { return false }
     row[edge.rank] = interruptions
@@ -117,18 +120,28 @@ fn Sweep.lower(edit self, edge: Edge, interruptions: Size) -> Bool {
 }
 
 // Returns a route that extends `start`, and has taken half of the steps from there to `end`.
+//
+// A route doesn't keep its steps. So this sweeps from `start` to the middle, and numbers the routes
+// there. `extend` hands a route's number on to each that extends it, so the one that arrives at
+// `end` says which of them it came through.
+//
+// Some route does arrive, because `end` is unbeaten: any other schedule with its last edge that has
+// fewer steps has more interruptions, and one with fewer interruptions has more steps. So whatever
+// the sweep keeps in place of a part of it goes on to just the same numbers. The middle is then
+// unbeaten too, or `end` could be bettered, so it can be the `end` of a later call.
 fn Sweep.halfway(edit self, start: Route, end: Route, nodes: [Node]) -> Route {
   @restart_at(start)
   @advance_to((start.steps + end.steps) / 2, end.interruptions, nodes)
-  for at, edit route in @latest { route.mark = at }
+  for at, edit route in @latest { route.middle = at }
   middles = copy @latest
   @advance_to(end.steps, end.interruptions, nodes)
   arrival = @latest.first_where(route => route.last == end.last)
     else panic("the end extends the start, and no route beats it")
 
-  middles[arrival.mark]
+  middles[arrival.middle]
 }
 
+// Drops the routes that have too many interruptions, since they can't lose any by going on.
 fn Sweep.advance_to(edit self, steps: Size, max_interruptions: Size, nodes: [Node]) {
   while @latest[0].steps < steps {
     @advance(nodes)
@@ -138,18 +151,13 @@ fn Sweep.advance_to(edit self, steps: Size, max_interruptions: Size, nodes: [Nod
 
 pub type Routes {
   // For each edge, the fewest interruptions of any schedule that ends in it.
-  fewest: List<List<Size>>,
+  fewest_by_edge: List<List<Size>>,
   // Of the schedules that reach a goal within `max_steps`, this has the fewest interruptions, and
   // then the fewest steps.
   pub readonly simplest: List<Int>?,
   pub readonly nodes: [Node],
 }
-  claim misses_nothing(@fewest, [], @nodes)
-
-// Says that the nodes are from a visit that began at a reset.
-pub spec fn maps(nodes: [Node], behavior: Behavior) -> Bool {
-  mirrors(nodes, behavior) and leads_to([], 0, nodes, behavior)
-}
+  claim misses_nothing(@fewest_by_edge, [], @nodes)
 
 // Says that a schedule can run, and that it ends in one of the goals.
 pub spec fn reaches(schedule: [Int], is_goal: [Bool], nodes: [Node], behavior: Behavior) -> Bool {
@@ -160,7 +168,7 @@ pub spec fn reaches(schedule: [Int], is_goal: [Bool], nodes: [Node], behavior: B
 // Says that some route to this state has no more interruptions than this.
 pub spec fn Routes.has(self, state: Int, max_interruptions: Int) -> Bool {
   any last: Edge? {
-    ends_in(last, state, @nodes) and is_within(last, max_interruptions, @fewest)
+    ends_in(last, state, @nodes) and is_within(last, max_interruptions, @fewest_by_edge)
   }
 }
 
@@ -175,7 +183,7 @@ pub fn Routes.to(is_goal: [Bool], nodes: [Node], max_steps: Int) -> Routes {
 
   var sweep = Sweep(nodes), best: Route? = none
   while not sweep.latest.is_empty() {
-    invariant misses_nothing(sweep.fewest, sweep.latest, nodes)
+    invariant misses_nothing(sweep.fewest_by_edge, sweep.latest, nodes)
     invariant if best is some(it) { fits(it, is_goal, nodes, max_steps) }
 
     for route in sweep.latest {
@@ -189,7 +197,11 @@ pub fn Routes.to(is_goal: [Bool], nodes: [Node], max_steps: Int) -> Routes {
     sweep.advance(nodes)
   }
 
-  Routes { fewest: sweep.fewest, simplest: best.map(end => schedule_of(end, nodes)), nodes }
+  Routes {
+    fewest_by_edge: sweep.fewest_by_edge,
+    simplest: best.map(end => schedule_of(end, nodes)),
+    nodes,
+  }
 }
 
 // Returns the fewest interruptions that reach any of these states, in however many steps.
@@ -203,7 +215,7 @@ pub fn Routes.fewest_interruptions(self, is_goal: [Bool]) -> Size? {
   if is_goal[0] { return 0 }
 
   var fewest: Size? = none
-  for source, row in @fewest {
+  for source, row in @fewest_by_edge {
     invariant every edge: Edge {
       if edge.source < source { @is_counted(edge, is_goal, fewest) }
     }

@@ -61,6 +61,11 @@ pub spec fn leads_to(schedule: [Int], number: Int, nodes: [Node], behavior: Beha
   0 <= number < nodes.size and nodes[number].state_in(behavior) == behavior.state_after(schedule)
 }
 
+// Says that the nodes are from a visit that began at a reset.
+pub spec fn maps(nodes: [Node], behavior: Behavior) -> Bool {
+  mirrors(nodes, behavior) and leads_to([], 0, nodes, behavior)
+}
+
 pub data Scope {
   first_state: FirstState,
   // The steps that lead to where the visit begins.

@@ -7,9 +7,11 @@ import ./behavior { Behavior, behaves_as, ends_rightly, shows_its_state }
 import ./exercise { Exercise, Problem }
 import ./finding { Finding }
 import ./report { Failure, Options, Report, Verdict, Visit }
-import ./routes { Routes, maps, no_schedule_is_missed }
+import ./routes { Routes, no_schedule_is_missed }
 import ./run { Run }
-import ./states { Node, Scope, States, a_complete_visit_misses_nothing, are_complete, retrace }
+import ./states {
+  Node, Scope, States, a_complete_visit_misses_nothing, are_complete, maps, retrace,
+}
 import ./timeline { Timeline }
 import ./traps { is_small_trap, trap_after, traps_in }
 

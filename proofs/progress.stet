@@ -29,8 +29,7 @@ proof fn all_can_finish(nodes: [Node], order: [Int]) {
   claim every behavior: Behavior {
     if range_list(0, nodes.size).all(state => order.has(state))
         and are_complete(nodes)
-        and mirrors(nodes, behavior)
-        and leads_to([], 0, nodes, behavior) {
+        and maps(nodes, behavior) {
       behavior.can_always_finish()
     }
   } by {
@@ -94,8 +93,7 @@ proof fn no_suspect_is_missed(suspects: [BitSet], nodes: [Node]) {
   claim every behavior: Behavior {
     if suspects.all(threads => threads.is_empty())
         and are_complete(nodes)
-        and mirrors(nodes, behavior)
-        and leads_to([], 0, nodes, behavior) {
+        and maps(nodes, behavior) {
       behavior.never_blocks_for_good()
     }
   } by {

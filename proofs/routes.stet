@@ -3,14 +3,14 @@
 part of routes
 
 // Returns the fewest interruptions that are known for a schedule with this last step.
-spec fn known_for(last: Edge?, fewest: [List<Size>]) -> Int? {
+spec fn known_for(last: Edge?, fewest_by_edge: [List<Size>]) -> Int? {
   edge = last else return 0
-  row = fewest.get(edge.source) else return none
+  row = fewest_by_edge.get(edge.source) else return none
   if edge.rank < row.size { row[edge.rank] } else { none }
 }
 
-spec fn is_within(last: Edge?, max_interruptions: Int, fewest: [List<Size>]) -> Bool {
-  known_for(last, fewest) is some(known) and known <= max_interruptions
+spec fn is_within(last: Edge?, max_interruptions: Int, fewest_by_edge: [List<Size>]) -> Bool {
+  known_for(last, fewest_by_edge) is some(known) and known <= max_interruptions
 }
 
 spec fn ends_in(last: Edge?, state: Int, nodes: [Node]) -> Bool {
@@ -34,12 +34,17 @@ spec fn cost_of(edge: Edge, last: Edge?, nodes: [Node]) -> Int {
 }
 
 // Says that each step from the end of a route is matched by some route that's as good.
-spec fn is_extended(last: Edge?, interruptions: Int, fewest: [List<Size>], nodes: [Node]) -> Bool {
+spec fn is_extended(
+  last: Edge?,
+  interruptions: Int,
+  fewest_by_edge: [List<Size>],
+  nodes: [Node],
+) -> Bool {
   every edge: Edge {
     if ends_in(last, edge.source, nodes)
         and nodes.get(edge.source) is some(node)
         and edge.rank < node.targets.size {
-      is_within(edge, interruptions + cost_of(edge, last, nodes), fewest)
+      is_within(edge, interruptions + cost_of(edge, last, nodes), fewest_by_edge)
     }
   }
 }
@@ -49,10 +54,10 @@ spec fn is_among(last: Edge?, interruptions: Int, routes: [Route]) -> Bool {
 }
 
 // Says that the best route for each last step has been extended, or is waiting to be.
-spec fn misses_nothing(fewest: [List<Size>], waiting: [Route], nodes: [Node]) -> Bool {
+spec fn misses_nothing(fewest_by_edge: [List<Size>], waiting: [Route], nodes: [Node]) -> Bool {
   every last: Edge? {
-    if known_for(last, fewest) is some(known) {
-      is_extended(last, known, fewest, nodes) or is_among(last, known, waiting)
+    if known_for(last, fewest_by_edge) is some(known) {
+      is_extended(last, known, fewest_by_edge, nodes) or is_among(last, known, waiting)
     }
   }
 }
@@ -60,9 +65,9 @@ spec fn misses_nothing(fewest: [List<Size>], waiting: [Route], nodes: [Node]) ->
 // Says that each number that has changed is lower, and has its route among the latest.
 spec fn Sweep.improves_on(self, before: Sweep) -> Bool {
   before.latest.is_prefix_of(@latest) and every last: Edge? {
-    known_for(last, @fewest) == known_for(last, before.fewest)
-      or (known_for(last, @fewest) is some(known)
-        and not is_within(last, known, before.fewest)
+    known_for(last, @fewest_by_edge) == known_for(last, before.fewest_by_edge)
+      or (known_for(last, @fewest_by_edge) is some(known)
+        and not is_within(last, known, before.fewest_by_edge)
         and is_among(last, known, @latest))
   }
 }
@@ -74,7 +79,7 @@ spec fn fits(route: Route, is_goal: [Bool], nodes: [Node], max_steps: Int) -> Bo
 // Says that no route which ends in this edge reaches a goal with fewer interruptions than these.
 spec fn Routes.is_counted(self, edge: Edge, is_goal: [Bool], fewest: Size?) -> Bool {
   every state, it in is_goal {
-    if it and ends_in(edge, state, @nodes) and known_for(edge, @fewest) is some(known) {
+    if it and ends_in(edge, state, @nodes) and known_for(edge, @fewest_by_edge) is some(known) {
       fewest is some(least) and least <= known
     }
   }
@@ -109,7 +114,7 @@ proof fn a_schedule_has_a_route(routes: Routes, behavior: Behavior, schedule: [I
 
   claim ends_in(last, state, routes.nodes) and leads_to(schedule, state, routes.nodes, behavior)
   claim mover_of(last, routes.nodes) == schedule.last()
-  claim is_within(last, behavior.interruptions(schedule), routes.fewest)
+  claim is_within(last, behavior.interruptions(schedule), routes.fewest_by_edge)
 
   if schedule.last() is some(thread) {
     before = schedule[..schedule.size - 1]
