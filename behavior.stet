@@ -27,7 +27,7 @@ pub spec fn behaves_as(behavior: Behavior) -> Bool {
 // which state it was in. That's so of any exercise that had no visit.
 pub spec fn shows_its_state(behavior: Behavior) -> Bool {
   every Run.state(run) returned bytes {
-    behavior.state_with(bytes) == behavior.state_after(run.movers())
+    behavior.state_with(bytes) == behavior.state_after(run.threads_moved())
   }
 }
 
@@ -38,7 +38,7 @@ pub spec fn Behavior.state_with(self, bytes: [u8]) -> State {
 }
 
 pub spec fn Behavior.agrees_with(self, run: Run) -> Bool {
-  state = @state_after(run.movers())
+  state = @state_after(run.threads_moved())
   (run.ending is :failed_check(_)) == state.fails_a_check
     and (state.fails_a_check or run.threads == state.threads)
 }
@@ -198,8 +198,8 @@ pub spec fn ends_rightly(timeline: Timeline, behavior: Behavior) -> Bool {
 // Says that this behavior could have made the run, with that many interruptions.
 pub spec fn Behavior.explains(self, run: Run) -> Bool {
   @agrees_with(run)
-    and @can_run(run.movers())
-    and run.interruptions() == @interruptions(run.movers())
+    and @can_run(run.threads_moved())
+    and run.interruptions() == @interruptions(run.threads_moved())
 }
 
 // Says that steps which are described as independent really are. Unless it fails a check, neither

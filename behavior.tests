@@ -80,7 +80,7 @@ fn tabulate_and_run(sketch: Sketch, shape: Shape) -> (List<Row>, List<Run>, List
   tested claim if succeeds {
     every run in result.1 {
       behavior_of(result.0).explains(run)
-        and behavior_of(result.0).fails_on(run.movers())
+        and behavior_of(result.0).fails_on(run.threads_moved())
           == (run.ending is :failed_check(_) | :deadlock)
     }
   }
@@ -88,7 +88,7 @@ fn tabulate_and_run(sketch: Sketch, shape: Shape) -> (List<Row>, List<Run>, List
   tested claim if succeeds {
     every at, run in result.1 {
       behavior_of(result.0).state_with(result.2[at])
-        == behavior_of(result.0).state_after(run.movers())
+        == behavior_of(result.0).state_after(run.threads_moved())
     }
   }
 

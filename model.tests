@@ -127,14 +127,14 @@ pub fn survey(program: Program) -> Truth {
 fn affordable_steps(program: Program) -> Int {
   var states: List<State> = [program.start()]
   for steps in 0..16 {
-    states = states.flat_map(state => movers_in(program, state).map(it => program.after(state, it)))
+    states = states.flat_map(state => ready_in(program, state).map(it => program.after(state, it)))
     if states.size > 3000 { return steps }
   }
 
   16
 }
 
-fn movers_in(program: Program, state: State) -> List<Int> {
+fn ready_in(program: Program, state: State) -> List<Int> {
   List
     .filled_by(program.threads.size, thread => Int(thread))
     .filter(it => program.can_step(state, it))
@@ -143,11 +143,11 @@ fn movers_in(program: Program, state: State) -> List<Int> {
 fn walk(edit truth: Truth, program: Program, state: State, past: List<Taken>, interruptions: Int) {
   truth.memories.add(state.memory)
   truth.states[state] = min(truth.states.get(state) else interruptions, interruptions)
-  movers = movers_in(program, state)
+  ready = ready_in(program, state)
   is_over = every thread in 0..program.threads.size { program.next(state, thread) is none }
 
   if program.is_forbidden(state)
-      or if is_over { program.ends_badly(state) } else { movers.is_empty() } {
+      or if is_over { program.ends_badly(state) } else { ready.is_empty() } {
     truth.fewest_interruptions = min(truth.fewest_interruptions else interruptions, interruptions)
     return
   }
@@ -160,8 +160,8 @@ fn walk(edit truth: Truth, program: Program, state: State, past: List<Taken>, in
     return
   }
 
-  for thread in movers {
-    interrupts = past.last() is some(last) and last.id.0 != thread and movers.has(last.id.0)
+  for thread in ready {
+    interrupts = past.last() is some(last) and last.id.0 != thread and ready.has(last.id.0)
     taken = Taken {
       id: (thread, past.count(it => it.id.0 == thread)),
       instruction: program.next(state, thread) else panic("it can step"),

@@ -10,7 +10,7 @@ part proofs/routes
 import ./behavior { Behavior }
 import ./states { Node, are_complete, leads_to, maps }
 
-// A step that a visit took: the state that it left, and its place among that state's movers.
+// A step that a visit took: the state that it left, and its place among that state's ready threads.
 data Edge { source: Size, rank: Size }
 
 // The end of a schedule.
@@ -30,7 +30,7 @@ fn state_after(last: Edge?, nodes: [Node]) -> Size {
 
 fn thread_of(last: Edge?, nodes: [Node]) -> Int? {
   edge = try last
-  nodes[edge.source].movers[edge.rank]
+  nodes[edge.source].ready[edge.rank]
 }
 
 // Extends routes a step at a time. It drops one if another that's no longer has ended in the same
@@ -78,7 +78,7 @@ fn Sweep.extend(edit self, route: Route, nodes: [Node]) {
   source = state_after(route.last, nodes)
   node = nodes[source]
   running = thread_of(route.last, nodes)
-  could_go_on = running is some(thread) and node.movers.has(thread)
+  could_go_on = running is some(thread) and node.ready.has(thread)
   for rank in 0..node.targets.size {
     invariant every it: Edge {
       if it.source == source and it.rank < rank {
@@ -86,7 +86,7 @@ fn Sweep.extend(edit self, route: Route, nodes: [Node]) {
       }
     }
 
-    is_interruption = could_go_on and running != node.movers[rank]
+    is_interruption = could_go_on and running != node.ready[rank]
     interruptions = route.interruptions + if is_interruption { 1 } else { 0 }
     edge = Edge { source, rank }
     if @lower(edge, interruptions) {
@@ -252,7 +252,7 @@ fn schedule_of(end: Route, nodes: [Node]) -> List<Int> {
 
     edge = next.last else panic("only the empty route has no last step")
     if edge.source != state_after(here.last, nodes) { panic("each route ahead extends this one") }
-    schedule.push(nodes[edge.source].movers[edge.rank])
+    schedule.push(nodes[edge.source].ready[edge.rank])
     here = next
     _ = ahead.pop()
   }

@@ -6,7 +6,7 @@ fn nodes_of(maze: Maze) -> List<Node> {
   List.filled_by(maze.rooms.size, room => Node {
     ending: :unfinished,
     checksum: 0,
-    movers: maze.exits(room).map(exit => exit.0),
+    ready: maze.exits(room).map(exit => exit.0),
     targets: maze.exits(room).map(exit => Size(exit.1)),
   })
 }

@@ -64,12 +64,13 @@ pub type Run {
   pub readonly fingerprint: u32 = 0,
 }
 
-pub spec fn Run.movers(self) -> [Int] { @moves.map(move => Int(move.thread)) }
+// Returns the thread that took each step. It's what claims use for `schedule`.
+pub spec fn Run.threads_moved(self) -> [Int] { @moves.map(move => Int(move.thread)) }
 
 // Says that the exercise was reset once, and has since taken just the steps that the run records.
 pub spec fn Run.is_up_to_date(self) -> Bool {
   Exercise.reset.calls.size == 1
-    and Exercise.step.calls.map(call => Int(call.args.thread)) == @movers()
+    and Exercise.step.calls.map(call => Int(call.args.thread)) == @threads_moved()
 }
 
 // Says that the ending follows from what the threads would do next, unless a check has failed.
@@ -170,7 +171,11 @@ pub fn Run.advance(edit self, thread: Int) -> Bool {
   // The moves are a true record of the steps that the exercise was told to take.
   claim before Exercise.step(stepped) { stepped == thread }
   claim Exercise.step.calls.size == if result { 1 } else { 0 }
-  claim if result { @movers() == (old self).movers() + [thread] } else { self == old self }
+  claim if result {
+    @threads_moved() == (old self).threads_moved() + [thread]
+  } else {
+    self == old self
+  }
 
   claim if result {
     @moves.last() is some(move)
@@ -188,7 +193,7 @@ pub fn Run.advance(edit self, thread: Int) -> Bool {
 
   // Every step is followed by an inspection, so no state goes unchecked.
   claim before Run.inspect(it) {
-    Exercise.step called and it.movers() == (old self).movers() + [thread]
+    Exercise.step called and it.threads_moved() == (old self).threads_moved() + [thread]
   }
 
   claim if result {

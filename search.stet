@@ -16,7 +16,7 @@ import ./report { Limit }
 import ./run { FirstState, Next, Run, can_move, gives_a_size }
 import ./step { are_independent, only_share_reads }
 import ./tree {
-  Point, Tree, no_failure_is_missed, no_simpler_failure_is_missed, ranked, sleepers_after,
+  Point, Tree, a_clear_tree_has_no_failure, no_simpler_failure_is_missed, ranked, sleepers_after,
 }
 
 pub data Plan {
@@ -77,8 +77,8 @@ pub fn search(plan: Plan) -> Outcome fails Problem {
   claim if succeeds and result.failure is some(run) { run.ending is :failed_check(_) | :deadlock }
   claim every behavior: Behavior {
     if succeeds and behaves_as(behavior) and result.failure is some(run) {
-      behavior.fails_on(run.movers())
-        and behavior.interruptions(run.movers()) == run.interruptions()
+      behavior.fails_on(run.threads_moved())
+        and behavior.interruptions(run.threads_moved()) == run.interruptions()
     }
   }
 

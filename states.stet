@@ -16,10 +16,10 @@ pub data Node {
   // A checksum of how the exercise describes its threads here.
   checksum: u32,
   // The threads that can move.
-  movers: List<Int>,
+  ready: List<Int>,
   // The threads that are blocked, if any can move.
   blocked: BitSet = BitSet(),
-  // The state that each mover's step leads to, for those that have been tried.
+  // The state that each ready thread's step leads to, for those that have been tried.
   targets: List<Size> = [],
   bytes: ProofOnly<List<u8>> = proof_only([]),
 }
@@ -27,18 +27,18 @@ pub data Node {
 pub fn Node.is_failure(self) -> Bool { @ending is :failed_check(_) | :deadlock }
 
 // Returns the next thread whose step has yet to be tried.
-fn Node.untried(self) -> Int? { @movers.get(@targets.size) }
+fn Node.untried(self) -> Int? { @ready.get(@targets.size) }
 
 pub spec fn Node.state_in(self, behavior: Behavior) -> State { behavior.state_with(@bytes) }
 
-pub spec fn describes(ending: Ending, movers: [Int], blocked: BitSet, state: State) -> Bool {
+pub spec fn describes(ending: Ending, ready: [Int], blocked: BitSet, state: State) -> Bool {
   opaque
 
   (ending is :failed_check(_) | :deadlock) == state.is_failure()
     and (ending is :unfinished) == state.can_go_on()
     and (ending is :passed) == state.has_passed()
     and every thread: Int {
-      movers.has(thread) == (state.can_go_on() and can_move(state.threads, thread))
+      ready.has(thread) == (state.can_go_on() and can_move(state.threads, thread))
     }
     and every thread: Int { blocked.has(thread) == state.holds_up(thread) }
 }
@@ -46,12 +46,12 @@ pub spec fn describes(ending: Ending, movers: [Int], blocked: BitSet, state: Sta
 // Says that each node is like its state, and that each step that was tried leads where it should.
 pub spec fn mirrors(nodes: [Node], behavior: Behavior) -> Bool {
   every node in nodes {
-    describes(node.ending, node.movers, node.blocked, node.state_in(behavior))
-      and node.targets.size <= node.movers.size
+    describes(node.ending, node.ready, node.blocked, node.state_in(behavior))
+      and node.targets.size <= node.ready.size
       and every rank, target in node.targets {
         target < nodes.size
           and nodes[target].state_in(behavior)
-            == behavior.step(node.state_in(behavior), node.movers[rank])
+            == behavior.step(node.state_in(behavior), node.ready[rank])
       }
   }
 }
@@ -84,7 +84,7 @@ pub type States {
   claim every bytes, number in @numbers { number < @nodes.size and @nodes[number].bytes == bytes }
 
 pub spec fn are_complete(nodes: [Node]) -> Bool {
-  every node in nodes { node.targets.size >= node.movers.size }
+  every node in nodes { node.targets.size >= node.ready.size }
 }
 
 // Returns whether every step of every state was tried.
@@ -133,7 +133,7 @@ pub fn States.visit(scope: Scope) -> States fails Problem {
           state: target,
           steps: steps + 1,
           previous: done,
-          thread: node.movers[rank],
+          thread: node.ready[rank],
         })
       }
     }
@@ -187,7 +187,7 @@ fn States.walk_from(edit self, start: Size, path: [Int], scope: Scope) fails Pro
       if behaves_as(behavior) and shows_its_state(behavior) and mirrors(old @nodes, behavior) {
         mirrors(@nodes, behavior)
           and leads_to(scope.schedule + path, start, @nodes, behavior)
-          and leads_to(run.movers(), state, @nodes, behavior)
+          and leads_to(run.threads_moved(), state, @nodes, behavior)
       }
     }
 
@@ -210,7 +210,7 @@ fn States.recognize(edit self, run: Run, max_states: Int) -> Size? fails Problem
         and shows_its_state(behavior)
         and mirrors(old @nodes, behavior) {
       mirrors(@nodes, behavior)
-        and if result is some(number) { leads_to(run.movers(), number, @nodes, behavior) }
+        and if result is some(number) { leads_to(run.threads_moved(), number, @nodes, behavior) }
     }
   }
 
@@ -230,7 +230,7 @@ fn States.recognize(edit self, run: Run, max_states: Int) -> Size? fails Problem
   @nodes.push(Node {
     ending: run.ending,
     checksum: run.checksum,
-    movers: movers_of(run),
+    ready: ready_in(run),
     blocked: blocked_in(run),
     bytes: proof_only(bytes),
   })
@@ -239,17 +239,17 @@ fn States.recognize(edit self, run: Run, max_states: Int) -> Size? fails Problem
   number
 }
 
-fn movers_of(run: Run) -> List<Int> {
+fn ready_in(run: Run) -> List<Int> {
   claim every thread: Int {
     result.has(thread) == (run.ending is :unfinished and can_move(run.threads, thread))
   }
 
-  var movers = List<Int>()
+  var ready = List<Int>()
   for thread, next in run.threads {
-    if run.ending is :unfinished and next is :ready(_) { movers.push(thread) }
+    if run.ending is :unfinished and next is :ready(_) { ready.push(thread) }
   }
 
-  movers
+  ready
 }
 
 fn blocked_in(run: Run) -> BitSet {
@@ -269,7 +269,10 @@ fn blocked_in(run: Run) -> BitSet {
 // Replays a schedule that was pieced together from a visit's steps. It can only stop short if equal
 // bytes weren't the same state.
 pub fn retrace(schedule: [Int], first_state: FirstState) -> Run fails Problem {
-  claim if succeeds { result.movers() == schedule and result.has_fitting_ending() }
+  claim if succeeds {
+    result.threads_moved() == schedule and result.has_fitting_ending()
+  }
+
   claim every behavior: Behavior {
     if succeeds and behaves_as(behavior) {
       behavior.agrees_with(result) and result.interruptions() == behavior.interruptions(schedule)

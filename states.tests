@@ -23,7 +23,7 @@ test "a visit sees the states within its limits, and knows if that's all" (
 const fork = Maze.of([[1, 2], [-1, 3], [3, -1], [-1, -1]])
 
 test "a visit can begin partway through a run" with Exercise = Walker(fork) {
-  expect States.visit(Scope { ..roomy, schedule: [1] }).nodes.map(it => it.movers) == [[0], []]
+  expect States.visit(Scope { ..roomy, schedule: [1] }).nodes.map(it => it.ready) == [[0], []]
 }
 
 test "equal bytes with different threads that can move are refused"

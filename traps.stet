@@ -53,7 +53,7 @@ pub fn trap_after(run: Run) -> Ending? fails Problem {
   claim if succeeds and result is some(trap) { trap.is_trap() and run.ending is :unfinished }
   claim every behavior: Behavior {
     if succeeds and result is some(trap) and behaves_as(behavior) and shows_its_state(behavior) {
-      behavior.is_trapped_after(run.movers(), trap)
+      behavior.is_trapped_after(run.threads_moved(), trap)
     }
   }
 
@@ -70,7 +70,7 @@ pub fn trap_after(run: Run) -> Ending? fails Problem {
     max_steps: Int.max_value(),
   })
 
-  proof nothing_ends(states.nodes, run.movers())
+  proof nothing_ends(states.nodes, run.threads_moved())
   run.confirm()
   if not states.is_complete() { return none }
 
@@ -83,7 +83,7 @@ pub fn trap_after(run: Run) -> Ending? fails Problem {
   prove every number, _ in states.nodes { all_states[number] == number }
   proof they_stay_blocked(
     states.nodes,
-    run.movers(),
+    run.threads_moved(),
     if trap is :stuck(threads) { threads } else { [] },
   )
   trap

@@ -110,7 +110,7 @@ pub proof fn no_simpler_failure_is_missed(behavior: Behavior, interruptions: Int
   }
 }
 
-pub proof fn no_failure_is_missed(tree: Tree) {
+pub proof fn a_clear_tree_has_no_failure(tree: Tree) {
   require tree.is_clear(Point {}), tree.max_interruptions is none
   require not tree.skips_equivalent or tree.behavior.is_described_truly()
   claim tree.behavior.never_fails()

@@ -138,7 +138,7 @@ fn judge(states: States, earlier: Finding, max_steps: Int, runs_forever: Bool) -
     }
   }
 
-  proof no_failure_is_missed(states.nodes)
+  proof a_complete_visit_sees_any_failure(states.nodes)
   extent = extent_of(states)
   if states.nodes.any(node => node.is_failure()) {
     return (:failure(simplest_failure(states, earlier, max_steps)), extent)

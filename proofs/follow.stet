@@ -12,7 +12,7 @@ spec fn point_of(tree: Tree, branch: Branch, now: Progress) -> Point {
 }
 
 spec fn is_at(tree: Tree, point: Point, now: Progress) -> Bool {
-  point == Point { schedule: now.run.movers(), asleep: now.asleep }
+  point == Point { schedule: now.run.threads_moved(), asleep: now.asleep }
     and tree.behavior.explains(now.run)
 }
 
@@ -48,7 +48,7 @@ spec fn has_stepped(plan: Plan, before: Progress, rank: Int, now: Progress) -> B
   before.run.ending is :unfinished
     and before.run.has_fitting_ending()
     and before.run.moves.size < plan.max_steps
-    and now.run.movers() == before.run.movers() + [thread]
+    and now.run.threads_moved() == before.run.threads_moved() + [thread]
     and now.run.interruptions()
       == before.run.interruptions() + if before.run.running() is none or rank == 0 { 0 } else { 1 }
     and now.asleep == if plan.skips_equivalent { sleepers } else { before.asleep }

@@ -19,7 +19,7 @@ proof fn one_can_finish(nodes: [Node], behavior: Behavior, order: [Int], at: Int
     one_can_finish(nodes, behavior, order, earlier, steps - 1)
     source = nodes[order[at]]
     if source.targets.find_where(it => it == order[earlier]) is some(rank) {
-      prove source.movers.has(source.movers[rank])
+      prove source.ready.has(source.ready[rank])
     }
   }
 }

@@ -23,14 +23,14 @@ spec fn ends_in(last: Edge?, state: Int, nodes: [Node]) -> Bool {
 spec fn mover_of(last: Edge?, nodes: [Node]) -> Int? {
   edge = last else return none
   node = nodes.get(edge.source) else return none
-  if edge.rank < node.movers.size { node.movers[edge.rank] } else { none }
+  if edge.rank < node.ready.size { node.ready[edge.rank] } else { none }
 }
 
 // Returns 1 if it's an interruption to take this edge next.
 spec fn cost_of(edge: Edge, last: Edge?, nodes: [Node]) -> Int {
   thread = mover_of(last, nodes) else return 0
   node = nodes.get(edge.source) else return 0
-  if node.movers.has(thread) and mover_of(edge, nodes) != thread { 1 } else { 0 }
+  if node.ready.has(thread) and mover_of(edge, nodes) != thread { 1 } else { 0 }
 }
 
 // Says that each step from the end of a route is matched by some route that's as good.
@@ -101,7 +101,7 @@ spec fn trace_of(schedule: [Int], nodes: [Node]) -> (Edge?, Size) {
   thread = schedule.last() else return (none, 0)
   source = trace_of(schedule[..schedule.size - 1], nodes).1
   node = nodes.get(source) else return (none, 0)
-  rank = node.movers.find(thread) else return (none, 0)
+  rank = node.ready.find(thread) else return (none, 0)
   (Edge { source, rank }, node.targets.get(rank) else 0)
 }
 
@@ -119,7 +119,7 @@ proof fn a_schedule_has_a_route(routes: Routes, behavior: Behavior, schedule: [I
   if schedule.last() is some(thread) {
     before = schedule[..schedule.size - 1]
     a_schedule_has_a_route(routes, behavior, before)
-    prove routes.nodes[trace_of(before, routes.nodes).1].movers.has(thread)
+    prove routes.nodes[trace_of(before, routes.nodes).1].ready.has(thread)
   }
 }
 

@@ -120,6 +120,6 @@ proof fn nothing_is_left(plan: Plan, agenda: Agenda) {
       behavior.never_fails()
     }
   } by {
-    no_failure_is_missed(plan.tree(behavior))
+    a_clear_tree_has_no_failure(plan.tree(behavior))
   }
 }

@@ -2,7 +2,7 @@
 
 part of visit
 
-proof fn no_failure_is_missed(nodes: [Node]) {
+proof fn a_complete_visit_sees_any_failure(nodes: [Node]) {
   claim every behavior: Behavior {
     if maps(nodes, behavior) and are_complete(nodes) and not nodes.any(node => node.is_failure()) {
       behavior.never_fails()
