@@ -1,7 +1,7 @@
 // What an exercise would do under every schedule, including those that were never run. Claims use
 // this to say what a verdict means. It knows nothing of the search, and none of it is built.
 
-import ./run { Ending, Next, Run, are_swappable, can_move }
+import ./run { Ending, Next, Run, are_swappable, can_move, fails_outright }
 import ./timeline { Timeline }
 
 pub spec data State {
@@ -43,7 +43,8 @@ pub spec fn Behavior.agrees_with(self, run: Run) -> Bool {
     and (state.fails_a_check or run.threads == state.threads)
 }
 
-// Says that a check fails, or that there's a deadlock.
+// Says that a check fails, or that there's a deadlock. In this file, to fail is always to fail
+// outright. Traps have terms of their own, and `goes_wrong_in` covers both.
 pub spec fn State.is_failure(self) -> Bool {
   @fails_a_check
     or (@threads.any(next => next is :blocked(_)) and not @threads.any(next => next is :ready(_)))
@@ -192,7 +193,7 @@ pub spec fn Behavior.goes_wrong_in(self, timeline: Timeline) -> Bool {
 pub spec fn ends_rightly(timeline: Timeline, behavior: Behavior) -> Bool {
   state = behavior.state_after(timeline.schedule)
   (timeline.ending is :failed_check(_)) == state.fails_a_check
-    and (timeline.ending is :failed_check(_) | :deadlock) == state.is_failure()
+    and fails_outright(timeline.ending) == state.is_failure()
 }
 
 // Says that this behavior could have made the run, with that many interruptions.

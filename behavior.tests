@@ -80,8 +80,7 @@ fn tabulate_and_run(sketch: Sketch, shape: Shape) -> (List<Row>, List<Run>, List
   tested claim if succeeds {
     every run in result.1 {
       behavior_of(result.0).explains(run)
-        and behavior_of(result.0).fails_on(run.threads_moved())
-          == (run.ending is :failed_check(_) | :deadlock)
+        and behavior_of(result.0).fails_on(run.threads_moved()) == fails_outright(run.ending)
     }
   }
 

@@ -8,7 +8,7 @@ import ./baseline { Baseline }
 import ./behavior { Behavior, behaves_as, shows_its_state }
 import ./exercise { Problem }
 import ./report { Failure }
-import ./run { Ending, Run, gives_a_size }
+import ./run { Ending, Run, fails_outright, gives_a_size }
 import ./timeline { Event, Timeline }
 import ./traps { trap_after }
 import ./visit { is_true_of, was_replayed }
@@ -71,7 +71,7 @@ pub fn without_bystanders(take found: Failure, baseline: Baseline) -> Failure fa
   }
 
   claim if succeeds
-      and (old found).timeline.ending is :failed_check(_) | :deadlock | :livelock | :stuck(_) {
+      and (fails_outright((old found).timeline.ending) or (old found).timeline.ending.is_trap()) {
     was_replayed(result.timeline) or (result == old found and Run.replay never called)
   }
 

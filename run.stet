@@ -32,7 +32,16 @@ pub type Ending =
   // There's at least one, and they're in ascending order.
   | stuck(List<Int>)
 
-// A trap is a failure in which some thread can always move.
+// There are two kinds of failure. An outright one ends the run.
+pub spec fn fails_outright(ending: Ending) -> Bool { ending is :failed_check(_) | :deadlock }
+
+pub fn Ending.is_outright_failure(self) -> Bool {
+  claim result == fails_outright(self)
+
+  self is :failed_check(_) | :deadlock
+}
+
+// The other kind is a trap, in which some thread can always move.
 pub fn Ending.is_trap(self) -> Bool { self is :livelock | :stuck(_) }
 
 // A step that was taken. It's an interruption if another thread took the step before, and could

@@ -13,7 +13,7 @@ import ./baseline { Baseline }
 import ./behavior { Behavior, behaves_as }
 import ./exercise { Exercise, Problem, Thread }
 import ./report { Limit }
-import ./run { FirstState, Next, Run, can_move, gives_a_size }
+import ./run { FirstState, Next, Run, can_move, fails_outright, gives_a_size }
 import ./step { are_independent, only_share_reads }
 import ./tree {
   Point, Tree, a_clear_tree_has_no_failure, no_simpler_failure_is_missed, ranked, sleepers_after,
@@ -74,7 +74,7 @@ spec fn Outcome.keeps_to(self, plan: Plan) -> Bool {
 }
 
 pub fn search(plan: Plan) -> Outcome fails Problem {
-  claim if succeeds and result.failure is some(run) { run.ending is :failed_check(_) | :deadlock }
+  claim if succeeds and result.failure is some(run) { fails_outright(run.ending) }
   claim every behavior: Behavior {
     if succeeds and behaves_as(behavior) and result.failure is some(run) {
       behavior.fails_on(run.threads_moved())
@@ -252,9 +252,7 @@ fn follow(branch: Branch, plan: Plan, first_state: FirstState) -> Walk fails Pro
   claim if succeeds and result.run.first_state is :bytes(_) { gives_a_size() }
   claim if succeeds { result.run.moves.size <= max(plan.max_steps, 0) }
   claim if succeeds and result.end is :too_long { result.run.moves.size >= plan.max_steps }
-  claim if succeeds {
-    (result.end is :failed) == (result.run.ending is :failed_check(_) | :deadlock)
-  }
+  claim if succeeds { (result.end is :failed) == fails_outright(result.run.ending) }
 
   claim if succeeds {
     every it in result.branches {

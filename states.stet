@@ -8,7 +8,7 @@ part proofs/states
 import bitset { BitSet }
 import ./behavior { Behavior, State, behaves_as, shows_its_state }
 import ./exercise { Exercise, Problem }
-import ./run { Ending, FirstState, Run, can_move }
+import ./run { Ending, FirstState, Run, can_move, fails_outright }
 
 // A state. It's numbered by its place in a list, in which the first is where the visit began.
 pub data Node {
@@ -24,8 +24,6 @@ pub data Node {
   bytes: ProofOnly<List<u8>> = proof_only([]),
 }
 
-pub fn Node.is_failure(self) -> Bool { @ending is :failed_check(_) | :deadlock }
-
 // Returns the next thread whose step has yet to be tried.
 fn Node.untried(self) -> Int? { @ready.get(@targets.size) }
 
@@ -34,7 +32,7 @@ pub spec fn Node.state_in(self, behavior: Behavior) -> State { behavior.state_wi
 pub spec fn describes(ending: Ending, ready: [Int], blocked: BitSet, state: State) -> Bool {
   opaque
 
-  (ending is :failed_check(_) | :deadlock) == state.is_failure()
+  fails_outright(ending) == state.is_failure()
     and (ending is :unfinished) == state.can_go_on()
     and (ending is :passed) == state.has_passed()
     and every thread: Int {

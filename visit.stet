@@ -8,7 +8,7 @@ import ./exercise { Exercise, Problem }
 import ./finding { Finding }
 import ./report { Failure, Options, Report, Verdict, Visit }
 import ./routes { Routes, no_schedule_is_missed }
-import ./run { Run }
+import ./run { Run, fails_outright }
 import ./states {
   Node, Scope, States, a_complete_visit_misses_nothing, are_complete, maps, retrace,
 }
@@ -23,13 +23,13 @@ pub spec fn was_replayed(timeline: Timeline) -> Bool {
     and if timeline.ending.is_trap() {
       any trap_after(run) returned trap { run == again and trap == timeline.ending }
     } else {
-      timeline.ending is :failed_check(_) | :deadlock and again.ending == timeline.ending
+      fails_outright(timeline.ending) and again.ending == timeline.ending
     }
 }
 
 spec fn is_from_runs(verdict: Verdict) -> Bool {
   verdict is not :correct(:every_state)
-    and if verdict is :failure(it) { it.timeline.ending is :failed_check(_) | :deadlock }
+    and if verdict is :failure(it) { fails_outright(it.timeline.ending) }
 }
 
 // Says that a failure is as the report gives it.
@@ -140,8 +140,8 @@ fn judge(states: States, earlier: Finding, max_steps: Int, runs_forever: Bool) -
 
   proof a_complete_visit_sees_any_failure(states.nodes)
   extent = extent_of(states)
-  if states.nodes.any(node => node.is_failure()) {
-    return (:failure(simplest_failure(states, earlier, max_steps)), extent)
+  if states.nodes.any(node => node.ending.is_outright_failure()) {
+    return (:failure(simplest_outright_failure(states, earlier, max_steps)), extent)
   }
 
   // An earlier failure really happened, even if state that's kept elsewhere hid it from the visit.
@@ -166,7 +166,8 @@ fn short_of_correct(verdict: Verdict) -> Verdict {
 }
 
 // Returns the visit's simplest failed check or deadlock, unless the earlier one is as simple.
-fn simplest_failure(states: States, earlier: Finding, max_steps: Int) -> Failure fails Problem {
+fn simplest_outright_failure(states: States, earlier: Finding, max_steps: Int) -> Failure
+    fails Problem {
   proved require is_from_runs(earlier.report.verdict)
   claim if succeeds { was_replayed(result.timeline) }
   claim if succeeds { may_follow(result, earlier, max_steps) }
@@ -180,13 +181,13 @@ fn simplest_failure(states: States, earlier: Finding, max_steps: Int) -> Failure
     }
   }
 
-  is_failure = states.nodes.map(node => node.is_failure())
-  routes = Routes.to(is_failure, states.nodes, max_steps)
+  is_goal = states.nodes.map(node => node.ending.is_outright_failure())
+  routes = Routes.to(is_goal, states.nodes, max_steps)
   run = run_simplest(routes, earlier.baseline)
-  if run.ending is not :failed_check(_) | :deadlock { fail :hidden_state }
+  if not run.ending.is_outright_failure() { fail :hidden_state }
 
   // A state that wasn't visited might fail with no interruption at all.
-  fewest = if states.is_complete() { routes.fewest_interruptions(is_failure) } else { 0 }
+  fewest = if states.is_complete() { routes.fewest_interruptions(is_goal) } else { 0 }
   proof none_has_fewer(routes, fewest else 0)
   if earlier.report.verdict is :failure(failure)
       and failure.timeline.interruptions <= run.interruptions() {

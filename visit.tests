@@ -191,7 +191,7 @@ fn expect_due_verdict(maze: Maze, max_steps: Int, earlier: Verdict, report: Repo
 
   (interruptions, steps) = costs.filter(it => it.1 <= max_steps).min() else panic("it's complete")
   Failure { timeline, has_fewest_interruptions, .. } = failure_of(report)
-  expect (timeline.ending is :failed_check(_) | :deadlock) != failures.is_empty()
+  expect timeline.ending.is_outright_failure() != failures.is_empty()
   expect (timeline.ending is :livelock) == (failures.is_empty() and not maze.runs_forever)
   expect timeline.interruptions == interruptions
   expect has_fewest_interruptions == (interruptions == fewest)
@@ -215,8 +215,7 @@ fn expect_due_report(maze: Maze, options: Options) {
     room = Exercise.state()
     expect replay(failure.timeline.schedule) == failure.timeline and Exercise.state() == room
     expect failure.was_missed_by_skipping
-      == (search_alone.verdict is :correct(_)
-        and failure.timeline.ending is :failed_check(_) | :deadlock)
+      == (search_alone.verdict is :correct(_) and failure.timeline.ending.is_outright_failure())
   }
 
   if earlier.verdict is :correct(:every_order)
@@ -232,7 +231,7 @@ fn expect_due_report(maze: Maze, options: Options) {
       == if near > options.max_states { :stopped_by_max_states } else { :stopped_by_max_steps }
     if report.verdict != earlier.verdict {
       Failure { timeline, has_fewest_interruptions, .. } = failure_of(report)
-      expect timeline.ending is :failed_check(_) | :deadlock
+      expect timeline.ending.is_outright_failure()
       expect has_fewest_interruptions == (timeline.interruptions == 0)
       if earlier.verdict is :failure(it) {
         expect timeline.interruptions < it.timeline.interruptions

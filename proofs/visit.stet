@@ -4,7 +4,9 @@ part of visit
 
 proof fn a_complete_visit_sees_any_failure(nodes: [Node]) {
   claim every behavior: Behavior {
-    if maps(nodes, behavior) and are_complete(nodes) and not nodes.any(node => node.is_failure()) {
+    if maps(nodes, behavior)
+        and are_complete(nodes)
+        and not nodes.any(node => fails_outright(node.ending)) {
       behavior.never_fails()
     }
   } by {
@@ -19,7 +21,7 @@ proof fn a_complete_visit_sees_any_failure(nodes: [Node]) {
 proof fn none_has_fewer(routes: Routes, fewest: Int) {
   require fewest == 0
     or (are_complete(routes.nodes) and every number, node in routes.nodes {
-      if node.is_failure() { not routes.has(number, fewest - 1) }
+      if fails_outright(node.ending) { not routes.has(number, fewest - 1) }
     })
 
   claim every behavior: Behavior {
