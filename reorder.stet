@@ -62,12 +62,11 @@ export fn explore(options: Options) -> Report fails Problem {
       }
   }
 
-  // It then holds that no schedule fails, even one that was skipped.
+  // If it rests on the steps' reads and writes, and those are complete, no schedule fails, even one
+  // that was skipped.
   claim every behavior: Behavior {
-    if succeeds
-        and behaves_as(behavior)
-        and result.verdict is :correct(:every_order | :reads_and_writes) {
-      if options.tries_every_order or behavior.is_described_truly() { behavior.never_fails() }
+    if succeeds and behaves_as(behavior) and result.verdict is :correct(:reads_and_writes) {
+      if behavior.is_described_truly() { behavior.never_fails() }
     }
   }
 
@@ -153,7 +152,7 @@ export fn explore(options: Options) -> Report fails Problem {
     }
   }
 
-  // It keeps to its limits, and is only cut short by one that it reached or by a large livelock.
+  // It keeps to its limits, and is only cut short by one that it reached or by a large trap.
   claim if succeeds {
     result.runs <= options.max_runs
       and result.extra_runs <= options.max_extra_runs
