@@ -1,5 +1,6 @@
 import random
 import ./exercise { Exercise }
+import ./helpers { Tight, failure_of }
 import ./machine {
   Instruction, Machine, Program, Variable, crossed_locks, lost_update, spin_under_lock,
 }
@@ -16,9 +17,9 @@ fn matatu(threads: [List<Instruction>]) -> Program { Program { threads, forbidde
 
 // Returns a program's failure, having checked that the exercise was left at its end, and that it
 // replays.
-fn failure_of(program: Program, options: Options = Options {}) -> Failure {
+fn checked_failure(program: Program, options: Options = Options {}) -> Failure {
   with Exercise = Machine(Program { ..program, gives_size: true }) {
-    :failure(failure) = explore(options).verdict else panic("expected a failure")
+    failure = failure_of(explore(options))
     state = Exercise.state()
     expect replay(failure.timeline.schedule) == failure.timeline and Exercise.state() == state
     failure
@@ -37,42 +38,44 @@ test "a bystander is left out, however the failure was found" {
     Options { max_runs: 14 },  // It takes a visit to show that it has the fewest interruptions.
   )
 
-  failure = failure_of(matatu([sweeper, clerk, clerk]), options)
+  failure = checked_failure(matatu([sweeper, clerk, clerk]), options)
   expect failure.summary() == ([1, 2, 2, 1], [0], 3)
   expect failure.timeline.interruptions == 1 and failure.has_fewest_interruptions
 }
 
 test "a visit's own failure is a shortest, so it has none to leave out" {
-  failure = failure_of(matatu([sweeper, clerk, clerk]), Options { max_runs: 1, max_extra_runs: 0 })
+  failure =
+    checked_failure(matatu([sweeper, clerk, clerk]), Options { max_runs: 1, max_extra_runs: 0 })
   expect failure.summary() == ([1, 2, 2, 1], [], 0)
 }
 
 test "an interruption by a bystander passes to the thread after it" {
-  failure = failure_of(matatu([clerk, sweeper, clerk]))
+  failure = checked_failure(matatu([clerk, sweeper, clerk]))
   expect failure.summary() == ([0, 2, 2, 0], [1], 3)
   expect failure.timeline.events.map(it => it.is_interruption) == [false, true, false, false]
 }
 
-expect failure_of(matatu([sweeper, thinker, clerk, clerk])).summary() == ([2, 3, 3, 2], [0, 1], 5)
+expect checked_failure(matatu([sweeper, thinker, clerk, clerk])).summary()
+  == ([2, 3, 3, 2], [0, 1], 5)
 
 test "a thread with one marked access keeps all of its steps" {
-  expect failure_of(matatu([sweeper + [:load(:x)], clerk, clerk])).summary()
+  expect checked_failure(matatu([sweeper + [:load(:x)], clerk, clerk])).summary()
     == ([0, 0, 0, 0, 1, 2, 2, 1], [], 0)
 }
 
 test "the thread that takes the last step stays" {
-  expect failure_of(matatu([sweeper, [:increment(:x), :increment(:x)]])).summary()
+  expect checked_failure(matatu([sweeper, [:increment(:x), :increment(:x)]])).summary()
     == ([1, 1], [0], 3)
 }
 
 test "a bystander stays if the step check depends on it" {
   program = Program { threads: [sweeper, clerk, clerk], forbidden: [2, 3, 0] }
-  expect failure_of(program).summary() == ([0, 0, 0, 1, 2, 2, 1], [], 0)
+  expect checked_failure(program).summary() == ([0, 0, 0, 1, 2, 2, 1], [], 0)
 }
 
 test "a bystander stays if the failure only comes once it has finished" {
   program = each(lost_update, crossed_locks, spin_under_lock)
-  failure = failure_of(
+  failure = checked_failure(
     Program { ..program, threads: [thinker] + program.threads },
     Options { max_steps: 10 },
   )
@@ -82,14 +85,14 @@ test "a bystander stays if the failure only comes once it has finished" {
 
 test "a bystander stays if another thread waits for it without naming a variable" {
   program = Program { ..matatu([sweeper, [:wait(:y)] + clerk, clerk]), hidden: :y }
-  expect failure_of(program).summary() == ([0, 0, 0, 1, 1, 2, 2, 1], [], 0)
+  expect checked_failure(program).summary() == ([0, 0, 0, 1, 1, 2, 2, 1], [], 0)
 }
 
 // Thread 1 stops at the lock that thread 0 has taken. Without thread 0, it would be interrupted.
 const held_lock = matatu([[:lock(:y)], [:increment(:x), :lock(:y), :clear(:x)], [:increment(:x)]])
 
 test "a bystander stays if the fewest interruptions take its help" {
-  failure = failure_of(held_lock)
+  failure = checked_failure(held_lock)
   expect failure.summary() == ([0, 1, 2], [], 0)
   expect failure.timeline.interruptions == 0 and failure.has_fewest_interruptions
 }
@@ -122,7 +125,7 @@ test "a bystander stays if the message depends on it"
 
 test "the bystanders that a failure can do without go, though another has to stay" {
   program = Program { threads: [thinker, sweeper, thinker, clerk, clerk], forbidden: [2, 3, 0] }
-  expect failure_of(program).summary() == ([1, 1, 1, 3, 4, 4, 3], [0, 2], 4)
+  expect checked_failure(program).summary() == ([1, 1, 1, 3, 4, 4, 3], [0, 2], 4)
 }
 
 test "a bystander goes once the one that needed it has gone" {
@@ -180,7 +183,7 @@ fn due_timeline(found: Failure, threads: [Int]) -> Timeline? {
 type Fate = no_bystanders | all_go | some_go | all_stay
 
 // Checks the report, and returns what became of its bystanders.
-fn expect_due_report(options: Options) -> Fate {
+fn expect_due_bystanders(options: Options) -> Fate {
   whole = explore_whole(options) catch :hidden_access(_) { return :no_bystanders }
   report = explore(options)
   last_state = Exercise.state()
@@ -244,8 +247,6 @@ fn crowd(seed: u64) -> Program {
   }
 }
 
-type Tight = Int where 1 <= it <= 15
-
 test "a program loses just the bystanders that can go" (
   seed: u64,
   max_runs: Tight,
@@ -254,8 +255,8 @@ test "a program loses just the bystanders that can go" (
   set_time_limit(120s)
   options = Options { max_runs, tries_every_order, max_steps: 10, max_extra_runs: 50 }
   with Exercise = Machine(crowd(seed)) {
-    _ = expect_due_report(options)
-    _ = expect_due_report(Options { ..options, max_runs: 200 })
+    _ = expect_due_bystanders(options)
+    _ = expect_due_bystanders(Options { ..options, max_runs: 200 })
   }
 }
 
@@ -263,15 +264,15 @@ test "so does a maze whose steps name nothing" (seed: u64, max_runs: Tight, max_
   set_time_limit(120s)
   maze = Maze { ..Maze.generate(seed), names_a_variable: false, gives_size: each(false, true) }
   with Exercise = Walker(maze) {
-    _ = expect_due_report(Options { max_runs, max_steps, max_extra_runs: 3 })
-    _ = expect_due_report(Options { max_runs, max_steps, tries_every_order: true })
+    _ = expect_due_bystanders(Options { max_runs, max_steps, max_extra_runs: 3 })
+    _ = expect_due_bystanders(Options { max_runs, max_steps, tries_every_order: true })
   }
 }
 
 test "so does one that may get stuck" (seed: u64) {
   set_time_limit(120s)
   with Exercise = Walker(Maze { ..Maze.generate_endless(seed), names_a_variable: false }) {
-    _ = expect_due_report(Options { max_runs: 1, max_steps: 15, tries_every_order: true })
+    _ = expect_due_bystanders(Options { max_runs: 1, max_steps: 15, tries_every_order: true })
   }
 }
 
@@ -280,7 +281,7 @@ test "the generated programs' bystanders meet every fate" {
   var fates = List<Fate>()
   for seed in 0..200 {
     with Exercise = Machine(crowd(u64(seed))) {
-      fates.push(expect_due_report(Options { max_runs: 50, max_steps: 10, max_extra_runs: 50 }))
+      fates.push(expect_due_bystanders(Options { max_runs: 50, max_steps: 10, max_extra_runs: 50 }))
     }
   }
 

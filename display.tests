@@ -1,4 +1,5 @@
 import ./exercise { BadChoice, Description, Exercise, Interference }
+import ./helpers { Tight }
 import ./machine { Machine, crossed_locks, lost_update, spin_under_lock, two_flags }
 import ./maze { Maze, Walker }
 import ./reorder { explore, replay }
@@ -168,8 +169,6 @@ test "a search that was cut short names its limit, and doesn't say correct" {
   expect text.starts_with("Cut short: 2 orders passed, in 3 runs, but others weren't tried")
   expect text.contains("Raise {limit.name}") and not text.lower_ascii().contains("correct")
 }
-
-type Tight = Int where 1 <= it <= 15
 
 test "what a maze is told when it's cut short is true, and the advice begins with what's in the way" (
   seed: u64,

@@ -1,12 +1,12 @@
 // Exercises with mistakes of their own, which a search has to tell apart from races.
 
 import ./exercise { Description, Exercise, Interference }
-import ./machine { Instruction, Program, Machine, Variable, lost_update }
+import ./helpers { failure_of }
+import ./machine { Instruction, Program, Machine, Variable, lost_update, unchecked_update }
 import ./model { Shape, Sketch, survey }
 import ./reorder { explore, replay }
 import ./report { Options, Report, Verdict }
 
-const unchecked = Program { ..lost_update, final_x: none }
 const unnamed_update = Program { ..lost_update, hidden: :x }
 
 test "state that a reset forgets isn't reported as a race" {
@@ -17,14 +17,14 @@ test "state that a reset forgets isn't reported as a race" {
 }
 
 // Thread 1 sets x if it catches thread 0 with z raised. From then on, every order fails.
-const stuck_alarm = Program {
+const forgotten_alarm = Program {
   threads: [[:store(:z), :clear(:z)], [:store(:y), :skip_if(:z), :skip_if(:y), :store(:x)]],
   final_x: 0,
   forgotten: :x,
 }
 
 test "an alarm that a reset leaves on isn't blamed on a harmless order"
-    with Exercise = Machine(stuck_alarm) {
+    with Exercise = Machine(forgotten_alarm) {
   expect explore(Options {}) fails :not_repeatable
 }
 
@@ -84,7 +84,7 @@ fn expect_no_false_failure(
 }
 
 test "an exercise that breaks at any reset gets no false failure" {
-  program = each(lost_update, unchecked, unnamed_update)
+  program = each(lost_update, unchecked_update, unnamed_update)
   expect_no_false_failure(program, each(Damage.all), each(1..resets_needed(program)))
 }
 
@@ -125,32 +125,26 @@ test "an exercise that changes during a search isn't called correct" {
     Program { threads: [[], []] },
   )
 
-  with Exercise = Machine.changing(unchecked, later, runs: each(1..5)) {
+  with Exercise = Machine.changing(unchecked_update, later, runs: each(1..5)) {
     expect explore(Options {}) fails :not_repeatable
   }
 }
 
 test "a failure that doesn't happen again isn't reported" {
-  var resets = 0
-  with Exercise = Machine(lost_update) {
-    _ = explore(Options {})
-    resets = Exercise.reset.calls.size
-  }
-
   // Only the last replay differs: it passes, fails another way, or can't be completed.
   later = each(
-    unchecked,
+    unchecked_update,
     Program { ..lost_update, forbidden: [1, 0, 0] },
     Program { threads: [[:load(:x)], []] },
   )
 
-  with Exercise = Machine.changing(lost_update, later, runs: resets - 1) {
+  with Exercise = Machine.changing(lost_update, later, runs: resets_needed(lost_update) - 1) {
     expect explore(Options {}) fails :not_repeatable
   }
 }
 
 test "a thread that's blocked when it's asked again isn't stepped"
-    with Exercise = Machine(unchecked) {
+    with Exercise = Machine(unchecked_update) {
   for is_blocked in [false, false, true] {
     Exercise.describe.answer_next(Description { is_blocked })
   }
@@ -186,7 +180,7 @@ test "a thread may wait for another without naming a variable, as in a join"
 
 test "a race on a variable that's left out is found" with Exercise = Machine(unnamed_update) {
   report = explore(Options {})
-  :failure(failure) = report.verdict else panic("expected a failure, and not {report.verdict}")
+  failure = failure_of(report)
   expect failure.timeline.schedule == [0, 1, 1, 0] and failure.has_fewest_interruptions
   expect failure.timeline.ending == :failed_check("x is 1")
   expect failure.timeline.events.all(event => event.conflicts.is_empty())
@@ -247,7 +241,7 @@ test "given a size, a variable that a reset forgets is refused with its offset" 
 }
 
 test "every reset is compared with the call's first" {
-  program = Program { ..each(lost_update, unchecked, unnamed_update), gives_size: true }
+  program = Program { ..each(lost_update, unchecked_update, unnamed_update), gives_size: true }
   later = Program { ..program, forgotten: :x }
   with Exercise = Machine.changing(program, later, runs: each(1..resets_needed(program))) {
     expect explore(Options {}) fails :reset_differs(0)
@@ -264,7 +258,7 @@ test "so is each reset that's made to leave bystanders out" {
 }
 
 test "an exercise that breaks during a visit gets no false failure" {
-  program = Program { ..each(lost_update, unchecked), gives_size: true }
+  program = Program { ..each(lost_update, unchecked_update), gives_size: true }
   options = Options { max_runs: 1, max_extra_runs: 0 }
   runs = each(1..resets_needed(program, options))
   expect_no_false_failure(program, each(Damage.all), runs, options) catch :hidden_state {}

@@ -193,6 +193,9 @@ pub const lost_update = Program {
   final_x: 2,
 }
 
+// The same with no check, so that every order passes.
+pub const unchecked_update = Program { ..lost_update, final_x: none }
+
 // Two threads take two locks, in opposite orders.
 pub const crossed_locks = Program {
   threads: [

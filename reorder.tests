@@ -1,12 +1,8 @@
+import ./helpers { Tight, failure_of }
 import ./machine { Instruction, Machine, Program, Variable, crossed_locks, lost_update }
 import ./model { Shape, Sketch, Truth, survey }
 import ./report { Failure, Verdict }
 import ./search { Plan }
-
-fn failure_of(report: Report) -> Failure {
-  :failure(failure) = report.verdict else panic("expected a failure, and not {report.verdict}")
-  failure
-}
 
 // Returns the report as it is before any bystanders are left out.
 pub fn explore_whole(options: Options) -> Report { investigate(options).report }
@@ -201,8 +197,6 @@ test "trying every order gives the same report with no runs to spare" (sketch: S
     expect explore(Options { ..roomy, max_runs: needed }) == explore(roomy)
   }
 }
-
-type Tight = Int where 1 <= it <= 12
 
 fn expect_true_report(options: Options, truth: Truth) {
   report = explore(options)

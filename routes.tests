@@ -20,13 +20,9 @@ test "a shorter schedule with more interruptions stands in for one that's too lo
   expect Routes.to(is_goal, nodes, 1).simplest is none
 }
 
-type Tight = Int where 1 <= it <= 8
-
-test "the simplest route to each room is the best of all its schedules" (
-  seed: u64,
-  max_steps: Tight,
-) {
+test "the simplest route to each room is the best of all its schedules" (seed: u64) {
   set_time_limit(120s)
+  max_steps = each(1..=8)
   maze = Maze.generate(seed)
   nodes = nodes_of(maze)
   all_trips = maze.trips()

@@ -1,10 +1,10 @@
 import ./exercise { Exercise }
-import ./machine { Instruction, Machine, Program, crossed_locks, lost_update, two_flags }
+import ./machine {
+  Instruction, Machine, Program, crossed_locks, lost_update, two_flags, unchecked_update,
+}
 import ./model { Shape, Sketch, survey, without_blocking }
 
 const roomy = Plan { max_runs: 1000, max_steps: 100, skips_equivalent: true }
-
-const two_by_two = Program { ..lost_update, final_x: none }
 
 test "a lost update is found" with Exercise = Machine(lost_update) {
   expect search(roomy).failure?.schedule() == [0, 1, 1, 0]
@@ -18,13 +18,13 @@ test "a bad state is found, though every order ends well" with Exercise = Machin
   expect search(roomy).failure?.schedule() == [0, 1]
 }
 
-test "two threads of two steps have six orders" with Exercise = Machine(two_by_two) {
+test "two threads of two steps have six orders" with Exercise = Machine(unchecked_update) {
   outcome = search(Plan { ..roomy, skips_equivalent: false })
   expect outcome.failure is none and outcome.limit is none
   expect outcome.runs == 6 and outcome.passed == 6
 }
 
-test "orders that only swap two reads are tried once" with Exercise = Machine(two_by_two) {
+test "orders that only swap two reads are tried once" with Exercise = Machine(unchecked_update) {
   expect search(roomy).passed == 4
 }
 
@@ -52,7 +52,8 @@ test orders_of {
   :think, :think                       => 1
 }
 
-test "limits that are just enough don't cut a search short" with Exercise = Machine(two_by_two) {
+test "limits that are just enough don't cut a search short"
+    with Exercise = Machine(unchecked_update) {
   runs = search(roomy).runs
   expect search(Plan { ..roomy, max_runs: runs, max_steps: 4 }).limit is none
   expect search(Plan { ..roomy, max_steps: 3 }).limit == :max_steps

@@ -1,9 +1,8 @@
 import ./exercise { Description, Exercise }
+import ./helpers { Tight }
 import ./maze { Maze, Walker }
 
 const roomy = Scope { first_state: :unseen, max_states: 1000, max_steps: 1000 }
-
-type Tight = Int where 1 <= it <= 15
 
 test "a visit sees the states within its limits, and knows if that's all" (
   seed: u64,

@@ -1,12 +1,8 @@
+import ./helpers { Tight, failure_of }
 import ./machine { Machine, Program, Variable, lost_update, spin_under_lock }
 import ./maze { Maze, Walker }
 import ./model { Shape, Sketch, survey }
 import ./reorder { explore, explore_whole, replay }
-
-fn failure_of(report: Report) -> Failure {
-  :failure(failure) = report.verdict else panic("expected a failure, and not {report.verdict}")
-  failure
-}
 
 // Thread 0 spins until thread 1 has moved.
 const spinning = Maze.of([[0, 1], [2, -1], [-1, -1]])
@@ -167,8 +163,6 @@ test "a small trap is reported beside a large one, and is only simplest if it is
   }
 }
 
-type Tight = Int where 1 <= it <= 15
-
 // Returns the interruptions and the steps of each schedule that ends in one of these rooms.
 fn costs_of(maze: Maze, is_goal: fn(Int) -> Bool) -> List<(Int, Int)> {
   goals = List.filled_by(maze.rooms.size, room => is_goal(room))
@@ -202,7 +196,7 @@ fn expect_due_verdict(maze: Maze, max_steps: Int, earlier: Verdict, report: Repo
   }
 }
 
-fn expect_due_report(maze: Maze, options: Options) {
+fn expect_due_visit(maze: Maze, options: Options) {
   earlier = explore_whole(Options { ..options, max_states: 0 }) catch :hidden_access(_) { return }
   search_alone = explore_whole(Options { ..options, max_states: 0, max_extra_runs: 0 })
   report = explore_whole(options)
@@ -256,8 +250,8 @@ test "a maze gets the report that's due, under any limits" (
 
   options = Options { max_runs, max_steps, max_states, tries_every_order, max_extra_runs: 3 }
   with Exercise = Walker(maze) {
-    expect_due_report(maze, options)
-    expect_due_report(maze, Options { max_runs: 1, max_steps, max_extra_runs: 0 })
+    expect_due_visit(maze, options)
+    expect_due_visit(maze, Options { max_runs: 1, max_steps, max_extra_runs: 0 })
   }
 }
 
@@ -268,7 +262,7 @@ test "so does a maze that's meant to run for ever, and may get stuck" (
   set_time_limit(120s)
   maze = Maze.generate_endless(seed)
   with Exercise = Walker(maze) {
-    expect_due_report(maze, Options { max_runs: 1, max_steps, max_extra_runs: 0 })
+    expect_due_visit(maze, Options { max_runs: 1, max_steps, max_extra_runs: 0 })
   }
 }
 
