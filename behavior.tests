@@ -114,6 +114,6 @@ test "a generated program meets what the proofs suppose" (sketch: Sketch, shape:
   expect tabulate_and_run(sketch, shape) succeeds
 }
 
-test "so does one that has states beyond the survey's reach" {
+test "a program with states beyond the survey's reach meets what the proofs suppose" {
   expect tabulate_and_run(Sketch { seed: 29 }, :looping) succeeds
 }

@@ -43,7 +43,7 @@ test "a bystander is left out, however the failure was found" {
   expect failure.timeline.interruptions == 1 and failure.has_fewest_interruptions
 }
 
-test "a visit's own failure is a shortest, so it has none to leave out" {
+test "a visit's own failure is a shortest, so it has no bystander to leave out" {
   failure =
     checked_failure(matatu([sweeper, clerk, clerk]), Options { max_runs: 1, max_extra_runs: 0 })
   expect failure.summary() == ([1, 2, 2, 1], [], 0)
@@ -102,7 +102,7 @@ fn shortened(schedule: [Int], has_fewest_interruptions: Bool = false) -> Failure
   without_bystanders(Failure { timeline: replay(schedule), has_fewest_interruptions }, Baseline {})
 }
 
-test "it goes if the report doesn't say that they're the fewest"
+test "a bystander that saves an interruption goes if the report doesn't say fewest"
     with Exercise = Machine(held_lock) {
   failure = shortened([0, 1, 2])
   expect failure.summary() == ([1, 2], [0], 1) and failure.timeline.interruptions == 1
@@ -260,7 +260,11 @@ test "a program loses just the bystanders that can go" (
   }
 }
 
-test "so does a maze whose steps name nothing" (seed: u64, max_runs: Tight, max_steps: Tight) {
+test "a maze whose steps name nothing loses just the bystanders that can go" (
+  seed: u64,
+  max_runs: Tight,
+  max_steps: Tight,
+) {
   set_time_limit(120s)
   maze = Maze { ..Maze.generate(seed), names_a_variable: false, gives_size: each(false, true) }
   with Exercise = Walker(maze) {
@@ -269,7 +273,7 @@ test "so does a maze whose steps name nothing" (seed: u64, max_runs: Tight, max_
   }
 }
 
-test "so does one that may get stuck" (seed: u64) {
+test "a maze that may get stuck loses just the bystanders that can go" (seed: u64) {
   set_time_limit(120s)
   with Exercise = Walker(Maze { ..Maze.generate_endless(seed), names_a_variable: false }) {
     _ = expect_due_bystanders(Options { max_runs: 1, max_steps: 15, tries_every_order: true })

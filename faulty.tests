@@ -88,13 +88,17 @@ test "an exercise that breaks at any reset gets no false failure" {
   expect_no_false_failure(program, each(Damage.all), each(1..resets_needed(program)))
 }
 
-test "nor does one whose bystander is being left out" {
+test "an exercise that breaks while its bystander is being left out gets no false failure" {
   program = Program { threads: [[:think], [:increment(:x), :increment(:x)]], forbidden_x: 2 }
   expect_no_false_failure(program, each(Damage.all), each(1..resets_needed(program)))
 }
 
 // If no run has ended when an exercise breaks, there may be no sign of it. So these don't loop.
-test "nor does a generated one" (sketch: Sketch, damage: Damage, moment: u16) {
+test "a generated exercise that breaks at a reset gets no false failure" (
+  sketch: Sketch,
+  damage: Damage,
+  moment: u16,
+) {
   set_time_limit(120s)
   program = sketch.program(each(Shape.small, :long, :wide))
   expect_no_false_failure(program, damage, 1 + moment % (resets_needed(program) - 1))
@@ -106,13 +110,13 @@ const spins_first = Program {
   final_x: 2,
 }
 
-test "nor does one that spins, once some run has passed" {
+test "an exercise that spins, and breaks once some run has passed, gets no false failure" {
   expect_no_false_failure(spins_first, each(Damage.all), each(3..resets_needed(spins_first)))
 }
 
 // The only run is too long, and so is the first extra one. Each is replayed, so the first run that
 // ends follows the fifth reset.
-test "even if only an extra run has passed" {
+test "an exercise that breaks when only an extra run has passed gets no false failure" {
   options = Options { max_runs: 1, max_steps: 10 }
   runs = each(5..resets_needed(spins_first, options))
   expect_no_false_failure(spins_first, each(Damage.all), runs, options)
@@ -193,7 +197,8 @@ test "a race on a variable that's left out is found" with Exercise = Machine(unn
   expect Exercise.check_end() is not none
 }
 
-test "it's still missed if it lies beyond the extra runs" with Exercise = Machine(unnamed_update) {
+test "a race on a variable that's left out is missed if it lies beyond the extra runs"
+    with Exercise = Machine(unnamed_update) {
   max_extra_runs = each(0, 2)
   expect explore(Options { max_extra_runs }) == Report {
     verdict: :correct(:reads_and_writes),
@@ -248,7 +253,7 @@ test "every reset is compared with the call's first" {
   }
 }
 
-test "so is each reset that's made to leave bystanders out" {
+test "each reset that's made to leave bystanders out is compared with the call's first" {
   threads: List<List<Instruction>> = [[:think], [:think], [:increment(:y)], [:increment(:x)]]
   program = Program { threads, forbidden: [1, 1, 0], gives_size: true }
   later = Program { ..program, forgotten: :x }

@@ -60,7 +60,8 @@ test "a search that's cut short says which limit did it" with Exercise = Machine
   expect explore(Options { max_runs: 6, max_steps: 12 }).verdict == :correct(:every_order)
 }
 
-test "it stays cut short, though the extra runs try every order" with Exercise = Machine(locked) {
+test "a search stays cut short, though the extra runs try every order"
+    with Exercise = Machine(locked) {
   expect explore(Options { max_runs: 1 }) == Report {
     verdict: :cut_short(:max_runs),
     runs: 1,

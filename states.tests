@@ -30,7 +30,7 @@ test "equal bytes with different threads that can move are refused"
   expect States.visit(roomy) fails :hidden_state
 }
 
-test "so are equal bytes with a different label or different accesses"
+test "equal bytes with a different label or different accesses are refused"
     with Exercise = Walker(Maze.of([[0]])) {
   usual = Exercise.describe(0)
   Exercise.describe.answer_next(
@@ -44,7 +44,7 @@ test "so are equal bytes with a different label or different accesses"
   expect States.visit(roomy) fails :hidden_state
 }
 
-test "so are equal bytes of which one fails a check, or both do with different messages" {
+test "equal bytes are refused if just one fails a check, or both do with different messages" {
   var maze = Maze { ..Maze.of([[1, 2], [-1, -1], [-1, -1]]), disguise: (2, 1) }
   maze.rooms[1].is_bad = each(false, true)
   maze.rooms[2].is_bad = true

@@ -24,7 +24,8 @@ test "a deadlock shows what each thread waits for" with Exercise = Machine(cross
   expect marked(timeline.waiting) == ["writes y", "writes x"]
 }
 
-test "a blocked thread is only shown in a deadlock" with Exercise = Machine(crossed_locks) {
+test "an unfinished run doesn't show a thread that's blocked"
+    with Exercise = Machine(crossed_locks) {
   timeline = Timeline.of(Run.replay([0, 0]))
   expect timeline.waiting.is_empty() and marked(timeline.events) == ["", ""]
 }

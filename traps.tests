@@ -64,7 +64,7 @@ test "a replay gives a livelock of up to 1,000 states" {
   with Exercise = Walker(Maze.ring(1001)) { expect replay([]).ending == :unfinished }
 }
 
-test "and a stuck state of as many" {
+test "a replay gives a stuck state of up to 1,000 states" {
   size = each(1000, 1001)
   with Exercise = Walker(Maze.ring(size).with_a_stuck_thread()) {
     expect replay([]).ending == if size == 1000 { :stuck([1]) } else { :unfinished }

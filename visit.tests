@@ -31,7 +31,7 @@ test "a negative max_states is refused, with or without a size"
   expect explore(Options { max_states: each(-1, Int.min_value()) }) fails :bad_limit(:visit)
 }
 
-test "there's no visit if the runs have settled it" {
+test "there's no visit if the runs have settled the verdict" {
   program = Program { ..lost_update, final_x: each(none, 2), gives_size: true }
   with Exercise = Machine(program) {
     report = explore(Options {})
@@ -48,7 +48,7 @@ test "an exercise that never finishes is only correct if it's meant to run for e
   }
 }
 
-test "without a size, that declaration changes nothing" {
+test "without a size, runs_forever changes nothing" {
   gives_size = each(false, true)
   with Exercise = Walker(Maze { ..Maze.of([[1], [-1]]), runs_forever: true, gives_size }) {
     report = explore(Options {})
@@ -128,7 +128,7 @@ test "a livelock of over 1,000 states leaves a search cut short" {
   }
 }
 
-test "a trap that large cuts it short even if the runs never met it" {
+test "a trap of over 1,000 states cuts a search short even if the runs never met it" {
   // Only if thread 1 goes first does thread 0 go round and round, while thread 1 is blocked.
   start: List<List<Int>> = [[1, 3], [-1, 2], [-1, -1]]
   var maze = Maze.of(start + List<List<Int>>.filled_by(1001, at => [3 + (at + 1) % 1001, -1]))
@@ -142,7 +142,7 @@ test "a trap that large cuts it short even if the runs never met it" {
   }
 }
 
-test "a loop that large is correct if its blocked thread can move in just one state" {
+test "a loop of over 1,000 states is correct if its blocked thread can move in just one" {
   var maze = Maze.ring(1001).with_a_stuck_thread()
   maze.rooms[500].doors[1] = :to(500)
   with Exercise = Walker(maze) {
@@ -151,7 +151,7 @@ test "a loop that large is correct if its blocked thread can move in just one st
   }
 }
 
-test "a small trap is reported beside a large one, and is only simplest if it is" {
+test "a small trap is reported beside a large one, and is only called simplest if it is" {
   is_large_simpler = each(false, true)
   fork: List<Int> = if is_large_simpler { [3, 2] } else { [2, 3] }
   start: List<List<Int>> = [[1, -1], fork, [2, -1]]
@@ -255,7 +255,7 @@ test "a maze gets the report that's due, under any limits" (
   }
 }
 
-test "so does a maze that's meant to run for ever, and may get stuck" (
+test "a maze that runs for ever, and may get stuck, gets the report that's due" (
   seed: u64,
   max_steps: Tight,
 ) {
