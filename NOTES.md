@@ -23,16 +23,14 @@ A trap is a livelock or a stuck state.
 9. There are never more extra runs than `max_extra_runs`.
 10. An exercise that gives no size gets no visit or trap, and its text mentions none.
 11. The library never writes an exercise's state.
-12. A visit's memory grows with its states and their steps, and not with those times a failure's
+12. When bystanders are left out, a thread with a marked access keeps all of its steps, and the steps
+    that remain keep their order and their marks.
+13. A visit's memory grows with its states and their steps, and not with those times a failure's
     length or interruptions.
 
 ## Other rules
 
 ### Choosing a failure
-- An interruption is a switch away from a thread that could have taken another step. A switch after
-  a thread finishes or blocks isn't one.
-- An exercise may have one check that runs at the start and after every step, and another that runs
-  once all its threads have finished.
 - The same exercise and options always give the same report.
 - If an exercise can fail in several ways, the report has one of them, chosen for few interruptions.
 - A failed check after a step is reported even if that step also caused a deadlock.

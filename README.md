@@ -1,12 +1,17 @@
 # reorder
 
-A library for C that makes a race condition happen on demand. You write an exercise as a few
-simulated threads that each take one step at a time. The library tries the orders in which those
-steps could run, skips the ones that are equivalent, and shows a failing order with as few
-interruptions as it can find. Given the size of an exercise's state, it also judges threads that
-spin, and finds livelocks and threads that are blocked for good.
+reorder is a library for C that lets a mentor show learners a race condition on demand. You write an
+exercise as a few simulated threads that each take one step at a time. The library tries the orders in
+which those steps could run, and prints one that fails as a timeline, which it can replay. It also
+finds deadlocks. Given the size of an exercise's state, it judges threads that spin too, and finds
+livelocks and threads that are blocked for good.
+
+For a first exercise, read as far as [Options](#options).
 
 ## Try it
+
+You need `stet` and a C compiler. Run these commands in this folder. The first one proves and tests
+the library as it builds it, which takes a few minutes the first time.
 
     stet release reorder.stet --lib c -o out
     cc -O2 -Ic -Iout demo/*.c c/exercise.c out/reorder_rt.c out/libreorder.a -pthread -o out/demo
@@ -28,11 +33,25 @@ step  thread 0              thread 1              accesses
 The search took 5 runs. No failing schedule has fewer interruptions.
 ```
 
-`out/demo locked-wallet` is the same exercise with a lock, and `out/demo transfer` deadlocks. To
-replay a schedule, or try one of your own, list its threads: `out/demo wallet 0 1 1 0`.
-`out/demo peterson` spins and is correct, and `out/demo flags` has a livelock.
+A **schedule** is an order of steps, written as the thread that takes each one. A **run** resets the
+exercise and tries one schedule. An **interruption** is a switch away from a thread that could have
+taken another step, as thread 0 could here. A switch after a thread finishes or blocks isn't one. The
+library looks for the failure with the fewest interruptions, since that's the easiest to follow.
+
+To replay a schedule, or try one of your own, list its threads, as in `out/demo wallet 0 1 1 0`. The
+demo has four more exercises. `out/demo locked-wallet` mends the race with a lock, `out/demo transfer`
+deadlocks, `out/demo peterson` spins and is correct, and `out/demo flags` has a livelock.
 
 ## Write an exercise
+
+An exercise keeps its variables, and each thread's place in its code, in a struct of its own. It gives
+the library these callbacks, which c/exercise.h explains in full.
+- `reset` puts the state back as it was at the start.
+- `describe` says what a thread's next step reads and writes, and whether the thread is blocked or has
+  finished.
+- `step` takes that step.
+- `check_step` runs at the start and after every step, and `check_end` runs once every thread has
+  finished. Each returns what's wrong, or NULL if nothing is. You can leave out either or both.
 
 Save this as seats.c.
 
@@ -75,50 +94,93 @@ int main(void) {
 }
 ```
 
+Then compile it and run it. It prints the report below, and exits with 1 because it found a failure.
+
     cc -O2 -Ic -Iout seats.c c/exercise.c out/reorder_rt.c out/libreorder.a -pthread -o out/seats
     out/seats
 
-c/exercise.h explains each callback. It also has `exercise_explore` and `exercise_replay`, which
-return the verdict and the timeline as structs that out/reorder.h declares.
+```text
+Failed check: a seat was sold twice
+Schedule: 0 1 1 0 (1 interruption)
+
+step  thread 0        thread 1        accesses
+   1  if (seats > 0)                  reads seats !
+      (interrupted)
+   2                  if (seats > 0)  reads seats !
+   3                  seats--         reads seats !, writes seats !
+   4  seats--                         reads seats !, writes seats !
+
+! Another thread touches this variable too, and at least one of the two writes it.
+
+The search took 5 runs. No failing schedule has fewer interruptions.
+```
+
+To get the verdict and the timeline as structs, call `exercise_explore` or `exercise_replay`. The
+structs are declared in out/reorder.h.
 
 A verdict is only as good as the exercise, so keep to these rules.
 - **Name every shared variable that a step touches,** including any that decides whether it's
-  blocked, what it does or what its label says. Taking or releasing a lock writes the lock. If you
-  leave one out, orders that matter may be skipped. The library notices when that changes or blocks
-  another thread's next step, or when one of the extra runs below fails. A race on a variable that
-  was left out is still missed if it lies beyond the extra runs. To be sure, raise `max_extra_runs`
-  until the report says that every order was tried.
+  blocked, what it does or what its label says. Taking or releasing a lock writes the lock. The
+  library skips orders that only swap independent steps, which are those that share no variable unless
+  both just read it. So if you leave a variable out, orders that matter may be skipped.
 - **Have `reset` restore everything,** and let nothing else, such as a clock, affect a run. The
   library replays a few of its runs, and refuses an exercise if one goes differently. Leftover state
   that doesn't change those isn't noticed, and can hide a failure or cause a false one. So assign
   the whole struct, as above.
-- **Describe a thread that's waiting as blocked, or give the state's size.** One that spins in a loop
-  has endless schedules, so without a size it can be found to fail, but never called correct.
+- **Describe a thread that's waiting as blocked, or [give the state's size](#visiting-states).** One
+  that spins in a loop has endless schedules, so without a size it can be found to fail, but never
+  called correct.
+- **Use few threads,** since a race among many may be missed. Eight wallet threads show theirs, and
+  nine are cut short.
 
-## Bystanders
+## Verdicts
 
-A bystander is a thread that takes a step in a reported failure, and has no marked access there. The
-thread that takes the last step is never one, nor is one that's shown as blocked or spinning. A report
-leaves the bystanders' steps out of its schedule and timeline, numbers the steps and counts the
-interruptions over what remains, and adds a line:
+A report says that the exercise fails in one of four ways, that it's correct, or that the search was
+cut short.
 
-    Bystanders left out: 0 1 (5 steps)
+| It begins with | What that means |
+|-|-|
+| `Failed check` | One of your checks returned a message. |
+| `Deadlock` | Some thread hasn't finished, and none can move. |
+| [`Livelock`](#livelocks) | Some thread can still move, but the exercise can never finish. |
+| [`Stuck`](#stuck-threads) | The exercise is meant to run for ever, and some thread is blocked for good. |
+| `Correct` | No order fails. The report says what that rests on. |
+| `Cut short` | The search reached `max_runs` or `max_steps`, so the exercise may or may not be correct. The report says what to try next. |
 
-The failure's `threads_left_out` and `steps_left_out` say the same. The rest of the report is as it
-would have been, and a replay shows every step that it takes.
+There are three kinds of "correct". The text says which one it is, and so does `verdict.correct`.
 
-A reported schedule has to replay to the same failure, so the library tries the shorter one first.
-A bystander stays in these cases, and the line doesn't name it.
-- The failure is a deadlock, a livelock, a stuck state or a failed `check_end`, which only comes once
-  the bystander has finished. To have a race shown without its bystanders, catch it in `check_step`.
-- `check_step`, its message or another thread's steps depend on what the bystander did.
-- The report says that its interruptions are the fewest, and there would be more without it.
+| `reorder_Basis_…` | What it rests on |
+|-|-|
+| `every_order` | Every order was tried, by the [extra runs](#extra-runs) or by `tries_every_order`. |
+| `reads_and_writes` | The orders that were skipped are safe if the steps name every shared variable. |
+| `every_state` | Every state was [visited](#visiting-states), so the size has to cover all of the state. |
+
+If the library sees that an exercise breaks its rules, or that an option is out of range, it refuses
+the exercise. It then says what's wrong, and gives no verdict.
+
+## Options
+
+To change an option, edit what `reorder_default_options()` returns, and pass its address in place of
+NULL.
+
+| Option | Default | What it is |
+|-|-|-|
+| `max_runs` | 100,000 | The most schedules to try, apart from extra runs |
+| `max_steps` | 100 | The most steps in one schedule |
+| `tries_every_order` | false | Turns off the skipping of equivalent orders |
+| `max_extra_runs` | 10,000 | The most extra runs. 0 turns them off |
+| `max_states` | 100,000 | The most states to visit. 0 turns the visit off |
 
 ## Extra runs
 
+The library has two ways to notice that a step leaves a shared variable out. If a step changes or
+blocks another thread's next step, or just its label, though the two were described as independent,
+the exercise is refused. The other way is the extra runs.
+
 When a search that skips orders finds no failure, up to `max_extra_runs` extra runs follow. They skip
 nothing, and start with the orders that have the fewest interruptions, as `tries_every_order` does.
-The report counts them in `extra_runs`, and not in `runs` or `orders_passed`.
+The report counts them in `extra_runs`, and not in `runs` or `orders_passed`. Its text gives their
+number unless that's 0.
 
 - The first one that fails is reported like any other failure. If the search had ended as correct,
   the failure's `was_missed_by_skipping` is set, and the text says that some step probably leaves a
@@ -128,10 +190,8 @@ The report counts them in `extra_runs`, and not in `runs` or `orders_passed`.
   used up, and "cut short" stays so even if they try every order. Its text then says that they did, and
   so does the report's `extra_runs_tried_every_order`.
 
-A "correct" report says which kind it is, in its text and in `verdict.correct`. That's
-`reorder_Basis_every_order` if every order was tried, by the extra runs or by `tries_every_order`.
-It's `reorder_Basis_reads_and_writes` if it rests on the steps' reads and writes being complete, and
-`reorder_Basis_every_state` if it rests on the visit below.
+So a race on a variable that was left out is still missed if it lies beyond the extra runs. To be sure,
+raise `max_extra_runs` until the report says that every order was tried.
 
 ## Visiting states
 
@@ -174,6 +234,7 @@ The promise has limits, and the library can only partly check it.
 
 A livelock is a state in which some thread can move, and to which the exercise can always return,
 whatever steps follow. So it can never finish. Spinning that another thread could end isn't one.
+Threads that could back off and retry in step for ever are correct, if they can always still finish.
 
 One is reported after a complete visit that found no failed check or deadlock. It's a failure whose
 timeline has `reorder_Ending_livelock`, with the fewest interruptions and then the fewest steps. The
@@ -196,18 +257,26 @@ timeline has `reorder_Ending_stuck`, and `ending.stuck` lists the threads in asc
 The library can't tell whether such a wait was intended, so it always counts. A thread that spins for
 good doesn't count, so describe a thread that's waiting as blocked.
 
-## Limits
+## Bystanders
 
-A search ends as correct, with a failure, or cut short by `max_runs` or `max_steps`. To change an
-option, edit what `reorder_default_options()` returns, and pass its address in place of NULL.
+A bystander is a thread that takes a step in a reported failure, and has no marked access there. The
+thread that takes the last step is never one, nor is one that's shown as blocked or spinning. A report
+leaves the bystanders' steps out of its schedule and timeline, numbers the steps and counts the
+interruptions over what remains, and adds a line:
 
-| Option | Default | What it is |
-|-|-|-|
-| `max_runs` | 100,000 | The most schedules to try, apart from extra runs |
-| `max_steps` | 100 | The most steps in one schedule |
-| `tries_every_order` | false | Turns off the skipping of equivalent orders |
-| `max_extra_runs` | 10,000 | The most extra runs. 0 turns them off |
-| `max_states` | 100,000 | The most states to visit. 0 turns the visit off |
+    Bystanders left out: 0 1 (5 steps)
+
+The failure's `threads_left_out` and `steps_left_out` say the same. The rest of the report is as it
+would have been, and a replay shows every step that it takes.
+
+A reported schedule has to replay to the same failure, so the library tries the shorter one first.
+A bystander stays in these cases, and the line doesn't name it.
+- The failure is a deadlock, a livelock, a stuck state or a failed `check_end`, which only comes once
+  the bystander has finished. To have a race shown without its bystanders, catch it in `check_step`.
+- `check_step`, its message or another thread's steps depend on what the bystander did.
+- The report says that its interruptions are the fewest, and there would be more without it.
+
+## Time and memory
 
 Three threads of four steps that all conflict have 34,650 orders, which take under a second. Two
 threads that reach both limits take about 15 seconds. Lowering `max_runs` doesn't lower the number of
@@ -222,15 +291,21 @@ Leaving bystanders out takes up to six more replays. If some have to stay for `c
 also tried by itself, and again if others then go. That takes about 2 seconds for 200 threads of one
 step, and 17 for 200 of ten.
 
-Keep these in mind too.
-- A race among many threads may be missed. Eight wallet threads show theirs, and nine are cut short,
-  so use few threads.
-- A small exercise that spins waits for all of its runs. With a size, lowering `max_runs` and
-  `max_extra_runs` gives the verdict at once.
-- Threads that could back off and retry in step for ever are correct, if they can always still finish.
-- Steps that name dozens of variables are slow.
+A small exercise that spins waits for all of its runs. With a size, lowering `max_runs` and
+`max_extra_runs` gives the verdict at once. Steps that name dozens of variables are slow.
 
 ## What's proved and what's tested
+
+If your exercise keeps the rules above, you can trust its verdict in front of a class. It's proved that
+a reported schedule really fails, that no failed check or deadlock has fewer interruptions when the
+report says so, and that after "correct" no schedule fails a check or deadlocks. It's also proved that
+a blocked thread is never stepped.
+
+The library can't be sure that your exercise keeps those rules, and "cut short" promises nothing. That
+a search comes to a verdict at all is only tested, and so are the printed text and the thin layer of C
+in c/exercise.c. The rest of this section gives the details.
+
+### Proved of every exercise
 
 These are proved of the library, whatever an exercise does.
 - A thread is only stepped straight after the exercise has said that it's neither blocked nor
@@ -260,6 +335,8 @@ These are proved of the library, whatever an exercise does.
   Given a size, a replay may also reset the exercise and take other steps, to look for a livelock or
   a stuck state.
 
+### Proved of an exercise that keeps the rules
+
 These are proved for any exercise whose runs repeat, so that the same steps after a reset always get
 the same answers. behavior.stet defines that, and what it means for a schedule to fail. If it gives a
 size, they also suppose that equal bytes are the same state.
@@ -283,27 +360,28 @@ those bytes. It looks for signs of each mistake as it runs, and may miss one.
 "Correct" says less if a thread runs for ever. `check_end` then never runs, and a thread that spins
 for good isn't a failure.
 
-The rest is only tested.
-- That a search ends, and that neither it nor a replay is refused needlessly. The proofs say that a
-  verdict is true, and not that there will be one.
-- That a report says "fewest" when no limit is in the way, that just one of each set of equivalent
-  orders runs to its end, and the counts of runs and orders.
-- That the extra runs find just what `tries_every_order` does, say so just when they tried every
-  order, and change nothing else in a report.
-- That a run which fails or is too long isn't forgotten when `max_runs` or `max_extra_runs` is used up.
-- That bystanders are left out in the cases given above, and that each is named once. Two that could
-  only go together both stay if a third has to.
-- When a visit is made, that it's complete within its limits, its count of states, and the limit
-  that it names.
-- That the exercise can always return to a livelock or a stuck state that's given, that every one of
-  up to 1,000 states is recognized, that the reported one has the fewest interruptions and steps, and
-  that no stuck thread is left off the list.
-- Noticing an exercise that doesn't repeat, leaves a variable out, resets to different bytes or keeps
-  state elsewhere.
-- A check's message, and all printed text, including the `!` that shows a mark.
-- Memory. test/memory.sh measures long failures of several shapes, and slow/memory.sh larger ones.
-- c/exercise.c, and that the state is never written. The scripts in test/ run the demo, the example
-  above and the C tests. slow/states.sh repeats those that give a size, at the default limits.
+### Only tested
+
+- A search ends, and neither it nor a replay is refused needlessly. The proofs say that a verdict is
+  true, and not that there will be one.
+- A report says "fewest" when no limit is in the way, just one of each set of equivalent orders runs
+  to its end, and the counts of runs and orders are right.
+- The extra runs find just what `tries_every_order` does, say so just when they tried every order,
+  and change nothing else in a report.
+- A run that fails or is too long isn't forgotten when `max_runs` or `max_extra_runs` is used up.
+- Bystanders are left out in the cases given above, and each is named once. Two that could only go
+  together both stay if a third has to.
+- A visit is made when it's due, is complete within its limits, counts its states rightly and names
+  the right limit.
+- The exercise can always return to a livelock or a stuck state that's given, and every one of up to
+  1,000 states is recognized. The reported one has the fewest interruptions and steps, and no stuck
+  thread is left off the list.
+- The library notices the signs, given above, of an exercise that doesn't repeat, leaves a variable
+  out, resets to different bytes or keeps state elsewhere.
+- A check's message and all printed text are right, including the `!` that shows a mark.
+- Memory grows as described above. test/memory.sh measures long failures of several shapes, and
+  slow/memory.sh measures larger ones.
+- c/exercise.c passes each call on, and the state is never written.
 
 The tests compare the search with a plain walk of every schedule, on generated programs of up to six
 threads and 16 steps. A step may read and write a variable, touch two or touch none, and a thread
@@ -311,3 +389,7 @@ may block, retry or spin forever. Those programs are also tested to meet what th
 are tried with a variable left out of their descriptions. Visits are also compared with a plain model,
 on generated tables of up to 14 states that loop in any way, or get stuck. So is what becomes of the
 bystanders, on those tables and on programs whose threads mostly keep to themselves.
+
+To check all of this, run `stet prove --thorough` and then `stet test --thorough --scripts`. The scripts
+in test/ run the C tests, the demo and seats.c, and compare the two reports above with what's printed.
+Run those in slow/ by hand. slow/states.sh repeats the C tests that give a size, at the default limits.

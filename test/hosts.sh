@@ -26,6 +26,9 @@ compile "$sanitized" seats $dist/seats.c
 status=0
 $dist/seats > $dist/seats.txt || status=$?
 test "$status" = 1
-grep -qx 'Failed check: a seat was sold twice' $dist/seats.txt
+
+# README.md shows what the wallet prints, and then what seats.c does.
+$dist/demo wallet | cat - $dist/seats.txt > $dist/shown.txt
+sed -n '/^```text$/,/^```$/{/^```/!p;}' README.md | diff - $dist/shown.txt
 
 run_test "$optimized" large
