@@ -11,6 +11,7 @@ import graph
 import ./behavior { Behavior, Wait }
 import ./states { Node, a_complete_visit_misses_nothing, are_complete, maps, mirrors }
 
+// Returns whether there's no livelock, or if the exercise is meant to run for ever, no stuck state.
 pub fn can_always_progress(nodes: [Node], runs_forever: Bool) -> Bool {
   if runs_forever { can_always_unblock(nodes) } else { can_always_finish(nodes) }
 }

@@ -81,11 +81,7 @@ pub fn trap_after(run: Run) -> Ending? fails Problem {
   all_states = List.filled_by(states.nodes.size, state => u32(state))
   trap = try trap_of(all_states, components, states.nodes, runs_forever)
   prove every number, _ in states.nodes { all_states[number] == number }
-  proof they_stay_blocked(
-    states.nodes,
-    run.threads_moved(),
-    if trap is :stuck(threads) { threads } else { [] },
-  )
+  proof they_stay_blocked(states.nodes, run.threads_moved(), trap)
   trap
 }
 

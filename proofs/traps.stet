@@ -21,7 +21,9 @@ proof fn nothing_ends(nodes: [Node], start: [Int]) {
   }
 }
 
-proof fn they_stay_blocked(nodes: [Node], start: [Int], threads: [Int]) {
+proof fn they_stay_blocked(nodes: [Node], start: [Int], trap: Ending) {
+  spec threads = if trap is :stuck(listed) { listed } else { [] }
+
   require every thread in threads {
     every node in nodes { node.blocked.has(thread) }
   }
