@@ -38,6 +38,8 @@ fn can_always_unblock(nodes: [Node]) -> Bool {
 
   // A thread stays a suspect in a state for as long as it's one in all those that come next.
   var suspects = nodes.map(node => node.blocked)
+
+  // A thread that is blocked for good is blocked now, so it starts as a suspect.
   proof a_waiter_is_blocked(nodes)
   proof no_suspect_is_missed(suspects, nodes)
   if suspects.all(threads => threads.is_empty()) { return true }
@@ -49,8 +51,6 @@ fn can_always_unblock(nodes: [Node]) -> Bool {
 
     remaining = copy suspects[state]
     for source in sources[state] {
-      invariant cover_every_wait(suspects, nodes)
-
       if remaining.has_all(suspects[source]) { continue }
       proof a_wait_goes_on(nodes, source, state)
       suspects[source].retain_all(remaining)

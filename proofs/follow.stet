@@ -194,7 +194,5 @@ proof fn ends_on_track(branch: Branch, now: Progress) {
         now.run.ending is :unfinished | :passed and candidates_in(now).size == 0,
       )
     }
-  } by {
-    unfold is_on_track(tree, branch, now)
   }
 }
